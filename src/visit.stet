@@ -1,0 +1,101 @@
+// One visitor's stay, from their first ticket to their departure.
+import ./timeline { Minute, Timeline }
+
+// A visit's position in its day's list of visits.
+pub type VisitId = Size
+
+pub table Outcome | text: Str {
+  finished        | "finished"
+  left            | "left"
+  no_show         | "no show"
+  unknown         | "unknown"
+}
+
+// A visitor who has been called to a desk is still waiting, until their service starts.
+pub type Place = queued | called(desk: Text) | served(desk: Text) | gone(Outcome)
+
+pub fn Place.is_waiting(self) -> Bool { self is :queued | :called(_) }
+
+pub fn Place.desk(self) -> Str? {
+  match self {
+    :called(desk) | :served(desk) => desk
+    :queued | :gone(_) => none
+  }
+}
+
+pub data Step { place: Place, service: Text }
+
+pub type Visit {
+  pub readonly arrived: Minute,
+  pub readonly tickets: List<Text>,
+  pub readonly language: Text?,  // What they need an interpreter for, if they need one.
+  pub readonly service: Text,    // What they need now or, while they're being served, next.
+  pub readonly steps: Timeline<Step>,
+}
+  // The visit's history starts at the arrival, and nothing that happens later moves the arrival.
+  claim @steps.changes[0].at == @arrived
+  claim every method { @arrived == old @arrived }
+
+pub fn Visit.new(at: Minute, ticket: Str, service: Str, language: Str?) -> Visit {
+  claim result.arrived == at
+
+  steps = Timeline.new(at, Step { place: :queued, service })
+  Visit { arrived: at, tickets: [ticket], language, service, steps }
+}
+
+// A visit goes by all of its tickets, as in A3/A9.
+pub fn Visit.name(self) -> Text { @tickets.join("/") }
+
+pub fn Visit.place(self) -> read Place { @steps.latest().place }
+
+pub fn Visit.move(edit self, at: Minute, take place: Place) {
+  // Someone who missed a call or gave up, and then turns up again, has been waiting all along.
+  if @place() is :gone(:no_show | :left) {
+    @steps.set(@steps.last_changed(), Step { place: :queued, service: @service })
+  }
+
+  @steps.set(at, Step { place, service: @service })
+}
+
+pub fn Visit.refer(edit self, at: Minute, service: Str) {
+  @service = service
+  @move(at, :queued)
+}
+
+// Ends the service at a desk. That ends the visit too, unless the visitor has meanwhile been given
+// a ticket for another service.
+pub fn Visit.finish(edit self, at: Minute) {
+  @move(at, if @steps.latest().service == @service { :gone(:finished) } else { :queued })
+}
+
+// Gives the visitor another ticket, which may be for another service.
+pub fn Visit.reissue(edit self, at: Minute, ticket: Str, service: Str?) {
+  @tickets.push_unique(ticket)
+  if @place() is :gone(_) { @move(at, :queued) }
+  if service is some(needed) and needed != @service {
+    if @place() is :served(_) { @service = needed } else { @refer(at, needed) }
+  }
+}
+
+// The correction holds for the whole visit, since the visitor's language was the same all along.
+pub fn Visit.correct_language(edit self, language: Str?) { @language = language }
+
+pub fn Visit.is_waiting(self, minute: Minute) -> Bool {
+  @steps.at(minute) is some(step) and step.place.is_waiting()
+}
+
+pub fn Visit.minutes_waited(self) -> Int {
+  var minutes = 0
+  for minute in @arrived..@steps.last_changed() {
+    if @is_waiting(minute) { minutes += 1 }
+  }
+
+  minutes
+}
+
+// Lists the services that the visitor queued for, in order and once each.
+pub fn Visit.services(self) -> List<Text> {
+  var services = List<Text>()
+  for change in @steps.changes { services.push_unique(change.value.service) }
+  services
+}
