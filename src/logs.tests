@@ -1,0 +1,74 @@
+const ticket_header = "time,event,ticket,service,language,desk,replaces\n"
+const desk_header = "time,event,desk,ticket,service\n"
+const interpreter_header = "time,event,interpreter,ticket,language\n"
+
+fn problem_in(tickets: Str = "", desks: Str = "", interpreters: Str = "") -> Text {
+  _ = read(
+    ticket_header + tickets,
+    desk_header + desks,
+    interpreter_header + interpreters,
+  ) catch problem {
+    return problem.describe()
+  }
+
+  "no problem"
+}
+
+test "rows are sorted into days, and by time within a day" {
+  tickets = """
+    2027-01-08 09:00,left,A1,,,,
+    2027-01-07T09:05:40,called,A1,,,2,
+    ,,,,,,
+    2027-01-07 09:05:10,issued,A1,housing,,,
+    """
+  days = read(ticket_header + tickets, desk_header, interpreter_header)
+  expect days.map(day => "{day.date}") == ["2027-01-07", "2027-01-08"]
+  expect days[0].tickets.map(row => (row.line, Int(row.minute()))) == [(5, 545), (3, 545)]
+  expect days[0].tickets.map(row => row.event) == [:issued("housing", none), :called("2")]
+}
+
+test "case, spaces, the order of columns and extra columns don't matter" {
+  days = read(
+    ticket_header + "2027-01-07 09:00,Issued,A1,Housing,Somali,,",
+    "\u{feff}Desk, Time ,clerk,event,service,ticket\r\n1,2027-01-07 09:00,Jo,opened,HOUSING; food;,",
+    interpreter_header + "2027-01-07 09:00,on,Amal,,somali\n2027-01-07 09:01,assigned,amal, a1 ,",
+  )
+  expect days[0].desks[0].event == :opened(["Housing", "food"])
+  expect days[0].interpreters.map(row => row.subject) == ["Amal", "Amal"]
+  expect days[0].interpreters.map(row => row.event) == [:on(["Somali"]), :assigned("A1")]
+}
+
+test "a time has to be a real one, on the office's clock" {
+  time = each("", "09:00", "2027-02-30 09:00", "2027-01-07 24:00", "2027-01-07T09:00:00Z")
+  expect problem_in(tickets: "{time},left,A1,,,,")
+    == "tickets.csv:2: the time is \"{time}\", but should be like 2027-01-07 09:05"
+}
+
+test "a line that can't be read is named" {
+  at = "2027-01-07 09:00"
+  expect problem_in(tickets: "{at},issued,A1,,,,") == "tickets.csv:2: the service column is empty"
+  expect problem_in(tickets: "{at},called,A1,,,,") == "tickets.csv:2: the desk column is empty"
+  expect problem_in(tickets: "{at},reissued,A1,,,,")
+    == "tickets.csv:2: the replaces column is empty"
+  expect problem_in(tickets: "{at},lost,A1,,,,")
+    == "tickets.csv:2: the event is \"lost\", but should be issued, called, reissued or left"
+  expect problem_in(desks: "{at},opened,,,") == "desks.csv:2: the desk column is empty"
+  expect problem_in(desks: "{at},started,1,,") == "desks.csv:2: the ticket column is empty"
+  expect problem_in(desks: "{at},referred,1,A1,") == "desks.csv:2: the service column is empty"
+  expect problem_in(desks: "\n\"{at}") == "desks.csv:3: a quote isn't closed"
+  expect problem_in(interpreters: "{at},on,Amal,,;")
+    == "interpreters.csv:2: the language column is empty"
+}
+
+test "a missing column isn't taken for an empty one" {
+  expect read(
+    "time,event,ticket,service,lang,desk,replaces",
+    desk_header,
+    interpreter_header,
+  ) fails Problem { source: :tickets, line: 1, message: "the header has no language column" }
+  expect read(ticket_header, "", interpreter_header) fails Problem {
+    source: :desks,
+    line: 1,
+    message: "the header has no time column",
+  }
+}
