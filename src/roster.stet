@@ -1,0 +1,63 @@
+// What each of a day's desks, or each of its interpreters, was doing at every minute.
+import ./timeline { Minute, Timeline }
+import ./visit { VisitId }
+
+// The services that a desk offers, or the languages that an interpreter speaks.
+pub type Skills = off_duty | everything | listed(List<Text>)
+
+pub fn Skills.cover(self, skill: Str) -> Bool {
+  match self {
+    :off_duty => false
+    :everything => true
+    :listed(skills) => skills.any(listed => listed == skill)
+  }
+}
+
+pub data Duty { skills: Skills = :off_duty, visitor: VisitId? = none }
+
+pub type Roster { pub readonly workers: Map<Text, Timeline<Duty>> = Map() }
+
+pub fn Roster.new() -> Roster { Roster {} }
+
+// Returns what a worker is doing after the last change so far.
+pub fn Roster.duty(self, worker: Str) -> Duty {
+  if @workers.get(worker) is some(duties) { duties.latest() } else { Duty {} }
+}
+
+pub fn Roster.set_skills(edit self, at: Minute, worker: Str, take skills: Skills) {
+  @set(at, worker, Duty { ..@duty(worker), skills })
+}
+
+pub fn Roster.set_visitor(edit self, at: Minute, worker: Str, visitor: VisitId?) {
+  @set(at, worker, Duty { ..@duty(worker), visitor })
+}
+
+fn Roster.set(edit self, at: Minute, worker: Str, take duty: Duty) {
+  @workers.get_or_insert_by(worker, () => Timeline.new(0, Duty {})).set(at, duty)
+}
+
+// Says whether anyone with this skill was on duty and had no visitor.
+pub fn Roster.has_free(self, skill: Str, minute: Minute) -> Bool {
+  @workers.any((_, duties) => {
+    duties.at(minute) is some(duty) and duty.visitor is none and duty.skills.cover(skill)
+  })
+}
+
+test "a worker is free while on duty with no visitor, and only for their own skills" {
+  var roster = Roster.new()
+  roster.set_skills(10, "Amal", :listed(["Somali", "Arabic"]))
+  roster.set_visitor(12, "Amal", 0)
+  roster.set_visitor(14, "Amal", none)
+  roster.set_skills(16, "Amal", :off_duty)
+  minute = each(8..18)
+  expect roster.has_free("Arabic", minute) == (minute is 10 | 11 | 14 | 15)
+  expect not roster.has_free("Spanish", minute)
+}
+
+test "one free worker is enough" {
+  var roster = Roster.new()
+  for desk in ["1", "2"] { roster.set_skills(10, desk, :everything) }
+  roster.set_visitor(10, "1", 0)
+  roster.set_visitor(11, "2", 1)
+  expect roster.has_free("housing", 10) and not roster.has_free("housing", 11)
+}
