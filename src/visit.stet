@@ -48,6 +48,11 @@ pub fn Visit.name(self) -> Text { @tickets.join("/") }
 
 pub fn Visit.place(self) -> read Place { @steps.latest().place }
 
+// Says whether the visit is still going on, with this as its newest ticket.
+pub fn Visit.needs(self, ticket: Str) -> Bool {
+  @place() is not :gone(_) and @tickets.last() is some(newest) and newest == ticket
+}
+
 pub fn Visit.move(edit self, at: Minute, take place: Place) {
   // Someone who missed a call or gave up, and then turns up again, has been waiting all along.
   if @place() is :gone(:no_show | :left) {

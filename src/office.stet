@@ -1,0 +1,201 @@
+// Rebuilds a day's visits, and what its desks were doing, from the ticket and desk logs.
+import unicode
+import ./logs { Action, DeskEvent, Problem, Row, Source, TicketEvent }
+import ./roster { Roster }
+import ./timeline { Minute, Timeline, clock }
+import ./visit { Visit, VisitId }
+
+pub type Office {
+  pub readonly visits: List<Visit> = [],  // In order of arrival.
+  pub readonly desks: Roster = Roster.new(),
+  pub readonly warnings: List<Problem> = [],
+  first_lines: List<Int> = [],  // The line of the ticket log that began each visit.
+  holders: Map<Text, Timeline<VisitId>> = Map(),  // A ticket's number can be used again.
+  language_key: Text,
+}
+
+pub fn Office.new(language: Str) -> Office { Office { language_key: unicode.name_key(language) } }
+
+// The row that's being applied.
+data Cause { source: Source, line: Int, at: Minute }
+
+fn Office.warn(edit self, cause: Cause, take message: Text) {
+  @warnings.push(Problem { source: cause.source, line: cause.line, message })
+}
+
+// Returns the visit that most recently got this ticket.
+pub fn Office.holder(self, ticket: Str, at: Minute) -> VisitId? {
+  try (try @holders.get(ticket)).at(at)
+}
+
+pub fn unknown_ticket(ticket: Str) -> Text {
+  "ticket {ticket} hasn't been issued that day, so the row is skipped"
+}
+
+pub fn Office.apply_ticket_row(edit self, row: Row<TicketEvent>) {
+  cause = Cause { source: :tickets, line: row.line, at: row.minute() }
+  ticket = row.subject
+  match row.event {
+    :issued(service, language) => @issue(cause, ticket, service, language)
+    :reissued(replaces, service, language) => {
+      if @holder(replaces, cause.at) is some(id) {
+        @reissue(cause, id, ticket, service, language)
+      } else if service is some(needed) {
+        @warn(cause, "ticket {replaces} hasn't been issued that day, so {ticket} is a new visit")
+        @issue(cause, ticket, needed, language)
+      } else {
+        @warn(cause, unknown_ticket(replaces))
+      }
+    }
+    :called(desk) => {
+      id = @holder(ticket, cause.at) else return @warn(cause, unknown_ticket(ticket))
+      @call(cause, id, desk)
+    }
+    :left => {
+      id = @holder(ticket, cause.at) else return @warn(cause, unknown_ticket(ticket))
+      if @visits[id].place() is not :gone(:finished | :left) {
+        @change(cause.at, id, (edit visit) => visit.move(cause.at, :gone(:left)))
+      }
+    }
+  }
+}
+
+pub fn Office.apply_desk_row(edit self, row: Row<DeskEvent>) {
+  cause = Cause { source: :desks, line: row.line, at: row.minute() }
+  desk = row.subject
+  match row.event {
+    :opened(services) => {
+      @desks.set_skills(
+        cause.at,
+        desk,
+        if services.is_empty() { :everything } else { :listed(services) },
+      )
+    }
+    :closed => {
+      @clear_desk(cause, desk)
+      @desks.set_skills(cause.at, desk, :off_duty)
+    }
+    :handled(ticket, action) => {
+      id = @holder(ticket, cause.at) else return @warn(cause, unknown_ticket(ticket))
+      @handle(cause, id, desk, action)
+    }
+  }
+}
+
+// Ends the visits that the logs leave open, at the time of the day's last row.
+pub fn Office.close(edit self, at: Minute) {
+  for id in 0..@visits.size {
+    if @visits[id].place() is :gone(_) { continue }
+    cause = Cause { source: :tickets, line: @first_lines[id], at }
+    @warn(cause, "{@visits[id].name()} has no ending, so it's counted until {clock(at)}")
+    @change(at, id, (edit visit) => visit.move(at, :gone(:unknown)))
+  }
+}
+
+fn Office.issue(edit self, cause: Cause, ticket: Str, service: Str, language: Str?) {
+  if @holder(ticket, cause.at) is some(id) and @visits[id].arrived == cause.at {
+    return @warn(cause, "ticket {ticket} was just issued, so the row is skipped")
+  }
+
+  @hand_out(cause, ticket, @visits.size)
+  @visits.push(Visit.new(cause.at, ticket, service, @foreign(language)))
+  @first_lines.push(cause.line)
+}
+
+fn Office.reissue(
+  edit self,
+  cause: Cause,
+  id: VisitId,
+  ticket: Str,
+  service: Str?,
+  language: Str?,
+) {
+  @hand_out(cause, ticket, id)
+  @change(cause.at, id, (edit visit) => visit.reissue(cause.at, ticket, service))
+  if language is not none { @visits[id].correct_language(@foreign(language)) }
+}
+
+// Returns the language, unless it's the office's own.
+fn Office.foreign(self, language: Str?) -> Text? {
+  name = try language
+  if unicode.name_key(name) == @language_key { none } else { name }
+}
+
+// Makes later rows about this ticket refer to this visit.
+fn Office.hand_out(edit self, cause: Cause, ticket: Str, id: VisitId) {
+  if @holder(ticket, cause.at) is some(earlier)
+      and earlier != id
+      and @visits[earlier].needs(ticket) {
+    @warn(cause, "ticket {ticket} is still in use, so its earlier visit is counted until now")
+    @change(cause.at, earlier, (edit visit) => visit.move(cause.at, :gone(:unknown)))
+  }
+
+  @holders.get_or_insert_by(ticket, () => Timeline.new(cause.at, id)).set(cause.at, id)
+}
+
+fn Office.call(edit self, cause: Cause, id: VisitId, desk: Str) {
+  if @visits[id].place().desk() == desk { return }  // It's the same call, repeated.
+
+  if @visits[id].place() is :served(other_desk) {
+    @clear_desk(cause, other_desk)
+  } else if @visits[id].place() is :gone(:finished | :unknown) {
+    @warn(cause, "{@visits[id].name()} had ended, so its wait for this call isn't counted")
+  }
+
+  if @desks.duty(desk).skills is :off_duty {
+    @warn(cause, "desk {desk} isn't open, so it's never counted as free")
+  }
+
+  @clear_desk(cause, desk)
+  @change(cause.at, id, (edit visit) => visit.move(cause.at, :called(desk)))
+}
+
+fn Office.handle(edit self, cause: Cause, id: VisitId, desk: Str, action: Action) {
+  at = cause.at
+  name = @visits[id].name()
+  if action is :finished | :referred(_) and @visits[id].place() == :called(desk) {
+    @warn(cause, "{name} was never started, so it's taken to have started when it was called")
+    @visits[id].move(@visits[id].steps.last_changed(), :served(desk))
+  }
+
+  is_here = @visits[id].place().desk() == desk
+  match action {
+    :started => {
+      @call(cause, id, desk)
+      if @visits[id].place() is :called(_) { @visits[id].move(at, :served(desk)) }
+    }
+    :finished if is_here => @change(at, id, (edit visit) => visit.finish(at))
+    :returned if is_here => @change(at, id, (edit visit) => visit.move(at, :queued))
+    :no_show if @visits[id].place() == :called(desk) => {
+      @change(at, id, (edit visit) => visit.move(at, :gone(:no_show)))
+    }
+    :referred(service) if is_here or @visits[id].place().desk() is none => {
+      if not is_here {
+        @warn(cause, "{name} isn't at desk {desk}, but is referred all the same")
+      }
+
+      @change(at, id, (edit visit) => visit.refer(at, service))
+    }
+    else => @warn(cause, "{name} isn't waiting at desk {desk}, so the row is skipped")
+  }
+}
+
+// Lets go of a visitor whom a desk has moved on from without logging it.
+fn Office.clear_desk(edit self, cause: Cause, desk: Str) {
+  id = @desks.duty(desk).visitor else return
+  problem = "desk {desk} still has {@visits[id].name()}"
+  if @visits[id].place() is :served(_) {
+    @warn(cause, "{problem}, which is taken to have finished now")
+    @change(cause.at, id, (edit visit) => visit.finish(cause.at))
+  } else {
+    @warn(cause, "{problem}, which is taken as a no-show")
+    @change(cause.at, id, (edit visit) => visit.move(cause.at, :gone(:no_show)))
+  }
+}
+
+// Changes a visit, and keeps the desks' roster in step with where the visitor is.
+fn Office.change(edit self, at: Minute, id: VisitId, change: fn(edit Visit)) {
+  if @visits[id].place().desk() is some(desk) { @desks.set_visitor(at, desk, none) }
+  change(edit @visits[id])
+  if @visits[id].place().desk() is some(desk) { @desks.set_visitor(at, desk, id) }
+}
