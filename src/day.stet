@@ -1,27 +1,28 @@
 // Joins one day's logs into whole visits.
 import time
-import ./logs { DayLog, Problem }
+import ./logs { DayLog, Problem, Row }
 import ./office { Office }
+import ./ordering
 import ./roster { Roster }
-import ./timeline { Minute }
+import ./timeline { Minute, minutes_per_day }
 import ./visit { Visit }
 
 pub data Day { date: time.Date, visits: List<Visit>, desks: Roster, warnings: List<Problem> }
 
 pub fn rebuild(log: DayLog, office_language: Str) -> Day {
-  var office = Office.new(office_language), done = 0
-  for ticket_row in log.tickets {
-    while log.desks.get(done) is some(desk_row) and desk_row.minute() < ticket_row.minute() {
-      office.apply_desk_row(desk_row)
-      done += 1
-    }
-
-    office.apply_ticket_row(ticket_row)
+  var office = Office.new(office_language)
+  for minute in 0..minutes_per_day {
+    ordering.apply_minute(edit office, rows_at(log.tickets, minute), rows_at(log.desks, minute))
   }
 
-  for desk_row in log.desks[done..] { office.apply_desk_row(desk_row) }
   office.close(last_minute(log))
   Day { date: log.date, visits: office.visits, desks: office.desks, warnings: office.warnings }
+}
+
+fn rows_at<Event>(rows: [Row<Event>], minute: Minute) -> [Row<Event>] {
+  start = rows.partition_point(row => row.minute() < minute)
+  end = rows.partition_point(row => row.minute() <= minute)
+  rows[start..end]
 }
 
 fn last_minute(log: DayLog) -> Minute {

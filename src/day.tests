@@ -105,3 +105,24 @@ test "gaps in the desk log are filled, each with a warning" {
     "tickets.csv:6: A2 had ended, so its wait for this call isn't counted",
   ]
 }
+
+test "calls and desk rows of one minute interleave, whichever desk logged first" {
+  story = """
+    09:00 issued A1 service=housing
+    09:00 issued A2 service=housing
+    09:00 issued A3 service=housing
+    09:01 called A1 desk=2
+    09:02 started 2 ticket=A1
+    09:10 called A2 desk=2
+    09:10 called A2 desk=2
+    09:10 called A3 desk=2
+    09:10 called A1 desk=1
+    09:10 started 1 ticket=A1
+    09:10 referred 2 ticket=A1 service=food
+    09:10 no_show 2 ticket=A2
+    09:10 started 2 ticket=A3
+    09:15 finished 1 ticket=A1
+    09:15 finished 2 ticket=A3
+    """
+  expect outline(story) == ["A1 09:00 2", "A2 09:00 10", "A3 09:00 10"]
+}

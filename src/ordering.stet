@@ -1,0 +1,67 @@
+// Decides the order of rows that fall in the same minute. In one minute a desk may finish with one
+// visitor, call the next and start on them, and the times don't say how the two logs interleave.
+// So the next row is one that fits the state of the office. The ticket log keeps its own order, and
+// so do the rows of each desk.
+import ./logs { DeskEvent, Row, TicketEvent }
+import ./office { Office }
+import ./timeline { Minute }
+
+// Applies the rows of one minute.
+pub fn apply_minute(edit office: Office, tickets: [Row<TicketEvent>], desks: [Row<DeskEvent>]) {
+  var tickets_done = 0, pending = copy desks
+  while tickets_done < tickets.size or not pending.is_empty() {
+    if next_desk_row(office, tickets.get(tickets_done), pending) is some(position) {
+      office.apply_desk_row(pending.remove(position))
+    } else {
+      office.apply_ticket_row(tickets[tickets_done])
+      tickets_done += 1
+    }
+  }
+}
+
+// Returns the position of the desk row to apply next, or none if the ticket row comes first.
+fn next_desk_row(
+  office: Office,
+  ticket_row: read Row<TicketEvent>?,
+  pending: [Row<DeskEvent>],
+) -> Int? {
+  var seen = Set<Text>(), fitting: Int? = none
+  for position, row in pending {
+    is_desks_first = seen.add(row.subject)
+    if not is_desks_first or not desk_row_fits(office, row) { continue }
+    if row.event is :opened(_) | :closed { return position }
+    fitting = fitting else position
+  }
+
+  // Where nothing fits, a row is missing or wrong, and the office will warn of it.
+  row = ticket_row else return (fitting else 0)
+  if ticket_row_fits(office, row) { none } else { fitting }
+}
+
+fn desk_row_fits(office: Office, row: Row<DeskEvent>) -> Bool {
+  match row.event {
+    :opened(_) => true
+    :closed => office.desks.duty(row.subject).visitor is none
+    :handled(ticket, _) => desk_of(office, ticket, row.minute()) == row.subject
+  }
+}
+
+fn ticket_row_fits(office: Office, row: Row<TicketEvent>) -> Bool {
+  at = row.minute()
+  match row.event {
+    :issued(_, _) | :left => desk_of(office, row.subject, at) is none
+    :reissued(replaces, _, _) => desk_of(office, replaces, at) is none
+    :called(desk) => {
+      id = office.holder(row.subject, at) else return false
+      match office.visits[id].place() {
+        :called(called_to) => called_to == desk
+        :served(_) => false
+        :queued | :gone(_) => office.desks.duty(desk).visitor is none
+      }
+    }
+  }
+}
+
+fn desk_of(office: Office, ticket: Str, at: Minute) -> Text? {
+  try office.visits[try office.holder(ticket, at)].place().desk()
+}

@@ -1,0 +1,46 @@
+// The table that each command prints.
+import unicode { Align }
+import ./day { Day }
+import ./timeline { clock }
+
+pub data Table { columns: List<(Text, Align)>, rows: List<List<Text>> }
+
+fn Table.headings(self) -> List<Text> { @columns.map(((heading, _)) => copy heading) }
+
+pub fn Table.aligned(self) -> Text {
+  var rows: List<List<Text>> = [@headings()]
+  rows.extend(@rows)
+  unicode.format_table(rows, @columns.map(((_, alignment)) => alignment))
+}
+
+pub fn visits(days: [Day], office_language: Str) -> Table {
+  var rows = List<List<Text>>()
+  for day in days {
+    for visit in day.visits {
+      :gone(outcome) = visit.place() else panic("every visit has ended by the end of its day")
+      rows.push([
+        "{day.date}",
+        visit.name(),
+        "{visit.language else office_language}",
+        visit.services().join(", "),
+        clock(visit.arrived),
+        clock(visit.steps.last_changed()),
+        outcome.text,
+        "{visit.minutes_waited()}",
+      ])
+    }
+  }
+
+  columns: List<(Text, Align)> = [
+    ("Date", :left),
+    ("Visit", :left),
+    ("Language", :left),
+    ("Services", :left),
+    ("Arrived", :left),
+    ("Ended", :left),
+    ("Outcome", :left),
+    ("Waited", :right),
+  ]
+
+  Table { columns, rows }
+}
