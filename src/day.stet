@@ -1,5 +1,6 @@
 // Joins one day's logs into whole visits.
 import time
+import ./interpreters
 import ./logs { DayLog, Problem, Row }
 import ./office { Office }
 import ./ordering
@@ -7,7 +8,13 @@ import ./roster { Roster }
 import ./timeline { Minute, minutes_per_day }
 import ./visit { Visit }
 
-pub data Day { date: time.Date, visits: List<Visit>, desks: Roster, warnings: List<Problem> }
+pub data Day {
+  date: time.Date,
+  visits: List<Visit>,
+  desks: Roster,
+  interpreters: Roster,
+  warnings: List<Problem>,
+}
 
 pub fn rebuild(log: DayLog, office_language: Str) -> Day {
   var office = Office.new(office_language)
@@ -16,7 +23,9 @@ pub fn rebuild(log: DayLog, office_language: Str) -> Day {
   }
 
   office.close(last_minute(log))
-  Day { date: log.date, visits: office.visits, desks: office.desks, warnings: office.warnings }
+  var warnings = copy office.warnings
+  roster = interpreters.replay(log.interpreters, office, edit warnings)
+  Day { date: log.date, visits: office.visits, desks: office.desks, interpreters: roster, warnings }
 }
 
 fn rows_at<Event>(rows: [Row<Event>], minute: Minute) -> [Row<Event>] {

@@ -13,6 +13,10 @@ pub fn Skills.cover(self, skill: Str) -> Bool {
   }
 }
 
+// An interpreter who's assigned while off duty, such as one on the phone, has no listed languages,
+// and is taken to speak the visitor's.
+pub fn Skills.allow(self, skill: Str) -> Bool { self is :off_duty or @cover(skill) }
+
 pub data Duty { skills: Skills = :off_duty, visitor: VisitId? = none }
 
 pub type Roster { pub readonly workers: Map<Text, Timeline<Duty>> = Map() }
@@ -40,6 +44,13 @@ fn Roster.set(edit self, at: Minute, worker: Str, take duty: Duty) {
 pub fn Roster.has_free(self, skill: Str, minute: Minute) -> Bool {
   @workers.any((_, duties) => {
     duties.at(minute) is some(duty) and duty.visitor is none and duty.skills.cover(skill)
+  })
+}
+
+// Says whether anyone with this skill was assigned to this visitor.
+pub fn Roster.is_with(self, visitor: VisitId, skill: Str, minute: Minute) -> Bool {
+  @workers.any((_, duties) => {
+    duties.at(minute) is some(duty) and duty.visitor == visitor and duty.skills.allow(skill)
   })
 }
 

@@ -1,0 +1,75 @@
+// Works out what each interpreter was doing, once the day's visits are known.
+import ./logs { InterpreterEvent, Problem, Row }
+import ./office { Office, unknown_ticket }
+import ./roster { Roster }
+
+pub fn replay(
+  rows: [Row<InterpreterEvent>],
+  office: Office,
+  edit warnings: List<Problem>,
+) -> Roster {
+  var roster = Roster.new(), last_lines = Map<Text, Int>()
+  for row in rows {
+    for message in take apply(edit roster, row, office) {
+      warnings.push(Problem { source: :interpreters, line: row.line, message })
+    }
+
+    last_lines[row.subject] = row.line
+  }
+
+  for name, line in last_lines {
+    id = roster.duty(name).visitor else continue
+    message = never_released(name, office.visits[id].name(), "for the rest of the day")
+    warnings.push(Problem { source: :interpreters, line, message })
+  }
+
+  roster
+}
+
+fn never_released(interpreter: Str, visit: Str, period: Str) -> Text {
+  "{interpreter} was never released from {visit}, and is counted as busy {period}"
+}
+
+// Returns any warnings about the row.
+fn apply(edit roster: Roster, row: Row<InterpreterEvent>, office: Office) -> List<Text> {
+  at = row.minute()
+  name = row.subject
+  duty = roster.duty(name)
+  var warnings = List<Text>()
+  match row.event {
+    :on(languages) => {
+      roster.set_skills(at, name, :listed(languages))
+      return []
+    }
+    :released => {
+      if duty.visitor is none { return ["{name} isn't assigned, so the row is skipped"] }
+      roster.set_visitor(at, name, none)
+      return []
+    }
+    :off => {
+      roster.set_visitor(at, name, none)
+      roster.set_skills(at, name, :off_duty)
+    }
+    :assigned(ticket) => {
+      id = office.holder(ticket, at) else return [unknown_ticket(ticket)]
+      roster.set_visitor(at, name, id)
+      if office.visits[id].language is some(language) {
+        if not duty.skills.allow(language) {
+          warnings.push(
+            "{name} doesn't speak {language}, so isn't counted as {ticket}'s interpreter"
+          )
+        }
+      } else {
+        warnings.push("{ticket} is counted as needing no interpreter, as its ticket says")
+      }
+    }
+  }
+
+  // Going off duty or to another visitor ends an assignment too. That's only in doubt if the last
+  // visitor had already gone.
+  if duty.visitor is some(id) and office.visits[id].steps.last_changed() < at {
+    warnings.push(never_released(name, office.visits[id].name(), "until now"))
+  }
+
+  warnings
+}

@@ -1,0 +1,58 @@
+import ./stories { day_of }
+
+const visitors = """
+  09:00 issued A1 service=housing language=Somali
+  09:00 issued A2 service=housing language=Arabic
+  09:00 issued A3 service=housing
+  09:30 left A1
+  09:30 left A2
+  09:30 left A3
+  """
+
+const nine = 9 * 60
+
+test "an assignment lasts until a release, another assignment or the end of the shift" {
+  story = """
+    09:00 on Amal language=Somali;Arabic
+    09:02 assigned Amal ticket=A1
+    09:04 assigned Amal ticket=A2
+    09:06 released Amal
+    09:08 assigned Amal ticket=A1
+    09:10 off Amal
+    """
+  day = day_of("{visitors}\n{story}")
+  minute = each(0..12)
+  expect day.interpreters.has_free("Somali", nine + minute) == (minute is 0 | 1 | 6 | 7)
+  expect day.interpreters.is_with(0, "Somali", nine + minute) == (minute is 2 | 3 | 8 | 9)
+  expect day.interpreters.is_with(1, "Arabic", nine + minute) == (minute is 4 | 5)
+  expect day.warnings.is_empty()
+}
+
+test "an interpreter who's called in for one visitor is never free for others" {
+  day = day_of("{visitors}\n09:05 assigned Phone ticket=A1\n09:10 released Phone")
+  expect day.interpreters.is_with(0, "Somali", nine + 5)
+  expect not day.interpreters.has_free("Somali", nine + each(0..12))
+  expect day.warnings.is_empty()
+}
+
+test "doubtful assignments get warnings" {
+  story = """
+    09:00 on Lucia language=Spanish
+    09:01 released Lucia
+    09:02 assigned Lucia ticket=X1
+    09:03 assigned Lucia ticket=A3
+    09:04 assigned Lucia ticket=A1
+    09:05 assigned Phone ticket=A2
+    11:00 off Lucia
+    """
+  day = day_of("{visitors}\n{story}")
+  expect not day.interpreters.is_with(0, "Somali", nine + 4)
+  expect day.warnings.map(warning => warning.describe()) == [
+    "interpreters.csv:3: Lucia isn't assigned, so the row is skipped",
+    "interpreters.csv:4: ticket X1 hasn't been issued that day, so the row is skipped",
+    "interpreters.csv:5: A3 is counted as needing no interpreter, as its ticket says",
+    "interpreters.csv:6: Lucia doesn't speak Somali, so isn't counted as A1's interpreter",
+    "interpreters.csv:8: Lucia was never released from A1, and is counted as busy until now",
+    "interpreters.csv:7: Phone was never released from A2, and is counted as busy for the rest of the day",
+  ]
+}
