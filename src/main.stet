@@ -13,7 +13,9 @@ data Options {
   command: Command,
 }
 
-type Command = visits(logs: cli.File)  // list every visit
+type Command =
+  | visits(logs: cli.File)     // list every visit
+  | stretches(logs: cli.File)  // list every stretch of waiting, with what was missing
 
 Options is cli.Cli {
   office_language as "--office-language NAME", command as "COMMAND"
@@ -33,7 +35,7 @@ fn complain(exit_code: u8, message: Str) -> u8 {
 
 fn main() -> u8 {
   options = cli.read<Options>("waits") catch e { return cli.report(e) }
-  :visits(folder) = options.command
+  :visits(folder) | :stretches(folder) = options.command
   day_logs = read_logs(folder.path()) catch e {
     return match e {
       logs.Problem(problem) => complain(2, problem.describe())
@@ -42,7 +44,11 @@ fn main() -> u8 {
   }
 
   days = day_logs.map(log => day.rebuild(log, options.office_language))
-  table = tables.visits(days, options.office_language)
+  table = match options.command {
+    :visits(_) => tables.visits(days, options.office_language)
+    :stretches(_) => tables.stretches(days, options.office_language)
+  }
+
   io.with_stdout(add => add(table.aligned())) catch e {
     return complain(3, "the output is incomplete: {e}")
   }

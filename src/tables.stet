@@ -2,6 +2,7 @@
 import unicode { Align }
 import ./day { Day }
 import ./timeline { clock }
+import ./waiting
 
 pub data Table { columns: List<(Text, Align)>, rows: List<List<Text>> }
 
@@ -40,6 +41,41 @@ pub fn visits(days: [Day], office_language: Str) -> Table {
     ("Ended", :left),
     ("Outcome", :left),
     ("Waited", :right),
+  ]
+
+  Table { columns, rows }
+}
+
+pub fn stretches(days: [Day], office_language: Str) -> Table {
+  var rows = List<List<Text>>()
+  for day in days {
+    for id, visit in day.visits {
+      for stretch in waiting.stretches(day, id) {
+        rows.push([
+          "{day.date}",
+          visit.name(),
+          "{visit.language else office_language}",
+          stretch.wait.service,
+          clock(stretch.start),
+          clock(stretch.end),
+          "{stretch.minutes()}",
+          if stretch.wait.desk is some(desk) { "desk {desk}" } else { "queue" },
+          stretch.wait.missing.name,
+        ])
+      }
+    }
+  }
+
+  columns: List<(Text, Align)> = [
+    ("Date", :left),
+    ("Visit", :left),
+    ("Language", :left),
+    ("Service", :left),
+    ("From", :left),
+    ("To", :left),
+    ("Minutes", :right),
+    ("Where", :left),
+    ("Missing", :left),
   ]
 
   Table { columns, rows }
