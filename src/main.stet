@@ -14,8 +14,9 @@ data Options {
 }
 
 type Command =
-  | visits(logs: cli.File)     // list every visit
-  | stretches(logs: cli.File)  // list every stretch of waiting, with what was missing
+  | visits(logs: cli.File)  // list every visit
+  // list every stretch of waiting, with what was missing and who overtook
+  | stretches(logs: cli.File)
 
 Options is cli.Cli {
   office_language as "--office-language NAME", command as "COMMAND"

@@ -26,18 +26,38 @@ fn expect_output(arguments: Str, lines: Str) {
 
 test "visits" with scenarios {
   lines = """
-    Date        Visit  Language    Services       Arrived  Ended  Outcome   Waited
-    2027-01-04  H1     Spanish     housing        09:00    09:19  finished       3
-    2027-01-04  H2/H4  Somali      housing, food  09:02    10:22  finished      53
-    2027-01-04  F1     English     food           09:04    09:13  finished       1
-    2027-01-04  H3     English     housing        09:06    09:34  finished      17
-    2027-01-04  F2     Spanish     food           09:10    09:31  finished      10
-    2027-01-04  F3     English     food           09:16    09:40  finished      16
-    2027-01-04  H5     English     housing        09:28    09:48  finished       7
-    2027-01-04  F4     Vietnamese  food           09:33    10:15  left          42
-    2027-01-04  F5     English     food           09:41    09:52  finished       1
+    Date        Visit  Language    Services       Arrived  Ended  Outcome   Waited  Overtakers
+    2027-01-04  H1     Spanish     housing        09:00    09:19  finished       3           0
+    2027-01-04  H2/H4  Somali      housing, food  09:02    10:22  finished      53           2
+    2027-01-04  F1     English     food           09:04    09:13  finished       1           0
+    2027-01-04  H3     English     housing        09:06    09:34  finished      17           0
+    2027-01-04  F2     Spanish     food           09:10    09:31  finished      10           0
+    2027-01-04  F3     English     food           09:16    09:40  finished      16           0
+    2027-01-04  H5     English     housing        09:28    09:48  finished       7           0
+    2027-01-04  F4     Vietnamese  food           09:33    10:15  left          42           1
+    2027-01-04  F5     English     food           09:41    09:52  finished       1           0
     """
   expect_output("visits logs", lines)
+}
+
+test "stretches" with scenarios {
+  with_example(() => {
+    lines = run_command("stretches logs").stdout.lines().map(line => "{line}")
+    expect lines.filter(line => line.contains("Visit") or line.contains("Somali")) == [
+      "Date        Visit  Language    Service  From   To     Minutes  Where   Missing      Overtaken by",
+      "2027-01-04  H2/H4  Somali      housing  09:02  09:19       17  queue   both",
+      "2027-01-04  H2/H4  Somali      housing  09:19  09:20        1  queue   interpreter",
+      "2027-01-04  H2/H4  Somali      housing  09:20  09:22        2  desk 1  interpreter",
+      "2027-01-04  H2/H4  Somali      housing  09:22  09:23        1  queue   interpreter",
+      "2027-01-04  H2/H4  Somali      housing  09:23  09:34       11  queue   both         H3 at 09:23",
+      "2027-01-04  H2/H4  Somali      housing  09:34  09:35        1  queue   interpreter",
+      "2027-01-04  H2/H4  Somali      housing  09:35  09:45       10  queue   both         H5 at 09:35",
+      "2027-01-04  H2/H4  Somali      housing  09:45  09:48        3  queue   clerk",
+      "2027-01-04  H2/H4  Somali      housing  09:48  09:50        2  queue   neither",
+      "2027-01-04  H2/H4  Somali      housing  09:50  09:51        1  desk 1  neither",
+      "2027-01-04  H2/H4  Somali      food     10:06  10:10        4  queue   neither",
+    ]
+  })
 }
 
 test "a row that doesn't fit gives a warning and exit code 1, with the table" with scenarios {

@@ -1,6 +1,7 @@
 // The table that each command prints.
 import unicode { Align }
 import ./day { Day }
+import ./overtaking
 import ./timeline { clock }
 import ./waiting
 
@@ -17,7 +18,8 @@ pub fn Table.aligned(self) -> Text {
 pub fn visits(days: [Day], office_language: Str) -> Table {
   var rows = List<List<Text>>()
   for day in days {
-    for visit in day.visits {
+    starts = overtaking.starts(day.visits)
+    for id, visit in day.visits {
       :gone(outcome) = visit.place() else panic("every visit has ended by the end of its day")
       rows.push([
         "{day.date}",
@@ -28,6 +30,7 @@ pub fn visits(days: [Day], office_language: Str) -> Table {
         clock(visit.steps.last_changed()),
         outcome.text,
         "{visit.minutes_waited()}",
+        "{overtaking.count_overtakers(visit, waiting.stretches(day, id), starts)}",
       ])
     }
   }
@@ -41,6 +44,7 @@ pub fn visits(days: [Day], office_language: Str) -> Table {
     ("Ended", :left),
     ("Outcome", :left),
     ("Waited", :right),
+    ("Overtakers", :right),
   ]
 
   Table { columns, rows }
@@ -49,8 +53,10 @@ pub fn visits(days: [Day], office_language: Str) -> Table {
 pub fn stretches(days: [Day], office_language: Str) -> Table {
   var rows = List<List<Text>>()
   for day in days {
+    starts = overtaking.starts(day.visits)
     for id, visit in day.visits {
       for stretch in waiting.stretches(day, id) {
+        overtakers = overtaking.overtakers(visit, stretch, starts)
         rows.push([
           "{day.date}",
           visit.name(),
@@ -61,6 +67,9 @@ pub fn stretches(days: [Day], office_language: Str) -> Table {
           "{stretch.minutes()}",
           if stretch.wait.desk is some(desk) { "desk {desk}" } else { "queue" },
           stretch.wait.missing.name,
+          overtakers
+            .map(start => "{day.visits[start.visitor].name()} at {clock(start.at)}")
+            .join(", "),
         ])
       }
     }
@@ -76,6 +85,7 @@ pub fn stretches(days: [Day], office_language: Str) -> Table {
     ("Minutes", :right),
     ("Where", :left),
     ("Missing", :left),
+    ("Overtaken by", :left),
   ]
 
   Table { columns, rows }
