@@ -14,7 +14,8 @@ data Options {
 }
 
 type Command =
-  | visits(logs: cli.File)  // list every visit
+  | early_calls(logs: cli.File)  // list calls made before an interpreter was available
+  | visits(logs: cli.File)       // list every visit
   // list every stretch of waiting, with what was missing and who overtook
   | stretches(logs: cli.File)
 
@@ -36,7 +37,7 @@ fn complain(exit_code: u8, message: Str) -> u8 {
 
 fn main() -> u8 {
   options = cli.read<Options>("waits") catch e { return cli.report(e) }
-  :visits(folder) | :stretches(folder) = options.command
+  :early_calls(folder) | :visits(folder) | :stretches(folder) = options.command
   day_logs = read_logs(folder.path()) catch e {
     return match e {
       logs.Problem(problem) => complain(2, problem.describe())
@@ -46,6 +47,7 @@ fn main() -> u8 {
 
   days = day_logs.map(log => day.rebuild(log, options.office_language))
   table = match options.command {
+    :early_calls(_) => tables.calls(days)
     :visits(_) => tables.visits(days, options.office_language)
     :stretches(_) => tables.stretches(days, options.office_language)
   }

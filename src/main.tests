@@ -24,6 +24,15 @@ fn expect_output(arguments: Str, lines: Str) {
   })
 }
 
+test "early-calls" with scenarios {
+  lines = """
+    Date        Called  Visit  Language  Service  Desk  Available  Then
+    2027-01-04  09:14   F2     Spanish   food     2     09:19      served with an interpreter at 09:20
+    2027-01-04  09:20   H2/H4  Somali    housing  1     09:45      sent back to the queue at 09:22
+    """
+  expect_output("early-calls logs", lines)
+}
+
 test "visits" with scenarios {
   lines = """
     Date        Visit  Language    Services       Arrived  Ended  Outcome   Waited  Overtakers

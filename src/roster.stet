@@ -54,6 +54,18 @@ pub fn Roster.is_with(self, visitor: VisitId, skill: Str, minute: Minute) -> Boo
   })
 }
 
+// Says whether anyone with this skill was given this visitor from one minute through another, even
+// for less than a minute.
+pub fn Roster.joined(self, visitor: VisitId, skill: Str, first: Int, last: Int) -> Bool {
+  @workers.any((_, duties) => {
+    duties.changes.any(change => {
+      first <= change.at <= last
+        and change.value.visitor == visitor
+        and change.value.skills.allow(skill)
+    })
+  })
+}
+
 test "a worker is free while on duty with no visitor, and only for their own skills" {
   var roster = Roster.new()
   roster.set_skills(10, "Amal", :listed(["Somali", "Arabic"]))

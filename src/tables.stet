@@ -1,6 +1,7 @@
 // The table that each command prints.
 import unicode { Align }
 import ./day { Day }
+import ./early_calls
 import ./overtaking
 import ./timeline { clock }
 import ./waiting
@@ -86,6 +87,38 @@ pub fn stretches(days: [Day], office_language: Str) -> Table {
     ("Where", :left),
     ("Missing", :left),
     ("Overtaken by", :left),
+  ]
+
+  Table { columns, rows }
+}
+
+pub fn calls(days: [Day]) -> Table {
+  var rows = List<List<Text>>()
+  for day in days {
+    for call in early_calls.all_of(day) {
+      visit = day.visits[call.visitor]
+      rows.push([
+        "{day.date}",
+        clock(call.at),
+        visit.name(),
+        visit.language else panic("only a visitor with a language is called early"),
+        call.service,
+        call.desk,
+        call.available.map(minute => clock(minute)) else "never",
+        "{call.sequel} at {clock(call.sequel_at)}",
+      ])
+    }
+  }
+
+  columns: List<(Text, Align)> = [
+    ("Date", :left),
+    ("Called", :left),
+    ("Visit", :left),
+    ("Language", :left),
+    ("Service", :left),
+    ("Desk", :left),
+    ("Available", :left),
+    ("Then", :left),
   ]
 
   Table { columns, rows }

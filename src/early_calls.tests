@@ -1,0 +1,61 @@
+import ./stories { day_of }
+import ./timeline { clock }
+
+const opening = """
+  09:00 opened 1
+  09:00 opened 2
+  09:00 issued A1 service=housing language=Somali
+  09:00 issued A2 service=housing language=Somali
+  09:00 issued A3 service=housing
+  """
+
+fn calls_in(story: Str) -> List<Text> {
+  all_of(day_of("{opening}\n{story}")).map(call => {
+    available = call.available.map(minute => clock(minute)) else "never"
+    "{clock(call.at)} {available}: {call.sequel} at {clock(call.sequel_at)}"
+  })
+}
+
+test "a call isn't early if an interpreter is free, is assigned or isn't needed" {
+  expect calls_in("09:05 called A3 desk=1").is_empty()
+  expect calls_in("09:05 on Amal language=Somali\n09:05 called A1 desk=1").is_empty()
+  expect calls_in("09:04 assigned Phone ticket=A1\n09:05 called A1 desk=1").is_empty()
+  expect calls_in("09:05 assigned Phone ticket=A1\n09:05 called A1 desk=1\n09:05 released Phone")
+    .is_empty()
+}
+
+test "a call is early if the interpreter is with someone else, and a repeat isn't listed again" {
+  story = """
+    09:00 on Amal language=Somali
+    09:01 assigned Amal ticket=A2
+    09:05 called A1 desk=1
+    09:06 called A1 desk=1
+    09:10 assigned Amal ticket=A1
+    09:11 started 1 ticket=A1
+    """
+  expect calls_in(story) == ["09:05 09:10: served with an interpreter at 09:11"]
+}
+
+test "each early call says what came of it, even one that lasted under a minute" {
+  story = """
+    09:05 called A2 desk=1
+    09:05 returned 1 ticket=A2
+    09:06 called A1 desk=1
+    09:07 called A1 desk=2
+    09:08 no_show 2 ticket=A1
+    09:09 started 1 ticket=A2
+    09:15 finished 1 ticket=A2
+    """
+  expect calls_in(story) == [
+    "09:05 never: sent back to the queue at 09:05",
+    "09:06 never: called to another desk at 09:07",
+    "09:07 never: no show at 09:08",
+    "09:09 never: served without an interpreter at 09:09",
+  ]
+}
+
+test "an interpreter who joins partway counts, and one who comes at the end doesn't" {
+  (joins, word) = each(("09:14", "with"), ("09:15", "without"))
+  story = "09:05 started 1 ticket=A1\n09:15 finished 1 ticket=A1\n{joins} assigned Phone ticket=A1"
+  expect calls_in(story) == ["09:05 {joins}: served {word} an interpreter at 09:05"]
+}
