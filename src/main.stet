@@ -14,6 +14,7 @@ data Options {
 }
 
 type Command =
+  | languages(logs: cli.File)    // sum up the waits of each language group
   | early_calls(logs: cli.File)  // list calls made before an interpreter was available
   | visits(logs: cli.File)       // list every visit
   // list every stretch of waiting, with what was missing and who overtook
@@ -37,7 +38,7 @@ fn complain(exit_code: u8, message: Str) -> u8 {
 
 fn main() -> u8 {
   options = cli.read<Options>("waits") catch e { return cli.report(e) }
-  :early_calls(folder) | :visits(folder) | :stretches(folder) = options.command
+  :languages(folder) | :early_calls(folder) | :visits(folder) | :stretches(folder) = options.command
   day_logs = read_logs(folder.path()) catch e {
     return match e {
       logs.Problem(problem) => complain(2, problem.describe())
@@ -47,6 +48,7 @@ fn main() -> u8 {
 
   days = day_logs.map(log => day.rebuild(log, options.office_language))
   table = match options.command {
+    :languages(_) => tables.summary(days, options.office_language)
     :early_calls(_) => tables.calls(days)
     :visits(_) => tables.visits(days, options.office_language)
     :stretches(_) => tables.stretches(days, options.office_language)

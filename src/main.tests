@@ -24,6 +24,25 @@ fn expect_output(arguments: Str, lines: Str) {
   })
 }
 
+test "languages" with scenarios {
+  lines = """
+    Language    Visits  Mean  Median  Longest  Extra  Compared  Clerk  Interpreter  Both  Neither  Overtaken  Early calls  Unfinished
+    English          5   8.4     7.0       17    0.0         5     36            0     0        6          0            0           0
+    Somali           1  53.0    53.0       53   35.0         1      3            5    38        7          1            1           0
+    Vietnamese       1  42.0    42.0       42   36.0         1      0           20    22        0          1            0           1
+    Spanish          2   6.5     6.5       10   -2.5         2      2            6     3        2          0            1           0
+    """
+  expect_output("languages logs", lines)
+}
+
+test "the office's language can be another" with scenarios {
+  with_example(() => {
+    output = run_command("languages logs --office-language spanish").stdout
+    expect output.lines().map(line => "{line.cut(' ').0}")
+      == ["Language", "spanish", "Somali", "Vietnamese", "English"]
+  })
+}
+
 test "early-calls" with scenarios {
   lines = """
     Date        Called  Visit  Language  Service  Desk  Available  Then

@@ -2,9 +2,10 @@
 import unicode { Align }
 import ./day { Day }
 import ./early_calls
+import ./languages
 import ./overtaking
 import ./timeline { clock }
-import ./waiting
+import ./waiting { Missing }
 
 pub data Table { columns: List<(Text, Align)>, rows: List<List<Text>> }
 
@@ -14,6 +15,50 @@ pub fn Table.aligned(self) -> Text {
   var rows: List<List<Text>> = [@headings()]
   rows.extend(@rows)
   unicode.format_table(rows, @columns.map(((_, alignment)) => alignment))
+}
+
+// Rounding comes first, so that a tiny negative number doesn't print as -0.0.
+fn tenths(minutes: F64) -> Text {
+  rounded = (minutes * 10.0).round()
+  if rounded == 0.0 { "0.0" } else { (rounded / 10.0).to_fixed(1) }
+}
+
+pub fn summary(days: [Day], office_language: Str) -> Table {
+  var rows = List<List<Text>>()
+  for group in languages.groups(days) {
+    var row: List<Text> = [
+      "{group.language else office_language}",
+      "{group.waits.size}",
+      tenths(group.mean()),
+      tenths(group.median()),
+      "{group.longest()}",
+      group.mean_extra().map(extra => tenths(extra)) else "",
+      "{group.extras.size}",
+    ]
+
+    for missing in Missing.all { row.push("{group.labeled.get(missing) else 0}") }
+    row.append(["{group.overtaken}", "{group.early_calls}", "{group.unfinished}"])
+    rows.push(row)
+  }
+
+  columns: List<(Text, Align)> = [
+    ("Language", :left),
+    ("Visits", :right),
+    ("Mean", :right),
+    ("Median", :right),
+    ("Longest", :right),
+    ("Extra", :right),
+    ("Compared", :right),
+    ("Clerk", :right),
+    ("Interpreter", :right),
+    ("Both", :right),
+    ("Neither", :right),
+    ("Overtaken", :right),
+    ("Early calls", :right),
+    ("Unfinished", :right),
+  ]
+
+  Table { columns, rows }
 }
 
 pub fn visits(days: [Day], office_language: Str) -> Table {

@@ -98,6 +98,22 @@ pub fn Visit.minutes_waited(self) -> Int {
   minutes
 }
 
+// Returns the minutes waited for each service that the visitor got, or was waiting for at the end.
+// Time in a wrong queue counts toward the service that they turned out to need.
+pub fn Visit.waits_by_service(self) -> Map<Text, Int> {
+  changes = @steps.changes
+  var waits = Map<Text, Int>(), minutes = 0
+  for i in 1..changes.size {
+    if changes[i - 1].value.place.is_waiting() { minutes += changes[i].at - changes[i - 1].at }
+    if changes[i].value.place is :served(_) or i == changes.size - 1 {
+      waits.get_or_insert(changes[i].value.service, 0) += minutes
+      minutes = 0
+    }
+  }
+
+  waits
+}
+
 // Lists the services that the visitor queued for, in order and once each.
 pub fn Visit.services(self) -> List<Text> {
   var services = List<Text>()
