@@ -10,6 +10,7 @@ import ./tables
 // folder with tickets.csv, desks.csv and interpreters.csv. Waits are in minutes.
 data Options {
   office_language: Text = "English",  // the language that needs no interpreter
+  csv: Bool,                          // print CSV for a spreadsheet
   command: Command,
 }
 
@@ -54,7 +55,9 @@ fn main() -> u8 {
     :stretches(_) => tables.stretches(days, options.office_language)
   }
 
-  io.with_stdout(add => add(table.aligned())) catch e {
+  io.with_stdout(
+    add => add(if options.csv { table.spreadsheet() } else { table.aligned() })
+  ) catch e {
     return complain(3, "the output is incomplete: {e}")
   }
 

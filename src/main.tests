@@ -88,6 +88,24 @@ test "stretches" with scenarios {
   })
 }
 
+test "--csv prints the same table for a spreadsheet" with scenarios {
+  lines = [
+    "\u{feff}Date,Called,Visit,Language,Service,Desk,Available,Then\r",
+    "2027-01-04,09:14,F2,Spanish,food,2,09:19,served with an interpreter at 09:20\r",
+    "2027-01-04,09:20,H2/H4,Somali,housing,1,09:45,sent back to the queue at 09:22\r",
+  ]
+
+  expect_output("early-calls logs --csv", lines.join("\n"))
+}
+
+test "a name in a log can't run as a formula or control the terminal" with scenarios {
+  with_example(() => {
+    write_file("logs/tickets.csv", ticket_log.replace("Vietnamese", "=1+1\u{1b}[2J"))
+    expect run_command("languages logs --csv").stdout.contains("'=1+1")
+    expect not run_command("languages logs {each("", "--csv")}").stdout.contains("\u{1b}")
+  })
+}
+
 test "a row that doesn't fit gives a warning and exit code 1, with the table" with scenarios {
   with_example(() => {
     table = run_command("visits logs").stdout

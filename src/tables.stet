@@ -1,4 +1,6 @@
 // The table that each command prints.
+import csv
+import printf
 import unicode { Align }
 import ./day { Day }
 import ./early_calls
@@ -7,14 +9,32 @@ import ./overtaking
 import ./timeline { clock }
 import ./waiting { Missing }
 
-pub data Table { columns: List<(Text, Align)>, rows: List<List<Text>> }
+// In a spreadsheet, a column of words keeps a visit such as 12/31 from turning into a date.
+pub table Kind | alignment: Align | format: csv.ColumnFormat {
+  words        | :left            | :words
+  time         | :left            | :general
+  number       | :right           | :general
+}
+
+pub data Table { columns: List<(Text, Kind)>, rows: List<List<Text>> }
 
 fn Table.headings(self) -> List<Text> { @columns.map(((heading, _)) => copy heading) }
 
 pub fn Table.aligned(self) -> Text {
   var rows: List<List<Text>> = [@headings()]
   rows.extend(@rows)
-  unicode.format_table(rows, @columns.map(((_, alignment)) => alignment))
+  unicode.format_table(rows, @columns.map(((_, kind)) => kind.alignment))
+}
+
+// Excel needs the byte-order mark to show letters outside ASCII.
+pub fn Table.spreadsheet(self) -> Text {
+  var writer = csv.Writer.for_people(',', @columns.map(((_, kind)) => kind.format))
+  writer.write_row(@headings())
+  for row in @rows {
+    writer.write_row(row.map(cell => printf.replace_control_chars(cell)))
+  }
+
+  "\u{feff}{writer.take_text()}"
 }
 
 // Rounding comes first, so that a tiny negative number doesn't print as -0.0.
@@ -41,21 +61,21 @@ pub fn summary(days: [Day], office_language: Str) -> Table {
     rows.push(row)
   }
 
-  columns: List<(Text, Align)> = [
-    ("Language", :left),
-    ("Visits", :right),
-    ("Mean", :right),
-    ("Median", :right),
-    ("Longest", :right),
-    ("Extra", :right),
-    ("Compared", :right),
-    ("Clerk", :right),
-    ("Interpreter", :right),
-    ("Both", :right),
-    ("Neither", :right),
-    ("Overtaken", :right),
-    ("Early calls", :right),
-    ("Unfinished", :right),
+  columns: List<(Text, Kind)> = [
+    ("Language", :words),
+    ("Visits", :number),
+    ("Mean", :number),
+    ("Median", :number),
+    ("Longest", :number),
+    ("Extra", :number),
+    ("Compared", :number),
+    ("Clerk", :number),
+    ("Interpreter", :number),
+    ("Both", :number),
+    ("Neither", :number),
+    ("Overtaken", :number),
+    ("Early calls", :number),
+    ("Unfinished", :number),
   ]
 
   Table { columns, rows }
@@ -81,16 +101,16 @@ pub fn visits(days: [Day], office_language: Str) -> Table {
     }
   }
 
-  columns: List<(Text, Align)> = [
-    ("Date", :left),
-    ("Visit", :left),
-    ("Language", :left),
-    ("Services", :left),
-    ("Arrived", :left),
-    ("Ended", :left),
-    ("Outcome", :left),
-    ("Waited", :right),
-    ("Overtakers", :right),
+  columns: List<(Text, Kind)> = [
+    ("Date", :time),
+    ("Visit", :words),
+    ("Language", :words),
+    ("Services", :words),
+    ("Arrived", :time),
+    ("Ended", :time),
+    ("Outcome", :words),
+    ("Waited", :number),
+    ("Overtakers", :number),
   ]
 
   Table { columns, rows }
@@ -121,17 +141,17 @@ pub fn stretches(days: [Day], office_language: Str) -> Table {
     }
   }
 
-  columns: List<(Text, Align)> = [
-    ("Date", :left),
-    ("Visit", :left),
-    ("Language", :left),
-    ("Service", :left),
-    ("From", :left),
-    ("To", :left),
-    ("Minutes", :right),
-    ("Where", :left),
-    ("Missing", :left),
-    ("Overtaken by", :left),
+  columns: List<(Text, Kind)> = [
+    ("Date", :time),
+    ("Visit", :words),
+    ("Language", :words),
+    ("Service", :words),
+    ("From", :time),
+    ("To", :time),
+    ("Minutes", :number),
+    ("Where", :words),
+    ("Missing", :words),
+    ("Overtaken by", :words),
   ]
 
   Table { columns, rows }
@@ -155,15 +175,15 @@ pub fn calls(days: [Day]) -> Table {
     }
   }
 
-  columns: List<(Text, Align)> = [
-    ("Date", :left),
-    ("Called", :left),
-    ("Visit", :left),
-    ("Language", :left),
-    ("Service", :left),
-    ("Desk", :left),
-    ("Available", :left),
-    ("Then", :left),
+  columns: List<(Text, Kind)> = [
+    ("Date", :time),
+    ("Called", :time),
+    ("Visit", :words),
+    ("Language", :words),
+    ("Service", :words),
+    ("Desk", :words),
+    ("Available", :time),
+    ("Then", :words),
   ]
 
   Table { columns, rows }
