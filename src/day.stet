@@ -19,7 +19,10 @@ pub data Day {
 pub fn rebuild(log: DayLog, office_language: Str) -> Day {
   var office = Office.new(office_language)
   for minute in 0..minutes_per_day {
-    ordering.apply_minute(edit office, rows_at(log.tickets, minute), rows_at(log.desks, minute))
+    tickets = log.tickets[count_before(log.tickets, minute)..count_before(log.tickets, minute + 1)]
+    desks_end = count_before(log.desks, minute + 1)
+    desks = log.desks[count_before(log.desks, minute)..desks_end]
+    ordering.apply_minute(edit office, tickets, desks, log.desks[desks_end..])
   }
 
   office.close(last_minute(log))
@@ -28,10 +31,8 @@ pub fn rebuild(log: DayLog, office_language: Str) -> Day {
   Day { date: log.date, visits: office.visits, desks: office.desks, interpreters: roster, warnings }
 }
 
-fn rows_at<Event>(rows: [Row<Event>], minute: Minute) -> [Row<Event>] {
-  start = rows.partition_point(row => row.minute() < minute)
-  end = rows.partition_point(row => row.minute() <= minute)
-  rows[start..end]
+fn count_before<Event>(rows: [Row<Event>], minute: Int) -> Int {
+  rows.partition_point(row => row.minute() < minute)
 }
 
 fn last_minute(log: DayLog) -> Minute {

@@ -126,3 +126,17 @@ test "calls and desk rows of one minute interleave, whichever desk logged first"
     """
   expect outline(story) == ["A1 09:00 2", "A2 09:00 10", "A3 09:00 10"]
 }
+
+test "a visitor can be sent back and called again to the same desk within a minute" {
+  story = """
+    09:00 issued A1 service=housing
+    09:02 called A1 desk=2
+    09:02 returned 2 ticket=A1
+    09:02 called A1 desk=2
+    {each("09:02", "09:04")} no_show 2 ticket=A1
+    """
+  day = day_of("08:00 opened 2\n{story}")
+  expect day.warnings.is_empty()
+  expect day.visits[0].steps.changes.map(change => change.value.place)
+    == [:queued, :called("2"), :queued, :called("2"), :gone(:no_show)]
+}

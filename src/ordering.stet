@@ -6,11 +6,16 @@ import ./logs { DeskEvent, Row, TicketEvent }
 import ./office { Office }
 import ./timeline { Minute }
 
-// Applies the rows of one minute.
-pub fn apply_minute(edit office: Office, tickets: [Row<TicketEvent>], desks: [Row<DeskEvent>]) {
+// Applies the rows of one minute. `later` is the rest of the day's desk log.
+pub fn apply_minute(
+  edit office: Office,
+  tickets: [Row<TicketEvent>],
+  desks: [Row<DeskEvent>],
+  later: [Row<DeskEvent>],
+) {
   var tickets_done = 0, pending = copy desks
   while tickets_done < tickets.size or not pending.is_empty() {
-    if next_desk_row(office, tickets.get(tickets_done), pending) is some(position) {
+    if next_desk_row(office, tickets.get(tickets_done), pending, later) is some(position) {
       office.apply_desk_row(pending.remove(position))
     } else {
       office.apply_ticket_row(tickets[tickets_done])
@@ -24,6 +29,7 @@ fn next_desk_row(
   office: Office,
   ticket_row: read Row<TicketEvent>?,
   pending: [Row<DeskEvent>],
+  later: [Row<DeskEvent>],
 ) -> Int? {
   var seen = Set<Text>(), fitting: Int? = none
   for position, row in pending {
@@ -35,7 +41,7 @@ fn next_desk_row(
 
   // Where nothing fits, a row is missing or wrong, and the office will warn of it.
   row = ticket_row else return (fitting else 0)
-  if ticket_row_fits(office, row) { none } else { fitting }
+  if ticket_row_fits(office, row, pending, later) { none } else { fitting }
 }
 
 fn desk_row_fits(office: Office, row: Row<DeskEvent>) -> Bool {
@@ -46,7 +52,12 @@ fn desk_row_fits(office: Office, row: Row<DeskEvent>) -> Bool {
   }
 }
 
-fn ticket_row_fits(office: Office, row: Row<TicketEvent>) -> Bool {
+fn ticket_row_fits(
+  office: Office,
+  row: Row<TicketEvent>,
+  pending: [Row<DeskEvent>],
+  later: [Row<DeskEvent>],
+) -> Bool {
   at = row.minute()
   match row.event {
     :issued(_, _) | :left => desk_of(office, row.subject, at) is none
@@ -54,12 +65,28 @@ fn ticket_row_fits(office: Office, row: Row<TicketEvent>) -> Bool {
     :called(desk) => {
       id = office.holder(row.subject, at) else return false
       match office.visits[id].place() {
-        :called(called_to) => called_to == desk
+        :called(called_to) =>
+          called_to == desk and not comes_back(row.subject, desk, pending, later)
         :served(_) => false
         :queued | :gone(_) => office.desks.duty(desk).visitor is none
       }
     }
   }
+}
+
+// Says whether a desk lets its visitor go in this minute, and yet has them again in its next row. A
+// call to that desk is then a new one, and not a repeat of the call that brought them.
+fn comes_back(ticket: Str, desk: Str, pending: [Row<DeskEvent>], later: [Row<DeskEvent>]) -> Bool {
+  parting = pending.find_where(
+    row => row.subject == desk and row.event is not :handled(_, :started)
+  ) else return false
+  next = pending[parting + 1..].first_where(row => is_handling(row, desk))
+    else later.first_where(row => is_handling(row, desk))
+  next is some(row) and row.event is :handled(handled, _) and handled == ticket
+}
+
+fn is_handling(row: Row<DeskEvent>, desk: Str) -> Bool {
+  row.subject == desk and row.event is :handled(_, _)
 }
 
 fn desk_of(office: Office, ticket: Str, at: Minute) -> Text? {
