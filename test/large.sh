@@ -1,0 +1,51 @@
+#!/bin/sh
+# Runs each command on a year of a busy office: 240 days of 960 visits, at 20 desks.
+set -eu
+
+# Every 10 minutes, 20 visitors arrive. Four speak Somali, and are called half an hour later than
+# the rest. Only three of those four get an interpreter.
+mkdir logs
+awk '
+function at(m) { return sprintf("%s %02d:%02d", date, m / 60, m % 60) }
+BEGIN {
+  T = "logs/tickets.csv"; D = "logs/desks.csv"; I = "logs/interpreters.csv"
+  print "time,event,ticket,service,language,desk,replaces" > T
+  print "time,event,desk,ticket,service" > D
+  print "time,event,interpreter,ticket,language" > I
+  for (day = 0; day < 240; day++) {
+    date = sprintf("2026-%02d-%02d", 1 + day / 20, 1 + day % 20)
+    for (desk = 0; desk < 20; desk++) {
+      service = "service" desk % 4
+      print at(480) ",opened," desk ",," service > D
+      if (desk < 3) print at(480) ",on,I" desk ",,Somali" > I
+      for (m = 480; m < 960; m += 10) {
+        ticket = desk "-" m
+        call = m + (desk < 4 ? 50 : 20)
+        print at(m) ",issued," ticket "," service "," (desk < 4 ? "Somali" : "") ",," > T
+        print at(call) ",called," ticket ",,," desk "," > T
+        print at(call + 1) ",started," desk "," ticket "," > D
+        print at(call + 10) ",finished," desk "," ticket "," > D
+        if (desk < 3) print at(call) ",assigned,I" desk "," ticket "," > I
+        if (desk < 3) print at(call + 10) ",released,I" desk ",," > I
+      }
+    }
+  }
+}'
+
+expect_equal() {
+  [ "$1" = "$2" ] || { echo "expected '$2', but got '$1'"; exit 1; }
+}
+
+"$PROGRAM" languages logs > out
+expect_equal "$(awk '$1 == "English" { print $2, $3, $6, $12, $13 }' out)" "184320 21.0 0.0 0 0"
+expect_equal "$(awk '$1 == "Somali" { print $2, $3, $6, $12, $13 }' out)" "46080 51.0 30.0 45120 11520"
+
+"$PROGRAM" early-calls logs > out
+expect_equal "$(grep -c 'served without an interpreter' out)" 11520
+
+"$PROGRAM" visits logs > out
+expect_equal "$(grep -c finished out)" 230400
+
+"$PROGRAM" stretches logs --csv > out
+expect_equal "$(tr -d '"' < out | awk -F, 'NR > 1 { sum += $7 } END { print sum }')" \
+  $((184320 * 21 + 46080 * 51))
