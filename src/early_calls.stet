@@ -2,10 +2,35 @@
 import ./day { Day }
 import ./timeline { Minute, minutes_per_day }
 import ./visit { VisitId }
-import ./waiting { has_interpreter }
+import ./waiting { has_interpreter, lacks_interpreter }
+
+spec fn is_early(day: Day, id: VisitId, position: Int) -> Bool {
+  changes = day.visits[id].steps.changes
+  0 <= position < changes.size
+    and changes[position].value.place is :called(_)
+    and lacks_interpreter(day, id, changes[position].at)
+    and not is_given_interpreter(day, id, changes[position].at)
+}
+
+spec fn is_given_interpreter(day: Day, id: VisitId, minute: Minute) -> Bool {
+  language = day.visits[id].language else return false
+  any _, duties in day.interpreters.workers {
+    any change in duties.changes {
+      change.at == minute
+        and change.value.visitor == id
+        and not (change.value.skills is :listed(skills) and not skills.has(language))
+    }
+  }
+}
 
 // Returns the early calls, as positions in the visit's steps.
 pub fn find(day: Day, id: VisitId) -> List<Int> {
+  require id < day.visits.size
+  claim every position in result { is_early(day, id, position) }
+  claim every position in 0..day.visits[id].steps.changes.size {
+    if is_early(day, id, position) { result.has(position) }
+  }
+
   language = day.visits[id].language else return []
   var positions = List<Int>()
   for position, change in day.visits[id].steps.changes {

@@ -13,6 +13,11 @@ pub type Office {
   holders: Map<Text, Timeline<VisitId>> = Map(),  // A ticket's number can be used again.
   language_key: Text,
 }
+  // No row removes a visit, or changes when it arrived.
+  claim every method except [change] {
+    @visits.size >= old @visits.size
+      and every id in 0..old @visits.size { @visits[id].arrived == (old @visits)[id].arrived }
+  }
 
 pub fn Office.new(language: Str) -> Office { Office { language_key: unicode.name_key(language) } }
 
@@ -33,6 +38,12 @@ pub fn unknown_ticket(ticket: Str) -> Text {
 }
 
 pub fn Office.apply_ticket_row(edit self, row: Row<TicketEvent>) {
+  // A reissue makes no new visit, and the new ticket belongs to the visit that had the old one.
+  claim if row.event is :reissued(replaces, _, _)
+      and (old self).holder(replaces, row.minute()) is some(id) {
+    @visits.size == old @visits.size and @holder(row.subject, row.minute()) == id
+  }
+
   cause = Cause { source: :tickets, line: row.line, at: row.minute() }
   ticket = row.subject
   match row.event {

@@ -1,5 +1,6 @@
 // Labels each waiting minute with what was missing, and groups the minutes into stretches.
 import ./day { Day }
+import ./roster { Roster }
 import ./timeline { Minute, minutes_per_day }
 import ./visit { VisitId }
 
@@ -12,8 +13,35 @@ table label(has_clerk: Bool, has_interpreter: Bool) -> Missing {
   false | false => :both
 }
 
+// The next three state the rules for the claims, and share no code with what they check beyond
+// looking up a minute in a timeline.
+spec fn is_free(roster: Roster, skill: Text, minute: Minute) -> Bool {
+  any _, duties in roster.workers {
+    duties.at(minute) is some(duty)
+      and duty.visitor is none
+      and (duty.skills is :everything or (duty.skills is :listed(skills) and skills.has(skill)))
+  }
+}
+
+spec fn is_assigned(roster: Roster, id: VisitId, skill: Text, minute: Minute) -> Bool {
+  any _, duties in roster.workers {
+    duties.at(minute) is some(duty)
+      and duty.visitor == id
+      and not (duty.skills is :listed(skills) and not skills.has(skill))
+  }
+}
+
+pub spec fn lacks_interpreter(day: Day, id: VisitId, minute: Minute) -> Bool {
+  day.visits[id].language is some(language)
+    and not is_free(day.interpreters, language, minute)
+    and not is_assigned(day.interpreters, id, language, minute)
+}
+
 // Says whether the visitor had the interpreter that they needed, or could have had one.
 pub fn has_interpreter(day: Day, id: VisitId, minute: Minute) -> Bool {
+  require id < day.visits.size
+  claim result == not lacks_interpreter(day, id, minute)
+
   language = day.visits[id].language else return true
   day.interpreters.has_free(language, minute) or day.interpreters.is_with(id, language, minute)
 }
@@ -23,6 +51,21 @@ pub data Wait { service: Text, desk: Text?, missing: Missing }
 
 // Returns none if the visitor wasn't waiting in that minute.
 pub fn wait_at(day: Day, id: VisitId, minute: Minute) -> Wait? {
+  require id < day.visits.size
+  claim (result is not none)
+    == (day.visits[id].steps.at(minute) is some(step) and step.place is :queued | :called(_))
+  claim if result is some(wait) and day.visits[id].steps.at(minute) is some(step) {
+    wait.service == step.service
+      and (wait.missing is :clerk | :both)
+        == (step.place is :queued and not is_free(day.desks, step.service, minute))
+      and (wait.missing is :interpreter | :both) == lacks_interpreter(day, id, minute)
+  }
+
+  // Nobody is said to wait for an interpreter that they don't need.
+  claim if result is some(wait) and day.visits[id].language is none {
+    wait.missing is :clerk | :neither
+  }
+
   step = try day.visits[id].steps.at(minute)
   if not step.place.is_waiting() { return none }
   has_clerk = step.place is :called(_) or day.desks.has_free(step.service, minute)
@@ -38,8 +81,30 @@ pub fn Stretch.minutes(self) -> Int { @end - @start }
 pub fn Stretch.covers(self, minute: Int) -> Bool { @start <= minute < @end }
 
 pub fn stretches(day: Day, id: VisitId) -> List<Stretch> {
+  require id < day.visits.size, day.visits[id].place() is :gone(_)
+
+  // Every waiting minute is in exactly one stretch, which has its label. No other minute is in any.
+  claim every minute in 0..minutes_per_day {
+    result.count(stretch => stretch.covers(minute))
+      == if wait_at(day, id, minute) is none { 0 } else { 1 }
+  }
+
+  claim every stretch in result {
+    every minute in stretch.start..stretch.end { wait_at(day, id, minute) == stretch.wait }
+  }
+
   var found = List<Stretch>()
   for minute in day.visits[id].arrived..day.visits[id].steps.last_changed() {
+    invariant every stretch in found { stretch.end <= minute }
+    invariant every earlier in 0..minute {
+      found.count(stretch => stretch.covers(earlier))
+        == if wait_at(day, id, earlier) is none { 0 } else { 1 }
+    }
+
+    invariant every stretch in found {
+      every earlier in stretch.start..stretch.end { wait_at(day, id, earlier) == stretch.wait }
+    }
+
     wait = wait_at(day, id, minute) else continue
     if edit found.last() is some(last) and last.end == minute and last.wait == wait {
       last.end = minute + 1
