@@ -106,6 +106,16 @@ test "a name in a log can't run as a formula or control the terminal" with scena
   })
 }
 
+test "each day has its own tickets, and the usual wait is taken from all days" with scenarios {
+  with_example(() => {
+    next_day = "2027-01-05 09:00,issued,F1,food,Arabic,,\n2027-01-05 09:10,left,F1,,,,\n"
+    write_file("logs/tickets.csv", ticket_log + next_day)
+    result = run_command("languages logs --csv")
+    expect result.exit_code == 0
+    expect result.stdout.contains("\nArabic,1,10.0,10.0,10,4.0,1,0,0,10,0,0,0,1\r\n")
+  })
+}
+
 test "a row that doesn't fit gives a warning and exit code 1, with the table" with scenarios {
   with_example(() => {
     table = run_command("visits logs").stdout
