@@ -22,4 +22,37 @@
 4. A visitor counts as overtaken only by a later arrival who needed the same service.
 5. Every call made before an interpreter was available is listed, and no other call is.
 6. Every visit and every waiting minute counts toward exactly one language.
-7. No row of a log is skipped, and no ending is guessed, without a warning.
+7. No row that contradicts the others is skipped, and no visit's ending is guessed, without a warning.
+
+## Other rules
+**Time**
+- Seconds only order the rows within one log. A minute counts as whatever was true at its end.
+- Rows of different logs in the same minute are taken in an order that makes sense, such as finish,
+  call, start. If a call and a return share a minute and could go either way, the call is a new one
+  when that desk's next row is about the same ticket, and a repeat otherwise.
+- Desks and interpreters start each day off duty, and stay on until a row says otherwise.
+
+**Visits**
+- A row about a ticket means the visit that most recently got that number. Old tickets stay valid.
+- Someone who missed a call or left, and then gets a reissue or a call, has waited through the gap.
+- A reissue after a finished service continues the visit, but the gap isn't waiting.
+- A ticket for another service that's given during a service takes effect when that service ends.
+- A reissue's language replaces the earlier one for the whole visit.
+- A `started` with no call counts as a call too. Calling again to the same desk changes nothing.
+- A visit with no ending is counted until the last row of its day, or until its number is issued again.
+- If a desk closes or calls someone else without ending its last visitor, that visitor has finished if
+  they had started, and is a no-show if they hadn't.
+- A visitor who's finished or referred after a call, with no `started`, started when they were called.
+
+**Labels**
+- One free clerk or interpreter counts as available to everyone who could have used them.
+- An interpreter who's assigned while off duty, as on the phone, is taken to speak the visitor's
+  language. One who's on duty without that language is busy, and is no help.
+- `off` and another `assigned` also end an assignment. The end of the visit doesn't.
+- A stretch ends when the label, the service or the place of waiting changes.
+
+**Turns and totals**
+- Visitors who arrive in the same minute can't overtake each other.
+- A visitor who has been called, and lacks nothing, isn't overtaken while they walk to the desk.
+- For Extra, time in a wrong queue counts toward the service that the visitor turned out to need.
+- `languages` lists the office's language first, and then the longest mean wait first.
