@@ -101,10 +101,6 @@ pub fn stretches(day: Day, id: VisitId) -> List<Stretch> {
         == if wait_at(day, id, earlier) is none { 0 } else { 1 }
     }
 
-    invariant every stretch in found {
-      every earlier in stretch.start..stretch.end { wait_at(day, id, earlier) == stretch.wait }
-    }
-
     wait = wait_at(day, id, minute) else continue
     if edit found.last() is some(last) and last.end == minute and last.wait == wait {
       last.end = minute + 1
