@@ -43,7 +43,14 @@ pub fn Timeline.position_at(self, minute: Minute) -> Size? {
   Size.of(@changes.partition_point(change => change.at <= minute) - 1)
 }
 
-pub fn Timeline.at(self, minute: Minute) -> read T? { @changes[try @position_at(minute)].value }
+pub fn Timeline.at(self, minute: Minute) -> read T? {
+  claim (result is none) == (minute < @changes[0].at)
+  claim if result is some(value) and @position_at(minute) is some(position) {
+    identical(value, @changes[position].value)
+  }
+
+  @changes[try @position_at(minute)].value
+}
 
 test "a minute has the last value that was set in it or before it" {
   var timeline = Timeline.new(10, 'a')
