@@ -10,6 +10,9 @@
   for the same service among visitors who needed no interpreter, over all the days in the logs.
 - **Can a visit last more than a day?** The program assumes not, since ticket numbers start again
   each morning. A reissue can only replace a ticket of the same day.
+- **Is someone still waiting after a missed call?** If a `left` row follows, the program takes it that
+  they were in the office until then, and counts the gap. An office that writes `left` only to clear
+  out dead tickets would see its waits overstated.
 - **Do any clerks speak other languages?** The program assumes not. Every visitor whose language
   isn't the office's needs an interpreter.
 
@@ -35,11 +38,14 @@
 **Visits**
 - A row about a ticket means the visit that most recently got that number. Old tickets stay valid.
 - Someone who missed a call or left, and then gets a reissue or a call, has waited through the gap.
+- Someone who missed a call and has a `left` row later has waited until that row, and ends as `left`.
+- A `left` after a finished service changes nothing: the visit is still finished.
 - A reissue after a finished service continues the visit, but the gap isn't waiting.
 - A ticket for another service that's given during a service takes effect when that service ends.
 - A reissue's language replaces the earlier one for the whole visit.
 - A `started` with no call counts as a call too. Calling again to the same desk changes nothing.
-- A visit with no ending is counted until the last row of its day, or until its number is issued again.
+- A visit with no ending is counted until its day's last row in any log, or until its newest number
+  is issued again.
 - If a desk closes or calls someone else without ending its last visitor, that visitor has finished if
   they had started, and is a no-show if they hadn't.
 - A visitor who's finished or referred after a call, with no `started`, started when they were called.

@@ -140,3 +140,28 @@ test "a visitor can be sent back and called again to the same desk within a minu
   expect day.visits[0].steps.changes.map(change => change.value.place)
     == [:queued, :called("2"), :queued, :called("2"), :gone(:no_show)]
 }
+
+test "someone who misses a call and leaves later has waited until they left" {
+  minutes = each(12, 40)
+  story = """
+    09:00 issued A1 service=housing
+    09:10 called A1 desk=1
+    09:12 no_show 1 ticket=A1
+    09:{minutes} left A1
+    """
+  expect outline(story) == ["A1 09:00 {minutes}"]
+  expect day_of(story).visits[0].place() == :gone(:left)
+}
+
+test "a visit with no ending is counted until the last row of any of the three logs" {
+  story = """
+    09:00 issued A1 service=housing
+    09:00 issued A2 service=housing
+    09:10 left A2
+    09:15 opened 3
+    09:20 on Amal language=Somali
+    09:45 {each("issued A3 service=food\n09:45 left A3", "closed 3", "off Amal")}
+    """
+  expect outline(story).first() == "A1 09:00 45"
+  expect outline(story).last() == "tickets.csv:2: A1 has no ending, so it's counted until 09:45"
+}

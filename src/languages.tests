@@ -40,4 +40,19 @@ test "a visit with nothing to compare with is left out of the extra wait, and of
   expect somali.median() == 7.5 and somali.extras == [3.0]
 }
 
+test "a visit is unfinished if it ends by leaving, by a missed call or with no record" {
+  (ending, unfinished) = each(
+    ("09:06 started 1 ticket=A1\n09:09 finished 1 ticket=A1", 0),
+    ("09:06 started 1 ticket=A1\n09:09 finished 1 ticket=A1\n09:10 left A1", 0),
+    ("09:06 no_show 1 ticket=A1\n09:08 started 1 ticket=A1\n09:09 finished 1 ticket=A1", 0),
+    ("09:06 left A1", 1),
+    ("09:06 no_show 1 ticket=A1", 1),
+    ("09:06 no_show 1 ticket=A1\n09:09 left A1", 1),
+    ("09:06 returned 1 ticket=A1", 1),
+    ("09:06 started 1 ticket=A1", 1),
+  )
+  story = "09:00 opened 1\n09:00 issued A1 service=food\n09:05 called A1 desk=1\n{ending}"
+  expect groups([day_of(story)]).map(group => group.unfinished) == [unfinished]
+}
+
 expect groups([]).is_empty()
