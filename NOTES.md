@@ -44,6 +44,8 @@
 - A ticket for another service that's given during a service takes effect when that service ends.
 - A reissue's language replaces the earlier one for the whole visit.
 - A `started` with no call counts as a call too. Calling again to the same desk changes nothing.
+- A second `started` or `left` is skipped with a warning. So is a `closed` or an `off` for someone who
+  is already off duty and has no visitor, since their `opened` or `on` may be missing.
 - A visit with no ending is counted until its day's last row in any log, or until its newest number
   is issued again.
 - If a desk closes or calls someone else without ending its last visitor, that visitor has finished if

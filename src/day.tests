@@ -106,6 +106,23 @@ test "gaps in the desk log are filled, each with a warning" {
   ]
 }
 
+test "a second start, a second leaving and the closing of a closed desk get warnings" {
+  story = """
+    09:00 issued A1 service=housing
+    09:05 started 1 ticket=A1
+    09:20 started 1 ticket=A1
+    09:25 left A1
+    09:40 left A1
+    09:45 closed 3
+    """
+  expect outline(story) == [
+    "A1 09:00 5",
+    "desks.csv:5: A1 has already started at desk 1, so the row is skipped",
+    "tickets.csv:4: A1 has already left, so the row is skipped",
+    "desks.csv:6: desk 3 isn't open, so the row is skipped",
+  ]
+}
+
 test "calls and desk rows of one minute interleave, whichever desk logged first" {
   story = """
     09:00 issued A1 service=housing

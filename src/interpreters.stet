@@ -1,7 +1,7 @@
 // Works out what each interpreter was doing, once the day's visits are known.
 import ./logs { InterpreterEvent, Problem, Row }
 import ./office { Office, unknown_ticket }
-import ./roster { Roster }
+import ./roster { Duty, Roster }
 
 pub fn replay(
   rows: [Row<InterpreterEvent>],
@@ -47,6 +47,7 @@ fn apply(edit roster: Roster, row: Row<InterpreterEvent>, office: Office) -> Lis
       return []
     }
     :off => {
+      if duty == Duty {} { return ["{name} isn't on duty, so the row is skipped"] }
       roster.set_visitor(at, name, none)
       roster.set_skills(at, name, :off_duty)
     }

@@ -56,3 +56,15 @@ test "doubtful assignments get warnings" {
     "interpreters.csv:7: Phone was never released from A2, and is counted as busy for the rest of the day",
   ]
 }
+
+test "going off duty without having come on gets a warning, unless it ends an assignment" {
+  story = """
+    09:05 assigned Amal ticket=A1
+    09:05 assigned Phone ticket=A2
+    09:10 released Amal
+    09:10 off Phone
+    09:20 off Amal
+    """
+  expect day_of("{visitors}\n{story}").warnings.map(warning => warning.describe())
+    == ["interpreters.csv:6: Amal isn't on duty, so the row is skipped"]
+}

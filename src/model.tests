@@ -196,7 +196,7 @@ fn World.end_minute(edit self) {
 // `pace` is about how many things happen in a minute.
 fn play(seed: u32, pace: Int) -> World {
   var rng = random.new(seed), world = World {}
-  world.log("off I0")  // So that the logs are never empty.
+  world.act_as_interpreter(edit rng, 0)  // So that the logs are never empty.
   for _ in 0..200 {
     if rng.below(pace) == 0 { world.end_minute() }
     match rng.below(8) {

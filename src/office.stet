@@ -1,7 +1,7 @@
 // Rebuilds a day's visits, and what its desks were doing, from the ticket and desk logs.
 import unicode
 import ./logs { Action, DeskEvent, Problem, Row, Source, TicketEvent }
-import ./roster { Roster }
+import ./roster { Duty, Roster }
 import ./timeline { Minute, Timeline, clock }
 import ./visit { Visit, VisitId }
 
@@ -64,7 +64,9 @@ pub fn Office.apply_ticket_row(edit self, row: Row<TicketEvent>) {
     }
     :left => {
       id = @holder(ticket, cause.at) else return @warn(cause, unknown_ticket(ticket))
-      if @visits[id].place() is not :gone(:finished | :left) {
+      if @visits[id].place() is :gone(:left) {
+        @warn(cause, "{@visits[id].name()} has already left, so the row is skipped")
+      } else if @visits[id].place() is not :gone(:finished) {
         @change(cause.at, id, (edit visit) => visit.move(cause.at, :gone(:left)))
       }
     }
@@ -83,6 +85,10 @@ pub fn Office.apply_desk_row(edit self, row: Row<DeskEvent>) {
       )
     }
     :closed => {
+      if @desks.duty(desk) == Duty {} {
+        return @warn(cause, "desk {desk} isn't open, so the row is skipped")
+      }
+
       @clear_desk(cause, desk)
       @desks.set_skills(cause.at, desk, :off_duty)
     }
@@ -171,9 +177,12 @@ fn Office.handle(edit self, cause: Cause, id: VisitId, desk: Str, action: Action
 
   is_here = @visits[id].place().desk() == desk
   match action {
+    :started if @visits[id].place() == :served(desk) => {
+      @warn(cause, "{name} has already started at desk {desk}, so the row is skipped")
+    }
     :started => {
       @call(cause, id, desk)
-      if @visits[id].place() is :called(_) { @visits[id].move(at, :served(desk)) }
+      @visits[id].move(at, :served(desk))
     }
     :finished if is_here => @change(at, id, (edit visit) => visit.finish(at))
     :returned if is_here => @change(at, id, (edit visit) => visit.move(at, :queued))
