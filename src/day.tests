@@ -79,6 +79,12 @@ test "rows about unknown tickets get warnings, and so does a visit with no endin
   ]
 }
 
+test "a reissue that's skipped isn't also called a new visit" {
+  story = "09:00 issued A1 service=food\n09:00 reissued A1 replaces=X1 service=food\n09:05 left A1"
+  expect outline(story)
+    == ["A1 09:00 5", "tickets.csv:3: ticket X1 hasn't been issued that day, so the row is skipped"]
+}
+
 test "gaps in the desk log are filled, each with a warning" {
   story = """
     09:00 issued A1 service=housing

@@ -51,7 +51,7 @@ pub fn Office.apply_ticket_row(edit self, row: Row<TicketEvent>) {
     :reissued(replaces, service, language) => {
       if @holder(replaces, cause.at) is some(id) {
         @reissue(cause, id, ticket, service, language)
-      } else if service is some(needed) {
+      } else if service is some(needed) and not @was_just_issued(ticket, cause.at) {
         @warn(cause, "ticket {replaces} hasn't been issued that day, so {ticket} is a new visit")
         @issue(cause, ticket, needed, language)
       } else {
@@ -109,8 +109,12 @@ pub fn Office.close(edit self, at: Minute) {
   }
 }
 
+fn Office.was_just_issued(self, ticket: Str, at: Minute) -> Bool {
+  @holder(ticket, at) is some(id) and @visits[id].arrived == at
+}
+
 fn Office.issue(edit self, cause: Cause, ticket: Str, service: Str, language: Str?) {
-  if @holder(ticket, cause.at) is some(id) and @visits[id].arrived == cause.at {
+  if @was_just_issued(ticket, cause.at) {
     return @warn(cause, "ticket {ticket} was just issued, so the row is skipped")
   }
 

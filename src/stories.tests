@@ -1,9 +1,11 @@
 // Lets a test tell a day as one list of lines, such as "09:05 called A1 desk=1".
 import ./day { Day }
-import ./logs
+import ./logs { DayLog }
+
+pub fn day_of(story: Str) -> Day { day.rebuild(log_of(story), "English") }
 
 // After the time, the event and its subject, a line names its other cells.
-pub fn day_of(story: Str) -> Day {
+pub fn log_of(story: Str) -> DayLog {
   var texts = logs.Source.all.map(source => {
     "time,event,{source.subject},{source.other_columns.join(",")}\n"
   })
@@ -24,5 +26,54 @@ pub fn day_of(story: Str) -> Day {
   }
 
   days = logs.read(texts[0], texts[1], texts[2]) catch problem { panic("{problem.describe()}") }
-  day.rebuild(days[0], "English")
+  days[0]
+}
+
+// A few of everything, so that rows often contradict each other.
+pub type Two = Int where 0 <= it <= 1
+pub type Ticket = Int where 0 <= it <= 2
+
+pub table Time | text: Str {
+  midnight     | "00:00"
+  nine         | "09:00"
+  soon_after   | "09:01"
+  later        | "09:20"
+  last         | "23:59"
+}
+
+pub type EventName =
+  | issued
+  | called
+  | reissued
+  | left
+  | opened
+  | closed
+  | started
+  | finished
+  | referred
+  | returned
+  | no_show
+  | on
+  | off
+  | assigned
+  | released
+
+pub data AnyRow {
+  time: Time,
+  event: EventName,
+  ticket: Ticket,
+  other: Ticket,
+  worker: Two,
+  skill: Two,
+}
+
+fn AnyRow.line(self) -> Text {
+  subject = if @event is :issued | :called | :reissued | :left { "T{@ticket}" } else { "{@worker}" }
+  cells = "ticket=T{@ticket} replaces=T{@other} desk={@worker} service=S{@skill} language=L{@skill}"
+  "{@time.text} {@event.name} {subject} {cells}"
+}
+
+pub fn story_of(rows: [AnyRow]) -> Text {
+  opening = "00:00 issued T0 service=S0\n00:00 issued T1 service=S0 language=L0\n"
+  opening + rows.map(row => row.line()).join("\n")
 }

@@ -1,41 +1,4 @@
-import ./stories { day_of }
-
-// A few of everything, so that rows often contradict each other.
-type Two = Int where 0 <= it <= 1
-type Ticket = Int where 0 <= it <= 2
-
-table Time   | text: Str {
-  midnight   | "00:00"
-  nine       | "09:00"
-  soon_after | "09:01"
-  later      | "09:20"
-  last       | "23:59"
-}
-
-type EventName =
-  | issued
-  | called
-  | reissued
-  | left
-  | opened
-  | closed
-  | started
-  | finished
-  | referred
-  | returned
-  | no_show
-  | on
-  | off
-  | assigned
-  | released
-
-data AnyRow { time: Time, event: EventName, ticket: Ticket, other: Ticket, worker: Two, skill: Two }
-
-fn AnyRow.line(self) -> Text {
-  subject = if @event is :issued | :called | :reissued | :left { "T{@ticket}" } else { "{@worker}" }
-  cells = "ticket=T{@ticket} replaces=T{@other} desk={@worker} service=S{@skill} language=L{@skill}"
-  "{@time.text} {@event.name} {subject} {cells}"
-}
+import ./stories { AnyRow, day_of, story_of }
 
 fn Table.total(self, heading: Str) -> Int {
   column = @columns.find_where(((name, _)) => name == heading) else panic("no such column")
@@ -43,8 +6,7 @@ fn Table.total(self, heading: Str) -> Int {
 }
 
 test "however the logs contradict themselves, the four tables agree" (rows: List<AnyRow>) {
-  opening = "00:00 issued T0 service=S0\n00:00 issued T1 service=S0 language=L0\n"
-  days: List<Day> = [day_of(opening + rows.map(row => row.line()).join("\n"))]
+  days: List<Day> = [day_of(story_of(rows))]
   by_language = summary(days, "English")
   by_visit = visits(days, "English")
   waited = by_visit.total("Waited")
