@@ -1,29 +1,48 @@
 // Plays out random days in a small office, writing its three logs and noting what's true at the end
-// of each minute. The program then has to work out the same things from the logs alone.
+// of each minute. The program then has to print the same things from the logs alone.
 import random
-import ./day { Day }
-import ./early_calls
-import ./languages
-import ./overtaking
 import ./stories { day_of }
-import ./waiting
+import ./tables
 
 const services: List<Text> = ["housing", "food"]
 const tongues: List<Text> = ["English", "Somali", "Arabic"]
 const offered: List<Text> = ["housing", "food", "housing;food"]  // By each desk.
 const spoken: List<Text> = ["Somali", "Somali;Arabic"]           // By each interpreter.
 
+// One minute of waiting. The overtakers are those who started out of turn in it.
+data Waited { at: Int, service: Text, desk: Int?, missing: Text, overtakers: List<Int> }
+
 data Person {
   arrived: Int,
   language: Text,
   service: Text,
   ticket: Text,
+  tickets: List<Text>,
+  services: List<Text>,
   desk: Int? = none,
   is_served: Bool = false,
-  is_gone: Bool = false,
-  labels: List<Text> = [],
-  overtaken_by: List<Text> = [],
-  early_calls: List<Int> = [],
+  ending: (Int, Text)? = none,
+  minutes: List<Waited> = [],
+  by_service: Map<Text, Int> = Map(),
+}
+
+// Counts the waiting since the last service toward the one that's needed now.
+fn Person.settle(edit self) {
+  unsettled = @minutes.size - @by_service.values().sum()
+  @by_service.get_or_insert(@service, 0) += unsettled
+}
+
+data Call {
+  person: Int,
+  at: Int,
+  desk: Int,
+  service: Text,
+  is_early: Bool = false,
+  available: Int? = none,
+  sequel: Text = "",
+  sequel_at: Int? = none,
+  is_serving: Bool = false,
+  is_interpreted: Bool = false,
 }
 
 data Interpreter { is_on: Bool = false, person: Int? = none }
@@ -31,58 +50,85 @@ data Interpreter { is_on: Bool = false, person: Int? = none }
 type World {
   now: Int = 9 * 60,
   people: List<Person> = [],
+  calls: List<Call> = [],
   open: List<Bool> = [false, false, false],
   interpreters: List<Interpreter> = [Interpreter {}, Interpreter {}],
   story: List<Text> = [],
+  unended: List<Int> = [],
 
   // What has happened in the current minute.
-  called: List<Int> = [],
   started: List<(Int, Text)> = [],
   assigned: List<Int> = [],
 }
 
-fn World.log(edit self, line: Str) {
-  @story.push("{(@now / 60).zero_pad(2)}:{(@now % 60).zero_pad(2)} {line}")
-}
+fn hh_mm(minute: Int) -> Text { "{(minute / 60).zero_pad(2)}:{(minute % 60).zero_pad(2)}" }
+
+fn World.log(edit self, line: Str) { @story.push("{hh_mm(@now)} {line}") }
 
 fn World.occupant(self, desk: Int) -> Int? { @people.find_where(person => person.desk == desk) }
 
 fn World.pick(self, edit rng: random.Rng, fits: fn(Person) -> Bool) -> Int? {
   var ids = List<Int>()
   for id, person in @people {
-    if not person.is_gone and fits(person) { ids.push(id) }
+    if person.ending is none and fits(person) { ids.push(id) }
   }
 
   try rng.choice(ids)
 }
 
+// Notes what came of a person's latest call, if nothing has yet.
+fn World.answer_call(edit self, id: Int, sequel: Str) {
+  edit call = @calls.last_where(call => call.person == id) else return
+  call.is_serving = sequel == "served"
+  if call.sequel_at is none {
+    call.sequel = sequel
+    call.sequel_at = @now
+  }
+}
+
+fn World.send_to_queue(edit self, id: Int, service: Str) {
+  @answer_call(id, "sent back to the queue")
+  @people[id] = Person { ..@people[id], desk: none, is_served: false, service }
+  @people[id].services.push_unique(service)
+}
+
+fn World.end_visit(edit self, id: Int, outcome: Str) {
+  @answer_call(id, outcome)
+  @people[id] = Person { ..@people[id], desk: none, is_served: false, ending: (@now, outcome) }
+  for i in 0..@interpreters.size {
+    if @interpreters[i].person == id { @release(i) }
+  }
+}
+
 fn World.act_at_door(edit self, edit rng: random.Rng) {
   ticket = "T{@story.size}"
+  service = services[rng.below(2)]
   roll = rng.below(6)
   if roll < 4 {
-    service = services[rng.below(2)]
     language = tongues[rng.below(3)]
-    @people.push(Person { arrived: @now, language, service, ticket })
+    @people.push(Person {
+      arrived: @now,
+      language,
+      service,
+      ticket,
+      tickets: [ticket],
+      services: [service],
+    })
+
     return @log("issued {ticket} service={service} language={language}")
   }
 
   id = @pick(edit rng, person => person.desk is none) else return
   if roll == 4 { return @leave(id) }
-  @people[id].service = services[rng.below(2)]
-  @log("reissued {ticket} replaces={@people[id].ticket} service={@people[id].service}")
+  @log("reissued {ticket} replaces={@people[id].ticket} service={service}")
   @people[id].ticket = ticket
+  @people[id].tickets.push_unique(ticket)
+  @send_to_queue(id, service)
 }
 
 fn World.leave(edit self, id: Int) {
   @log("left {@people[id].ticket}")
-  @send_off(id, is_gone: true)
-}
-
-fn World.send_off(edit self, id: Int, is_gone: Bool) {
-  @people[id] = Person { ..@people[id], desk: none, is_served: false, is_gone }
-  for i in 0..2 {
-    if is_gone and @interpreters[i].person == id { @release(i) }
-  }
+  @end_visit(id, "left")
 }
 
 fn World.act_at_desk(edit self, edit rng: random.Rng, desk: Int) {
@@ -91,24 +137,26 @@ fn World.act_at_desk(edit self, edit rng: random.Rng, desk: Int) {
   roll = rng.below(6)
   if roll == 0 {
     @log("returned {desk} ticket={ticket}")
-    @send_off(id, is_gone: false)
+    @send_to_queue(id, @people[id].service)
   } else if not @people[id].is_served {
     if roll == 1 {
       if rng.below(2) == 0 { @log("called {ticket} desk={desk}") }  // One more try.
       @log("no_show {desk} ticket={ticket}")
-      return @send_off(id, is_gone: true)
+      return @end_visit(id, "no show")
     }
 
     @log("started {desk} ticket={ticket}")
+    @answer_call(id, "served")
     @people[id].is_served = true
+    @people[id].settle()
     @started.push((id, @people[id].service))
   } else if roll == 1 {
-    @people[id].service = services[rng.below(2)]
-    @log("referred {desk} ticket={ticket} service={@people[id].service}")
-    @send_off(id, is_gone: false)
+    service = services[rng.below(2)]
+    @log("referred {desk} ticket={ticket} service={service}")
+    @send_to_queue(id, service)
   } else if roll < 4 {
     @log("finished {desk} ticket={ticket}")
-    @send_off(id, is_gone: true)
+    @end_visit(id, "finished")
   }
 }
 
@@ -121,7 +169,7 @@ fn World.act_at_empty_desk(edit self, edit rng: random.Rng, desk: Int) {
   id = @pick(edit rng, person => person.desk is none and offered[desk].contains(person.service))
     else return
   @people[id].desk = desk
-  @called.push(id)
+  @calls.push(Call { person: id, at: @now, desk, service: @people[id].service })
   @log("called {@people[id].ticket} desk={desk}")
 }
 
@@ -130,73 +178,121 @@ fn World.release(edit self, i: Int) {
   @log("released I{i}")
 }
 
+fn World.change_shift(edit self, i: Int) {
+  @interpreters[i] = Interpreter { is_on: not @interpreters[i].is_on }
+  @log(if @interpreters[i].is_on { "on I{i} language={spoken[i]}" } else { "off I{i}" })
+}
+
 fn World.act_as_interpreter(edit self, edit rng: random.Rng, i: Int) {
   if @interpreters[i].person is not none { return @release(i) }
-  if not @interpreters[i].is_on or rng.below(4) == 0 {
-    @interpreters[i].is_on = not @interpreters[i].is_on
-    return @log(if @interpreters[i].is_on { "on I{i} language={spoken[i]}" } else { "off I{i}" })
-  }
-
+  if not @interpreters[i].is_on or rng.below(4) == 0 { return @change_shift(i) }
   id = @pick(edit rng, person => spoken[i].contains(person.language)) else return
   @interpreters[i].person = id
   @assigned.push(id)
   @log("assigned I{i} ticket={@people[id].ticket}")
 }
 
-fn World.end_minute(edit self) {
-  for id in 0..@people.size {
-    person = copy @people[id]
-    var has_clerk = person.desk is not none, has_interpreter = person.language == "English"
-    for desk in 0..3 {
-      if @open[desk] and @occupant(desk) is none and offered[desk].contains(person.service) {
-        has_clerk = true
-      }
-    }
+fn World.has_clerk(self, person: Person) -> Bool {
+  person.desk is not none
+    or [0, 1, 2].any(
+      desk => @open[desk] and @occupant(desk) is none and offered[desk].contains(person.service)
+    )
+}
 
-    for i, interpreter in @interpreters {
-      if interpreter.is_on
-          and spoken[i].contains(person.language)
-          and (interpreter.person else id) == id {
-        has_interpreter = true
-      }
-    }
+fn World.is_accompanied(self, id: Int) -> Bool {
+  @interpreters.any(interpreter => interpreter.person == id)
+}
 
-    for called in @called {
-      if called == id and not has_interpreter and not @assigned.has(id) {
-        @people[id].early_calls.push(@now)
-      }
-    }
-
-    if person.is_gone or person.is_served { continue }
-    missing = if has_clerk and has_interpreter {
-      "neither"
-    } else if has_clerk {
-      "interpreter"
-    } else if has_interpreter {
-      "clerk"
-    } else {
-      "both"
-    }
-
-    @people[id].labels.push("{@now} {person.service} {missing}")
-    if person.desk is not none and has_interpreter { continue }
-    for (other, service) in @started {
-      if @people[other].arrived > person.arrived and service == person.service {
-        @people[id].overtaken_by.push("{@now} {other}")
-      }
+fn World.has_interpreter(self, id: Int) -> Bool {
+  language = @people[id].language
+  for i, interpreter in @interpreters {
+    if interpreter.is_on and interpreter.person is none and spoken[i].contains(language) {
+      return true
     }
   }
 
-  @called.clear()
+  language == "English" or @is_accompanied(id)
+}
+
+fn World.note_calls(edit self) {
+  for i in 0..@calls.size {
+    id = @calls[i].person
+    has_interpreter = @has_interpreter(id)
+    is_joined = @is_accompanied(id) or @assigned.has(id)
+    edit call = @calls[i]
+    if call.at == @now { call.is_early = not has_interpreter and not is_joined }
+    if has_interpreter { call.available = call.available else @now }
+    if is_joined and (call.is_serving or call.sequel_at == @now) { call.is_interpreted = true }
+  }
+}
+
+fn World.note_wait(edit self, id: Int) {
+  person = @people[id]
+  has_interpreter = @has_interpreter(id)
+  missing = match (@has_clerk(person), has_interpreter) {
+    (true, true) => "neither"
+    (true, false) => "interpreter"
+    (false, true) => "clerk"
+    (false, false) => "both"
+  }
+
+  var overtakers = List<Int>()
+  for (other, service) in @started.sorted() {
+    if @people[other].arrived > person.arrived
+        and service == person.service
+        and (person.desk is none or not has_interpreter) {
+      overtakers.push(other)
+    }
+  }
+
+  waited = Waited { at: @now, service: person.service, desk: person.desk, missing, overtakers }
+  @people[id].minutes.push(waited)
+}
+
+fn World.end_minute(edit self) {
+  @note_calls()
+  for id in 0..@people.size {
+    if @people[id].ending is none and not @people[id].is_served { @note_wait(id) }
+  }
+
   @started.clear()
   @assigned.clear()
   @now += 1
 }
 
+// Most people leave. On some days a few have no ending, and are counted until the last row.
+fn World.close(edit self, edit rng: random.Rng) {
+  @end_minute()
+  is_tidy = rng.below(2) == 0
+  for id, person in copy @people {
+    // A call needs a desk row after it, or nothing could tell a second call from a repeated one.
+    may_stay = not is_tidy and (person.desk is none or person.is_served)
+    if person.ending is not none or (may_stay and rng.below(4) == 0) { continue }
+    if person.desk is some(desk) {
+      @log("returned {desk} ticket={person.ticket}")
+      @send_to_queue(id, person.service)
+    }
+
+    @leave(id)
+  }
+
+  for _ in 0..rng.below(3) { @end_minute() }
+  @change_shift(0)
+  for id in 0..@people.size {
+    if @people[id].ending is none {
+      @unended.push(id)
+      @end_visit(id, "unknown")
+    }
+
+    @people[id].settle()
+  }
+
+  @end_minute()
+}
+
 // `pace` is about how many things happen in a minute.
-fn play(seed: u32, pace: Int) -> World {
-  var rng = random.new(seed), world = World {}
-  world.act_as_interpreter(edit rng, 0)  // So that the logs are never empty.
+fn play(edit rng: random.Rng, pace: Int) -> World {
+  var world = World {}
   for _ in 0..200 {
     if rng.below(pace) == 0 { world.end_minute() }
     match rng.below(8) {
@@ -206,60 +302,175 @@ fn play(seed: u32, pace: Int) -> World {
     }
   }
 
-  world.end_minute()
-  for id, person in copy world.people {
-    if person.desk is some(desk) { world.log("returned {desk} ticket={person.ticket}") }
-    if not person.is_gone { world.leave(id) }
-  }
-
+  world.close(edit rng)
   world
 }
 
-fn expect_same_visit(day: Day, id: Size, person: Person) {
-  visit = day.visits[id]
-  var labels = List<Text>(), overtaken_by = List<Text>()
-  for stretch in waiting.stretches(day, id) {
-    for minute in stretch.start..stretch.end {
-      labels.push("{minute} {stretch.wait.service} {stretch.wait.missing.name}")
-    }
+// The rest turns what happened into the tables that should be printed.
+const date = "2027-01-07"
 
-    for start in overtaking.overtakers(visit, stretch, overtaking.starts(day.visits)) {
-      overtaken_by.push("{start.at} {start.visitor}")
-    }
+fn World.name(self, id: Int) -> Text { @people[id].tickets.join("/") }
+
+fn Person.overtakers(self) -> Int { Set.of(@minutes.flat_map(minute => minute.overtakers)).size }
+
+fn World.visit_rows(self) -> List<List<Text>> {
+  var rows = List<List<Text>>()
+  for id, person in @people {
+    (ended, outcome) = person.ending else panic("the office has closed")
+    rows.push([
+      date,
+      @name(id),
+      person.language,
+      person.services.join(", "),
+      hh_mm(person.arrived),
+      hh_mm(ended),
+      outcome,
+      "{person.minutes.size}",
+      "{person.overtakers()}",
+    ])
   }
 
-  expect visit.arrived == person.arrived
-  expect labels == person.labels
-  expect visit.minutes_waited() == person.labels.size
-  expect visit.waits_by_service().values().sum() == person.labels.size
-  expect overtaken_by.sorted() == person.overtaken_by.sorted()
-  expect early_calls.all_of(day).filter(call => call.visitor == id).map(call => Int(call.at))
-    == person.early_calls
+  rows
 }
 
-fn expect_same_groups(day: Day, people: [Person]) {
-  groups = languages.groups([day])
-  expect groups.sum(group => group.waits.size) == people.size
-  for group in groups {
-    members = people.filter(person => person.language == (group.language else "English"))
-    expect group.waits == members.map(person => Int(person.labels.size)).sorted()
-    expect group.overtaken == members.count(person => not person.overtaken_by.is_empty())
-    expect group.early_calls == members.sum(person => person.early_calls.size)
-    for missing in waiting.Missing.all {
-      expect (group.labeled.get(missing) else 0)
-        == members.sum(person => person.labels.count(label => label.ends_with(missing.name)))
+fn World.stretch_rows(self) -> List<List<Text>> {
+  var rows = List<List<Text>>()
+  for id, person in @people {
+    var length = 0, overtakers = List<Text>()
+    for i, minute in person.minutes {
+      length += 1
+      for other in minute.overtakers { overtakers.push("{@name(other)} at {hh_mm(minute.at)}") }
+      if person.minutes.get(i + 1) is some(next)
+          and next == Waited { ..minute, at: minute.at + 1, overtakers: next.overtakers } {
+        continue
+      }
+
+      place = if minute.desk is some(desk) { "desk {desk}" } else { "queue" }
+      rows.push([
+        date,
+        @name(id),
+        person.language,
+        minute.service,
+        hh_mm(minute.at + 1 - length),
+        hh_mm(minute.at + 1),
+        "{length}",
+        place,
+        minute.missing,
+        overtakers.join(", "),
+      ])
+      length = 0
+      overtakers.clear()
     }
   }
+
+  rows
+}
+
+fn World.call_rows(self) -> List<List<Text>> {
+  var rows = List<List<Text>>()
+  for call in @calls.filter(call => call.is_early).sorted_by(call => (call.at, call.person)) {
+    company = if call.is_interpreted { " with an interpreter" } else { " without an interpreter" }
+    sequel_at = call.sequel_at else panic("the office has closed")
+    rows.push([
+      date,
+      hh_mm(call.at),
+      @name(call.person),
+      @people[call.person].language,
+      call.service,
+      "{call.desk}",
+      call.available.map(minute => hh_mm(minute)) else "never",
+      "{call.sequel}{if call.sequel == "served" { company } else { "" }} at {hh_mm(sequel_at)}",
+    ])
+  }
+
+  rows
+}
+
+// A cell has one decimal place, and a value that's halfway between two may be rounded either way.
+fn expect_rounded(cell: Str, exact: F64) {
+  expect cell.cut('.').1?.size == 1
+  expect ((cell.to_float() else panic("not a number")) - exact).abs() < 0.05 + 1e-9
+}
+
+fn extra_of(person: Person, everyone: [Person]) -> F64? {
+  var extra = F64(person.minutes.size)
+  for service, _ in person.by_service {
+    peers = everyone.filter(peer => peer.language == "English" and peer.by_service.has(service))
+    if peers.is_empty() { return none }
+    extra -= F64(peers.sum(peer => peer.by_service[service])) / F64(peers.size)
+  }
+
+  extra
+}
+
+// Returns the group's mean wait.
+fn expect_language_row(row: [Text], worlds: [World]) -> F64 {
+  everyone = worlds.flat_map(world => world.people)
+  members = everyone.filter(person => person.language == row[0])
+  var waits = members.map(person => Int(person.minutes.size)).sorted()
+  mean = F64(waits.sum()) / F64(waits.size)
+  expect row[1] == "{members.size}" and row[4] == "{waits.max() else 0}"
+  expect_rounded(row[2], mean)
+  while waits.size > 2 { waits = copy waits[1..waits.size - 1] }
+  expect_rounded(row[3], F64(waits.sum()) / F64(waits.size))
+
+  extras = members.filter_map(person => extra_of(person, everyone))
+  if extras.is_empty() {
+    expect row[5] == ""
+  } else {
+    expect_rounded(row[5], extras.sum() / F64(extras.size))
+  }
+
+  minutes = members.flat_map(person => person.minutes)
+  counts: List<Int> = [
+    extras.size,
+    minutes.count(minute => minute.missing == "clerk"),
+    minutes.count(minute => minute.missing == "interpreter"),
+    minutes.count(minute => minute.missing == "both"),
+    minutes.count(minute => minute.missing == "neither"),
+    members.count(person => person.overtakers() > 0),
+    worlds.sum(world => world.call_rows().count(call => call[3] == row[0])),
+    members.count(person => person.ending is some((_, outcome)) and outcome != "finished"),
+  ]
+
+  expect row[6..] == counts.map(count => "{count}")
+  mean
+}
+
+fn expect_languages(rows: [List<Text>], worlds: [World]) {
+  heard = tongues.filter(
+    language => worlds.any(world => world.people.any(person => person.language == language))
+  )
+
+  expect rows.map(row => row[0]).sorted() == heard.sorted()
+  order = rows.map(row => (row[0] != "English", -expect_language_row(row, worlds)))
+  for i in 1..order.size { expect order[i - 1] <= order[i] }
+}
+
+// Row by row, so that a failure shows the first that differs.
+fn expect_rows(printed: [List<Text>], expected: [List<Text>]) {
+  for i, row in expected { expect printed.get(i) == row }
+  expect printed.size == expected.size
 }
 
 type Pace = Int where 1 <= it <= 12
 
 test "what's worked out from the logs is what happened" (seed: u32, pace: Pace) {
   set_time_limit(120s)
-  world = play(seed, pace)
-  day = day_of(world.story.join("\n"))
-  expect day.warnings.map(warning => warning.describe()) == []
-  expect day.visits.size == world.people.size
-  for id, person in world.people { expect_same_visit(day, id, person) }
-  expect_same_groups(day, world.people)
+  var rng = random.new(seed)
+  worlds = List.filled_by(1 + rng.below(2), _ => play(edit rng, pace))
+  days = worlds.map(world => day_of(world.story.join("\n")))
+  for i, world in worlds {
+    expect days[i].warnings.map(warning => warning.message) == world.unended.map(
+      id => "{world.name(id)} has no ending, so it's counted until {hh_mm(world.now - 1)}"
+    )
+  }
+
+  expect_rows(tables.visits(days, "English").rows, worlds.flat_map(world => world.visit_rows()))
+  expect_rows(
+    tables.stretches(days, "English").rows,
+    worlds.flat_map(world => world.stretch_rows()),
+  )
+  expect_rows(tables.calls(days).rows, worlds.flat_map(world => world.call_rows()))
+  expect_languages(tables.summary(days, "English").rows, worlds)
 }
