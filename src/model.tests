@@ -1,7 +1,7 @@
 // Plays out random days in a small office, writing its three logs and noting what's true at the end
 // of each minute. The program then has to print the same things from the logs alone.
 import random
-import ./stories { day_of }
+import ./stories { day_of, source_of }
 import ./tables
 
 const services: List<Text> = ["housing", "food"]
@@ -20,6 +20,7 @@ data Person {
   tickets: List<Text>,
   services: List<Text>,
   desk: Int? = none,
+  is_misfiled: Bool,  // Their ticket has the wrong language.
   is_served: Bool = false,
   ending: (Int, Text)? = none,
   minutes: List<Waited> = [],
@@ -100,33 +101,45 @@ fn World.end_visit(edit self, id: Int, outcome: Str) {
   }
 }
 
-fn World.act_at_door(edit self, edit rng: random.Rng) {
-  ticket = "T{@story.size}"
+fn World.new_ticket(self) -> Text { "T{@story.size}" }
+
+fn World.arrive(edit self, edit rng: random.Rng) {
+  ticket = @new_ticket()
   service = services[rng.below(2)]
-  roll = rng.below(6)
-  if roll < 4 {
-    language = tongues[rng.below(3)]
-    @people.push(Person {
-      arrived: @now,
-      language,
-      service,
-      ticket,
-      tickets: [ticket],
-      services: [service],
-    })
+  language = tongues[rng.below(3)]
+  filed = if rng.below(5) == 0 { tongues[rng.below(3)] } else { language }
+  @log("issued {ticket} service={service} language={filed}")
+  @people.push(Person {
+    arrived: @now,
+    language,
+    service,
+    ticket,
+    tickets: [ticket],
+    services: [service],
+    is_misfiled: filed != language,
+  })
+}
 
-    return @log("issued {ticket} service={service} language={language}")
-  }
-
-  id = @pick(edit rng, person => person.desk is none) else return
-  if roll == 4 { return @leave(id) }
-  @log("reissued {ticket} replaces={@people[id].ticket} service={service}")
-  @people[id].ticket = ticket
+// A reissue corrects a wrong language, and otherwise leaves it blank.
+fn World.reissue(edit self, id: Int, service: Str) {
+  ticket = @new_ticket()
+  person = @people[id]
+  language = if person.is_misfiled { person.language } else { "" }
+  @log("reissued {ticket} replaces={person.ticket} service={service} language={language}")
+  @people[id] = Person { ..person, ticket, is_misfiled: false }
   @people[id].tickets.push_unique(ticket)
   @send_to_queue(id, service)
 }
 
+fn World.act_at_door(edit self, edit rng: random.Rng) {
+  roll = rng.below(6)
+  if roll < 4 { return @arrive(edit rng) }
+  id = @pick(edit rng, person => person.desk is none) else return
+  if roll == 4 { @leave(id) } else { @reissue(id, services[rng.below(2)]) }
+}
+
 fn World.leave(edit self, id: Int) {
+  if @people[id].is_misfiled { @reissue(id, @people[id].service) }
   @log("left {@people[id].ticket}")
   @end_visit(id, "left")
 }
@@ -135,7 +148,7 @@ fn World.act_at_desk(edit self, edit rng: random.Rng, desk: Int) {
   id = @occupant(desk) else return @act_at_empty_desk(edit rng, desk)
   ticket = copy @people[id].ticket
   roll = rng.below(6)
-  if roll == 0 {
+  if roll == 0 or (roll < 4 and @people[id].is_misfiled) {
     @log("returned {desk} ticket={ticket}")
     @send_to_queue(id, @people[id].service)
   } else if not @people[id].is_served {
@@ -179,14 +192,22 @@ fn World.release(edit self, i: Int) {
 }
 
 fn World.change_shift(edit self, i: Int) {
+  if not @interpreters[i].is_on and @interpreters[i].person is not none { @release(i) }
   @interpreters[i] = Interpreter { is_on: not @interpreters[i].is_on }
   @log(if @interpreters[i].is_on { "on I{i} language={spoken[i]}" } else { "off I{i}" })
 }
 
 fn World.act_as_interpreter(edit self, edit rng: random.Rng, i: Int) {
-  if @interpreters[i].person is not none { return @release(i) }
-  if not @interpreters[i].is_on or rng.below(4) == 0 { return @change_shift(i) }
-  id = @pick(edit rng, person => spoken[i].contains(person.language)) else return
+  // Now and then, going off duty or to the next visitor is all that ends an assignment.
+  if @interpreters[i].person is not none and rng.below(4) > 0 { return @release(i) }
+  is_on = @interpreters[i].is_on
+  if rng.below(4) < if is_on { 1 } else { 3 } { return @change_shift(i) }
+
+  // One who's off duty helps on the phone, in any language.
+  id = @pick(
+    edit rng,
+    person => person.language != "English" and (not is_on or spoken[i].contains(person.language)),
+  ) else return
   @interpreters[i].person = id
   @assigned.push(id)
   @log("assigned I{i} ticket={@people[id].ticket}")
@@ -266,7 +287,7 @@ fn World.close(edit self, edit rng: random.Rng) {
   is_tidy = rng.below(2) == 0
   for id, person in copy @people {
     // A call needs a desk row after it, or nothing could tell a second call from a repeated one.
-    may_stay = not is_tidy and (person.desk is none or person.is_served)
+    may_stay = not is_tidy and not person.is_misfiled and (person.desk is none or person.is_served)
     if person.ending is not none or (may_stay and rng.below(4) == 0) { continue }
     if person.desk is some(desk) {
       @log("returned {desk} ticket={person.ticket}")
@@ -304,6 +325,23 @@ fn play(edit rng: random.Rng, pace: Int) -> World {
 
   world.close(edit rng)
   world
+}
+
+// Gives each row seconds, by clocks that differ from log to log, and shuffles the rows. Only those
+// that share a second keep their order.
+fn with_seconds(story: [Text], edit rng: random.Rng) -> List<Text> {
+  var clocks = Map<Text, Int>(), by_time = Map<Text, List<Text>>()
+  for line in story {
+    words = line.words().list()
+    edit second = clocks.get_or_insert("{words[0]} {source_of(words[1])}", rng.below(50))
+    second = min(second + rng.below(4), 59)
+    time = "{words[0]}:{second.zero_pad(2)}"
+    by_time.get_or_insert(time, []).push("{time} {words[1..].join(" ")}")
+  }
+
+  var groups = by_time.values()
+  rng.shuffle(edit groups)
+  groups.flat_map(group => group)
 }
 
 // The rest turns what happened into the tables that should be printed.
@@ -459,7 +497,11 @@ test "what's worked out from the logs is what happened" (seed: u32, pace: Pace) 
   set_time_limit(120s)
   var rng = random.new(seed)
   worlds = List.filled_by(1 + rng.below(2), _ => play(edit rng, pace))
-  days = worlds.map(world => day_of(world.story.join("\n")))
+  days = worlds.map(world => {
+    story = if rng.below(2) == 0 { with_seconds(world.story, edit rng) } else { world.story }
+    day_of(story.join("\n"))
+  })
+
   for i, world in worlds {
     expect days[i].warnings.map(warning => warning.message) == world.unended.map(
       id => "{world.name(id)} has no ending, so it's counted until {hh_mm(world.now - 1)}"

@@ -4,6 +4,14 @@ import ./logs { DayLog }
 
 pub fn day_of(story: Str) -> Day { day.rebuild(log_of(story), "English") }
 
+pub fn source_of(event: Str) -> logs.Source {
+  match event {
+    "issued" | "called" | "reissued" | "left" => :tickets
+    "on" | "off" | "assigned" | "released" => :interpreters
+    else => :desks
+  }
+}
+
 // After the time, the event and its subject, a line names its other cells.
 pub fn log_of(story: Str) -> DayLog {
   var texts = logs.Source.all.map(source => {
@@ -12,12 +20,7 @@ pub fn log_of(story: Str) -> DayLog {
 
   for line in story.lines() {
     words = line.words().list()
-    source: logs.Source = match words[1] {
-      "issued" | "called" | "reissued" | "left" => :tickets
-      "on" | "off" | "assigned" | "released" => :interpreters
-      else => :desks
-    }
-
+    source = source_of(words[1])
     cells = source.other_columns.map(column => {
       "{words.filter_map(word => word.strip_prefix("{column}=")).first() else ""}"
     })
