@@ -19,10 +19,14 @@ pub data Day {
 pub fn rebuild(log: DayLog, office_language: Str) -> Day {
   var office = Office.new(office_language)
   for minute in 0..minutes_per_day {
-    tickets = log.tickets[count_before(log.tickets, minute)..count_before(log.tickets, minute + 1)]
+    tickets_end = count_before(log.tickets, minute + 1)
     desks_end = count_before(log.desks, minute + 1)
-    desks = log.desks[count_before(log.desks, minute)..desks_end]
-    ordering.apply_minute(edit office, tickets, desks, log.desks[desks_end..])
+    ordering.apply_minute(
+      edit office,
+      log.tickets[count_before(log.tickets, minute)..tickets_end],
+      log.desks[count_before(log.desks, minute)..desks_end],
+      ordering.Later { tickets: log.tickets[tickets_end..], desks: log.desks[desks_end..] },
+    )
   }
 
   office.close(last_minute(log))

@@ -188,3 +188,26 @@ test "a visit with no ending is counted until the last row of any of the three l
   expect outline(story).first() == "A1 09:00 45"
   expect outline(story).last() == "tickets.csv:2: A1 has no ending, so it's counted until 09:45"
 }
+
+test "a call in the minute of a no-show was a last try, if a later call brings the visitor" {
+  (answer, called_at) = each(
+    ("", "09:04"),
+    ("09:19 called A1 desk=2\n", "09:19"),
+    ("09:20 called A1 desk=2\n", "09:20"),
+  )
+  story = """
+    09:00 opened 2
+    09:00 issued A1 service=housing
+    09:02 called A1 desk=2
+    09:04 called A1 desk=2
+    09:04 no_show 2 ticket=A1
+    {answer}09:20 started 2 ticket=A1
+    09:25 returned 2 ticket=A1
+    09:30 called A1 desk=2
+    09:31 left A1
+    """
+  day = day_of(story)
+  calls = day.visits[0].steps.changes.filter(change => change.value.place is :called(_))
+  expect calls.map(call => clock(call.at)) == ["09:02", called_at, "09:30"]
+  expect day.warnings.is_empty()
+}

@@ -6,12 +6,15 @@ import ./logs { DeskEvent, Row, TicketEvent }
 import ./office { Office }
 import ./timeline { Minute }
 
-// Applies the rows of one minute. `later` is the rest of the day's desk log.
+// The rest of the day's rows, after the minute that's being applied.
+pub data Later { tickets: [Row<TicketEvent>], desks: [Row<DeskEvent>] }
+
+// Applies the rows of one minute.
 pub fn apply_minute(
   edit office: Office,
   tickets: [Row<TicketEvent>],
   desks: [Row<DeskEvent>],
-  later: [Row<DeskEvent>],
+  later: Later,
 ) {
   var tickets_done = 0, pending = copy desks
   while tickets_done < tickets.size or not pending.is_empty() {
@@ -29,7 +32,7 @@ fn next_desk_row(
   office: Office,
   ticket_row: read Row<TicketEvent>?,
   pending: [Row<DeskEvent>],
-  later: [Row<DeskEvent>],
+  later: Later,
 ) -> Int? {
   var seen = Set<Text>(), fitting: Int? = none
   for position, row in pending {
@@ -56,7 +59,7 @@ fn ticket_row_fits(
   office: Office,
   row: Row<TicketEvent>,
   pending: [Row<DeskEvent>],
-  later: [Row<DeskEvent>],
+  later: Later,
 ) -> Bool {
   at = row.minute()
   match row.event {
@@ -76,13 +79,24 @@ fn ticket_row_fits(
 
 // Says whether a desk lets its visitor go in this minute, and yet has them again in its next row. A
 // call to that desk is then a new one, and not a repeat of the call that brought them.
-fn comes_back(ticket: Str, desk: Str, pending: [Row<DeskEvent>], later: [Row<DeskEvent>]) -> Bool {
+fn comes_back(ticket: Str, desk: Str, pending: [Row<DeskEvent>], later: Later) -> Bool {
   parting = pending.find_where(
     row => row.subject == desk and row.event is not :handled(_, :started)
   ) else return false
   next = pending[parting + 1..].first_where(row => is_handling(row, desk))
-    else later.first_where(row => is_handling(row, desk))
-  next is some(row) and row.event is :handled(handled, _) and handled == ticket
+    else later.desks.first_where(row => is_handling(row, desk))
+    else return false
+  if not (next.event is :handled(handled, _) and handled == ticket) { return false }
+
+  // A last try often comes just before a no-show. If the visitor is called again in time for that
+  // next row, it's that later call which they answered.
+  pending[parting].event is not :handled(_, :no_show)
+    or not is_called_by(next.minute(), ticket, desk, later.tickets)
+}
+
+fn is_called_by(deadline: Minute, ticket: Str, desk: Str, rows: [Row<TicketEvent>]) -> Bool {
+  in_time = rows[..rows.partition_point(row => row.minute() <= deadline)]
+  in_time.any(row => row.subject == ticket and row.event == :called(desk))
 }
 
 fn is_handling(row: Row<DeskEvent>, desk: Str) -> Bool {
