@@ -32,7 +32,7 @@
 - Seconds only order the rows within one log. A minute counts as whatever was true at its end.
 - Rows of different logs in the same minute are taken in an order that makes sense, such as finish,
   call, start. If a call and a return share a minute and could go either way, the call is a new one
-  when that desk's next row is about the same ticket, and a repeat otherwise. The same goes for a
+  when that desk's next row is about the same visit, and a repeat otherwise. The same goes for a
   call and a no-show, except that it's also a repeat if a later call comes in time for that next row.
 - Desks and interpreters start each day off duty, and stay on until a row says otherwise.
 

@@ -3,7 +3,7 @@ import time
 import ./interpreters
 import ./logs { DayLog, Problem, Row }
 import ./office { Office }
-import ./ordering
+import ./ordering { Rows }
 import ./roster { Roster }
 import ./timeline { Minute, minutes_per_day }
 import ./visit { Visit }
@@ -19,14 +19,15 @@ pub data Day {
 pub fn rebuild(log: DayLog, office_language: Str) -> Day {
   var office = Office.new(office_language)
   for minute in 0..minutes_per_day {
-    tickets_end = count_before(log.tickets, minute + 1)
-    desks_end = count_before(log.desks, minute + 1)
-    ordering.apply_minute(
-      edit office,
-      log.tickets[count_before(log.tickets, minute)..tickets_end],
-      log.desks[count_before(log.desks, minute)..desks_end],
-      ordering.Later { tickets: log.tickets[tickets_end..], desks: log.desks[desks_end..] },
-    )
+    tickets_start = count_before(log.tickets, minute)
+    desks_start = count_before(log.desks, minute)
+    now = Rows {
+      tickets: log.tickets[tickets_start..count_before(log.tickets, minute + 1)],
+      desks: log.desks[desks_start..count_before(log.desks, minute + 1)],
+    }
+
+    onward = Rows { tickets: log.tickets[tickets_start..], desks: log.desks[desks_start..] }
+    ordering.apply_minute(edit office, now, onward)
   }
 
   office.close(last_minute(log))

@@ -211,3 +211,21 @@ test "a call in the minute of a no-show was a last try, if a later call brings t
   expect calls.map(call => clock(call.at)) == ["09:02", called_at, "09:30"]
   expect day.warnings.is_empty()
 }
+
+test "a second call within a minute is recognized when the visitor has another ticket too" {
+  (reissued_at, ticket) = each(("09:01", "A1"), ("09:02", "A2"), ("09:03", "A2"))
+  called = if reissued_at == "09:01" { "A2" } else { "A1" }
+  story = """
+    09:00 opened 2
+    09:00 issued A1 service=housing
+    09:01 called A1 desk=2
+    09:02 returned 2 ticket=A1
+    09:02 called {called} desk=2
+    {reissued_at} reissued A2 replaces=A1
+    09:04 no_show 2 ticket={ticket}
+    """
+  day = day_of(story)
+  expect day.warnings.is_empty()
+  expect day.visits[0].steps.changes.map(change => change.value.place)
+    == [:queued, :called("2"), :queued, :called("2"), :gone(:no_show)]
+}

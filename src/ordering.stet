@@ -5,19 +5,17 @@
 import ./logs { DeskEvent, Row, TicketEvent }
 import ./office { Office }
 import ./timeline { Minute }
+import ./visit { VisitId }
 
-// The rest of the day's rows, after the minute that's being applied.
-pub data Later { tickets: [Row<TicketEvent>], desks: [Row<DeskEvent>] }
+// The rows of the ticket and desk logs for some part of a day.
+pub data Rows { tickets: [Row<TicketEvent>], desks: [Row<DeskEvent>] }
 
-// Applies the rows of one minute.
-pub fn apply_minute(
-  edit office: Office,
-  tickets: [Row<TicketEvent>],
-  desks: [Row<DeskEvent>],
-  later: Later,
-) {
-  var tickets_done = 0, pending = copy desks
+// Applies the rows of one minute. `onward` has those, and the rest of the day's.
+pub fn apply_minute(edit office: Office, now: Rows, onward: Rows) {
+  tickets = now.tickets
+  var tickets_done = 0, pending = copy now.desks
   while tickets_done < tickets.size or not pending.is_empty() {
+    later = Rows { tickets: onward.tickets[tickets_done..], desks: onward.desks[now.desks.size..] }
     if next_desk_row(office, tickets.get(tickets_done), pending, later) is some(position) {
       office.apply_desk_row(pending.remove(position))
     } else {
@@ -32,7 +30,7 @@ fn next_desk_row(
   office: Office,
   ticket_row: read Row<TicketEvent>?,
   pending: [Row<DeskEvent>],
-  later: Later,
+  later: Rows,
 ) -> Int? {
   var seen = Set<Text>(), fitting: Int? = none
   for position, row in pending {
@@ -59,7 +57,7 @@ fn ticket_row_fits(
   office: Office,
   row: Row<TicketEvent>,
   pending: [Row<DeskEvent>],
-  later: Later,
+  later: Rows,
 ) -> Bool {
   at = row.minute()
   match row.event {
@@ -69,7 +67,7 @@ fn ticket_row_fits(
       id = office.holder(row.subject, at) else return false
       match office.visits[id].place() {
         :called(called_to) =>
-          called_to == desk and not comes_back(row.subject, desk, pending, later)
+          called_to == desk and not comes_back(office, id, at, desk, pending, later)
         :served(_) => false
         :queued | :gone(_) => office.desks.duty(desk).visitor is none
       }
@@ -79,24 +77,43 @@ fn ticket_row_fits(
 
 // Says whether a desk lets its visitor go in this minute, and yet has them again in its next row. A
 // call to that desk is then a new one, and not a repeat of the call that brought them.
-fn comes_back(ticket: Str, desk: Str, pending: [Row<DeskEvent>], later: Later) -> Bool {
+fn comes_back(
+  office: Office,
+  id: VisitId,
+  at: Minute,
+  desk: Str,
+  pending: [Row<DeskEvent>],
+  later: Rows,
+) -> Bool {
   parting = pending.find_where(
     row => row.subject == desk and row.event is not :handled(_, :started)
   ) else return false
   next = pending[parting + 1..].first_where(row => is_handling(row, desk))
     else later.desks.first_where(row => is_handling(row, desk))
     else return false
-  if not (next.event is :handled(handled, _) and handled == ticket) { return false }
+  :handled(handled, _) = next.event else return false
 
-  // A last try often comes just before a no-show. If the visitor is called again in time for that
-  // next row, it's that later call which they answered.
-  pending[parting].event is not :handled(_, :no_show)
-    or not is_called_by(next.minute(), ticket, desk, later.tickets)
-}
+  // The visitor may get another ticket before that row.
+  var tickets = office.visits[id].tickets.filter(ticket => office.holder(ticket, at) == id)
+  for row in later.tickets {
+    if row.minute() > next.minute() { break }
+    match row.event {
+      :reissued(replaces, _, _) if tickets.has(replaces) => tickets.push(row.subject)
+      :issued(_, _) | :reissued(_, _, _) => tickets.retain(ticket => ticket != row.subject)
 
-fn is_called_by(deadline: Minute, ticket: Str, desk: Str, rows: [Row<TicketEvent>]) -> Bool {
-  in_time = rows[..rows.partition_point(row => row.minute() <= deadline)]
-  in_time.any(row => row.subject == ticket and row.event == :called(desk))
+      // A last try often comes just before a no-show. If the visitor is called again in time for
+      // that next row, it's the later call that they answered.
+      :called(to) => if pending[parting].event is :handled(_, :no_show)
+          and row.minute() > at
+          and to == desk
+          and tickets.has(row.subject) {
+        return false
+      }
+      :left => {}
+    }
+  }
+
+  tickets.has(handled)
 }
 
 fn is_handling(row: Row<DeskEvent>, desk: Str) -> Bool {
