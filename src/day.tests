@@ -229,3 +229,8 @@ test "a second call within a minute is recognized when the visitor has another t
   expect day.visits[0].steps.changes.map(change => change.value.place)
     == [:queued, :called("2"), :queued, :called("2"), :gone(:no_show)]
 }
+
+test "a desk can call someone who leaves, and close, within a minute" {
+  story = "09:00 issued A1 service=food\n09:07 called A1 desk=2\n09:07 left A1\n09:07 closed 2"
+  expect outline(story) == ["A1 09:00 7"]
+}

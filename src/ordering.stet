@@ -16,7 +16,7 @@ pub fn apply_minute(edit office: Office, now: Rows, onward: Rows) {
   var tickets_done = 0, pending = copy now.desks
   while tickets_done < tickets.size or not pending.is_empty() {
     later = Rows { tickets: onward.tickets[tickets_done..], desks: onward.desks[now.desks.size..] }
-    if next_desk_row(office, tickets.get(tickets_done), pending, later) is some(position) {
+    if next_desk_row(office, tickets[tickets_done..], pending, later) is some(position) {
       office.apply_desk_row(pending.remove(position))
     } else {
       office.apply_ticket_row(tickets[tickets_done])
@@ -25,10 +25,10 @@ pub fn apply_minute(edit office: Office, now: Rows, onward: Rows) {
   }
 }
 
-// Returns the position of the desk row to apply next, or none if the ticket row comes first.
+// Returns the position of the desk row to apply next, or none if a ticket row comes first.
 fn next_desk_row(
   office: Office,
-  ticket_row: read Row<TicketEvent>?,
+  tickets: [Row<TicketEvent>],
   pending: [Row<DeskEvent>],
   later: Rows,
 ) -> Int? {
@@ -36,12 +36,13 @@ fn next_desk_row(
   for position, row in pending {
     is_desks_first = seen.add(row.subject)
     if not is_desks_first or not desk_row_fits(office, row) { continue }
+    if row.event is :closed and has_last_call(row.subject, tickets, pending) { continue }
     if row.event is :opened(_) | :closed { return position }
     fitting = fitting else position
   }
 
   // Where nothing fits, a row is missing or wrong, and the office will warn of it.
-  row = ticket_row else return (fitting else 0)
+  row = tickets.first() else return (fitting else 0)
   if ticket_row_fits(office, row, pending, later) { none } else { fitting }
 }
 
@@ -51,6 +52,13 @@ fn desk_row_fits(office: Office, row: Row<DeskEvent>) -> Bool {
     :closed => office.desks.duty(row.subject).visitor is none
     :handled(ticket, _) => desk_of(office, ticket, row.minute()) == row.subject
   }
+}
+
+// Says whether a desk that's closing for the rest of the minute has yet to call someone in it. They
+// may leave or get another ticket, so the desk needn't have a row about them.
+fn has_last_call(desk: Str, tickets: [Row<TicketEvent>], pending: [Row<DeskEvent>]) -> Bool {
+  not pending.any(row => row.subject == desk and row.event is :opened(_))
+    and tickets.any(row => row.event is :called(to) and to == desk)
 }
 
 fn ticket_row_fits(
