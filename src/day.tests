@@ -234,3 +234,33 @@ test "a desk can call someone who leaves, and close, within a minute" {
   story = "09:00 issued A1 service=food\n09:07 called A1 desk=2\n09:07 left A1\n09:07 closed 2"
   expect outline(story) == ["A1 09:00 7"]
 }
+
+test "a ticket row waits only for the desk that's in its way" {
+  story = """
+    09:00 issued A1 service=food
+    09:00 issued A2 service=food
+    09:00 issued A3 service=food
+    09:01 started 1 ticket=A1
+    09:01 called A2 desk=2
+    09:05 {each("reissued A4 replaces=A1", "called A3 desk=1")}
+    09:05 called A2 desk=2
+    09:05 no_show 2 ticket=A2
+    09:05 returned 1 ticket=A1
+    09:20 left A1
+    09:20 left A3
+    """
+  lines = outline(story)
+  expect lines.size == 3 and lines[1] == "A2 09:00 5"
+}
+
+test "a number can go to a reissue in the minute that its last holder finishes" {
+  story = """
+    09:00 issued A1 service=food
+    09:00 issued A2 service=food
+    09:01 started 1 ticket=A1
+    09:05 finished 1 ticket=A1
+    09:05 reissued A1 replaces=A2
+    09:20 left A1
+    """
+  expect outline(story) == ["A1 09:00 1", "A2/A1 09:00 20"]
+}

@@ -32,18 +32,22 @@ fn next_desk_row(
   pending: [Row<DeskEvent>],
   later: Rows,
 ) -> Int? {
-  var seen = Set<Text>(), fitting: Int? = none
+  var seen = Set<Text>(), fitting = List<Int>()
   for position, row in pending {
     is_desks_first = seen.add(row.subject)
     if not is_desks_first or not desk_row_fits(office, row) { continue }
     if row.event is :closed and has_last_call(row.subject, tickets, pending) { continue }
     if row.event is :opened(_) | :closed { return position }
-    fitting = fitting else position
+    fitting.push(position)
   }
 
   // Where nothing fits, a row is missing or wrong, and the office will warn of it.
-  row = tickets.first() else return (fitting else 0)
-  if ticket_row_fits(office, row, pending, later) { none } else { fitting }
+  row = tickets.first() else return (fitting.first() else 0)
+  if fitting.is_empty() { return none }
+
+  // Any other desk waits, since the ticket log may have a row that comes before its next.
+  in_the_way = desks_in_the_way(office, row, pending, later)
+  try fitting.first_where(position => in_the_way.has(pending[position].subject))
 }
 
 fn desk_row_fits(office: Office, row: Row<DeskEvent>) -> Bool {
@@ -61,26 +65,30 @@ fn has_last_call(desk: Str, tickets: [Row<TicketEvent>], pending: [Row<DeskEvent
     and tickets.any(row => row.event is :called(to) and to == desk)
 }
 
-fn ticket_row_fits(
+// Returns the desks that have to let a visitor go before a ticket row fits.
+fn desks_in_the_way(
   office: Office,
   row: Row<TicketEvent>,
   pending: [Row<DeskEvent>],
   later: Rows,
-) -> Bool {
+) -> List<Text> {
   at = row.minute()
+  var desks = List<Text>()
   match row.event {
-    :issued(_, _) | :left => desk_of(office, row.subject, at) is none
-    :reissued(replaces, _, _) => desk_of(office, replaces, at) is none
+    :issued(_, _) | :left => {}
+    :reissued(replaces, _, _) => if desk_of(office, replaces, at) is some(desk) { desks.push(desk) }
     :called(desk) => {
-      id = office.holder(row.subject, at) else return false
-      match office.visits[id].place() {
-        :called(called_to) =>
-          called_to == desk and not comes_back(office, id, at, desk, pending, later)
-        :served(_) => false
-        :queued | :gone(_) => office.desks.duty(desk).visitor is none
-      }
+      id = office.holder(row.subject, at) else return []
+      is_repeat = office.visits[id].place() == :called(desk)
+        and not comes_back(office, id, at, desk, pending, later)
+      if is_repeat { return [] }
+      if office.desks.duty(desk).visitor is not none { desks.push(desk) }
     }
   }
+
+  // For a new ticket, this is where the last holder of its number is.
+  if desk_of(office, row.subject, at) is some(desk) { desks.push(desk) }
+  desks
 }
 
 // Says whether a desk lets its visitor go in this minute, and yet has them again in its next row. A
