@@ -22,10 +22,16 @@ data Person {
   desk: Int? = none,
   is_misfiled: Bool,  // Their ticket has the wrong language.
   is_served: Bool = false,
+  next_service: Text? = none,  // From a ticket that they were given while being served.
+  // The log's last word on them is that they left, or missed a call, but they'll turn up again.
+  has_left: Bool = false,
+  has_missed: Bool = false,
   ending: (Int, Text)? = none,
   minutes: List<Waited> = [],
   by_service: Map<Text, Int> = Map(),
 }
+
+fn Person.needs(self) -> Text { @next_service else @service }
 
 // Counts the waiting since the last service toward the one that's needed now.
 fn Person.settle(edit self) {
@@ -42,6 +48,7 @@ data Call {
   available: Int? = none,
   sequel: Text = "",
   sequel_at: Int? = none,
+  ended_at: Int? = none,
   is_serving: Bool = false,
   is_interpreted: Bool = false,
 }
@@ -60,6 +67,7 @@ type World {
   // What has happened in the current minute.
   started: List<(Int, Text)> = [],
   assigned: List<Int> = [],
+  missed: List<(Int, Int)> = [],  // Each person who missed a call, and the desk.
 }
 
 fn hh_mm(minute: Int) -> Text { "{(minute / 60).zero_pad(2)}:{(minute % 60).zero_pad(2)}" }
@@ -80,6 +88,7 @@ fn World.pick(self, edit rng: random.Rng, fits: fn(Person) -> Bool) -> Int? {
 // Notes what came of a person's latest call, if nothing has yet.
 fn World.answer_call(edit self, id: Int, sequel: Str) {
   edit call = @calls.last_where(call => call.person == id) else return
+  if call.is_serving or call.sequel_at is none { call.ended_at = @now }
   call.is_serving = sequel == "served"
   if call.sequel_at is none {
     call.sequel = sequel
@@ -89,13 +98,14 @@ fn World.answer_call(edit self, id: Int, sequel: Str) {
 
 fn World.send_to_queue(edit self, id: Int, service: Str) {
   @answer_call(id, "sent back to the queue")
-  @people[id] = Person { ..@people[id], desk: none, is_served: false, service }
+  @people[id] = Person { ..@people[id], desk: none, is_served: false, next_service: none, service }
   @people[id].services.push_unique(service)
 }
 
 fn World.end_visit(edit self, id: Int, outcome: Str) {
   @answer_call(id, outcome)
-  @people[id] = Person { ..@people[id], desk: none, is_served: false, ending: (@now, outcome) }
+  @send_to_queue(id, @people[id].needs())
+  @people[id].ending = (@now, outcome)
   for i in 0..@interpreters.size {
     if @interpreters[i].person == id { @release(i) }
   }
@@ -126,22 +136,71 @@ fn World.reissue(edit self, id: Int, service: Str) {
   person = @people[id]
   language = if person.is_misfiled { person.language } else { "" }
   @log("reissued {ticket} replaces={person.ticket} service={service} language={language}")
-  @people[id] = Person { ..person, ticket, is_misfiled: false }
+  @people[id] = Person {
+    ..person,
+    ticket,
+    is_misfiled: false,
+    has_left: false,
+    has_missed: false,
+    ending: none,
+  }
+
   @people[id].tickets.push_unique(ticket)
-  @send_to_queue(id, service)
+  if @people[id].is_served {
+    @people[id].next_service = service
+  } else if service != @people[id].service {
+    @send_to_queue(id, service)
+  }
+}
+
+// Says whether a person is answering a call to the desk that sent them off in the same minute. If
+// that desk had no more rows about them, the logs couldn't tell the call from a repeat.
+fn World.is_recalled(self, id: Int) -> Bool {
+  calls = @calls.filter(call => call.person == id)
+  calls.last_items(2) is [first, second]
+    and first.desk == second.desk
+    and second.sequel_at is none
+    and first.ended_at == second.at
 }
 
 fn World.act_at_door(edit self, edit rng: random.Rng) {
-  roll = rng.below(6)
-  if roll < 4 { return @arrive(edit rng) }
-  id = @pick(edit rng, person => person.desk is none) else return
-  if roll == 4 { @leave(id) } else { @reissue(id, services[rng.below(2)]) }
+  service = services[rng.below(2)]
+  match rng.below(10) {
+    0..=4 => @arrive(edit rng)
+    5..=7 => {
+      id = @pick(edit rng, _ => true) else return
+      @reissue(id, if @is_recalled(id) { @people[id].service } else { service })
+    }
+    8 => {
+      id = @pick(edit rng, person => person.desk is none and not person.has_left) else return
+      if rng.below(2) == 0 { return @leave(id) }
+      @log("left {@people[id].ticket}")
+      @people[id].has_left = true
+    }
+    else => {
+      // Someone whose service is over asks for another ticket.
+      id = @people.find_last_where(person => person.ending is some((_, "finished"))) else return
+      @reissue(id, service)
+    }
+  }
 }
 
 fn World.leave(edit self, id: Int) {
-  if @people[id].is_misfiled { @reissue(id, @people[id].service) }
+  if @people[id].is_misfiled or @people[id].has_left { @reissue(id, @people[id].service) }
   @log("left {@people[id].ticket}")
   @end_visit(id, "left")
+}
+
+// Half of those who miss a call are still there, and go on waiting.
+fn World.miss_call(edit self, edit rng: random.Rng, id: Int, desk: Int) {
+  ticket = copy @people[id].ticket
+  if rng.below(2) == 0 { @log("called {ticket} desk={desk}") }  // One more try.
+  @log("no_show {desk} ticket={ticket}")
+  @missed.push((id, desk))
+  if rng.below(2) == 0 { return @end_visit(id, "no show") }
+  @answer_call(id, "no show")
+  @send_to_queue(id, @people[id].service)
+  @people[id].has_missed = true
 }
 
 fn World.act_at_desk(edit self, edit rng: random.Rng, desk: Int) {
@@ -150,14 +209,9 @@ fn World.act_at_desk(edit self, edit rng: random.Rng, desk: Int) {
   roll = rng.below(6)
   if roll == 0 or (roll < 4 and @people[id].is_misfiled) {
     @log("returned {desk} ticket={ticket}")
-    @send_to_queue(id, @people[id].service)
+    @send_to_queue(id, @people[id].needs())
   } else if not @people[id].is_served {
-    if roll == 1 {
-      if rng.below(2) == 0 { @log("called {ticket} desk={desk}") }  // One more try.
-      @log("no_show {desk} ticket={ticket}")
-      return @end_visit(id, "no show")
-    }
-
+    if roll == 1 { return @miss_call(edit rng, id, desk) }
     @log("started {desk} ticket={ticket}")
     @answer_call(id, "served")
     @people[id].is_served = true
@@ -169,7 +223,12 @@ fn World.act_at_desk(edit self, edit rng: random.Rng, desk: Int) {
     @send_to_queue(id, service)
   } else if roll < 4 {
     @log("finished {desk} ticket={ticket}")
-    @end_visit(id, "finished")
+    person = copy @people[id]
+    if person.needs() == person.service {
+      @end_visit(id, "finished")
+    } else {
+      @send_to_queue(id, person.needs())
+    }
   }
 }
 
@@ -181,7 +240,10 @@ fn World.act_at_empty_desk(edit self, edit rng: random.Rng, desk: Int) {
 
   id = @pick(edit rng, person => person.desk is none and offered[desk].contains(person.service))
     else return
-  @people[id].desk = desk
+
+  // In the minute of a no-show, the logs couldn't tell this call from a last try.
+  if @missed.has((id, desk)) { @end_minute() }
+  @people[id] = Person { ..@people[id], desk, has_left: false, has_missed: false }
   @calls.push(Call { person: id, at: @now, desk, service: @people[id].service })
   @log("called {@people[id].ticket} desk={desk}")
 }
@@ -278,6 +340,7 @@ fn World.end_minute(edit self) {
 
   @started.clear()
   @assigned.clear()
+  @missed.clear()
   @now += 1
 }
 
@@ -287,11 +350,12 @@ fn World.close(edit self, edit rng: random.Rng) {
   is_tidy = rng.below(2) == 0
   for id, person in copy @people {
     // A call needs a desk row after it, or nothing could tell a second call from a repeated one.
-    may_stay = not is_tidy and not person.is_misfiled and (person.desk is none or person.is_served)
+    may_stay = not (is_tidy or person.is_misfiled or person.has_left or person.has_missed)
+      and (person.desk is none or person.is_served)
     if person.ending is not none or (may_stay and rng.below(4) == 0) { continue }
     if person.desk is some(desk) {
       @log("returned {desk} ticket={person.ticket}")
-      @send_to_queue(id, person.service)
+      @send_to_queue(id, person.needs())
     }
 
     @leave(id)
