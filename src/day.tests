@@ -59,6 +59,24 @@ test "a ticket's number can be used again" {
   ]
 }
 
+test "a visitor who gets their first number back no longer needs their second" {
+  story = """
+    09:00 issued A1 service=housing
+    09:01 reissued A2 replaces=A1
+    09:02 reissued A1 replaces=A2
+    09:10 issued A2 service=housing
+    09:15 left A2
+    09:30 issued A1 service=housing
+    09:31 left A1
+    """
+  expect outline(story) == [
+    "A1/A2 09:00 30",
+    "A2 09:10 5",
+    "A1 09:30 1",
+    "tickets.csv:7: ticket A1 is still in use, so its earlier visit is counted until now",
+  ]
+}
+
 test "rows about unknown tickets get warnings, and so does a visit with no ending" {
   story = """
     09:00 called X1 desk=1

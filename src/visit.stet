@@ -31,6 +31,7 @@ pub type Visit {
   pub readonly language: Text?,  // What they need an interpreter for, if they need one.
   pub readonly service: Text,    // What they need now or, while they're being served, next.
   pub readonly steps: Timeline<Step>,
+  newest_ticket: Text,  // This needn't be the last of `tickets`, since they may get a number back.
 }
   // The visit's history starts at the arrival, and nothing that happens later moves the arrival.
   claim @steps.changes[0].at == @arrived
@@ -40,7 +41,7 @@ pub fn Visit.new(at: Minute, ticket: Str, service: Str, language: Str?) -> Visit
   claim result.arrived == at
 
   steps = Timeline.new(at, Step { place: :queued, service })
-  Visit { arrived: at, tickets: [ticket], language, service, steps }
+  Visit { arrived: at, tickets: [ticket], language, service, steps, newest_ticket: ticket }
 }
 
 // A visit goes by all of its tickets, as in A3/A9.
@@ -50,7 +51,7 @@ pub fn Visit.place(self) -> read Place { @steps.latest().place }
 
 // Says whether the visit is still going on, with this as its newest ticket.
 pub fn Visit.needs(self, ticket: Str) -> Bool {
-  @place() is not :gone(_) and @tickets.last() is some(newest) and newest == ticket
+  @place() is not :gone(_) and @newest_ticket == ticket
 }
 
 pub fn Visit.move(edit self, at: Minute, take place: Place) {
@@ -76,6 +77,7 @@ pub fn Visit.finish(edit self, at: Minute) {
 // Gives the visitor another ticket, which may be for another service.
 pub fn Visit.reissue(edit self, at: Minute, ticket: Str, service: Str?) {
   @tickets.push_unique(ticket)
+  @newest_ticket = ticket
   if @place() is :gone(_) { @move(at, :queued) }
   if service is some(needed) and needed != @service {
     if @place() is :served(_) { @service = needed } else { @refer(at, needed) }
