@@ -34,6 +34,10 @@
   call, start. If a call and a return share a minute and could go either way, the call is a new one
   when that desk's next row is about the same visit, and a repeat otherwise. The same goes for a
   call and a no-show, except that it's also a repeat if a later call comes in time for that next row.
+- A reissue that shares a minute with the end of a service comes after it, unless the desk's row names
+  a ticket that the visitor didn't have before.
+- In the minute that a number changes hands, an interpreter's row means its new holder, and a desk's
+  row means the old one if they're at that desk.
 - Desks and interpreters start each day off duty, and stay on until a row says otherwise.
 
 **Visits**

@@ -282,3 +282,80 @@ test "a number can go to a reissue in the minute that its last holder finishes" 
     """
   expect outline(story) == ["A1 09:00 1", "A2/A1 09:00 20"]
 }
+
+test "a number that's used again waits for its last holder's desk only if that goes by it" {
+  story = """
+    09:00 issued A1 service=food
+    09:01 reissued A2 replaces=A1
+    09:02 called A2 desk=2
+    09:05 issued A1 service=food
+    {each("09:05 called A2 desk=2\n09:05 no_show 2 ticket=A2", "09:05 no_show 2 ticket=A1")}
+    09:20 left A1
+    """
+  expect outline(story) == ["A1/A2 09:00 5", "A1 09:05 15"]
+}
+
+test "a second call is recognized when its number goes to someone else right after the service" {
+  story = """
+    09:00 issued A1 service=food
+    09:00 issued A2 service=food
+    09:01 called A1 desk=2
+    09:02 returned 2 ticket=A1
+    09:02 called A1 desk=2
+    09:05 started 2 ticket=A1
+    09:05 finished 2 ticket=A1
+    09:05 called A2 desk=2
+    09:05 returned 2 ticket=A2
+    09:05 reissued A1 replaces=A2
+    09:20 left A1
+    """
+  expect outline(story) == ["A1 09:00 5", "A2/A1 09:00 20"]
+}
+
+test "a last try stays one when its visitor then gets the number of the desk's next" {
+  story = """
+    09:00 issued A1 service=food
+    09:00 issued A2 service=food
+    09:01 called A1 desk=2
+    09:05 called A1 desk=2
+    09:05 no_show 2 ticket=A1
+    09:05 called A2 desk=2
+    09:05 no_show 2 ticket=A2
+    09:05 reissued A2 replaces=A1
+    09:20 left A2
+    """
+  expect outline(story) == ["A1/A2 09:00 20", "A2 09:00 5"]
+}
+
+test "a last try stays one when its number is issued and called again in that minute" {
+  story = """
+    09:00 issued A1 service=food
+    09:01 called A1 desk=2
+    09:05 called A1 desk=2
+    09:05 no_show 2 ticket=A1
+    09:05 issued A1 service=food
+    09:05 called A1 desk=2
+    09:07 started 2 ticket=A1
+    09:20 finished 2 ticket=A1
+    """
+  expect outline(story) == ["A1 09:00 5", "A1 09:05 2"]
+}
+
+test "a last try stays one when its number goes to the desk's next visitor" {
+  story = """
+    09:00 issued A1 service=food
+    09:00 issued A2 service=food
+    09:01 called A1 desk=2
+    09:05 called A1 desk=2
+    09:05 no_show 2 ticket=A1
+    09:06 called A2 desk=2
+    09:07 reissued A1 replaces=A2
+    09:07 no_show 2 ticket=A1
+    """
+  expect outline(story) == ["A1 09:00 5", "A2/A1 09:00 7"]
+  passed_on = story
+    .replace("A1 replaces=A2", "A3 replaces=A2")
+    .replace("07 no_show 2 ticket=A1", "07 no_show 2 ticket=A3")
+  expect outline("{passed_on}\n09:07 reissued A3 replaces=A1\n09:08 left A3")
+    == ["A1/A3 09:00 8", "A2/A3 09:00 7"]
+}

@@ -58,6 +58,7 @@ data Interpreter { is_on: Bool = false, person: Int? = none }
 type World {
   now: Int = 9 * 60,
   people: List<Person> = [],
+  holders: Map<Text, Int> = Map(),
   calls: List<Call> = [],
   open: List<Bool> = [false, false, false],
   interpreters: List<Interpreter> = [Interpreter {}, Interpreter {}],
@@ -111,10 +112,36 @@ fn World.end_visit(edit self, id: Int, outcome: Str) {
   }
 }
 
-fn World.new_ticket(self) -> Text { "T{@story.size}" }
+// Now and then a number is used again: one that was replaced, or whose visit is over.
+fn World.new_ticket(edit self, edit rng: random.Rng, id: Int) -> Text {
+  var ticket = "T{@story.size}"
+  if rng.below(3) == 0 and rng.choice(@holders.keys()) is some(used) and @is_spare(used, id) {
+    ticket = used
+  }
+
+  @holders[ticket] = id
+  ticket
+}
+
+fn World.is_spare(self, ticket: Str, taker: Int) -> Bool {
+  id = @holders[ticket]
+  holder = @people[id]
+
+  // In the minute of the holder's arrival or of an assignment, the logs couldn't tell who is meant.
+  if holder.arrived == @now or @assigned.has(id) { return false }
+
+  // Nor could they tell whether a desk's row came before or after its visitor got a number back.
+  if id == taker and holder.desk is not none { return false }
+  if holder.ticket == ticket { return holder.ending is not none }
+
+  // An old ticket stays valid, so a desk that's calling its holder could mean either visitor.
+  not @calls.any(
+    call => call.person == id and (call.sequel_at else @now) == @now and call.sequel != "served"
+  )
+}
 
 fn World.arrive(edit self, edit rng: random.Rng) {
-  ticket = @new_ticket()
+  ticket = @new_ticket(edit rng, @people.size)
   service = services[rng.below(2)]
   language = tongues[rng.below(3)]
   filed = if rng.below(5) == 0 { tongues[rng.below(3)] } else { language }
@@ -131,8 +158,8 @@ fn World.arrive(edit self, edit rng: random.Rng) {
 }
 
 // A reissue corrects a wrong language, and otherwise leaves it blank.
-fn World.reissue(edit self, id: Int, service: Str) {
-  ticket = @new_ticket()
+fn World.reissue(edit self, edit rng: random.Rng, id: Int, service: Str) {
+  ticket = @new_ticket(edit rng, id)
   person = @people[id]
   language = if person.is_misfiled { person.language } else { "" }
   @log("reissued {ticket} replaces={person.ticket} service={service} language={language}")
@@ -169,24 +196,24 @@ fn World.act_at_door(edit self, edit rng: random.Rng) {
     0..=4 => @arrive(edit rng)
     5..=7 => {
       id = @pick(edit rng, _ => true) else return
-      @reissue(id, if @is_recalled(id) { @people[id].service } else { service })
+      @reissue(edit rng, id, if @is_recalled(id) { @people[id].service } else { service })
     }
     8 => {
       id = @pick(edit rng, person => person.desk is none and not person.has_left) else return
-      if rng.below(2) == 0 { return @leave(id) }
+      if rng.below(2) == 0 { return @leave(edit rng, id) }
       @log("left {@people[id].ticket}")
       @people[id].has_left = true
     }
     else => {
       // Someone whose service is over asks for another ticket.
       id = @people.find_last_where(person => person.ending is some((_, "finished"))) else return
-      @reissue(id, service)
+      if @holders[@people[id].ticket] == id { @reissue(edit rng, id, service) }
     }
   }
 }
 
-fn World.leave(edit self, id: Int) {
-  if @people[id].is_misfiled or @people[id].has_left { @reissue(id, @people[id].service) }
+fn World.leave(edit self, edit rng: random.Rng, id: Int) {
+  if @people[id].is_misfiled or @people[id].has_left { @reissue(edit rng, id, @people[id].service) }
   @log("left {@people[id].ticket}")
   @end_visit(id, "left")
 }
@@ -358,7 +385,7 @@ fn World.close(edit self, edit rng: random.Rng) {
       @send_to_queue(id, person.needs())
     }
 
-    @leave(id)
+    @leave(edit rng, id)
   }
 
   for _ in 0..rng.below(3) { @end_minute() }

@@ -15,7 +15,12 @@ pub fn apply_minute(edit office: Office, now: Rows, onward: Rows) {
   tickets = now.tickets
   var tickets_done = 0, pending = copy now.desks
   while tickets_done < tickets.size or not pending.is_empty() {
-    later = Rows { tickets: onward.tickets[tickets_done..], desks: onward.desks[now.desks.size..] }
+    // What follows the next ticket row, and the desk rows of later minutes.
+    later = Rows {
+      tickets: onward.tickets[min(tickets_done + 1, tickets.size)..],
+      desks: onward.desks[now.desks.size..],
+    }
+
     if next_desk_row(office, tickets[tickets_done..], pending, later) is some(position) {
       office.apply_desk_row(pending.remove(position))
     } else {
@@ -73,22 +78,33 @@ fn desks_in_the_way(
   later: Rows,
 ) -> List<Text> {
   at = row.minute()
-  var desks = List<Text>()
-  match row.event {
-    :issued(_, _) | :left => {}
-    :reissued(replaces, _, _) => if desk_of(office, replaces, at) is some(desk) { desks.push(desk) }
+  desks: List<Text?> = match row.event {
+    :left => [desk_of(office, row.subject, at)]
+    :issued(_, _) => [desk_using(office, row.subject, at, pending)]
+    :reissued(replaces, _, _) => [
+      desk_of(office, replaces, at),
+      desk_using(office, row.subject, at, pending),
+    ]
     :called(desk) => {
       id = office.holder(row.subject, at) else return []
       is_repeat = office.visits[id].place() == :called(desk)
         and not comes_back(office, id, at, desk, pending, later)
       if is_repeat { return [] }
-      if office.desks.duty(desk).visitor is not none { desks.push(desk) }
+      is_busy = office.desks.duty(desk).visitor is not none
+      [desk_of(office, row.subject, at), if is_busy { desk } else { none }]
     }
   }
 
-  // For a new ticket, this is where the last holder of its number is.
-  if desk_of(office, row.subject, at) is some(desk) { desks.push(desk) }
-  desks
+  desks.filter_map(desk => desk)
+}
+
+// Returns the desk where a number's last holder is, unless they go by a newer ticket there.
+fn desk_using(office: Office, ticket: Str, at: Minute, pending: [Row<DeskEvent>]) -> Text? {
+  id = try office.holder(ticket, at)
+  desk = try office.visits[id].place().desk()
+  next = try pending.first_where(row => row.subject == desk)
+  is_named = next.event is :handled(handled, _) and handled == ticket
+  if is_named or office.visits[id].needs(ticket) { desk } else { none }
 }
 
 // Says whether a desk lets its visitor go in this minute, and yet has them again in its next row. A
@@ -108,24 +124,23 @@ fn comes_back(
     else later.desks.first_where(row => is_handling(row, desk))
     else return false
   :handled(handled, _) = next.event else return false
+  is_no_show = pending[parting].event is :handled(_, :no_show)
 
-  // The visitor may get another ticket before that row.
+  // Before that row, the visitor may get another ticket, or their number may go to someone else.
   var tickets = office.visits[id].tickets.filter(ticket => office.holder(ticket, at) == id)
   for row in later.tickets {
     if row.minute() > next.minute() { break }
     match row.event {
       :reissued(replaces, _, _) if tickets.has(replaces) => tickets.push(row.subject)
-      :issued(_, _) | :reissued(_, _, _) => tickets.retain(ticket => ticket != row.subject)
-
-      // A last try often comes just before a no-show. If the visitor is called again in time for
-      // that next row, it's the later call that they answered.
-      :called(to) => if pending[parting].event is :handled(_, :no_show)
-          and row.minute() > at
-          and to == desk
-          and tickets.has(row.subject) {
-        return false
+      :issued(_, _) | :reissued(_, _, _) if is_no_show and row.subject == handled => return false
+      :issued(_, _) | :reissued(_, _, _) => if row.minute() < next.minute() {
+        tickets.retain(ticket => ticket != row.subject)
       }
-      :left => {}
+
+      // A last try often comes just before a no-show, so it's a later call that they answered.
+      :called(to) if to == desk and tickets.has(row.subject) => if is_no_show { return false }
+      :called(to) if to == desk and row.subject == handled => return false
+      :called(_) | :left => {}
     }
   }
 
