@@ -23,17 +23,27 @@ spec fn is_given_interpreter(day: Day, id: VisitId, minute: Minute) -> Bool {
   }
 }
 
+pub spec fn count_early(day: Day, id: VisitId) -> Int {
+  range_list(0, day.visits[id].steps.changes.size).count(position => is_early(day, id, position))
+}
+
 // Returns the early calls, as positions in the visit's steps.
 pub fn find(day: Day, id: VisitId) -> List<Int> {
   require id < day.visits.size
-  claim every position in result { is_early(day, id, position) }
-  claim every position in 0..day.visits[id].steps.changes.size {
-    if is_early(day, id, position) { result.has(position) }
+  claim every position: Int {
+    result.count_of(position) == if is_early(day, id, position) { 1 } else { 0 }
   }
+
+  claim result.size == count_early(day, id)
 
   language = day.visits[id].language else return []
   var positions = List<Int>()
   for position, change in day.visits[id].steps.changes {
+    invariant every earlier: Int {
+      positions.count_of(earlier)
+        == if earlier < position and is_early(day, id, earlier) { 1 } else { 0 }
+    }
+
     if change.value.place is not :called(_) or has_interpreter(day, id, change.at) { continue }
 
     // An interpreter who came and went within the minute doesn't hold it, but was there.
@@ -45,6 +55,7 @@ pub fn find(day: Day, id: VisitId) -> List<Int> {
 
 pub data EarlyCall {
   visitor: VisitId,
+  position: Int,  // In the visit's steps. Two calls can share a minute and a desk.
   at: Minute,
   desk: Text,
   service: Text,
@@ -53,11 +64,78 @@ pub data EarlyCall {
   sequel_at: Minute,
 }
 
+// Says whether a call has the time, desk and service of its step, and when an interpreter was next
+// available.
+spec fn is_faithful(day: Day, call: EarlyCall) -> Bool {
+  call.visitor < day.visits.size
+    and day.visits[call.visitor].steps.changes.get(call.position) is some(change)
+    and change.at == call.at
+    and change.value.place == :called(call.desk)
+    and change.value.service == call.service
+    and is_next_available(day, call.visitor, call.at, call.available)
+}
+
+spec fn is_next_available(day: Day, id: VisitId, after: Minute, available: Minute?) -> Bool {
+  (every minute in after..(available else minutes_per_day) { lacks_interpreter(day, id, minute) })
+    and if available is some(minute) {
+      minute >= after and not lacks_interpreter(day, id, minute)
+    } else {
+      true
+    }
+}
+
+spec fn times_listed(calls: [EarlyCall], id: Int, position: Int) -> Int {
+  calls.count(call => call.visitor == id and call.position == position)
+}
+
 // Describes a day's early calls, in order of time.
 pub fn all_of(day: Day) -> List<EarlyCall> {
+  // Every early call is listed once, and no other call is.
+  claim every id in 0..day.visits.size {
+    every position: Int {
+      times_listed(result, id, position) == if is_early(day, id, position) { 1 } else { 0 }
+    }
+  }
+
+  claim every call in result { is_faithful(day, call) }
+  claim every i in 1..result.size { result[i - 1].at <= result[i].at }
+
+  // Nobody is said to have been called early who needed no interpreter.
+  claim every call in result { day.visits[call.visitor].language is not none }
+
   var calls = List<EarlyCall>()
   for id in 0..day.visits.size {
-    for position in find(day, id) { calls.push(describe(day, id, position)) }
+    invariant every call in calls {
+      call.visitor < id and is_faithful(day, call) and is_early(day, call.visitor, call.position)
+    }
+
+    invariant every visitor in 0..id {
+      every position: Int {
+        times_listed(calls, visitor, position)
+          == if is_early(day, visitor, position) { 1 } else { 0 }
+      }
+    }
+
+    positions = find(day, id)
+    spec before = calls
+    for done, found in positions {
+      invariant every call in calls {
+        call.visitor <= id and is_faithful(day, call) and is_early(day, call.visitor, call.position)
+      }
+
+      invariant every visitor in 0..=id {
+        every position: Int {
+          times_listed(calls, visitor, position)
+            == if visitor == id {
+              positions[..done].count_of(position)
+            } else {
+              times_listed(before, visitor, position)
+            }
+        }
+      }
+
+      calls.push(describe(day, id, found))
+    }
   }
 
   calls.sort_by_int(call => call.at)
@@ -65,6 +143,10 @@ pub fn all_of(day: Day) -> List<EarlyCall> {
 }
 
 fn describe(day: Day, id: VisitId, position: Int) -> EarlyCall {
+  require id < day.visits.size
+  claim result.visitor == id and result.position == position
+  claim if is_early(day, id, position) { is_faithful(day, result) }
+
   // A visit's last step is its ending, so a call and a service each have a step after them.
   changes = day.visits[id].steps.changes
   call = changes[position]
@@ -80,6 +162,7 @@ fn describe(day: Day, id: VisitId, position: Int) -> EarlyCall {
 
   EarlyCall {
     visitor: id,
+    position,
     at: call.at,
     desk: call.value.place.desk() else panic("a call is to a desk"),
     service: call.value.service,
@@ -98,6 +181,9 @@ fn is_interpreted(day: Day, id: VisitId, start: Minute, end: Minute) -> Bool {
 }
 
 fn next_available(day: Day, id: VisitId, after: Minute) -> Minute? {
+  require id < day.visits.size
+  claim is_next_available(day, id, after, result)
+
   for minute in after..minutes_per_day {
     if has_interpreter(day, id, minute) { return minute }
   }
