@@ -42,7 +42,7 @@ pub fn groups(days: [Day]) -> List<Group> {
       }
 
       if extra_minutes(visit.waits_by_service(), usual) is some(extra) { group.extras.push(extra) }
-      if overtaking.count_overtakers(visit, stretches, starts) > 0 { group.overtaken += 1 }
+      if overtaking.count_overtakers(day, id, stretches, starts) > 0 { group.overtaken += 1 }
       group.early_calls += early_calls.find(day, id).size
       if visit.place() is not :gone(:finished) { group.unfinished += 1 }
     }

@@ -36,7 +36,7 @@ test "a reissued ticket keeps its turn, on either side" {
     """
   expect overtaken_by(story) == ["A2"]
   day = day_of(story)
-  expect count_overtakers(day.visits[2], waiting.stretches(day, 2), starts(day.visits)) == 0
+  expect count_overtakers(day, 2, waiting.stretches(day, 2), starts(day.visits)) == 0
 }
 
 test "a called visitor is overtaken only while their interpreter is missing" {
@@ -64,5 +64,5 @@ test "a referred visitor keeps their turn, and counts each overtaker once" {
     """
   expect overtaken_by(story) == ["A2", "A2"]
   day = day_of(story)
-  expect count_overtakers(day.visits[0], waiting.stretches(day, 0), starts(day.visits)) == 1
+  expect count_overtakers(day, 0, waiting.stretches(day, 0), starts(day.visits)) == 1
 }

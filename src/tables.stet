@@ -96,7 +96,7 @@ pub fn visits(days: [Day], office_language: Str) -> Table {
         clock(visit.steps.last_changed()),
         outcome.text,
         "{visit.minutes_waited()}",
-        "{overtaking.count_overtakers(visit, waiting.stretches(day, id), starts)}",
+        "{overtaking.count_overtakers(day, id, waiting.stretches(day, id), starts)}",
       ])
     }
   }

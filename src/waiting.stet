@@ -56,6 +56,7 @@ pub fn wait_at(day: Day, id: VisitId, minute: Minute) -> Wait? {
     == (day.visits[id].steps.at(minute) is some(step) and step.place is :queued | :called(_))
   claim if result is some(wait) and day.visits[id].steps.at(minute) is some(step) {
     wait.service == step.service
+      and (if step.place is :called(desk) { wait.desk == desk } else { wait.desk is none })
       and (wait.missing is :clerk | :both)
         == (step.place is :queued and not is_free(day.desks, step.service, minute))
       and (wait.missing is :interpreter | :both) == lacks_interpreter(day, id, minute)
@@ -80,6 +81,40 @@ pub fn Stretch.minutes(self) -> Int { @end - @start }
 
 pub fn Stretch.covers(self, minute: Int) -> Bool { @start <= minute < @end }
 
+// Says whether a stretch's service, place and label are true of a minute.
+pub spec fn is_true_of(day: Day, id: VisitId, minute: Minute, wait: Wait) -> Bool {
+  id < day.visits.size
+    and day.visits[id].steps.at(minute) is some(step)
+    and step.place is :queued | :called(_)
+    and wait.service == step.service
+    and (wait.desk is none) == (step.place is :queued)
+    and wait.missing == label_at(day, id, minute)
+}
+
+// What a visitor was missing in a minute, or none if they weren't waiting.
+pub spec fn label_at(day: Day, id: VisitId, minute: Minute) -> Missing? {
+  step = try (try day.visits.get(id)).steps.at(minute)
+  if step.place is not :queued | :called(_) { return none }
+  lacks_clerk = step.place is :queued and not is_free(day.desks, step.service, minute)
+  if lacks_interpreter(day, id, minute) {
+    if lacks_clerk { :both } else { :interpreter }
+  } else {
+    if lacks_clerk { :clerk } else { :neither }
+  }
+}
+
+// Says whether these stretches hold all of a visitor's waiting, and nothing else.
+pub spec fn are_stretches_of(day: Day, id: VisitId, found: [Stretch]) -> Bool {
+  (every stretch in found {
+    every minute in stretch.start..stretch.end { is_true_of(day, id, minute, stretch.wait) }
+  })
+    and every minute in 0..minutes_per_day {
+      if label_at(day, id, minute) is not none {
+        any stretch in found { stretch.start <= minute < stretch.end }
+      }
+    }
+}
+
 pub fn stretches(day: Day, id: VisitId) -> List<Stretch> {
   require id < day.visits.size, day.visits[id].place() is :gone(_)
 
@@ -92,6 +127,8 @@ pub fn stretches(day: Day, id: VisitId) -> List<Stretch> {
   claim every stretch in result {
     every minute in stretch.start..stretch.end { wait_at(day, id, minute) == stretch.wait }
   }
+
+  claim are_stretches_of(day, id, result)
 
   var found = List<Stretch>()
   for minute in day.visits[id].arrived..day.visits[id].steps.last_changed() {
