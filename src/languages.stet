@@ -2,7 +2,9 @@
 import ./day { Day }
 import ./early_calls
 import ./overtaking
-import ./waiting { Missing }
+import ./timeline { minutes_per_day }
+import ./visit { VisitId }
+import ./waiting { Missing, Stretch }
 
 // The visits of one language. The visitors who needed no interpreter have none.
 pub data Group {
@@ -27,27 +29,180 @@ pub fn Group.mean_extra(self) -> F64? {
   if @extras.is_empty() { none } else { @extras.sum() / F64(@extras.size) }
 }
 
-// Returns the group that needed no interpreter, and then the others, longest mean wait first.
-pub fn groups(days: [Day]) -> List<Group> {
-  usual = usual_waits(days)
-  var by_language = Map<Text?, Group>()
-  for day in days {
-    starts = overtaking.starts(day.visits)
-    for id, visit in day.visits {
-      edit group = by_language.get_or_insert(visit.language, Group { language: visit.language })
-      stretches = waiting.stretches(day, id)
-      group.waits.push(stretches.sum(stretch => stretch.minutes()))
-      for stretch in stretches {
-        group.labeled.get_or_insert(stretch.wait.missing, 0) += stretch.minutes()
-      }
+// The columns that add up over a group's visits.
+type Total = visits | minutes | labeled(Missing) | overtaken | early_calls | unfinished
 
-      if extra_minutes(visit.waits_by_service(), usual) is some(extra) { group.extras.push(extra) }
-      if overtaking.count_overtakers(day, id, stretches, starts) > 0 { group.overtaken += 1 }
-      group.early_calls += early_calls.find(day, id).size
-      if visit.place() is not :gone(:finished) { group.unfinished += 1 }
+spec fn Group.total(self, total: Total) -> Int {
+  match total {
+    :visits => @waits.size
+    :minutes => @waits.sum()
+    :labeled(missing) => @labeled.get(missing) else 0
+    :overtaken => @overtaken
+    :early_calls => @early_calls
+    :unfinished => @unfinished
+  }
+}
+
+// What one visit should add to a total.
+spec fn share(day: Day, id: VisitId, total: Total) -> Int {
+  visit = day.visits.get(id) else return 0
+  match total {
+    :visits => 1
+    :minutes => waiting.minutes_missing(day, id, :clerk, minutes_per_day)
+      + waiting.minutes_missing(day, id, :interpreter, minutes_per_day)
+      + waiting.minutes_missing(day, id, :both, minutes_per_day)
+      + waiting.minutes_missing(day, id, :neither, minutes_per_day)
+    :labeled(missing) => waiting.minutes_missing(day, id, missing, minutes_per_day)
+    :overtaken => Int(any other in 0..day.visits.size { overtaking.overtakes(day, other, id) })
+    :early_calls => early_calls.count_early(day, id)
+    :unfinished => Int(visit.place() is :gone(:left | :no_show | :unknown))
+  }
+}
+
+// Adds up the shares of one language, among a day's first visits.
+spec fn shares(day: Day, end: Int, language: Text?, total: Total) -> Int {
+  range_list(0, end).sum(position => {
+    if VisitId.of(position) is some(id)
+        and day.visits.get(id) is some(visit)
+        and visit.language == language {
+      share(day, id, total)
+    } else {
+      0
+    }
+  })
+}
+
+spec fn all_shares(days: [Day], language: Text?, total: Total) -> Int {
+  days.sum(day => shares(day, day.visits.size, language, total))
+}
+
+spec fn total_in(by_language: Map<Text?, Group>, language: Text?, total: Total) -> Int {
+  if by_language.get(language) is some(group) { group.total(total) } else { 0 }
+}
+
+fn Group.add_wait(edit self, stretches: [Stretch]) {
+  claim identical(self, Group { ..old self, waits: @waits, labeled: @labeled })
+  claim @waits.size == old @waits.size + 1
+  claim @waits.sum()
+    == (old @waits).sum()
+      + waiting.minutes_labeled(stretches, :clerk)
+      + waiting.minutes_labeled(stretches, :interpreter)
+      + waiting.minutes_labeled(stretches, :both)
+      + waiting.minutes_labeled(stretches, :neither)
+  claim every missing: Missing {
+    (@labeled.get(missing) else 0)
+      == ((old @labeled).get(missing) else 0) + waiting.minutes_labeled(stretches, missing)
+  }
+
+  @waits.push(stretches.sum(stretch => stretch.minutes()))
+  for stretch in stretches {
+    @labeled.get_or_insert(stretch.wait.missing, 0) += stretch.minutes()
+  }
+}
+
+fn Group.add_visit(
+  edit self,
+  day: Day,
+  id: VisitId,
+  starts: [overtaking.Start],
+  usual: Map<Text, F64>,
+) {
+  require id < day.visits.size
+  proved require overtaking.are_starts_of(day.visits, starts)
+  claim @language == old @language
+  claim every total: Total {
+    @total(total) == (old self).total(total) + share(day, id, total)
+  }
+
+  visit = day.visits[id]
+  stretches = waiting.stretches(day, id)
+  @add_wait(stretches)
+  if extra_minutes(visit.waits_by_service(), usual) is some(extra) { @extras.push(extra) }
+  if overtaking.count_overtakers(day, id, stretches, starts) > 0 { @overtaken += 1 }
+  @early_calls += early_calls.find(day, id).size
+  if visit.place() is not :gone(:finished) { @unfinished += 1 }
+  prove @unfinished == old @unfinished + share(day, id, :unfinished)
+  prove @overtaken == old @overtaken + share(day, id, :overtaken) by {
+    count_range(range_list(0, day.visits.size), other => overtaking.overtakes(day, other, id))
+  }
+
+  prove every total: Total {
+    @total(total) == (old self).total(total) + share(day, id, total)
+  } by {
+    cases total
+  }
+}
+
+fn tally(days: [Day]) -> Map<Text?, Group> {
+  claim every language, group in result { group.language == language and group.waits.size > 0 }
+  claim every day in days {
+    every visit in day.visits { result.has(visit.language) }
+  }
+
+  claim every language: Text? {
+    every total: Total {
+      total_in(result, language, total) == all_shares(days, language, total)
     }
   }
 
+  usual = usual_waits(days)
+  var by_language = Map<Text?, Group>()
+  for done, day in days {
+    invariant every language, group in by_language {
+      group.language == language and group.waits.size > 0
+    }
+
+    invariant every earlier in days[..done] {
+      every visit in earlier.visits { by_language.has(visit.language) }
+    }
+
+    invariant every language: Text? {
+      every total: Total {
+        total_in(by_language, language, total) == all_shares(days[..done], language, total)
+      }
+    }
+
+    starts = overtaking.starts(day.visits)
+    spec before = by_language
+    for id, visit in day.visits {
+      invariant every language, group in by_language {
+        group.language == language and group.waits.size > 0
+      }
+
+      invariant every language, _ in before { by_language.has(language) }
+      invariant every earlier in day.visits[..id] { by_language.has(earlier.language) }
+      invariant every language: Text? {
+        every total: Total {
+          total_in(by_language, language, total)
+            == total_in(before, language, total) + shares(day, id, language, total)
+        }
+      }
+
+      edit group = by_language.get_or_insert(visit.language, Group { language: visit.language })
+      group.add_visit(day, id, starts, usual)
+    }
+  }
+
+  by_language
+}
+
+// Returns the group that needed no interpreter, and then the others, longest mean wait first.
+pub fn groups(days: [Day]) -> List<Group> {
+  // Every visit has exactly one group, whose totals are those of its language's visits alone.
+  claim every day in days {
+    every visit in day.visits { result.count(group => group.language == visit.language) == 1 }
+  }
+
+  claim every group in result {
+    every total: Total {
+      group.total(total) == all_shares(days, group.language, total)
+    }
+  }
+
+  // The median and the longest wait rely on this.
+  claim every group in result { group.waits.size > 0 and group.waits.is_sorted() }
+
+  by_language = tally(days)
   var found = by_language.values()
   for edit group in found { group.waits.sort() }
   found.sort_by(group => (group.language is not none, -group.mean()))

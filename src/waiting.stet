@@ -115,6 +115,20 @@ pub spec fn are_stretches_of(day: Day, id: VisitId, found: [Stretch]) -> Bool {
     }
 }
 
+// Counts the minutes before `end` in which a visitor was missing this.
+pub spec fn minutes_missing(day: Day, id: VisitId, missing: Missing, end: Int) -> Int {
+  range_list(0, end)
+    .count(minute => Minute.of(minute) is some(at) and label_at(day, id, at) == missing)
+}
+
+pub spec fn minutes_labeled(found: [Stretch], missing: Missing) -> Int {
+  found.sum(stretch => if stretch.wait.missing == missing {
+    stretch.end - stretch.start
+  } else {
+    0
+  })
+}
+
 pub fn stretches(day: Day, id: VisitId) -> List<Stretch> {
   require id < day.visits.size, day.visits[id].place() is :gone(_)
 
@@ -129,6 +143,9 @@ pub fn stretches(day: Day, id: VisitId) -> List<Stretch> {
   }
 
   claim are_stretches_of(day, id, result)
+  claim every missing: Missing {
+    minutes_labeled(result, missing) == minutes_missing(day, id, missing, minutes_per_day)
+  }
 
   var found = List<Stretch>()
   for minute in day.visits[id].arrived..day.visits[id].steps.last_changed() {
@@ -136,6 +153,10 @@ pub fn stretches(day: Day, id: VisitId) -> List<Stretch> {
     invariant every earlier in 0..minute {
       found.count(stretch => stretch.covers(earlier))
         == if wait_at(day, id, earlier) is none { 0 } else { 1 }
+    }
+
+    invariant every missing: Missing {
+      minutes_labeled(found, missing) == minutes_missing(day, id, missing, minute)
     }
 
     wait = wait_at(day, id, minute) else continue
