@@ -3,7 +3,7 @@ import unicode
 import ./logs { Action, DeskEvent, Problem, Row, Source, TicketEvent }
 import ./roster { Duty, Roster }
 import ./timeline { Minute, Timeline, clock }
-import ./visit { Visit, VisitId }
+import ./visit { Place, Visit, VisitId }
 
 pub type Office {
   pub readonly visits: List<Visit> = [],  // In order of arrival.
@@ -18,6 +18,9 @@ pub type Office {
     @visits.size >= old @visits.size
       and every id in 0..old @visits.size { @visits[id].arrived == (old @visits)[id].arrived }
   }
+
+  // No warning is taken back.
+  claim every method except [change] { (old @warnings).is_prefix_of(@warnings) }
 
 pub fn Office.new(language: Str) -> Office { Office { language_key: unicode.name_key(language) } }
 
@@ -37,7 +40,94 @@ pub fn unknown_ticket(ticket: Str) -> Text {
   "ticket {ticket} hasn't been issued that day, so the row is skipped"
 }
 
+// The next five say what it means for a row to fit the office and to be taken at its word.
+spec fn can_be_called(place: Place) -> Bool {
+  place is :queued | :called(_) | :gone(:no_show | :left)
+}
+
+spec fn changes_only(before: Office, after: Office, id: VisitId) -> Bool {
+  id < before.visits.size
+    and after.visits.size == before.visits.size
+    and every other in 0..before.visits.size {
+      other == id or identical(after.visits[other], before.visits[other])
+    }
+}
+
+spec fn follows_ticket_row(before: Office, after: Office, row: Row<TicketEvent>) -> Bool {
+  at = row.minute()
+  if row.event is :issued(service, _) {
+    return after.visits.last() is some(visit)
+      and identical(after.visits, before.visits + [visit])
+      and visit.arrived == at
+      and visit.service == service
+      and visit.place() is :queued
+  }
+
+  ticket = if row.event is :reissued(replaces, _, _) { replaces } else { row.subject }
+  id = before.holder(ticket, at) else return false
+  if not changes_only(before, after, id) { return false }
+  from = before.visits[id].place()
+  to = after.visits[id].place()
+  match row.event {
+    :issued(_, _) => false
+    :reissued(_, _, _) => after.visits[id].tickets.has(row.subject) and to is not :gone(_)
+    :called(desk) => if from == :served(desk) {
+      to == from
+    } else {
+      can_be_called(from) and to == :called(desk)
+    }
+    :left => if from is :gone(:finished) {
+      to == from
+    } else {
+      from is not :gone(:left)
+        and to is :gone(:left)
+        and after.visits[id].steps.last_changed() == at
+    }
+  }
+}
+
+spec fn follows_desk_row(before: Office, after: Office, row: Row<DeskEvent>) -> Bool {
+  skills = after.desks.duty(row.subject).skills
+  match row.event {
+    :opened(services) => identical(after.visits, before.visits)
+      and if services.is_empty() { skills is :everything } else { skills == :listed(services) }
+    :closed => identical(after.visits, before.visits)
+      and before.desks.duty(row.subject).skills is not :off_duty
+      and skills is :off_duty
+    :handled(ticket, action) => before.holder(ticket, row.minute()) is some(id)
+      and changes_only(before, after, id)
+      and after.visits[id].steps.last_changed() == row.minute()
+      and follows_action(before.visits[id], after.visits[id], row.subject, action)
+  }
+}
+
+spec fn follows_action(before: Visit, after: Visit, desk: Text, action: Action) -> Bool {
+  from = before.place()
+  to = after.place()
+  match action {
+    :started => can_be_called(from) and to == :served(desk)
+    :finished => from == :served(desk)
+      and if before.service == before.steps.latest().service {
+        to is :gone(:finished)
+      } else {
+        to is :queued
+      }
+    :referred(service) => from == :served(desk) and to is :queued and after.service == service
+    :returned => (from == :called(desk) or from == :served(desk)) and to is :queued
+    :no_show => from == :called(desk) and to is :gone(:no_show)
+  }
+}
+
+spec fn warns_of(before: Office, after: Office, source: Source, line: Int) -> Bool {
+  after.warnings.size > before.warnings.size
+    and after.warnings.last() is some(warning)
+    and warning.source == source
+    and warning.line == line
+}
+
 pub fn Office.apply_ticket_row(edit self, row: Row<TicketEvent>) {
+  claim follows_ticket_row(old self, self, row) or warns_of(old self, self, :tickets, row.line)
+
   // A reissue makes no new visit, and the new ticket belongs to the visit that had the old one.
   claim if row.event is :reissued(replaces, _, _)
       and (old self).holder(replaces, row.minute()) is some(id) {
@@ -74,6 +164,8 @@ pub fn Office.apply_ticket_row(edit self, row: Row<TicketEvent>) {
 }
 
 pub fn Office.apply_desk_row(edit self, row: Row<DeskEvent>) {
+  claim follows_desk_row(old self, self, row) or warns_of(old self, self, :desks, row.line)
+
   cause = Cause { source: :desks, line: row.line, at: row.minute() }
   desk = row.subject
   match row.event {
@@ -101,6 +193,18 @@ pub fn Office.apply_desk_row(edit self, row: Row<DeskEvent>) {
 
 // Ends the visits that the logs leave open, at the time of the day's last row.
 pub fn Office.close(edit self, at: Minute) {
+  // Each ending that's guessed gets a warning, and is marked as unknown. The others stay.
+  claim @warnings.size
+    == old @warnings.size + (old @visits).count(visit => visit.place() is not :gone(_))
+  claim @visits.size == old @visits.size
+  claim every id, visit in old @visits {
+    if visit.place() is :gone(_) {
+      identical(@visits[id], visit)
+    } else {
+      @visits[id].place() is :gone(:unknown) and @visits[id].steps.last_changed() == at
+    }
+  }
+
   for id in 0..@visits.size {
     if @visits[id].place() is :gone(_) { continue }
     cause = Cause { source: :tickets, line: @first_lines[id], at }
@@ -158,7 +262,7 @@ fn Office.call(edit self, cause: Cause, id: VisitId, desk: Str) {
   if @visits[id].place().desk() == desk { return }  // It's the same call, repeated.
 
   if @visits[id].place() is :served(other_desk) {
-    @clear_desk(cause, other_desk)
+    @let_go(cause, id, other_desk)
   } else if @visits[id].place() is :gone(:finished | :unknown) {
     @warn(cause, "{@visits[id].name()} had ended, so its wait for this call isn't counted")
   }
@@ -204,9 +308,12 @@ fn Office.handle(edit self, cause: Cause, id: VisitId, desk: Str, action: Action
   }
 }
 
-// Lets go of a visitor whom a desk has moved on from without logging it.
 fn Office.clear_desk(edit self, cause: Cause, desk: Str) {
-  id = @desks.duty(desk).visitor else return
+  if @desks.duty(desk).visitor is some(id) { @let_go(cause, id, desk) }
+}
+
+// Lets go of a visitor whom a desk has moved on from without logging it.
+fn Office.let_go(edit self, cause: Cause, id: VisitId, desk: Str) {
   problem = "desk {desk} still has {@visits[id].name()}"
   if @visits[id].place() is :served(_) {
     @warn(cause, "{problem}, which is taken to have finished now")
