@@ -17,8 +17,25 @@ pub data Day {
 }
 
 pub fn rebuild(log: DayLog, office_language: Str) -> Day {
+  // Every row is applied once, and every visit ends.
+  claim Office.apply_ticket_row.calls.size == log.tickets.size
+  claim Office.apply_desk_row.calls.size == log.desks.size
+  claim every row in log.tickets { Office.apply_ticket_row(_, row) called }
+  claim every row in log.desks { Office.apply_desk_row(_, row) called }
+  claim every visit in result.visits { visit.place() is :gone(_) }
+
   var office = Office.new(office_language)
   for minute in 0..minutes_per_day {
+    invariant Office.apply_ticket_row.calls.size == count_before(log.tickets, minute)
+    invariant Office.apply_desk_row.calls.size == count_before(log.desks, minute)
+    invariant every row in log.tickets[..count_before(log.tickets, minute)] {
+      Office.apply_ticket_row(_, row) called
+    }
+
+    invariant every row in log.desks[..count_before(log.desks, minute)] {
+      Office.apply_desk_row(_, row) called
+    }
+
     tickets_start = count_before(log.tickets, minute)
     desks_start = count_before(log.desks, minute)
     now = Rows {
@@ -37,6 +54,10 @@ pub fn rebuild(log: DayLog, office_language: Str) -> Day {
 }
 
 fn count_before<Event>(rows: [Row<Event>], minute: Int) -> Int {
+  claim 0 <= result <= rows.size
+  claim if minute == 0 { result == 0 }
+  claim if minute == minutes_per_day { result == rows.size }
+
   rows.partition_point(row => row.minute() < minute)
 }
 

@@ -8,6 +8,16 @@ pub fn replay(
   office: Office,
   edit warnings: List<Problem>,
 ) -> Roster {
+  // Every row is applied once, and no warning is lost.
+  claim apply.calls.size == rows.size
+  claim every row in rows { apply(_, row, _) called }
+  claim (old warnings).is_prefix_of(warnings)
+  claim every apply(_, row, _) returned messages {
+    every message in messages {
+      warnings.has(Problem { source: :interpreters, line: row.line, message })
+    }
+  }
+
   var roster = Roster.new(), last_lines = Map<Text, Int>()
   for row in rows {
     for message in take apply(edit roster, row, office) {
@@ -30,8 +40,29 @@ fn never_released(interpreter: Str, visit: Str, period: Str) -> Text {
   "{interpreter} was never released from {visit}, and is counted as busy {period}"
 }
 
+// Says whether a row fits what the interpreter was doing, and is taken at its word.
+spec fn follows(before: Duty, after: Duty, row: Row<InterpreterEvent>, office: Office) -> Bool {
+  match row.event {
+    :on(languages) => after.skills == :listed(languages) and after.visitor == before.visitor
+    :off => (before.skills is not :off_duty or before.visitor is not none)
+      and after.skills is :off_duty
+      and after.visitor is none
+    :released =>
+      before.visitor is not none and after.visitor is none and after.skills == before.skills
+    :assigned(ticket) => office.holder(ticket, row.minute()) is some(id)
+      and after.visitor == id
+      and after.skills == before.skills
+      and office.visits.get(id) is some(visit)
+      and visit.language is some(language)
+      and not (after.skills is :listed(languages) and not languages.has(language))
+  }
+}
+
 // Returns any warnings about the row.
 fn apply(edit roster: Roster, row: Row<InterpreterEvent>, office: Office) -> List<Text> {
+  claim follows((old roster).duty(row.subject), roster.duty(row.subject), row, office)
+    or not result.is_empty()
+
   at = row.minute()
   name = row.subject
   duty = roster.duty(name)

@@ -12,9 +12,20 @@ pub data Rows { tickets: [Row<TicketEvent>], desks: [Row<DeskEvent>] }
 
 // Applies the rows of one minute. `onward` has those, and the rest of the day's.
 pub fn apply_minute(edit office: Office, now: Rows, onward: Rows) {
+  // Whatever the order, every row is applied once.
+  claim Office.apply_ticket_row.calls.size == now.tickets.size
+  claim Office.apply_desk_row.calls.size == now.desks.size
+  claim every row in now.tickets { Office.apply_ticket_row(_, row) called }
+  claim every row in now.desks { Office.apply_desk_row(_, row) called }
+
   tickets = now.tickets
   var tickets_done = 0, pending = copy now.desks
   while tickets_done < tickets.size or not pending.is_empty() {
+    invariant Office.apply_ticket_row.calls.size == tickets_done
+    invariant Office.apply_desk_row.calls.size + pending.size == now.desks.size
+    invariant every row in tickets[..tickets_done] { Office.apply_ticket_row(_, row) called }
+    invariant every row in now.desks { pending.has(row) or Office.apply_desk_row(_, row) called }
+
     // What follows the next ticket row, and the desk rows of later minutes.
     later = Rows {
       tickets: onward.tickets[min(tickets_done + 1, tickets.size)..],
