@@ -60,6 +60,16 @@ test "a line that can't be read is named" {
     == "interpreters.csv:2: the language column is empty"
 }
 
+test "an unknown event or a short row isn't passed over" {
+  at = "2027-01-07 09:00"
+  expect problem_in(desks: "{at},paused,1,,").starts_with("desks.csv:2: the event is \"paused\"")
+  expect problem_in(interpreters: "{at},away,Amal,,")
+    .starts_with("interpreters.csv:2: the event is \"away\"")
+  expect problem_in(tickets: "{at},left,A1")
+    == "tickets.csv:2: a row has a different number of cells than the header"
+  expect problem_in(tickets: ",left,A1,,,,").starts_with("tickets.csv:2: the time is")
+}
+
 test "a missing column isn't taken for an empty one" {
   expect read(
     "time,event,ticket,service,lang,desk,replaces",

@@ -128,6 +128,21 @@ test "a row that doesn't fit gives a warning and exit code 1, with the table" wi
   })
 }
 
+test "every command prints the warnings of every log and every day" with scenarios {
+  with_example(() => {
+    write_file("logs/tickets.csv", "{ticket_log}2027-01-05 09:00,issued,A1,food,,,\n")
+    write_file("logs/desks.csv", "{desk_log}2027-01-03 09:00,closed,1,,\n")
+    write_file("logs/interpreters.csv", "{interpreter_log}2027-01-05 09:30,released,Amal,,\n")
+    result = run_command("{each("languages", "early-calls", "visits", "stretches")} logs")
+    expect result.exit_code == 1
+    expect result.stderr.lines() == [
+      "waits: warning: desks.csv:25: desk 1 isn't open, so the row is skipped",
+      "waits: warning: tickets.csv:23: A1 has no ending, so it's counted until 09:30",
+      "waits: warning: interpreters.csv:11: Amal isn't assigned, so the row is skipped",
+    ]
+  })
+}
+
 test "a log that can't be read gives exit code 2, and no table" with scenarios {
   with_example(() => {
     expect run_command("visits x") == CommandResult {

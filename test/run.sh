@@ -34,5 +34,12 @@ expect_text out 'A1/A2  Somali    housing   09:00    09:25  left         25'
 expect_exit 2 "$PROGRAM" visits missing
 expect_text err 'no such file or folder'
 
+expect_exit 2 "$PROGRAM" totals logs
+
+if [ -w /dev/full ]; then
+  expect_exit 3 sh -c '"$PROGRAM" visits logs > /dev/full'
+  expect_text err 'the output is incomplete'
+fi
+
 expect_exit 0 "$PROGRAM" --help
 expect_text out usage
