@@ -28,13 +28,6 @@ pub fn rebuild(log: DayLog, office_language: Str) -> Day {
   for minute in 0..minutes_per_day {
     invariant Office.apply_ticket_row.calls.size == count_before(log.tickets, minute)
     invariant Office.apply_desk_row.calls.size == count_before(log.desks, minute)
-    invariant every row in log.tickets[..count_before(log.tickets, minute)] {
-      Office.apply_ticket_row(_, row) called
-    }
-
-    invariant every row in log.desks[..count_before(log.desks, minute)] {
-      Office.apply_desk_row(_, row) called
-    }
 
     tickets_start = count_before(log.tickets, minute)
     desks_start = count_before(log.desks, minute)

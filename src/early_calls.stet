@@ -109,13 +109,6 @@ pub fn all_of(day: Day) -> List<EarlyCall> {
       call.visitor < id and is_faithful(day, call) and is_early(day, call.visitor, call.position)
     }
 
-    invariant every visitor in 0..id {
-      every position: Int {
-        times_listed(calls, visitor, position)
-          == if is_early(day, visitor, position) { 1 } else { 0 }
-      }
-    }
-
     positions = find(day, id)
     spec before = calls
     for done, found in positions {

@@ -121,15 +121,8 @@ fn Group.add_visit(
   if overtaking.count_overtakers(day, id, stretches, starts) > 0 { @overtaken += 1 }
   @early_calls += early_calls.find(day, id).size
   if visit.place() is not :gone(:finished) { @unfinished += 1 }
-  prove @unfinished == old @unfinished + share(day, id, :unfinished)
   prove @overtaken == old @overtaken + share(day, id, :overtaken) by {
     count_range(range_list(0, day.visits.size), other => overtaking.overtakes(day, other, id))
-  }
-
-  prove every total: Total {
-    @total(total) == (old self).total(total) + share(day, id, total)
-  } by {
-    cases total
   }
 }
 

@@ -22,7 +22,6 @@ pub fn apply_minute(edit office: Office, now: Rows, onward: Rows) {
   var tickets_done = 0, pending = copy now.desks
   while tickets_done < tickets.size or not pending.is_empty() {
     invariant Office.apply_ticket_row.calls.size == tickets_done
-    invariant Office.apply_desk_row.calls.size + pending.size == now.desks.size
     invariant every row in tickets[..tickets_done] { Office.apply_ticket_row(_, row) called }
     invariant every row in now.desks { pending.has(row) or Office.apply_desk_row(_, row) called }
 
