@@ -359,3 +359,18 @@ test "a last try stays one when its number goes to the desk's next visitor" {
   expect outline("{passed_on}\n09:07 reissued A3 replaces=A1\n09:08 left A3")
     == ["A1/A3 09:00 8", "A2/A3 09:00 7"]
 }
+
+test "a repeated call stays one when the visitor's old number goes to the desk's next" {
+  story = """
+    09:00 issued A1 service=food
+    09:01 called A1 desk=2
+    09:05 called A1 desk=2
+    09:05 returned 2 ticket=A1
+    09:06 reissued A2 replaces=A1
+    09:07 issued A1 service=food
+    09:08 called A1 desk=2
+    09:09 no_show 2 ticket=A1
+    09:20 left A2
+    """
+  expect outline(story) == ["A1/A2 09:00 20", "A1 09:07 2"]
+}
