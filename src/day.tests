@@ -374,3 +374,20 @@ test "a repeated call stays one when the visitor's old number goes to the desk's
     """
   expect outline(story) == ["A1/A2 09:00 20", "A1 09:07 2"]
 }
+
+test "a call that isn't answered doesn't bring back someone who had left or finished" {
+  (ending, outcome) = each(
+    ("09:10 left A1", "left"),
+    ("09:10 started 2 ticket=A1\n09:10 finished 2 ticket=A1", "finished"),
+  )
+  unanswered = each(
+    "11:02 no_show 1 ticket=A1",
+    "11:01 called A1 desk=2\n11:02 no_show 2 ticket=A1",
+    "11:02 closed 1",
+  )
+  story = "09:00 issued A1 service=food\n{ending}\n11:00 called A1 desk=1\n{unanswered}"
+  expect outline(story).first() == "A1 09:00 10"
+  visit = day_of(story).visits[0]
+  expect visit.place() is :gone(ended) and ended.text == outcome
+  expect clock(visit.steps.last_changed()) == "09:10"
+}
