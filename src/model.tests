@@ -26,6 +26,7 @@ data Person {
   // The log's last word on them is that they left, or missed a call, but they'll turn up again.
   has_left: Bool = false,
   has_missed: Bool = false,
+  is_answering: Bool = false,  // They had left, and their latest call brought them back.
   ending: (Int, Text)? = none,
   minutes: List<Waited> = [],
   by_service: Map<Text, Int> = Map(),
@@ -64,6 +65,7 @@ type World {
   interpreters: List<Interpreter> = [Interpreter {}, Interpreter {}],
   story: List<Text> = [],
   unended: List<Int> = [],
+  warnings: List<Text> = [],  // What the calls in vain should be reported as.
 
   // What has happened in the current minute.
   started: List<(Int, Text)> = [],
@@ -169,6 +171,7 @@ fn World.reissue(edit self, edit rng: random.Rng, id: Int, service: Str) {
     is_misfiled: false,
     has_left: false,
     has_missed: false,
+    is_answering: false,
     ending: none,
   }
 
@@ -230,6 +233,36 @@ fn World.miss_call(edit self, edit rng: random.Rng, id: Int, desk: Int) {
   @people[id].has_missed = true
 }
 
+// Calls someone who isn't in the office. That keeps the desk busy, and does nothing to their visit.
+fn World.call_in_vain(edit self, edit rng: random.Rng, id: Int, desk: Int) {
+  ticket = copy @people[id].ticket
+  if @people[id].ending is some((_, "finished")) {
+    @warnings.push("{@name(id)} had ended, so its wait for this call isn't counted")
+  }
+
+  @open[desk] = false
+  for _ in 0..=rng.below(2) {
+    @log("called {ticket} desk={desk}")
+    @warnings.push("{@name(id)} had gone and didn't answer, so the call is left out of its visit")
+    for _ in 0..rng.below(3) { @end_minute() }
+  }
+
+  @log("no_show {desk} ticket={ticket}")
+  @warnings.push("{@name(id)} had already gone, so the row is skipped")
+  @open[desk] = true
+  @missed.push((id, desk))
+}
+
+fn World.pick_absent(self, edit rng: random.Rng) -> Int? {
+  var ids = List<Int>()
+  for id, person in @people {
+    is_absent = person.has_left or person.ending is some((_, "left" | "finished"))
+    if is_absent and @holders[person.ticket] == id { ids.push(id) }
+  }
+
+  try rng.choice(ids)
+}
+
 fn World.act_at_desk(edit self, edit rng: random.Rng, desk: Int) {
   id = @occupant(desk) else return @act_at_empty_desk(edit rng, desk)
   ticket = copy @people[id].ticket
@@ -238,7 +271,7 @@ fn World.act_at_desk(edit self, edit rng: random.Rng, desk: Int) {
     @log("returned {desk} ticket={ticket}")
     @send_to_queue(id, @people[id].needs())
   } else if not @people[id].is_served {
-    if roll == 1 { return @miss_call(edit rng, id, desk) }
+    if roll == 1 and not @people[id].is_answering { return @miss_call(edit rng, id, desk) }
     @log("started {desk} ticket={ticket}")
     @answer_call(id, "served")
     @people[id].is_served = true
@@ -265,12 +298,16 @@ fn World.act_at_empty_desk(edit self, edit rng: random.Rng, desk: Int) {
     return @log(if @open[desk] { "opened {desk} service={offered[desk]}" } else { "closed {desk}" })
   }
 
-  id = @pick(edit rng, person => person.desk is none and offered[desk].contains(person.service))
+  absent = if rng.below(8) == 0 { @pick_absent(edit rng) } else { none }
+  id = absent
+    else @pick(edit rng, person => person.desk is none and offered[desk].contains(person.service))
     else return
 
   // In the minute of a no-show, the logs couldn't tell this call from a last try.
   if @missed.has((id, desk)) { @end_minute() }
-  @people[id] = Person { ..@people[id], desk, has_left: false, has_missed: false }
+  if absent is not none { return @call_in_vain(edit rng, id, desk) }
+  is_answering = @people[id].has_left
+  @people[id] = Person { ..@people[id], desk, is_answering, has_left: false, has_missed: false }
   @calls.push(Call { person: id, at: @now, desk, service: @people[id].service })
   @log("called {@people[id].ticket} desk={desk}")
 }
@@ -593,12 +630,6 @@ test "what's worked out from the logs is what happened" (seed: u32, pace: Pace) 
     day_of(story.join("\n"))
   })
 
-  for i, world in worlds {
-    expect days[i].warnings.map(warning => warning.message) == world.unended.map(
-      id => "{world.name(id)} has no ending, so it's counted until {hh_mm(world.now - 1)}"
-    )
-  }
-
   expect_rows(tables.visits(days, "English").rows, worlds.flat_map(world => world.visit_rows()))
   expect_rows(
     tables.stretches(days, "English").rows,
@@ -606,4 +637,12 @@ test "what's worked out from the logs is what happened" (seed: u32, pace: Pace) 
   )
   expect_rows(tables.calls(days).rows, worlds.flat_map(world => world.call_rows()))
   expect_languages(tables.summary(days, "English").rows, worlds)
+  for i, world in worlds {
+    unended = world.unended.map(
+      id => "{world.name(id)} has no ending, so it's counted until {hh_mm(world.now - 1)}"
+    )
+
+    expect days[i].warnings.map(warning => warning.message).sorted()
+      == (world.warnings + unended).sorted()
+  }
 }
