@@ -119,7 +119,7 @@ test "gaps in the desk log are filled, each with a warning" {
     """
   expect outline(story) == [
     "A1 09:00 16",
-    "A2 09:00 11",
+    "A2 09:00 10",
     "tickets.csv:4: desk 1 still has A1, which is taken to have finished now",
     "desks.csv:5: A1 isn't at desk 1, but is referred all the same",
     "desks.csv:6: A2 isn't waiting at desk 2, so the row is skipped",
@@ -127,6 +127,8 @@ test "gaps in the desk log are filled, each with a warning" {
     "tickets.csv:5: desk 3 isn't open, so it's never counted as free",
     "desks.csv:8: desk 3 still has A1, which is taken as a no-show",
     "tickets.csv:6: A2 had ended, so its wait for this call isn't counted",
+    "tickets.csv:6: A2 had gone and didn't answer, so the call is left out of its visit",
+    "tickets.csv:7: A2 had already gone, so the row is skipped",
   ]
 }
 
@@ -384,10 +386,30 @@ test "a call that isn't answered doesn't bring back someone who had left or fini
     "11:02 no_show 1 ticket=A1",
     "11:01 called A1 desk=2\n11:02 no_show 2 ticket=A1",
     "11:02 closed 1",
+    "11:02 left A1",
   )
   story = "09:00 issued A1 service=food\n{ending}\n11:00 called A1 desk=1\n{unanswered}"
   expect outline(story).first() == "A1 09:00 10"
   visit = day_of(story).visits[0]
   expect visit.place() is :gone(ended) and ended.text == outcome
   expect clock(visit.steps.last_changed()) == "09:10"
+}
+
+test "only the calls since a visitor last went are left out, and each gets a warning" {
+  story = """
+    09:00 issued A1 service=food
+    09:05 left A1
+    09:10 called A1 desk=1
+    09:11 started 1 ticket=A1
+    09:20 called A1 desk=2
+    09:21 called A1 desk=2
+    09:22 closed 2
+    """
+  expect outline(story) == [
+    "A1 09:00 11",
+    "tickets.csv:5: desk 1 still has A1, which is taken to have finished now",
+    "tickets.csv:5: A1 had gone and didn't answer, so the call is left out of its visit",
+    "tickets.csv:6: A1 had gone and didn't answer, so the call is left out of its visit",
+    "desks.csv:5: desk 2 still has A1, which had already gone",
+  ]
 }

@@ -11,6 +11,7 @@ pub type Office {
   pub readonly warnings: List<Problem> = [],
   first_lines: List<Int> = [],  // The line of the ticket log that began each visit.
   holders: Map<Text, Timeline<VisitId>> = Map(),  // A ticket's number can be used again.
+  recalls: Map<VisitId, List<Cause>> = Map(),  // The calls that absent visitors have yet to answer.
   language_key: Text,
 }
   // No row removes a visit, or changes when it arrived.
@@ -151,10 +152,13 @@ pub fn Office.apply_ticket_row(edit self, row: Row<TicketEvent>) {
     :called(desk) => {
       id = @holder(ticket, cause.at) else return @warn(cause, unknown_ticket(ticket))
       @call(cause, id, desk)
+      if @visits[id].is_absent() { @recalls.get_or_insert(id, []).push(cause) }
     }
     :left => {
       id = @holder(ticket, cause.at) else return @warn(cause, unknown_ticket(ticket))
-      if @visits[id].place() is :gone(:left) {
+      if @visits[id].is_absent() and @visits[id].place() is :called(_) {
+        @skip_unanswered(cause, id)
+      } else if @visits[id].place() is :gone(:left) {
         @warn(cause, "{@visits[id].name()} has already left, so the row is skipped")
       } else if @visits[id].place() is not :gone(:finished) {
         @change(cause.at, id, (edit visit) => visit.move(cause.at, :gone(:left)))
@@ -294,7 +298,9 @@ fn Office.handle(edit self, cause: Cause, id: VisitId, desk: Str, action: Action
     }
     :finished if is_here => @change(at, id, (edit visit) => visit.finish(at))
     :returned if is_here => @change(at, id, (edit visit) => visit.move(at, :queued))
-    :no_show if @visits[id].place() == :called(desk) => {
+    :no_show if @visits[id].place() == :called(desk) => if @visits[id].is_absent() {
+      @skip_unanswered(cause, id)
+    } else {
       @change(at, id, (edit visit) => visit.move(at, :gone(:no_show)))
     }
     :referred(service) if is_here or @visits[id].place().desk() is none => {
@@ -318,15 +324,35 @@ fn Office.let_go(edit self, cause: Cause, id: VisitId, desk: Str) {
   if @visits[id].place() is :served(_) {
     @warn(cause, "{problem}, which is taken to have finished now")
     @change(cause.at, id, (edit visit) => visit.finish(cause.at))
+  } else if @visits[id].is_absent() {
+    @forget_calls(cause.at, id)
+    @warn(cause, "{problem}, which had already gone")
   } else {
     @warn(cause, "{problem}, which is taken as a no-show")
     @change(cause.at, id, (edit visit) => visit.move(cause.at, :gone(:no_show)))
   }
 }
 
+// Skips a row that would end a visit again, after a call that the visitor wasn't there for.
+fn Office.skip_unanswered(edit self, cause: Cause, id: VisitId) {
+  @forget_calls(cause.at, id)
+  @warn(cause, "{@visits[id].name()} had already gone, so the row is skipped")
+}
+
+// Calling someone who had left or finished only brings them back if they answer.
+fn Office.forget_calls(edit self, at: Minute, id: VisitId) {
+  name = @visits[id].name()
+  for call in copy @recalls[id] {
+    @warn(call, "{name} had gone and didn't answer, so the call is left out of its visit")
+  }
+
+  @change(at, id, (edit visit) => visit.forget_calls())
+}
+
 // Changes a visit, and keeps the desks' roster in step with where the visitor is.
 fn Office.change(edit self, at: Minute, id: VisitId, change: fn(edit Visit)) {
   if @visits[id].place().desk() is some(desk) { @desks.set_visitor(at, desk, none) }
   change(edit @visits[id])
+  if @visits[id].place() is not :called(_) { _ = @recalls.swap_remove(id) }
   if @visits[id].place().desk() is some(desk) { @desks.set_visitor(at, desk, id) }
 }

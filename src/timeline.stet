@@ -30,6 +30,13 @@ pub fn Timeline.set(edit self, at: Minute, take value: T) {
   @changes.push(Change { at, value })
 }
 
+// Takes back all but the first changes.
+pub fn Timeline.truncate(edit self, size: Size) {
+  require size > 0
+
+  @changes.truncate(size)
+}
+
 // Returns the position of the change that holds for a minute, or none before the first change. If
 // several changes fall in one minute, the last of them holds for the whole of it.
 pub fn Timeline.position_at(self, minute: Minute) -> Size? {

@@ -32,6 +32,7 @@ pub type Visit {
   pub readonly service: Text,    // What they need now or, while they're being served, next.
   pub readonly steps: Timeline<Step>,
   newest_ticket: Text,  // This needn't be the last of `tickets`, since they may get a number back.
+  departure: Size? = none,  // The step at which they left or finished, if only calls have followed.
 }
   // The visit's history starts at the arrival, and nothing that happens later moves the arrival.
   claim @steps.changes[0].at == @arrived
@@ -54,10 +55,24 @@ pub fn Visit.needs(self, ticket: Str) -> Bool {
   @place() is not :gone(_) and @newest_ticket == ticket
 }
 
+// Says whether the visitor has left or finished, and nothing since has shown them to be back.
+pub fn Visit.is_absent(self) -> Bool { @departure is not none }
+
+// Takes back the calls that an absent visitor didn't answer, so that the visit ends as it did.
+pub fn Visit.forget_calls(edit self) {
+  @steps.truncate((@departure else panic("the visitor is absent")) + 1)
+}
+
 pub fn Visit.move(edit self, at: Minute, take place: Place) {
   // Someone who missed a call or gave up, and then turns up again, has been waiting all along.
   if @place() is :gone(:no_show | :left) {
     @steps.set(@steps.last_changed(), Step { place: :queued, service: @service })
+  }
+
+  @departure = match place {
+    :gone(:left | :finished) => @steps.changes.size
+    :called(_) => @departure
+    :queued | :served(_) | :gone(:no_show | :unknown) => none
   }
 
   @steps.set(at, Step { place, service: @service })
@@ -78,6 +93,7 @@ pub fn Visit.finish(edit self, at: Minute) {
 pub fn Visit.reissue(edit self, at: Minute, ticket: Str, service: Str?) {
   @tickets.push_unique(ticket)
   @newest_ticket = ticket
+  @departure = none
   if @place() is :gone(_) { @move(at, :queued) }
   if service is some(needed) and needed != @service {
     if @place() is :served(_) { @service = needed } else { @refer(at, needed) }

@@ -50,6 +50,7 @@ fn Day.shows_ticket_row(self, row: Row<TicketEvent>) -> Bool {
   match row.event {
     :issued(_, _) => @visits.any(visit => visit.arrived == at and visit.tickets[0] == ticket)
     :called(desk) => @was(ticket, at, place => place.desk() == desk)
+      or @warns(:tickets, row, "the call is left out")
     :reissued(replaces, _, _) => @warns(:tickets, row, "is a new visit")
       or @visits.any(visit => visit.tickets.has(ticket) and visit.tickets.has(replaces))
     :left => @moves(ticket, at, (_, to) => to is :gone(:left))
