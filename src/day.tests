@@ -413,3 +413,26 @@ test "only the calls since a visitor last went are left out, and each gets a war
     "desks.csv:5: desk 2 still has A1, which had already gone",
   ]
 }
+
+test "a start with no call keeps its place among the rows of its minute" {
+  // The same day with the call logged has to come out the same.
+  rest = each(
+    "09:05 referred 1 ticket=A1 service=food\n09:05 called A1 desk=2\n09:09 no_show 2 ticket=A1",
+    "09:05 referred 1 ticket=A1 service=food\n09:05 left A1",
+    "09:05 finished 1 ticket=A1\n09:05 reissued F1 replaces=A1 service=food\n09:45 left F1",
+    "09:05 reissued F1 replaces=A1 service=food\n09:06 finished 1 ticket=A1\n09:45 left F1",
+    "09:05 finished 1 ticket=A1\n09:05 called A2 desk=1\n09:09 returned 1 ticket=A2",
+  )
+  opening = """
+    08:00 opened 1
+    08:00 opened 2
+    09:00 issued A1 service=housing
+    09:00 issued A2 service=housing
+    09:50 left A2
+    """
+  uncalled = day_of("{opening}\n09:05 started 1 ticket=A1\n{rest}")
+  called = day_of("{opening}\n09:05 called A1 desk=1\n09:05 started 1 ticket=A1\n{rest}")
+  expect uncalled.visits.map(visit => visit.steps.changes)
+    == called.visits.map(visit => visit.steps.changes)
+  expect uncalled.warnings.is_empty()
+}
