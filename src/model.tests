@@ -65,12 +65,17 @@ type World {
   interpreters: List<Interpreter> = [Interpreter {}, Interpreter {}],
   story: List<Text> = [],
   unended: List<Int> = [],
+  // Who missed a call since its desk last served anyone. If they walked up, a last try would read
+  // as a new call.
+  tried: List<(Int, Int)> = [],
   warnings: List<Text> = [],  // What the calls in vain should be reported as.
 
   // What has happened in the current minute.
   started: List<(Int, Text)> = [],
   assigned: List<Int> = [],
-  missed: List<(Int, Int)> = [],  // Each person who missed a call, and the desk.
+  missed: List<(Int, Int)> = [],     // Each person who missed a call, and the desk.
+  walked_up: List<(Int, Int)> = [],  // Each who started with no call, and the desk.
+  vacated: List<Int> = [],           // The desks whose visitor a reissue sent to another queue.
 }
 
 fn hh_mm(minute: Int) -> Text { "{(minute / 60).zero_pad(2)}:{(minute % 60).zero_pad(2)}" }
@@ -129,8 +134,11 @@ fn World.is_spare(self, ticket: Str, taker: Int) -> Bool {
   id = @holders[ticket]
   holder = @people[id]
 
-  // In the minute of the holder's arrival or of an assignment, the logs couldn't tell who is meant.
-  if holder.arrived == @now or @assigned.has(id) { return false }
+  // In the minute of the holder's arrival, of an assignment or of a start with no call, the logs
+  // couldn't tell who is meant.
+  if holder.arrived == @now or @assigned.has(id) or @walked_up.any(((who, _)) => who == id) {
+    return false
+  }
 
   // Nor could they tell whether a desk's row came before or after its visitor got a number back.
   if id == taker and holder.desk is not none { return false }
@@ -179,6 +187,7 @@ fn World.reissue(edit self, edit rng: random.Rng, id: Int, service: Str) {
   if @people[id].is_served {
     @people[id].next_service = service
   } else if service != @people[id].service {
+    if @people[id].desk is some(desk) { @vacated.push(desk) }
     @send_to_queue(id, service)
   }
 }
@@ -227,6 +236,7 @@ fn World.miss_call(edit self, edit rng: random.Rng, id: Int, desk: Int) {
   if rng.below(2) == 0 { @log("called {ticket} desk={desk}") }  // One more try.
   @log("no_show {desk} ticket={ticket}")
   @missed.push((id, desk))
+  @tried.push((id, desk))
   if rng.below(2) == 0 { return @end_visit(id, "no show") }
   @answer_call(id, "no show")
   @send_to_queue(id, @people[id].service)
@@ -251,6 +261,7 @@ fn World.call_in_vain(edit self, edit rng: random.Rng, id: Int, desk: Int) {
   @warnings.push("{@name(id)} had already gone, so the row is skipped")
   @open[desk] = true
   @missed.push((id, desk))
+  @tried.push((id, desk))
 }
 
 fn World.pick_absent(self, edit rng: random.Rng) -> Int? {
@@ -263,6 +274,15 @@ fn World.pick_absent(self, edit rng: random.Rng) -> Int? {
   try rng.choice(ids)
 }
 
+fn World.start(edit self, id: Int, desk: Int) {
+  @log("started {desk} ticket={@people[id].ticket}")
+  @answer_call(id, "served")
+  @tried.retain(((_, at)) => at != desk)
+  @people[id].is_served = true
+  @people[id].settle()
+  @started.push((id, @people[id].service))
+}
+
 fn World.act_at_desk(edit self, edit rng: random.Rng, desk: Int) {
   id = @occupant(desk) else return @act_at_empty_desk(edit rng, desk)
   ticket = copy @people[id].ticket
@@ -272,11 +292,7 @@ fn World.act_at_desk(edit self, edit rng: random.Rng, desk: Int) {
     @send_to_queue(id, @people[id].needs())
   } else if not @people[id].is_served {
     if roll == 1 and not @people[id].is_answering { return @miss_call(edit rng, id, desk) }
-    @log("started {desk} ticket={ticket}")
-    @answer_call(id, "served")
-    @people[id].is_served = true
-    @people[id].settle()
-    @started.push((id, @people[id].service))
+    @start(id, desk)
   } else if roll == 1 {
     service = services[rng.below(2)]
     @log("referred {desk} ticket={ticket} service={service}")
@@ -305,11 +321,26 @@ fn World.act_at_empty_desk(edit self, edit rng: random.Rng, desk: Int) {
 
   // In the minute of a no-show, the logs couldn't tell this call from a last try.
   if @missed.has((id, desk)) { @end_minute() }
+
+  // Nor could they tell it from the person's last one, if this desk has just sent them off and has
+  // also started on someone with no call.
+  if @walked_up.any(((_, at)) => at == desk)
+      and @calls.any(call => call.person == id and call.desk == desk and call.ended_at == @now) {
+    @end_minute()
+  }
+
   if absent is not none { return @call_in_vain(edit rng, id, desk) }
   is_answering = @people[id].has_left
+  walks_up = rng.below(3) == 0 and not @people[id].is_misfiled and not @tried.has((id, desk))
+
+  // The logs couldn't tell whether they walked up before or after their own leaving, or a call of
+  // which the desk has no row.
+  if walks_up and (is_answering or @vacated.has(desk)) { @end_minute() }
   @people[id] = Person { ..@people[id], desk, is_answering, has_left: false, has_missed: false }
   @calls.push(Call { person: id, at: @now, desk, service: @people[id].service })
-  @log("called {@people[id].ticket} desk={desk}")
+  if not walks_up { return @log("called {@people[id].ticket} desk={desk}") }
+  @walked_up.push((id, desk))
+  @start(id, desk)
 }
 
 fn World.release(edit self, i: Int) {
@@ -405,6 +436,8 @@ fn World.end_minute(edit self) {
   @started.clear()
   @assigned.clear()
   @missed.clear()
+  @walked_up.clear()
+  @vacated.clear()
   @now += 1
 }
 
