@@ -34,6 +34,9 @@
   call, start. If a call and a return share a minute and could go either way, the call is a new one
   when that desk's next row is about the same visit, and a repeat otherwise. The same goes for a
   call and a no-show, except that it's also a repeat if a later call comes in time for that next row.
+- A `started` with no call comes before a reissue of the ticket that it names. If the service also ends
+  in that minute, it comes before the visitor's `left`, their call to another desk and that desk's
+  next call. A call of theirs to the same desk in that minute is taken as the start's own.
 - A reissue that shares a minute with the end of a service comes after it, unless the desk's row names
   a ticket that the visitor didn't have before.
 - In the minute that a number changes hands, an interpreter's row means its new holder, and a desk's

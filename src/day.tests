@@ -436,3 +436,27 @@ test "a start with no call keeps its place among the rows of its minute" {
     == called.visits.map(visit => visit.steps.changes)
   expect uncalled.warnings.is_empty()
 }
+
+test "someone who leaves can walk up to a desk in the same minute" {
+  story = """
+    09:00 issued A1 service=food
+    09:05 left A1
+    09:05 started 1 ticket=A1
+    09:20 finished 1 ticket=A1
+    """
+  expect outline(story) == ["A1 09:00 5"]
+}
+
+test "a last try stays one when its number is issued, and then replaced, before a start" {
+  story = """
+    09:00 issued A1 service=food
+    09:01 called A1 desk=2
+    09:04 called A1 desk=2
+    09:04 no_show 2 ticket=A1
+    09:05 issued A1 service=food
+    09:05 reissued A2 replaces=A1
+    09:05 started 2 ticket=A2
+    09:20 finished 2 ticket=A2
+    """
+  expect outline(story) == ["A1 09:00 4", "A1/A2 09:05 0"]
+}

@@ -37,6 +37,11 @@ pub fn Office.holder(self, ticket: Str, at: Minute) -> VisitId? {
   try (try @holders.get(ticket)).at(at)
 }
 
+// Returns those of a visit's tickets that haven't gone to someone else.
+pub fn Office.tickets_held(self, id: VisitId, at: Minute) -> List<Text> {
+  @visits[id].tickets.filter(ticket => @holder(ticket, at) == id)
+}
+
 pub fn unknown_ticket(ticket: Str) -> Text {
   "ticket {ticket} hasn't been issued that day, so the row is skipped"
 }

@@ -50,7 +50,11 @@ fn next_desk_row(
   var seen = Set<Text>(), fitting = List<Int>()
   for position, row in pending {
     is_desks_first = seen.add(row.subject)
-    if not is_desks_first or not desk_row_fits(office, row) { continue }
+    if not is_desks_first { continue }
+    if not desk_row_fits(office, row) and not can_walk_up(office, position, tickets, pending) {
+      continue
+    }
+
     if row.event is :closed and has_last_call(row.subject, tickets, pending) { continue }
     if row.event is :opened(_) | :closed { return position }
     fitting.push(position)
@@ -62,7 +66,93 @@ fn next_desk_row(
 
   // Any other desk waits, since the ticket log may have a row that comes before its next.
   in_the_way = desks_in_the_way(office, row, pending, later)
-  try fitting.first_where(position => in_the_way.has(pending[position].subject))
+  if fitting.first_where(position => in_the_way.has(pending[position].subject)) is some(position) {
+    return position
+  }
+
+  // A start with no call has no place in the ticket log, so it may have to be brought forward. The
+  // desk rows before it then come first too.
+  walk_up = try walk_up_before(office, tickets, pending)
+  try fitting.first_where(position => position <= walk_up)
+}
+
+// Returns the visitor whom a row starts on, if they aren't at that desk yet.
+fn newcomer(office: Office, row: Row<DeskEvent>) -> VisitId? {
+  :handled(ticket, :started) = row.event else return none
+  id = try office.holder(ticket, row.minute())
+  if office.visits[id].place().desk() == row.subject { none } else { id }
+}
+
+// Says whether a start has to wait for one of the minute's remaining ticket rows, which calls its
+// visitor to that desk or hands out the number that it names.
+fn awaits_ticket_row(
+  office: Office,
+  start: Row<DeskEvent>,
+  id: VisitId,
+  tickets: [Row<TicketEvent>],
+) -> Bool {
+  var held = office.tickets_held(id, start.minute())
+  for row in tickets {
+    match row.event {
+      :issued(_, _) | :reissued(_, _, _) if start.event == :handled(row.subject, :started) =>
+        return true
+      :reissued(replaces, _, _) if held.has(replaces) => held.push(row.subject)
+      :issued(_, _) | :reissued(_, _, _) => held.retain(ticket => ticket != row.subject)
+      :called(desk) if desk == start.subject and held.has(row.subject) => return true
+      :called(_) | :left => {}
+    }
+  }
+
+  false
+}
+
+// Says whether a desk can start on someone now, with no call.
+fn can_walk_up(
+  office: Office,
+  position: Int,
+  tickets: [Row<TicketEvent>],
+  pending: [Row<DeskEvent>],
+) -> Bool {
+  row = pending[position]
+  newcomer(office, row) is some(id)
+    and office.visits[id].place() is :queued | :gone(:no_show | :left)
+    and office.desks.duty(row.subject).visitor is none
+    and not awaits_ticket_row(office, row, id, tickets)
+    and not pending[..position].any(earlier => is_about(office, earlier, id))
+}
+
+// Returns the position of a start with no call that the next ticket row only makes sense after.
+fn walk_up_before(office: Office, tickets: [Row<TicketEvent>], pending: [Row<DeskEvent>]) -> Int? {
+  row = tickets[0]
+  if row.event is :issued(_, _) { return none }
+  ticket = if row.event is :reissued(replaces, _, _) { replaces } else { row.subject }
+  visitor = try office.holder(ticket, row.minute())
+  for position, start in pending {
+    id = newcomer(office, start) else continue
+    if id != visitor and row.event != :called(start.subject) { continue }
+
+    // A reissue can come during the service, but a call or a leaving has to follow its end.
+    next = pending[position + 1..].first_where(later => later.subject == start.subject)
+    is_brief = next is some(parting) and is_about(office, parting, id)
+    if not is_brief and row.event is not :reissued(_, _, _) { continue }
+
+    // A call comes first if it's a repeat, or if its desk deals with the visitor before the start.
+    if row.event is :called(desk)
+        and (office.visits[visitor].place().desk() == desk
+          or pending[..position].any(
+            earlier => earlier.subject == desk and is_about(office, earlier, visitor)
+          )) {
+      continue
+    }
+
+    if not awaits_ticket_row(office, start, id, tickets) { return position }
+  }
+
+  none
+}
+
+fn is_about(office: Office, row: Row<DeskEvent>, id: VisitId) -> Bool {
+  row.event is :handled(ticket, _) and office.holder(ticket, row.minute()) == id
 }
 
 fn desk_row_fits(office: Office, row: Row<DeskEvent>) -> Bool {
@@ -137,13 +227,13 @@ fn comes_back(
   is_no_show = pending[parting].event is :handled(_, :no_show)
 
   // Before that row, the visitor may get another ticket, or their number may go to someone else.
-  var tickets = office.visits[id].tickets.filter(ticket => office.holder(ticket, at) == id)
+  var tickets = office.tickets_held(id, at)
   for row in later.tickets {
     if row.minute() > next.minute() { break }
     match row.event {
       :reissued(replaces, _, _) if tickets.has(replaces) => tickets.push(row.subject)
       :issued(_, _) | :reissued(_, _, _) if is_no_show and row.subject == handled => return false
-      :issued(_, _) | :reissued(_, _, _) => if row.minute() < next.minute() {
+      :issued(_, _) | :reissued(_, _, _) => if is_no_show or row.minute() < next.minute() {
         tickets.retain(ticket => ticket != row.subject)
       }
 
