@@ -59,3 +59,34 @@ test "an interpreter who joins partway counts, and one who comes at the end does
   story = "09:05 started 1 ticket=A1\n09:15 finished 1 ticket=A1\n{joins} assigned Phone ticket=A1"
   expect calls_in(story) == ["09:05 {joins}: served {word} an interpreter at 09:05"]
 }
+
+test "an interpreter who was held for the visitor counts, however short their turn is" {
+  held = "09:04 assigned Phone ticket=A1\n09:05 released Phone"
+  brief = "09:05 started 1 ticket=A1\n09:05 finished 1 ticket=A1"
+  turn = each(brief, "09:05 no_show 1 ticket=A1")
+  expect calls_in("{held}\n09:05 called A1 desk=1\n{turn}").is_empty()
+  expect calls_in("{held}\n09:01 called A1 desk=1\n{brief}")
+    == ["09:01 09:04: served with an interpreter at 09:05"]
+}
+
+test "an interpreter who goes as the visitor's last service ends isn't there for the next" {
+  story = """
+    09:01 assigned Phone ticket=A1
+    09:01 started 1 ticket=A1
+    09:05 referred 1 ticket=A1 service=food
+    09:05 released Phone
+    09:05 called A1 desk=2
+    09:05 returned 2 ticket=A1
+    """
+  expect calls_in(story) == ["09:05 never: sent back to the queue at 09:05"]
+}
+
+test "nor is one who goes while the visitor stays at the desk" {
+  story = """
+    09:04 assigned Phone ticket=A1
+    09:05 released Phone
+    09:05 started 1 ticket=A1
+    09:20 finished 1 ticket=A1
+    """
+  expect calls_in(story) == ["09:05 never: served without an interpreter at 09:05"]
+}
