@@ -23,6 +23,21 @@ spec fn is_given_interpreter(day: Day, id: VisitId, minute: Minute) -> Bool {
   }
 }
 
+// Says whether a visitor was waiting with their interpreter as the minute of this step began, and
+// was away from the desk again before it ended.
+spec fn is_seen_out(day: Day, id: VisitId, position: Int) -> Bool {
+  language = day.visits[id].language else return false
+  changes = day.visits[id].steps.changes
+  change = changes.get(position) else return false
+  before = Minute.of(change.at - 1) else return false
+  is_served = changes.get(position + 1) is some(next) and next.value.place is :served(_)
+  waiting.is_assigned(day.interpreters, id, language, before)
+    and day.visits[id].steps.at(before) is some(step)
+    and step.place is :queued | :called(_)
+    and changes.get(position + if is_served { 2 } else { 1 }) is some(end)
+    and end.at == change.at
+}
+
 pub spec fn count_early(day: Day, id: VisitId) -> Int {
   range_list(0, day.visits[id].steps.changes.size).count(position => is_early(day, id, position))
 }
@@ -35,6 +50,9 @@ pub fn find(day: Day, id: VisitId) -> List<Int> {
   }
 
   claim result.size == count_early(day, id)
+
+  // No desk is blamed for a turn that the visitor's own interpreter was waiting for and saw out.
+  claim every position in result { not is_seen_out(day, id, position) }
 
   language = day.visits[id].language else return []
   var positions = List<Int>()

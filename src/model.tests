@@ -73,6 +73,7 @@ type World {
   // What has happened in the current minute.
   started: List<(Int, Text)> = [],
   assigned: List<Int> = [],
+  kept: List<Int> = [],              // Those who were waiting with their interpreter as it began.
   missed: List<(Int, Int)> = [],     // Each person who missed a call, and the desk.
   walked_up: List<(Int, Int)> = [],  // Each who started with no call, and the desk.
   vacated: List<Int> = [],           // The desks whose visitor a reissue sent to another queue.
@@ -398,9 +399,14 @@ fn World.note_calls(edit self) {
     has_interpreter = @has_interpreter(id)
     is_joined = @is_accompanied(id) or @assigned.has(id)
     edit call = @calls[i]
-    if call.at == @now { call.is_early = not has_interpreter and not is_joined }
+    is_seen_out = @kept.has(id) and call.ended_at == @now and not call.is_serving
+    if call.at == @now {
+      call.is_early = not has_interpreter and not is_joined and not is_seen_out
+    }
+
     if has_interpreter { call.available = call.available else @now }
     if is_joined and (call.is_serving or call.sequel_at == @now) { call.is_interpreted = true }
+    if is_seen_out and call.sequel_at == @now { call.is_interpreted = true }
   }
 }
 
@@ -429,8 +435,11 @@ fn World.note_wait(edit self, id: Int) {
 
 fn World.end_minute(edit self) {
   @note_calls()
+  @kept.clear()
   for id in 0..@people.size {
-    if @people[id].ending is none and not @people[id].is_served { @note_wait(id) }
+    if @people[id].ending is not none or @people[id].is_served { continue }
+    @note_wait(id)
+    if @is_accompanied(id) { @kept.push(id) }
   }
 
   @started.clear()

@@ -23,7 +23,7 @@ spec fn is_free(roster: Roster, skill: Text, minute: Minute) -> Bool {
   }
 }
 
-spec fn is_assigned(roster: Roster, id: VisitId, skill: Text, minute: Minute) -> Bool {
+pub spec fn is_assigned(roster: Roster, id: VisitId, skill: Text, minute: Minute) -> Bool {
   any _, duties in roster.workers {
     duties.at(minute) is some(duty)
       and duty.visitor == id
