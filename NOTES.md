@@ -72,6 +72,8 @@
 **Turns and totals**
 - An early call is followed by a service "with an interpreter" if one was with the visitor as its first
   minute ended, or was assigned in that minute or later, but not just as it ended.
+- If a visitor is waiting with their interpreter as a minute begins, and a whole call or service falls
+  within that minute, the interpreter is taken to have stayed for it.
 - Visitors who arrive in the same minute can't overtake each other.
 - A visitor who has been called, and lacks nothing, isn't overtaken while they walk to the desk.
 - For Extra, time in a wrong queue counts toward the service that the visitor turned out to need.

@@ -10,6 +10,7 @@ spec fn is_early(day: Day, id: VisitId, position: Int) -> Bool {
     and changes[position].value.place is :called(_)
     and lacks_interpreter(day, id, changes[position].at)
     and not is_given_interpreter(day, id, changes[position].at)
+    and not is_seen_out(day, id, position)
 }
 
 spec fn is_given_interpreter(day: Day, id: VisitId, minute: Minute) -> Bool {
@@ -65,10 +66,25 @@ pub fn find(day: Day, id: VisitId) -> List<Int> {
     if change.value.place is not :called(_) or has_interpreter(day, id, change.at) { continue }
 
     // An interpreter who came and went within the minute doesn't hold it, but was there.
-    if not day.interpreters.joined(id, language, change.at, change.at) { positions.push(position) }
+    if day.interpreters.joined(id, language, change.at, change.at) { continue }
+    if not is_brief_and_accompanied(day, id, position) { positions.push(position) }
   }
 
   positions
+}
+
+// Says whether the turn at a desk that this call or start belongs to ends in the same minute, with
+// an interpreter whom the visitor was waiting with. That one is taken to have stayed to its end.
+fn is_brief_and_accompanied(day: Day, id: VisitId, position: Int) -> Bool {
+  visit = day.visits[id]
+  language = visit.language else return false
+  changes = visit.steps.changes
+  at = changes[position].at
+  end = if changes[position + 1].value.place is :served(_) { position + 2 } else { position + 1 }
+  changes[end].at == at
+    and at > 0
+    and visit.is_waiting(at - 1)
+    and day.interpreters.is_with(id, language, at - 1)
 }
 
 pub data EarlyCall {
@@ -163,8 +179,7 @@ fn describe(day: Day, id: VisitId, position: Int) -> EarlyCall {
   call = changes[position]
   next = changes[position + 1]
   sequel = match next.value.place {
-    :served(_) if is_interpreted(day, id, next.at, changes[position + 2].at) =>
-      "served with an interpreter"
+    :served(_) if is_interpreted(day, id, position + 1) => "served with an interpreter"
     :served(_) => "served without an interpreter"
     :called(_) => "called to another desk"
     :queued => "sent back to the queue"
@@ -185,10 +200,13 @@ fn describe(day: Day, id: VisitId, position: Int) -> EarlyCall {
 
 // Says whether an interpreter was there for any of a service. One who came as it ended was too
 // late.
-fn is_interpreted(day: Day, id: VisitId, start: Minute, end: Minute) -> Bool {
+fn is_interpreted(day: Day, id: VisitId, position: Int) -> Bool {
+  changes = day.visits[id].steps.changes
+  (start, end) = (changes[position].at, changes[position + 1].at)
   language = day.visits[id].language else panic("only a visitor with a language is called early")
   day.interpreters.is_with(id, language, start)
     or day.interpreters.joined(id, language, start, max(start, end - 1))
+    or is_brief_and_accompanied(day, id, position)
 }
 
 fn next_available(day: Day, id: VisitId, after: Minute) -> Minute? {
