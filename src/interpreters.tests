@@ -68,3 +68,10 @@ test "going off duty without having come on gets a warning, unless it ends an as
   expect day_of("{visitors}\n{story}").warnings.map(warning => warning.describe())
     == ["interpreters.csv:6: Amal isn't on duty, so the row is skipped"]
 }
+
+test "an assignment to a visit that's over gets a warning" {
+  (at, is_over) = each(("09:30", false), ("09:31", true))
+  day = day_of("{visitors}\n{at} assigned Phone ticket=A1\n09:50 released Phone")
+  warning = "interpreters.csv:2: A1 had ended at 09:30, but Phone is counted as busy all the same"
+  expect day.warnings.map(problem => problem.describe()) == if is_over { [warning] } else { [] }
+}
