@@ -53,6 +53,7 @@ spec fn follows(before: Duty, after: Duty, row: Row<InterpreterEvent>, office: O
       and after.visitor == id
       and after.skills == before.skills
       and office.visits.get(id) is some(visit)
+      and row.minute() <= visit.steps.last_changed()
       and visit.language is some(language)
       and not (after.skills is :listed(languages) and not languages.has(language))
   }
