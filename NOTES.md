@@ -67,6 +67,7 @@
 - An interpreter who's assigned while off duty, as on the phone, is taken to speak the visitor's
   language. One who's on duty without that language is busy, and is no help.
 - `off` and another `assigned` also end an assignment. The end of the visit doesn't.
+- An interpreter who's assigned to a visit that has ended for good is busy, and the row gets a warning.
 - A stretch ends when the label, the service or the place of waiting changes.
 
 **Turns and totals**

@@ -2,6 +2,7 @@
 import ./logs { InterpreterEvent, Problem, Row }
 import ./office { Office, unknown_ticket }
 import ./roster { Duty, Roster }
+import ./timeline { clock }
 
 pub fn replay(
   rows: [Row<InterpreterEvent>],
@@ -86,6 +87,13 @@ fn apply(edit roster: Roster, row: Row<InterpreterEvent>, office: Office) -> Lis
     :assigned(ticket) => {
       id = office.holder(ticket, at) else return [unknown_ticket(ticket)]
       roster.set_visitor(at, name, id)
+      ended = office.visits[id].steps.last_changed()
+      if ended < at {
+        warnings.push(
+          "{ticket} had ended at {clock(ended)}, but {name} is counted as busy all the same"
+        )
+      }
+
       if office.visits[id].language is some(language) {
         if not duty.skills.allow(language) {
           warnings.push(
