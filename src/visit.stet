@@ -38,6 +38,13 @@ pub type Visit {
   claim @steps.changes[0].at == @arrived
   claim every method { @arrived == old @arrived }
 
+  // Someone who missed a call or left spends the gap in the queue that they went from.
+  claim every i in 1..@steps.changes.size {
+    if @steps.changes[i - 1].value.place is :gone(:no_show | :left) {
+      @steps.changes[i].value.service == @steps.changes[i - 1].value.service
+    }
+  }
+
 pub fn Visit.new(at: Minute, ticket: Str, service: Str, language: Str?) -> Visit {
   claim result.arrived == at
 
