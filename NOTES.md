@@ -45,7 +45,8 @@
 
 **Visits**
 - A row about a ticket means the visit that most recently got that number. Old tickets stay valid.
-- Someone who missed a call or left, and then gets a reissue or a call, has waited through the gap.
+- Someone who missed a call or left, and then gets a reissue or a call, has waited through the gap,
+  in the queue that they went from.
 - But a call to someone who had left or finished is left out of their visit, with a warning, if it
   ends as a no-show or in another `left`. It only keeps the desk busy.
 - Someone who missed a call and has a `left` row later has waited until that row, and ends as `left`.

@@ -72,12 +72,12 @@ test "someone who missed a call isn't overtaken in a queue that they only joined
     09:00 issued A1 service=housing
     09:10 called A1 desk=1
     09:12 {each("no_show 1 ticket=A1", "left A1")}
-    09:13 issued FOOD service=food
-    09:13 issued HOUSING service=housing
-    09:15 started 2 ticket=FOOD
-    09:15 started 1 ticket=HOUSING
+    09:13 issued F2 service=food
+    09:13 issued H2 service=housing
+    09:15 started 2 ticket=F2
+    09:15 started 1 ticket=H2
     09:30 {each("referred 1 ticket=A1 service=food", "reissued F1 replaces=A1 service=food")}
     09:35 left A1
     """
-  expect overtaken_by(story) == ["HOUSING"]
+  expect overtaken_by(story) == ["H2"]
 }

@@ -73,7 +73,7 @@ pub fn Visit.forget_calls(edit self) {
 pub fn Visit.move(edit self, at: Minute, take place: Place) {
   // Someone who missed a call or gave up, and then turns up again, has been waiting all along.
   if @place() is :gone(:no_show | :left) {
-    @steps.set(@steps.last_changed(), Step { place: :queued, service: @service })
+    @steps.set(@steps.last_changed(), Step { ..@steps.latest(), place: :queued })
   }
 
   @departure = match place {
