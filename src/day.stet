@@ -22,6 +22,7 @@ pub fn rebuild(log: DayLog, office_language: Str) -> Day {
   claim Office.apply_desk_row.calls.size == log.desks.size
   claim every row in log.tickets { Office.apply_ticket_row(_, row) called }
   claim every row in log.desks { Office.apply_desk_row(_, row) called }
+  claim interpreters.replay(log.interpreters, _, _) called
   claim every visit in result.visits { visit.place() is :gone(_) }
 
   var office = Office.new(office_language)
