@@ -10,9 +10,27 @@
   for the same service among visitors who needed no interpreter, over all the days in the logs.
 - **Can a visit last more than a day?** The program assumes not, since ticket numbers start again
   each morning. A reissue can only replace a ticket of the same day.
-- **Is someone still waiting after a missed call?** If a `left` row follows, the program takes it that
-  they were in the office until then, and counts the gap. An office that writes `left` only to clear
-  out dead tickets would see its waits overstated.
+- **Is someone still waiting after a missed call?** If a `left` row or another call follows, even one
+  that they miss too, the program takes it that they were in the office until then. So a no-show at
+  09:12 whose ticket is cleared by a `left` at 17:00 has waited all day, with no warning. The
+  alternative is to end the visit at the first missed call unless they turn up, which would understate
+  the waits of people who stayed but didn't understand the call.
+- **Should unfinished visits count toward the usual wait?** They do. So one such ticket among the
+  visitors with no interpreter can hide the other groups' Extra, or make it negative. The alternative
+  is to compare only visits that were served.
+- **Do the three logs share a clock?** The program assumes not, and never compares seconds across
+  them. If they do, the seconds could settle these, which can now be misread with no warning:
+  - A call is listed as early if the free interpreter goes to someone else later in its minute.
+  - A second call in the minute of a return or a no-show can be taken for a repeat, and go unlisted.
+  - A last try before a no-show is taken for a new call if that desk's next row starts on the same
+    visitor. They then count as waiting at the desk for the whole gap.
+  - A row in the minute that a number changes hands can go to the wrong visitor.
+  - A `started` with no call can be put on the wrong side of a call or a `left` in its minute.
+- **Should these get a warning?** Each gives a wrong table and exit code 0 if it's a mistake, but each
+  could also be true.
+  - A day has no rows in interpreters.csv. Every call that needs an interpreter is then early.
+  - A desk serves a service that it doesn't list. It was never counted as free for that service.
+  - No ticket has the `--office-language`. If it's misspelled, that language needs an interpreter.
 - **Do any clerks speak other languages?** The program assumes not. Every visitor whose language
   isn't the office's needs an interpreter.
 
@@ -41,7 +59,8 @@
   a ticket that the visitor didn't have before.
 - In the minute that a number changes hands, an interpreter's row means its new holder, and a desk's
   row means the old one if they're at that desk.
-- Desks and interpreters start each day off duty, and stay on until a row says otherwise.
+- Desks and interpreters start each day off duty, and stay on until a row says otherwise. A second
+  `opened` or `on` replaces their services or languages.
 
 **Visits**
 - A row about a ticket means the visit that most recently got that number. Old tickets stay valid.
