@@ -18,6 +18,16 @@ fn with_example(scene: fn()) {
   )
 }
 
+// Keeps the example's headers, and puts these rows below them.
+fn with_rows(tickets: Str, desks: Str, interpreters: Str, scene: fn()) {
+  with_example(() => {
+    write_file("logs/tickets.csv", "{ticket_log.lines()[0]}\n{tickets}")
+    write_file("logs/desks.csv", "{desk_log.lines()[0]}\n{desks}")
+    write_file("logs/interpreters.csv", "{interpreter_log.lines()[0]}\n{interpreters}")
+    scene()
+  })
+}
+
 fn expect_output(arguments: Str, lines: Str) {
   with_example(() => {
     expect run_command(arguments) == CommandResult { stdout: "{lines}\n" }
@@ -163,5 +173,109 @@ test "a reader that goes away ends the tool with 141" with scenarios {
     process = start_command("visits logs")
     process.close_output()
     expect process.wait_for_exit(1m) == 141
+  })
+}
+
+test "clearing a no-show's ticket adds nothing to their wait" with scenarios {
+  tickets = """
+    2027-01-04 09:00,issued,A1,housing,,,
+    2027-01-04 09:05,issued,A2,housing,,,
+    2027-01-04 09:06,issued,A3,housing,Somali,,
+    2027-01-04 09:10,called,A1,,,1,
+    2027-01-04 09:12,called,A2,,,1,
+    2027-01-04 09:45,called,A3,,,1,
+    2027-01-04 17:00,left,A1,,,,
+    """
+  desks = """
+    2027-01-04 09:00,opened,1,,housing
+    2027-01-04 09:12,no_show,1,A1,
+    2027-01-04 09:13,started,1,A2,
+    2027-01-04 09:45,finished,1,A2,
+    2027-01-04 09:46,started,1,A3,
+    2027-01-04 10:00,finished,1,A3,
+    """
+  interpreters = """
+    2027-01-04 09:00,on,Amal,,Somali
+    2027-01-04 09:45,assigned,Amal,A3,
+    2027-01-04 10:00,released,Amal,,
+    """
+  lines = """
+    Language  Visits  Mean  Median  Longest  Extra  Compared  Clerk  Interpreter  Both  Neither  Overtaken  Early calls  Unfinished
+    English        2  10.0    10.0       12    0.0         2      2            0     0       18          0            0           1
+    Somali         1  40.0    40.0       40   30.0         1     35            0     0        5          0            0           0
+    """
+  with_rows(tickets, desks, interpreters, () => {
+    expect run_command("languages logs") == CommandResult { stdout: "{lines}\n" }
+  })
+}
+
+test "calling a no-show again only keeps the desk busy" with scenarios {
+  tickets = """
+    2027-01-04 09:00,issued,A1,food,,,
+    2027-01-04 09:01,called,A1,,,1,
+    2027-01-04 09:10,issued,A2,food,,,
+    2027-01-04 09:12,called,A1,,,1,
+    2027-01-04 09:16,called,A1,,,1,
+    2027-01-04 09:18,left,A1,,,,
+    2027-01-04 09:20,called,A2,,,1,
+    """
+  desks = """
+    2027-01-04 09:00,opened,1,,food
+    2027-01-04 09:03,no_show,1,A1,
+    2027-01-04 09:15,no_show,1,A1,
+    2027-01-04 09:21,started,1,A2,
+    2027-01-04 09:30,finished,1,A2,
+    """
+  lines = """
+    Date        Visit  Language  Service  From   To     Minutes  Where   Missing  Overtaken by
+    2027-01-04  A1     English   food     09:00  09:01        1  queue   neither
+    2027-01-04  A1     English   food     09:01  09:03        2  desk 1  neither
+    2027-01-04  A2     English   food     09:10  09:12        2  queue   neither
+    2027-01-04  A2     English   food     09:12  09:15        3  queue   clerk
+    2027-01-04  A2     English   food     09:15  09:16        1  queue   neither
+    2027-01-04  A2     English   food     09:16  09:18        2  queue   clerk
+    2027-01-04  A2     English   food     09:18  09:20        2  queue   neither
+    2027-01-04  A2     English   food     09:20  09:21        1  desk 1  neither
+    """
+  with_rows(tickets, desks, "", () => {
+    expect run_command("stretches logs") == CommandResult { stdout: "{lines}\n" }
+  })
+}
+
+test "a no-show who turns up has waited through the gap" with scenarios {
+  tickets = """
+    2027-01-04 09:00,issued,A1,food,,,
+    2027-01-04 09:01,issued,A2,food,,,
+    2027-01-04 09:02,issued,A3,food,,,
+    2027-01-04 09:03,called,A1,,,1,
+    2027-01-04 09:05,called,A2,,,1,
+    2027-01-04 09:07,called,A3,,,1,
+    2027-01-04 09:10,called,A1,,,1,
+    2027-01-04 09:20,called,A1,,,1,
+    2027-01-04 09:25,reissued,A4,,,,A3
+    2027-01-04 09:31,called,A2,,,1,
+    2027-01-04 09:40,left,A4,,,,
+    2027-01-04 09:50,called,A2,,,1,
+    2027-01-04 17:00,left,A2,,,,
+    """
+  desks = """
+    2027-01-04 09:00,opened,1,,food
+    2027-01-04 09:04,no_show,1,A1,
+    2027-01-04 09:06,no_show,1,A2,
+    2027-01-04 09:08,no_show,1,A3,
+    2027-01-04 09:11,no_show,1,A1,
+    2027-01-04 09:21,started,1,A1,
+    2027-01-04 09:30,finished,1,A1,
+    2027-01-04 09:33,returned,1,A2,
+    2027-01-04 09:52,no_show,1,A2,
+    """
+  lines = """
+    Date        Visit  Language  Services  Arrived  Ended  Outcome   Waited  Overtakers
+    2027-01-04  A1     English   food      09:00    09:30  finished      21           0
+    2027-01-04  A2     English   food      09:01    09:52  no show       51           0
+    2027-01-04  A3/A4  English   food      09:02    09:40  left          38           0
+    """
+  with_rows(tickets, desks, "", () => {
+    expect run_command("visits logs") == CommandResult { stdout: "{lines}\n" }
   })
 }
