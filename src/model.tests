@@ -23,9 +23,8 @@ data Person {
   is_misfiled: Bool,  // Their ticket has the wrong language.
   is_served: Bool = false,
   next_service: Text? = none,  // From a ticket that they were given while being served.
-  // The log's last word on them is that they left, or missed a call, but they'll turn up again.
-  has_left: Bool = false,
-  has_missed: Bool = false,
+  has_left: Bool = false,      // That's the log's last word on them, but they'll be back.
+  has_missed: Bool = false,    // They missed a call, and will turn up but haven't yet.
   is_answering: Bool = false,  // They had left, and their latest call brought them back.
   ending: (Int, Text)? = none,
   minutes: List<Waited> = [],
@@ -33,6 +32,8 @@ data Person {
 }
 
 fn Person.needs(self) -> Text { @next_service else @service }
+
+fn Person.is_no_show(self) -> Bool { @ending is some((_, "no show")) }
 
 // Counts the waiting since the last service toward the one that's needed now.
 fn Person.settle(edit self) {
@@ -76,7 +77,7 @@ type World {
   kept: List<Int> = [],              // Those who were waiting with their interpreter as it began.
   missed: List<(Int, Int)> = [],     // Each person who missed a call, and the desk.
   walked_up: List<(Int, Int)> = [],  // Each who started with no call, and the desk.
-  vacated: List<Int> = [],           // The desks whose visitor a reissue sent to another queue.
+  vacated: List<Int> = [],           // The desks whose call was ended by a row of the ticket log.
 }
 
 fn hh_mm(minute: Int) -> Text { "{(minute / 60).zero_pad(2)}:{(minute % 60).zero_pad(2)}" }
@@ -108,6 +109,7 @@ fn World.answer_call(edit self, id: Int, sequel: Str) {
 fn World.send_to_queue(edit self, id: Int, service: Str) {
   @answer_call(id, "sent back to the queue")
   @people[id] = Person { ..@people[id], desk: none, is_served: false, next_service: none, service }
+  @people[id].has_missed = false
   @people[id].services.push_unique(service)
 }
 
@@ -205,7 +207,7 @@ fn World.is_recalled(self, id: Int) -> Bool {
 
 fn World.act_at_door(edit self, edit rng: random.Rng) {
   service = services[rng.below(2)]
-  match rng.below(10) {
+  match rng.below(11) {
     0..=4 => @arrive(edit rng)
     5..=7 => {
       id = @pick(edit rng, _ => true) else return
@@ -217,6 +219,11 @@ fn World.act_at_door(edit self, edit rng: random.Rng) {
       @log("left {@people[id].ticket}")
       @people[id].has_left = true
     }
+    9 => {
+      // A no-show's ticket is cleared.
+      id = @pick_absent(edit rng) else return
+      if @people[id].is_no_show() { @log("left {@people[id].ticket}") }
+    }
     else => {
       // Someone whose service is over asks for another ticket.
       id = @people.find_last_where(person => person.ending is some((_, "finished"))) else return
@@ -226,40 +233,54 @@ fn World.act_at_door(edit self, edit rng: random.Rng) {
 }
 
 fn World.leave(edit self, edit rng: random.Rng, id: Int) {
-  if @people[id].is_misfiled or @people[id].has_left { @reissue(edit rng, id, @people[id].service) }
+  person = @people[id]
+  if person.is_misfiled or person.has_left or person.has_missed {
+    @reissue(edit rng, id, person.service)
+  }
+
   @log("left {@people[id].ticket}")
   @end_visit(id, "left")
 }
 
-// Half of those who miss a call are still there, and go on waiting.
+// Half of those who miss a call are still there, and go on waiting until they turn up.
 fn World.miss_call(edit self, edit rng: random.Rng, id: Int, desk: Int) {
   ticket = copy @people[id].ticket
   if rng.below(2) == 0 { @log("called {ticket} desk={desk}") }  // One more try.
   @log("no_show {desk} ticket={ticket}")
   @missed.push((id, desk))
   @tried.push((id, desk))
-  if rng.below(2) == 0 { return @end_visit(id, "no show") }
+  if rng.below(2) == 0 and not @people[id].has_missed { return @end_visit(id, "no show") }
   @answer_call(id, "no show")
   @send_to_queue(id, @people[id].service)
   @people[id].has_missed = true
 }
 
 // Calls someone who isn't in the office. That keeps the desk busy, and does nothing to their visit.
+// It's ordinary if they're a no-show, and otherwise gets warnings.
 fn World.call_in_vain(edit self, edit rng: random.Rng, id: Int, desk: Int) {
   ticket = copy @people[id].ticket
+  is_no_show = @people[id].is_no_show()
+  var warnings = List<Text>()
   if @people[id].ending is some((_, "finished")) {
-    @warnings.push("{@name(id)} had ended, so its wait for this call isn't counted")
+    warnings.push("{@name(id)} had ended, so its wait for this call isn't counted")
   }
 
   @open[desk] = false
   for _ in 0..=rng.below(2) {
     @log("called {ticket} desk={desk}")
-    @warnings.push("{@name(id)} had gone and didn't answer, so the call is left out of its visit")
+    warnings.push("{@name(id)} had gone and didn't answer, so the call is left out of its visit")
     for _ in 0..rng.below(3) { @end_minute() }
   }
 
-  @log("no_show {desk} ticket={ticket}")
-  @warnings.push("{@name(id)} had already gone, so the row is skipped")
+  if is_no_show and rng.below(2) == 0 {
+    @log("left {ticket}")
+    @vacated.push(desk)
+  } else {
+    @log("no_show {desk} ticket={ticket}")
+  }
+
+  warnings.push("{@name(id)} had already gone, so the row is skipped")
+  if not is_no_show { @warnings.append(warnings) }
   @open[desk] = true
   @missed.push((id, desk))
   @tried.push((id, desk))
@@ -268,7 +289,7 @@ fn World.call_in_vain(edit self, edit rng: random.Rng, id: Int, desk: Int) {
 fn World.pick_absent(self, edit rng: random.Rng) -> Int? {
   var ids = List<Int>()
   for id, person in @people {
-    is_absent = person.has_left or person.ending is some((_, "left" | "finished"))
+    is_absent = (person.has_left and not person.has_missed) or person.ending is not none
     if is_absent and @holders[person.ticket] == id { ids.push(id) }
   }
 
@@ -279,7 +300,7 @@ fn World.start(edit self, id: Int, desk: Int) {
   @log("started {desk} ticket={@people[id].ticket}")
   @answer_call(id, "served")
   @tried.retain(((_, at)) => at != desk)
-  @people[id].is_served = true
+  @people[id] = Person { ..@people[id], is_served: true, has_missed: false }
   @people[id].settle()
   @started.push((id, @people[id].service))
 }
@@ -331,13 +352,13 @@ fn World.act_at_empty_desk(edit self, edit rng: random.Rng, desk: Int) {
   }
 
   if absent is not none { return @call_in_vain(edit rng, id, desk) }
-  is_answering = @people[id].has_left
+  is_answering = @people[id].has_left and not @people[id].has_missed
   walks_up = rng.below(3) == 0 and not @people[id].is_misfiled and not @tried.has((id, desk))
 
   // The logs couldn't tell whether they walked up before or after their own leaving, or a call of
   // which the desk has no row.
-  if walks_up and (is_answering or @vacated.has(desk)) { @end_minute() }
-  @people[id] = Person { ..@people[id], desk, is_answering, has_left: false, has_missed: false }
+  if walks_up and (@people[id].has_left or @vacated.has(desk)) { @end_minute() }
+  @people[id] = Person { ..@people[id], desk, is_answering, has_left: false }
   @calls.push(Call { person: id, at: @now, desk, service: @people[id].service })
   if not walks_up { return @log("called {@people[id].ticket} desk={desk}") }
   @walked_up.push((id, desk))

@@ -1,12 +1,13 @@
 // Rule 7, on logs that contradict themselves: the rebuilt day and its warnings together have to
-// account for every row, and the rows and the warnings for every ending.
+// account for every row, and the rows and the warnings for every ending. And a row has to account
+// for each visit that goes on after a no-show.
 import random
 import ./day { Day }
 import ./logs { DayLog, DeskEvent, InterpreterEvent, Row, Source, TicketEvent }
 import ./roster { Duty, Roster }
 import ./stories { AnyRow, EventName, Ticket, Time, Two, log_of, story_of }
 import ./timeline { Minute, Timeline, clock }
-import ./visit { Place }
+import ./visit { Place, Visit }
 
 fn Day.warns<Event>(self, source: Source, row: Row<Event>, words: Str) -> Bool {
   @warnings.any(
@@ -133,10 +134,34 @@ fn expect_every_ending_backed(day: Day, log: DayLog, at: Minute) {
       + messages.count(message => message.ends_with("taken to have finished now"))
 }
 
+// A `finished` counts too, since it stands in for a missing `started`.
+fn turns_up(visit: Visit, log: DayLog, since: Minute) -> Bool {
+  log.tickets.any(row => {
+    row.minute() >= since and row.event is :reissued(replaces, _, _) and visit.tickets.has(replaces)
+  })
+    or log.desks.any(row => {
+      row.minute() >= since
+        and row.event is :handled(ticket, action)
+        and action is not :no_show
+        and visit.tickets.has(ticket)
+    })
+}
+
+fn expect_no_wait_after_a_no_show(day: Day, log: DayLog) {
+  for visit in day.visits {
+    for position, change in visit.steps.changes {
+      if change.value.place is :gone(:no_show) {
+        expect position == visit.steps.changes.size - 1 or turns_up(visit, log, change.at)
+      }
+    }
+  }
+}
+
 fn expect_accounted_for(rows: [AnyRow]) {
   log = log_of(story_of(rows))
   rebuilt = day.rebuild(log, "English")
   expect_every_row_counted(rebuilt, log)
+  expect_no_wait_after_a_no_show(rebuilt, log)
   for minute in [0, 9 * 60, 9 * 60 + 1, 9 * 60 + 20, 23 * 60 + 59] {
     expect_every_ending_backed(rebuilt, log, minute)
   }
