@@ -10,11 +10,6 @@
   for the same service among visitors who needed no interpreter, over all the days in the logs.
 - **Can a visit last more than a day?** The program assumes not, since ticket numbers start again
   each morning. A reissue can only replace a ticket of the same day.
-- **Is someone still waiting after a missed call?** If a `left` row or another call follows, even one
-  that they miss too, the program takes it that they were in the office until then. So a no-show at
-  09:12 whose ticket is cleared by a `left` at 17:00 has waited all day, with no warning. The
-  alternative is to end the visit at the first missed call unless they turn up, which would understate
-  the waits of people who stayed but didn't understand the call.
 - **Should unfinished visits count toward the usual wait?** They do. So one such ticket among the
   visitors with no interpreter can hide the other groups' Extra, or make it negative. The alternative
   is to compare only visits that were served.
@@ -44,6 +39,7 @@
 5. Every call made before an interpreter was available is listed, and no other call is.
 6. Every visit and every waiting minute counts toward exactly one language.
 7. No row that contradicts the others is skipped, and no visit's ending is guessed, without a warning.
+8. Nobody is counted as waiting after a no-show unless they turn up later.
 
 ## Other rules
 **Time**
@@ -64,11 +60,14 @@
 
 **Visits**
 - A row about a ticket means the visit that most recently got that number. Old tickets stay valid.
-- Someone who missed a call or left, and then gets a reissue or a call, has waited through the gap,
-  in the queue that they went from.
+- Someone who left and then gets a reissue or a call, or a no-show who turns up, has waited through
+  the gap, in the queue that they went from.
 - But a call to someone who had left or finished is left out of their visit, with a warning, if it
   ends as a no-show or in another `left`. It only keeps the desk busy.
-- Someone who missed a call and has a `left` row later has waited until that row, and ends as `left`.
+- A no-show's later calls and `left` rows get no warning, however many there are. If they turn up,
+  those calls are part of their visit. A call that has no ending gets a warning either way.
+- A no-show who's returned or referred with no call has turned up, with a warning. So has one who's
+  finished after a call, since a `started` is then assumed. A row that's skipped shows nothing.
 - A `left` after a finished service changes nothing: the visit is still finished.
 - A reissue after a finished service continues the visit, but the gap isn't waiting.
 - A ticket for another service that's given during a service takes effect when that service ends.
@@ -86,7 +85,8 @@
 - One free clerk or interpreter counts as available to everyone who could have used them.
 - An interpreter who's assigned while off duty, as on the phone, is taken to speak the visitor's
   language. One who's on duty without that language is busy, and is no help.
-- `off` and another `assigned` also end an assignment. The end of the visit doesn't.
+- `off` and another `assigned` also end an assignment. The end of the visit doesn't. They get a warning
+  if the visit had ended in an earlier minute, unless the desks hadn't given up calling a no-show.
 - An interpreter who's assigned to a visit that has ended for good is busy, and the row gets a warning.
 - A stretch ends when the label, the service or the place of waiting changes.
 

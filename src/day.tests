@@ -184,16 +184,63 @@ test "a visitor can be sent back and called again to the same desk within a minu
     == [:queued, :called("2"), :queued, :called("2"), :gone(:no_show)]
 }
 
-test "someone who misses a call and leaves later has waited until they left" {
-  minutes = each(12, 40)
-  story = """
-    09:00 issued A1 service=housing
-    09:10 called A1 desk=1
-    09:12 no_show 1 ticket=A1
-    09:{minutes} left A1
-    """
-  expect outline(story) == ["A1 09:00 {minutes}"]
-  expect day_of(story).visits[0].place() == :gone(:left)
+const missed_call = """
+  09:00 issued A1 service=housing
+  09:10 called A1 desk=1
+  09:12 no_show 1 ticket=A1
+  """
+
+test "a no-show has waited past their missed call only if they turn up" {
+  in_vain = each(
+    "09:12 left A1",
+    "09:20 left A1\n09:30 left A1",
+    "09:20 called A1 desk=1\n09:21 called A1 desk=2\n09:22 no_show 2 ticket=A1",
+    "09:20 left A1\n09:25 called A1 desk=1\n09:27 no_show 1 ticket=A1",
+    "09:20 left A1\n09:25 called A1 desk=1\n09:27 left A1\n09:30 left A1",
+  )
+  story = "{missed_call}\n{in_vain}"
+  expect outline(story) == ["A1 09:00 12"]
+  expect day_of(story).visits[0].steps.changes == day_of(missed_call).visits[0].steps.changes
+
+  turns_up = each(
+    "09:35 reissued A1 replaces=A1\n09:40 left A1",
+    "09:40 started 1 ticket=A1\n09:45 finished 1 ticket=A1",
+    "09:35 called A1 desk=1\n09:36 returned 1 ticket=A1\n09:40 left A1",
+  )
+  expect outline("{story}\n{turns_up}") == ["A1 09:00 40"]
+}
+
+test "a no-show whom a desk deals with has turned up, even if a row is missing" {
+  (rest, warning) = each(
+    (
+      "09:30 returned 1 ticket=A1\n09:40 left A1",
+      "A1 isn't at desk 1, but is sent back to the queue all the same",
+    ),
+    (
+      "09:30 referred 1 ticket=A1 service=food\n09:40 left A1",
+      "A1 isn't at desk 1, but is referred all the same",
+    ),
+    (
+      "09:40 called A1 desk=1\n09:50 finished 1 ticket=A1",
+      "A1 was never started, so it's taken to have started when it was called",
+    ),
+  )
+  expect outline("{missed_call}\n{rest}") == ["A1 09:00 40", "desks.csv:5: {warning}"]
+}
+
+test "a call to a no-show that has no ending gets a warning, and adds nothing to their wait" {
+  let_go = "desk 1 still has A1, which is taken as a no-show"
+  (rest, warning) = each(
+    ("09:30 closed 1", "desks.csv:5: {let_go}"),
+    ("09:30 issued A1 service=food\n09:31 left A1", "tickets.csv:5: {let_go}"),
+    (
+      "09:30 closed 2",
+      "tickets.csv:2: A1's last call has no ending, so its desk is counted as busy until 09:30",
+    ),
+  )
+  lines = outline("{missed_call}\n09:20 called A1 desk=1\n{rest}")
+  expect lines[0] == "A1 09:00 12"
+  expect lines.filter(line => line.contains(".csv")) == [warning]
 }
 
 test "a visit with no ending is counted until the last row of any of the three logs" {

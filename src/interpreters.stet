@@ -107,8 +107,10 @@ fn apply(edit roster: Roster, row: Row<InterpreterEvent>, office: Office) -> Lis
   }
 
   // Going off duty or to another visitor ends an assignment too. That's only in doubt if the last
-  // visitor had already gone.
-  if duty.visitor is some(id) and office.visits[id].steps.last_changed() < at {
+  // visitor had already gone, and the desks had given up calling a no-show.
+  if duty.visitor is some(id)
+      and office.visits[id].steps.last_changed() < at
+      and not (office.visits[id].is_no_show() and office.desks.has_had_since(id, at)) {
     warnings.push(never_released(name, office.visits[id].name(), "until now"))
   }
 

@@ -75,3 +75,28 @@ test "an assignment to a visit that's over gets a warning" {
   warning = "interpreters.csv:2: A1 had ended at 09:30, but Phone is counted as busy all the same"
   expect day.warnings.map(problem => problem.describe()) == if is_over { [warning] } else { [] }
 }
+
+const called_twice = """
+  09:00 opened 1
+  09:00 on Amal language=Somali
+  09:00 issued A1 service=housing language=Somali
+  09:10 called A1 desk=1
+  09:12 no_show 1 ticket=A1
+  09:14 called A1 desk=1
+  09:16 no_show 1 ticket=A1
+  17:00 left A1
+  """
+
+fn messages(story: Str) -> List<Text> { day_of(story).warnings.map(warning => warning.message) }
+
+test "so does an assignment to a no-show who never turns up" {
+  expect messages("{called_twice}\n09:14 assigned Amal ticket=A1\n09:16 released Amal")
+    == ["A1 had ended at 09:12, but Amal is counted as busy all the same"]
+}
+
+test "an interpreter can stay for as long as a no-show is being called" {
+  held = "{called_twice}\n09:10 assigned Amal ticket=A1"
+  expect messages("{held}\n{each("09:13", "09:16")} off Amal").is_empty()
+  expect messages("{held}\n09:17 off Amal")
+    == ["Amal was never released from A1, and is counted as busy until now"]
+}

@@ -85,7 +85,7 @@ spec fn follows_ticket_row(before: Office, after: Office, row: Row<TicketEvent>)
     :left => if from is :gone(:finished) {
       to == from
     } else {
-      from is not :gone(:left)
+      (from is not :gone(:left) or before.visits[id].is_no_show())
         and to is :gone(:left)
         and after.visits[id].steps.last_changed() == at
     }
@@ -120,7 +120,9 @@ spec fn follows_action(before: Visit, after: Visit, desk: Text, action: Action) 
       }
     :referred(service) => from == :served(desk) and to is :queued and after.service == service
     :returned => (from == :called(desk) or from == :served(desk)) and to is :queued
-    :no_show => from == :called(desk) and to is :gone(:no_show)
+    :no_show => from == :called(desk)
+      and to is :gone(:no_show)
+      and after.missed_at() == (before.missed_at() else after.steps.last_changed())
   }
 }
 
@@ -131,8 +133,17 @@ spec fn warns_of(before: Office, after: Office, source: Source, line: Int) -> Bo
     and warning.line == line
 }
 
+spec fn keeps_no_shows(before: Office, after: Office) -> Bool {
+  every id, visit in before.visits {
+    if visit.missed_at() is some(at) { after.visits.get(id) is some(now) and now.missed_at() == at }
+  }
+}
+
 pub fn Office.apply_ticket_row(edit self, row: Row<TicketEvent>) {
   claim follows_ticket_row(old self, self, row) or warns_of(old self, self, :tickets, row.line)
+
+  // Of these rows, only a reissue shows that a no-show has turned up.
+  claim row.event is :reissued(_, _, _) or keeps_no_shows(old self, self)
 
   // A reissue makes no new visit, and the new ticket belongs to the visit that had the old one.
   claim if row.event is :reissued(replaces, _, _)
@@ -163,7 +174,7 @@ pub fn Office.apply_ticket_row(edit self, row: Row<TicketEvent>) {
       id = @holder(ticket, cause.at) else return @warn(cause, unknown_ticket(ticket))
       if @visits[id].is_absent() and @visits[id].place() is :called(_) {
         @skip_unanswered(cause, id)
-      } else if @visits[id].place() is :gone(:left) {
+      } else if @visits[id].place() is :gone(:left) and not @visits[id].is_no_show() {
         @warn(cause, "{@visits[id].name()} has already left, so the row is skipped")
       } else if @visits[id].place() is not :gone(:finished) {
         @change(cause.at, id, (edit visit) => visit.move(cause.at, :gone(:left)))
@@ -174,6 +185,10 @@ pub fn Office.apply_ticket_row(edit self, row: Row<TicketEvent>) {
 
 pub fn Office.apply_desk_row(edit self, row: Row<DeskEvent>) {
   claim follows_desk_row(old self, self, row) or warns_of(old self, self, :desks, row.line)
+
+  // Nor does a desk show that a no-show has turned up, unless it deals with a visitor.
+  claim row.event is :handled(_, :started | :finished | :returned | :referred(_))
+    or keeps_no_shows(old self, self)
 
   cause = Cause { source: :desks, line: row.line, at: row.minute() }
   desk = row.subject
@@ -200,14 +215,17 @@ pub fn Office.apply_desk_row(edit self, row: Row<DeskEvent>) {
   }
 }
 
-// Ends the visits that the logs leave open, at the time of the day's last row.
+// Ends the visits that the logs leave open, at the time of the day's last row. A no-show can no
+// longer turn up, so their visit ends at the call that they missed.
 pub fn Office.close(edit self, at: Minute) {
   // Each ending that's guessed gets a warning, and is marked as unknown. The others stay.
   claim @warnings.size
     == old @warnings.size + (old @visits).count(visit => visit.place() is not :gone(_))
   claim @visits.size == old @visits.size
   claim every id, visit in old @visits {
-    if visit.place() is :gone(_) {
+    if visit.missed_at() is some(missed) {
+      @visits[id].place() is :gone(:no_show) and @visits[id].steps.last_changed() == missed
+    } else if visit.place() is :gone(_) {
       identical(@visits[id], visit)
     } else {
       @visits[id].place() is :gone(:unknown) and @visits[id].steps.last_changed() == at
@@ -215,10 +233,20 @@ pub fn Office.close(edit self, at: Minute) {
   }
 
   for id in 0..@visits.size {
-    if @visits[id].place() is :gone(_) { continue }
-    cause = Cause { source: :tickets, line: @first_lines[id], at }
-    @warn(cause, "{@visits[id].name()} has no ending, so it's counted until {clock(at)}")
-    @change(at, id, (edit visit) => visit.move(at, :gone(:unknown)))
+    if @visits[id].place() is not :gone(_) {
+      @warn(Cause { source: :tickets, line: @first_lines[id], at }, no_ending(@visits[id], at))
+      @change(at, id, (edit visit) => visit.move(at, :gone(:unknown)))
+    }
+
+    if @visits[id].is_no_show() { @visits[id].forget_calls() }
+  }
+}
+
+fn no_ending(visit: Visit, at: Minute) -> Text {
+  if visit.is_no_show() {
+    "{visit.name()}'s last call has no ending, so its desk is counted as busy until {clock(at)}"
+  } else {
+    "{visit.name()} has no ending, so it's counted until {clock(at)}"
   }
 }
 
@@ -260,14 +288,20 @@ fn Office.hand_out(edit self, cause: Cause, ticket: Str, id: VisitId) {
   if @holder(ticket, cause.at) is some(earlier)
       and earlier != id
       and @visits[earlier].needs(ticket) {
-    @warn(cause, "ticket {ticket} is still in use, so its earlier visit is counted until now")
-    @change(cause.at, earlier, (edit visit) => visit.move(cause.at, :gone(:unknown)))
+    if @visits[earlier].is_no_show() and @visits[earlier].place() is :called(desk) {
+      @let_go(cause, earlier, desk)
+    } else {
+      @warn(cause, "ticket {ticket} is still in use, so its earlier visit is counted until now")
+      @change(cause.at, earlier, (edit visit) => visit.move(cause.at, :gone(:unknown)))
+    }
   }
 
   @holders.get_or_insert_by(ticket, () => Timeline.new(cause.at, id)).set(cause.at, id)
 }
 
 fn Office.call(edit self, cause: Cause, id: VisitId, desk: Str) {
+  claim keeps_no_shows(old self, self)
+
   if @visits[id].place().desk() == desk { return }  // It's the same call, repeated.
 
   if @visits[id].place() is :served(other_desk) {
@@ -303,6 +337,10 @@ fn Office.handle(edit self, cause: Cause, id: VisitId, desk: Str, action: Action
     }
     :finished if is_here => @change(at, id, (edit visit) => visit.finish(at))
     :returned if is_here => @change(at, id, (edit visit) => visit.move(at, :queued))
+    :returned if @visits[id].is_no_show() and @visits[id].place().desk() is none => {
+      @warn(cause, "{name} isn't at desk {desk}, but is sent back to the queue all the same")
+      @visits[id].move(at, :queued)
+    }
     :no_show if @visits[id].place() == :called(desk) => if @visits[id].is_absent() {
       @skip_unanswered(cause, id)
     } else {
@@ -325,6 +363,8 @@ fn Office.clear_desk(edit self, cause: Cause, desk: Str) {
 
 // Lets go of a visitor whom a desk has moved on from without logging it.
 fn Office.let_go(edit self, cause: Cause, id: VisitId, desk: Str) {
+  claim keeps_no_shows(old self, self)
+
   problem = "desk {desk} still has {@visits[id].name()}"
   if @visits[id].place() is :served(_) {
     @warn(cause, "{problem}, which is taken to have finished now")

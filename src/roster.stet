@@ -66,6 +66,17 @@ pub fn Roster.joined(self, visitor: VisitId, skill: Str, first: Int, last: Int) 
   })
 }
 
+// Says whether anyone still had this visitor in some part of this minute, or of a later one.
+pub fn Roster.has_had_since(self, visitor: VisitId, minute: Minute) -> Bool {
+  for _, duties in @workers {
+    last = duties.changes.find_last_where(change => change.value.visitor == visitor) else continue
+    release = duties.changes.get(last + 1) else return true
+    if release.at >= minute { return true }
+  }
+
+  false
+}
+
 test "a worker is free while on duty with no visitor, and only for their own skills" {
   var roster = Roster.new()
   roster.set_skills(10, "Amal", :listed(["Somali", "Arabic"]))

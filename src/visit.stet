@@ -32,7 +32,8 @@ pub type Visit {
   pub readonly service: Text,    // What they need now or, while they're being served, next.
   pub readonly steps: Timeline<Step>,
   newest_ticket: Text,  // This needn't be the last of `tickets`, since they may get a number back.
-  departure: Size? = none,  // The step at which they left or finished, if only calls have followed.
+  // The step at which they left, finished or missed a call, if they haven't turned up since.
+  departure: Size? = none,
 }
   // The visit's history starts at the arrival, and nothing that happens later moves the arrival.
   claim @steps.changes[0].at == @arrived
@@ -43,6 +44,13 @@ pub type Visit {
     if @steps.changes[i - 1].value.place is :gone(:no_show | :left) {
       @steps.changes[i].value.service == @steps.changes[i - 1].value.service
     }
+  }
+
+  // Nobody is queuing or being served who hasn't turned up.
+  claim if @departure is some(step) {
+    step < @steps.changes.size
+      and @steps.changes[step].value.place is :gone(_)
+      and @steps.latest().place is :called(_) | :gone(_)
   }
 
 pub fn Visit.new(at: Minute, ticket: Str, service: Str, language: Str?) -> Visit {
@@ -63,23 +71,36 @@ pub fn Visit.needs(self, ticket: Str) -> Bool {
 }
 
 // Says whether the visitor has left or finished, and nothing since has shown them to be back.
-pub fn Visit.is_absent(self) -> Bool { @departure is not none }
+pub fn Visit.is_absent(self) -> Bool { @departure is not none and not @is_no_show() }
 
-// Takes back the calls that an absent visitor didn't answer, so that the visit ends as it did.
+// Returns the time of the first call that the visitor has missed since they last turned up.
+pub fn Visit.missed_at(self) -> Minute? {
+  change = @steps.changes[try @departure]
+  if change.value.place is :gone(:no_show) { change.at } else { none }
+}
+
+// A no-show's later calls and leavings are among their steps until the day ends, in case they
+// turn up.
+pub fn Visit.is_no_show(self) -> Bool { @missed_at() is not none }
+
+// Takes back all that followed the visitor's departure, so that the visit ends as it did then.
 pub fn Visit.forget_calls(edit self) {
-  @steps.truncate((@departure else panic("the visitor is absent")) + 1)
+  @steps.truncate((@departure else panic("the visitor has gone")) + 1)
 }
 
 pub fn Visit.move(edit self, at: Minute, take place: Place) {
+  is_no_show = @is_no_show()
+
   // Someone who missed a call or gave up, and then turns up again, has been waiting all along.
   if @place() is :gone(:no_show | :left) {
     @steps.set(@steps.last_changed(), Step { ..@steps.latest(), place: :queued })
   }
 
   @departure = match place {
-    :gone(:left | :finished) => @steps.changes.size
     :called(_) => @departure
-    :queued | :served(_) | :gone(:no_show | :unknown) => none
+    :gone(_) if is_no_show => @departure
+    :gone(:left | :finished | :no_show) => @steps.changes.size
+    :queued | :served(_) | :gone(:unknown) => none
   }
 
   @steps.set(at, Step { place, service: @service })

@@ -46,16 +46,28 @@ fn Day.was(self, ticket: Text, at: Minute, fits: fn(Place) -> Bool) -> Bool {
     )
 }
 
+// Returns the visits that had ended as no-shows by the end of a minute.
+fn Day.no_shows(self, at: Minute) -> List<Visit> {
+  @visits.filter(visit => visit.place() is :gone(:no_show) and visit.steps.last_changed() <= at)
+}
+
+// Calling such a ticket again, or clearing it, leaves no trace in its visit.
+fn Day.is_dropped(self, ticket: Text, at: Minute) -> Bool {
+  @no_shows(at).any(visit => visit.tickets.has(ticket))
+}
+
 fn Day.shows_ticket_row(self, row: Row<TicketEvent>) -> Bool {
   (ticket, at) = (row.subject, row.minute())
   match row.event {
     :issued(_, _) => @visits.any(visit => visit.arrived == at and visit.tickets[0] == ticket)
     :called(desk) => @was(ticket, at, place => place.desk() == desk)
       or @warns(:tickets, row, "the call is left out")
+      or @is_dropped(ticket, at)
     :reissued(replaces, _, _) => @warns(:tickets, row, "is a new visit")
       or @visits.any(visit => visit.tickets.has(ticket) and visit.tickets.has(replaces))
     :left => @moves(ticket, at, (_, to) => to is :gone(:left))
       or @was(ticket, at, place => place is :gone(:finished))
+      or @is_dropped(ticket, at)
   }
 }
 
@@ -70,12 +82,13 @@ fn Day.shows_desk_row(self, row: Row<DeskEvent>) -> Bool {
   match row.event {
     :opened(services) => changes_duty(@desks, row, (_, to) => to.skills == :listed(services))
     :closed => changes_duty(@desks, row, ends_shift)
+    :handled(ticket, :no_show) if @is_dropped(ticket, row.minute()) => true
     :handled(ticket, action) => @moves(ticket, row.minute(), (from, to) => match action {
       :started => from == :called(desk) and to == :served(desk)
       :finished => from == :served(desk) and to is :gone(:finished) | :queued
       :referred(_) =>
         to is :queued and (from == :served(desk) or @warns(:desks, row, "all the same"))
-      :returned => from.desk() == desk and to is :queued
+      :returned => to is :queued and (from.desk() == desk or @warns(:desks, row, "all the same"))
       :no_show => from == :called(desk) and to is :gone(:no_show)
     })
   }
@@ -120,9 +133,14 @@ fn expect_every_ending_backed(day: Day, log: DayLog, at: Minute) {
     })
     .map(warning => warning.message)
 
-  expect places.count(place => place is :gone(:no_show))
-    == desks.count(row => row.event is :handled(_, :no_show))
-      + messages.count(message => message.ends_with("taken as a no-show"))
+  // Each missed call shows, except those that follow the one at which a visit ended.
+  let_go = messages.filter(message => message.ends_with("taken as a no-show"))
+  no_shows = day.no_shows(at)
+  fewest = no_shows.count(visit => visit.steps.last_changed() == at)
+    + desks.count(row => row.event is :handled(ticket, :no_show) and not day.is_dropped(ticket, at))
+    + let_go.count(message => not no_shows.any(visit => message.contains(" {visit.name()},")))
+  most = desks.count(row => row.event is :handled(_, :no_show)) + let_go.size
+  expect fewest <= places.count(place => place is :gone(:no_show)) <= most
   expect places.count(place => place is :gone(:unknown))
     == messages.count(message => message.ends_with("counted until now"))
       + day.warnings.count(warning => warning.message.ends_with("counted until {clock(at)}"))
