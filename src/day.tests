@@ -210,6 +210,12 @@ test "a no-show has waited past their missed call only if they turn up" {
   expect outline("{story}\n{turns_up}") == ["A1 09:00 40"]
 }
 
+test "a reissue shows that a no-show has turned up, even while they're called" {
+  ending = each("left A2", "no_show 1 ticket=A2")
+  story = "{missed_call}\n09:30 called A1 desk=1\n09:32 reissued A2 replaces=A1\n09:40 {ending}"
+  expect outline(story) == ["A1/A2 09:00 40"]
+}
+
 test "a no-show whom a desk deals with has turned up, even if a row is missing" {
   (rest, warning) = each(
     (

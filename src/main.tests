@@ -279,3 +279,21 @@ test "a no-show who turns up has waited through the gap" with scenarios {
     expect run_command("visits logs") == CommandResult { stdout: "{lines}\n" }
   })
 }
+
+test "a reissue shows that someone who had left is back, even while they're called" with scenarios {
+  tickets = """
+    2027-01-04 09:00,issued,A1,food,,,
+    2027-01-04 09:10,left,A1,,,,
+    2027-01-04 09:30,called,A1,,,1,
+    2027-01-04 09:32,reissued,A2,,,,A1
+    2027-01-04 09:40,left,A2,,,,
+    """
+  desks = "2027-01-04 09:00,opened,1,,food"
+  lines = """
+    Date        Visit  Language  Services  Arrived  Ended  Outcome  Waited  Overtakers
+    2027-01-04  A1/A2  English   food      09:00    09:40  left         40           0
+    """
+  with_rows(tickets, desks, "", () => {
+    expect run_command("visits logs") == CommandResult { stdout: "{lines}\n" }
+  })
+}

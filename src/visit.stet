@@ -119,6 +119,9 @@ pub fn Visit.finish(edit self, at: Minute) {
 
 // Gives the visitor another ticket, which may be for another service.
 pub fn Visit.reissue(edit self, at: Minute, ticket: Str, service: Str?) {
+  // Wherever they are, that shows them to be in the office.
+  claim not @is_absent() and not @is_no_show()
+
   @tickets.push_unique(ticket)
   @newest_ticket = ticket
   @departure = none
