@@ -297,3 +297,31 @@ test "a reissue shows that someone who had left is back, even while they're call
     expect run_command("visits logs") == CommandResult { stdout: "{lines}\n" }
   })
 }
+
+test "seconds tell a repeated call from a new one" with scenarios {
+  tickets = """
+    2027-01-04 09:00:30,issued,A1,housing,Somali,,
+    2027-01-04 09:05:10,called,A1,,,1,
+    2027-01-04 09:10:05,called,A1,,,1,
+    2027-01-04 09:20:15,called,A1,,,1,
+    2027-01-04 09:25:10,issued,A2,housing,,,
+    2027-01-04 09:30:08,called,A2,,,1,
+    """
+  desks = """
+    2027-01-04 09:00:00,opened,1,,housing
+    2027-01-04 09:10:40,returned,1,A1,
+    2027-01-04 09:21:20,started,1,A1,
+    2027-01-04 09:30:10,finished,1,A1,
+    2027-01-04 09:31:10,started,1,A2,
+    2027-01-04 09:50:10,finished,1,A2,
+    """
+  interpreters = "2027-01-04 10:00:00,on,Amal,,Somali"
+  lines = """
+    Date        Called  Visit  Language  Service  Desk  Available  Then
+    2027-01-04  09:05   A1     Somali    housing  1     10:00      sent back to the queue at 09:10
+    2027-01-04  09:20   A1     Somali    housing  1     10:00      served without an interpreter at 09:21
+    """
+  with_rows(tickets, desks, interpreters, () => {
+    expect run_command("early-calls logs") == CommandResult { stdout: "{lines}\n" }
+  })
+}
