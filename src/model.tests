@@ -1,7 +1,7 @@
 // Plays out random days in a small office, writing its three logs and noting what's true at the end
 // of each minute. The program then has to print the same things from the logs alone.
 import random
-import ./stories { day_of, source_of }
+import ./stories { day_of }
 import ./tables
 
 const services: List<Text> = ["housing", "food"]
@@ -58,6 +58,8 @@ data Call {
 data Interpreter { is_on: Bool = false, person: Int? = none }
 
 type World {
+  // Each row will have a second of its own, so no coincidence within a minute has to be avoided.
+  is_exact: Bool,
   now: Int = 9 * 60,
   people: List<Person> = [],
   holders: Map<Text, Int> = Map(),
@@ -144,13 +146,14 @@ fn World.is_spare(self, ticket: Str, taker: Int) -> Bool {
   }
 
   // Nor could they tell whether a desk's row came before or after its visitor got a number back.
-  if id == taker and holder.desk is not none { return false }
+  if not @is_exact and id == taker and holder.desk is not none { return false }
   if holder.ticket == ticket { return holder.ending is not none }
 
   // An old ticket stays valid, so a desk that's calling its holder could mean either visitor.
-  not @calls.any(
-    call => call.person == id and (call.sequel_at else @now) == @now and call.sequel != "served"
-  )
+  @is_exact
+    or not @calls.any(
+      call => call.person == id and (call.sequel_at else @now) == @now and call.sequel != "served"
+    )
 }
 
 fn World.arrive(edit self, edit rng: random.Rng) {
@@ -199,7 +202,8 @@ fn World.reissue(edit self, edit rng: random.Rng, id: Int, service: Str) {
 // that desk had no more rows about them, the logs couldn't tell the call from a repeat.
 fn World.is_recalled(self, id: Int) -> Bool {
   calls = @calls.filter(call => call.person == id)
-  calls.last_items(2) is [first, second]
+  not @is_exact
+    and calls.last_items(2) is [first, second]
     and first.desk == second.desk
     and second.sequel_at is none
     and first.ended_at == second.at
@@ -290,6 +294,9 @@ fn World.pick_absent(self, edit rng: random.Rng) -> Int? {
   var ids = List<Int>()
   for id, person in @people {
     is_absent = (person.has_left and not person.has_missed) or person.ending is not none
+
+    // A minute that gets a warning isn't read by its seconds.
+    if @is_exact and not person.is_no_show() { continue }
     if is_absent and @holders[person.ticket] == id { ids.push(id) }
   }
 
@@ -308,6 +315,7 @@ fn World.start(edit self, id: Int, desk: Int) {
 fn World.act_at_desk(edit self, edit rng: random.Rng, desk: Int) {
   id = @occupant(desk) else return @act_at_empty_desk(edit rng, desk)
   ticket = copy @people[id].ticket
+  if @is_exact and rng.below(4) == 0 { @log("called {ticket} desk={desk}") }  // A repeat.
   roll = rng.below(6)
   if roll == 0 or (roll < 4 and @people[id].is_misfiled) {
     @log("returned {desk} ticket={ticket}")
@@ -342,22 +350,24 @@ fn World.act_at_empty_desk(edit self, edit rng: random.Rng, desk: Int) {
     else return
 
   // In the minute of a no-show, the logs couldn't tell this call from a last try.
-  if @missed.has((id, desk)) { @end_minute() }
+  if not @is_exact and @missed.has((id, desk)) { @end_minute() }
 
   // Nor could they tell it from the person's last one, if this desk has just sent them off and has
   // also started on someone with no call.
-  if @walked_up.any(((_, at)) => at == desk)
+  if not @is_exact
+      and @walked_up.any(((_, at)) => at == desk)
       and @calls.any(call => call.person == id and call.desk == desk and call.ended_at == @now) {
     @end_minute()
   }
 
   if absent is not none { return @call_in_vain(edit rng, id, desk) }
   is_answering = @people[id].has_left and not @people[id].has_missed
-  walks_up = rng.below(3) == 0 and not @people[id].is_misfiled and not @tried.has((id, desk))
+  walks_up =
+    rng.below(3) == 0 and not @people[id].is_misfiled and (@is_exact or not @tried.has((id, desk)))
 
   // The logs couldn't tell whether they walked up before or after their own leaving, or a call of
   // which the desk has no row.
-  if walks_up and (@people[id].has_left or @vacated.has(desk)) { @end_minute() }
+  if not @is_exact and walks_up and (@people[id].has_left or @vacated.has(desk)) { @end_minute() }
   @people[id] = Person { ..@people[id], desk, is_answering, has_left: false }
   @calls.push(Call { person: id, at: @now, desk, service: @people[id].service })
   if not walks_up { return @log("called {@people[id].ticket} desk={desk}") }
@@ -471,11 +481,20 @@ fn World.end_minute(edit self) {
   @now += 1
 }
 
+// Ends the minute if it's about to have more rows than seconds.
+fn World.make_room(edit self) {
+  if @is_exact and @story.get(@story.size - 50) is some(line) and line.starts_with(hh_mm(@now)) {
+    @end_minute()
+  }
+}
+
 // Most people leave. On some days a few have no ending, and are counted until the last row.
 fn World.close(edit self, edit rng: random.Rng) {
   @end_minute()
   is_tidy = rng.below(2) == 0
   for id, person in copy @people {
+    @make_room()
+
     // A call needs a desk row after it, or nothing could tell a second call from a repeated one.
     may_stay = not (is_tidy or person.is_misfiled or person.has_left or person.has_missed)
       and (person.desk is none or person.is_served)
@@ -504,9 +523,10 @@ fn World.close(edit self, edit rng: random.Rng) {
 
 // `pace` is about how many things happen in a minute.
 fn play(edit rng: random.Rng, pace: Int) -> World {
-  var world = World {}
+  var world = World { is_exact: rng.below(3) == 0 }
   for _ in 0..200 {
     if rng.below(pace) == 0 { world.end_minute() }
+    world.make_room()
     match rng.below(8) {
       0 | 1 => world.act_at_door(edit rng)
       2 | 3 => world.act_as_interpreter(edit rng, rng.below(2))
@@ -518,16 +538,15 @@ fn play(edit rng: random.Rng, pace: Int) -> World {
   world
 }
 
-// Gives each row seconds, by clocks that differ from log to log, and shuffles the rows. Only those
-// that share a second keep their order.
-fn with_seconds(story: [Text], edit rng: random.Rng) -> List<Text> {
-  var clocks = Map<Text, Int>(), by_time = Map<Text, List<Text>>()
-  for line in story {
+// Gives each row seconds, and shuffles the rows. Only those that share a second keep their order.
+fn World.story_with_seconds(self, edit rng: random.Rng) -> List<Text> {
+  var seconds = Map<Text, Int>(), by_time = Map<Text, List<Text>>()
+  for line in @story {
     words = line.words().list()
-    edit second = clocks.get_or_insert("{words[0]} {source_of(words[1])}", rng.below(50))
-    second = min(second + rng.below(4), 59)
+    edit second = seconds.get_or_insert(words[0], if @is_exact { 0 } else { rng.below(50) })
     time = "{words[0]}:{second.zero_pad(2)}"
     by_time.get_or_insert(time, []).push("{time} {words[1..].join(" ")}")
+    second = if @is_exact { second + 1 } else { min(second + rng.below(4), 59) }
   }
 
   var groups = by_time.values()
@@ -682,14 +701,17 @@ fn expect_rows(printed: [List<Text>], expected: [List<Text>]) {
   expect printed.size == expected.size
 }
 
-type Pace = Int where 1 <= it <= 12
+pub type Pace = Int where 1 <= it <= 12
+
+pub fn random_story(edit rng: random.Rng, pace: Pace) -> List<Text> { play(edit rng, pace).story }
 
 test "what's worked out from the logs is what happened" (seed: u32, pace: Pace) {
   set_time_limit(120s)
   var rng = random.new(seed)
   worlds = List.filled_by(1 + rng.below(2), _ => play(edit rng, pace))
   days = worlds.map(world => {
-    story = if rng.below(2) == 0 { with_seconds(world.story, edit rng) } else { world.story }
+    has_seconds = world.is_exact or rng.below(2) == 0
+    story = if has_seconds { world.story_with_seconds(edit rng) } else { world.story }
     day_of(story.join("\n"))
   })
 

@@ -1,0 +1,79 @@
+import random
+import ./day
+import ./logs { DayLog }
+import ./model { Pace, random_story }
+import ./stories { log_of }
+
+// Gives each row a second that no other has, and which is now and then a little out of order. A few
+// rows get none.
+fn with_rough_seconds(story: [Text], edit rng: random.Rng) -> Text {
+  var lines = List<Text>(), clocks = Map<Text, Int>(), taken = Set<Text>()
+  for line in story {
+    edit clock = clocks.get_or_insert(line[..5], 0)
+    second = clock + if rng.below(8) == 0 { rng.below(6) } else { 0 }
+    clock += 2
+    time = "{line[..5]}:{second.zero_pad(2)}"
+    has_seconds = second < 60 and taken.add(time) and rng.below(100) > 0
+    lines.push(if has_seconds { "{time}{line[5..]}" } else { line })
+  }
+
+  lines.join("\n")
+}
+
+// The rule in its plainest form: try each minute by its seconds on a copy of the whole office, and
+// guess its order if that gives a warning.
+fn rebuild_plainly(story: Str, log: DayLog) -> Office {
+  untimed = story.lines().filter(line => {
+    line[5] != ':' and stories.source_of(line.words().list()[1]) != :interpreters
+  })
+
+  var office = Office.new("English")
+  minutes = log.tickets.map(row => row.minute()) + log.desks.map(row => row.minute())
+  for minute in Set.of(minutes).keys().sorted() {
+    onward = Rows {
+      tickets: log.tickets[log.tickets.count(row => row.minute() < minute)..],
+      desks: log.desks[log.desks.count(row => row.minute() < minute)..],
+    }
+
+    tickets = onward.tickets.filter(row => row.minute() == minute)
+    desks = onward.desks.filter(row => row.minute() == minute)
+    var trial = copy office
+    for second in 0..60 {
+      if tickets.first_where(row => row.time.second == second) is some(row) {
+        trial.apply_ticket_row(row)
+      }
+
+      if desks.first_where(row => row.time.second == second) is some(row) {
+        trial.apply_desk_row(row)
+      }
+    }
+
+    has_seconds = not untimed.any(line => line.starts_with(timeline.clock(minute)))
+    if has_seconds and trial.warnings == office.warnings {
+      office = trial
+    } else {
+      (tied_tickets, tied_desks) = (in_one_second(tickets), in_one_second(desks))
+      apply_minute(edit office, Rows { tickets: tied_tickets, desks: tied_desks }, onward)
+    }
+  }
+
+  office.close((minutes + log.interpreters.map(row => row.minute())).max() else panic("no rows"))
+  office
+}
+
+fn in_one_second<Event: Copy + Owned>(rows: [Row<Event>]) -> List<Row<Event>> {
+  var tied = copy rows
+  for edit row in tied { row.time.second = 0 }
+  tied
+}
+
+test "a minute is read by its seconds just when it makes sense that way" (seed: u32, pace: Pace) {
+  set_time_limit(120s)
+  var rng = random.new(seed)
+  story = with_rough_seconds(random_story(edit rng, pace), edit rng)
+  log = log_of(story)
+  (rebuilt, plain) = (day.rebuild(log, "English"), rebuild_plainly(story, log))
+  expect rebuilt.visits == plain.visits
+  expect rebuilt.desks == plain.desks
+  expect rebuilt.warnings.filter(warning => warning.source != :interpreters) == plain.warnings
+}
