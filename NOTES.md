@@ -13,14 +13,6 @@
 - **Should unfinished visits count toward the usual wait?** They do. So one such ticket among the
   visitors with no interpreter can hide the other groups' Extra, or make it negative. The alternative
   is to compare only visits that were served.
-- **Do the three logs share a clock?** The program assumes not, and never compares seconds across
-  them. If they do, the seconds could settle these, which can now be misread with no warning:
-  - A call is listed as early if the free interpreter goes to someone else later in its minute.
-  - A second call in the minute of a return or a no-show can be taken for a repeat, and go unlisted.
-  - A last try before a no-show is taken for a new call if that desk's next row starts on the same
-    visitor. They then count as waiting at the desk for the whole gap.
-  - A row in the minute that a number changes hands can go to the wrong visitor.
-  - A `started` with no call can be put on the wrong side of a call or a `left` in its minute.
 - **Should these get a warning?** Each gives a wrong table and exit code 0 if it's a mistake, but each
   could also be true.
   - A day has no rows in interpreters.csv. Every call that needs an interpreter is then early.
@@ -40,21 +32,25 @@
 6. Every visit and every waiting minute counts toward exactly one language.
 7. No row that contradicts the others is skipped, and no visit's ending is guessed, without a warning.
 8. Nobody is counted as waiting after a no-show unless they turn up later.
+9. Ticket and desk rows that make sense in the order of their seconds are never read in another order.
 
 ## Other rules
 **Time**
-- Seconds only order the rows within one log. A minute counts as whatever was true at its end.
-- Rows of different logs in the same minute are taken in an order that makes sense, such as finish,
-  call, start. If a call and a return share a minute and could go either way, the call is a new one
-  when that desk's next row is about the same visit, and a repeat otherwise. The same goes for a
-  call and a no-show, except that it's also a repeat if a later call comes in time for that next row.
-- A `started` with no call comes before a reissue of the ticket that it names. If the service also ends
-  in that minute, it comes before the visitor's `left`, their call to another desk and that desk's
-  next call. A call of theirs to the same desk in that minute is taken as the start's own.
-- A reissue that shares a minute with the end of a service comes after it, unless the desk's row names
-  a ticket that the visitor didn't have before.
-- In the minute that a number changes hands, an interpreter's row means its new holder, and a desk's
-  row means the old one if they're at that desk.
+- A minute counts as whatever was true at its end. So a call is listed as early if the free
+  interpreter goes to someone else later in its minute.
+- A minute's rows make sense in the order of their seconds if none of them then gets a warning. The
+  warning of an unlisted service doesn't count.
+- Where the order is guessed, it's one that makes sense, such as finish, call, start. If a call and a
+  return could go either way, the call is a new one when that desk's next row is about the same
+  visit, and a repeat otherwise. The same goes for a call and a no-show, except that it's also a
+  repeat if a later call comes in time for that next row.
+  - A `started` with no call comes before a reissue of the ticket that it names. If the service also
+    ends in that minute, it comes before the visitor's `left`, their call to another desk and that
+    desk's next call. A call of theirs to the same desk in that minute is taken as the start's own.
+  - A reissue that shares a minute with the end of a service comes after it, unless the desk's row
+    names a ticket that the visitor didn't have before.
+  - As a number changes hands, a desk's row means its old holder if they're at that desk.
+- In the minute that a number changes hands, an interpreter's row means its new holder.
 - Desks and interpreters start each day off duty, and stay on until a row says otherwise. A second
   `opened` or `on` replaces their services or languages.
 

@@ -18,17 +18,19 @@ pub data Day {
 
 pub fn rebuild(log: DayLog, office_language: Str) -> Day {
   // Every row is applied once, and every visit ends.
-  claim Office.apply_ticket_row.calls.size == log.tickets.size
-  claim Office.apply_desk_row.calls.size == log.desks.size
-  claim every row in log.tickets { Office.apply_ticket_row(_, row) called }
-  claim every row in log.desks { Office.apply_desk_row(_, row) called }
+  claim any Office.close(closed, _) returned _ {
+    closed.ticket_rows == log.tickets
+      and is_permutation(closed.desk_rows, log.desks)
+      and identical(result.visits, closed.visits)
+  }
+
   claim interpreters.replay(log.interpreters, _, _) called
   claim every visit in result.visits { visit.place() is :gone(_) }
 
   var office = Office.new(office_language)
   for minute in 0..minutes_per_day {
-    invariant Office.apply_ticket_row.calls.size == count_before(log.tickets, minute)
-    invariant Office.apply_desk_row.calls.size == count_before(log.desks, minute)
+    invariant office.ticket_rows == log.tickets[..count_before(log.tickets, minute)]
+    invariant is_permutation(office.desk_rows, log.desks[..count_before(log.desks, minute)])
 
     tickets_start = count_before(log.tickets, minute)
     desks_start = count_before(log.desks, minute)

@@ -31,7 +31,13 @@ pub type Action = started | finished | referred(service: Text) | returned | no_s
 pub type InterpreterEvent = on(languages: List<Text>) | off | assigned(ticket: Text) | released
 
 // The subject is the ticket, the desk or the interpreter that the row is about.
-pub data Row<Event> { line: Int, time: time.TimeOfDay, subject: Text, event: Event }
+pub data Row<Event> {
+  line: Int,
+  time: time.TimeOfDay,
+  has_seconds: Bool,
+  subject: Text,
+  event: Event,
+}
 
 pub fn Row.minute(self) -> Minute { @time.hour * 60 + @time.minute }
 
@@ -169,9 +175,11 @@ fn read_rows<Event: Owned>(
       "the time is \"{cells.text("time")}\", but should be like 2027-01-07 09:05"
     )
 
+    has_seconds = cells.text("time").count(":") == 2
     subject = cells.required(source.subject, edit spellings)
     event = read_event(cells, edit spellings)
-    rows.push((date, Row { line: cells.reader.line, time: time_of_day, subject, event }))
+    line = cells.reader.line
+    rows.push((date, Row { line, time: time_of_day, has_seconds, subject, event }))
   })
 
   rows.sort_by_int(((_, row)) => row.time.ms_since_midnight())

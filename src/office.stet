@@ -13,6 +13,10 @@ pub type Office {
   holders: Map<Text, Timeline<VisitId>> = Map(),  // A ticket's number can be used again.
   recalls: Map<VisitId, List<Cause>> = Map(),  // The calls that absent visitors have yet to answer.
   language_key: Text,
+
+  // The rows that have been applied to this office, and not just tried on an excerpt of it.
+  pub readonly ticket_rows: ProofOnly<List<Row<TicketEvent>>> = proof_only([]),
+  pub readonly desk_rows: ProofOnly<List<Row<DeskEvent>>> = proof_only([]),
 }
   // No row removes a visit, or changes when it arrived.
   claim every method except [change] {
@@ -40,6 +44,26 @@ pub fn Office.holder(self, ticket: Str, at: Minute) -> VisitId? {
 // Returns those of a visit's tickets that haven't gone to someone else.
 pub fn Office.tickets_held(self, id: VisitId, at: Minute) -> List<Text> {
   @visits[id].tickets.filter(ticket => @holder(ticket, at) == id)
+}
+
+// Copies all that rows about these tickets and desks depend on, so that they can be tried without
+// the cost of copying the whole day. The visits get new ids.
+pub fn Office.excerpt(self, at: Minute, tickets: Set<Text>, desks: Set<Text>) -> Office {
+  var ids = Set<VisitId>()
+  ids.extend(tickets.filter_map(ticket => @holder(ticket, at)))
+  ids.extend(desks.filter_map(desk => @desks.duty(desk).visitor))
+
+  var excerpt = Office { language_key: @language_key }
+  for desk in desks { excerpt.desks.set_skills(at, desk, @desks.duty(desk).skills) }
+  for new_id, id in ids.keys() {
+    excerpt.visits.push(@visits[id])
+    excerpt.first_lines.push(@first_lines[id])
+    for ticket in @tickets_held(id, at) { excerpt.holders[ticket] = Timeline.new(at, new_id) }
+    if @recalls.get(id) is some(calls) { excerpt.recalls[new_id] = calls }
+    if @visits[id].place().desk() is some(desk) { excerpt.desks.set_visitor(at, desk, new_id) }
+  }
+
+  excerpt
 }
 
 pub fn unknown_ticket(ticket: Str) -> Text {
@@ -151,6 +175,9 @@ pub fn Office.apply_ticket_row(edit self, row: Row<TicketEvent>) {
     @visits.size == old @visits.size and @holder(row.subject, row.minute()) == id
   }
 
+  claim @ticket_rows == old @ticket_rows + [row]
+
+  @ticket_rows = proof_only(@ticket_rows + [row])
   cause = Cause { source: :tickets, line: row.line, at: row.minute() }
   ticket = row.subject
   match row.event {
@@ -190,6 +217,9 @@ pub fn Office.apply_desk_row(edit self, row: Row<DeskEvent>) {
   claim row.event is :handled(_, :started | :finished | :returned | :referred(_))
     or keeps_no_shows(old self, self)
 
+  claim @desk_rows == old @desk_rows + [row]
+
+  @desk_rows = proof_only(@desk_rows + [row])
   cause = Cause { source: :desks, line: row.line, at: row.minute() }
   desk = row.subject
   match row.event {
@@ -319,6 +349,8 @@ fn Office.call(edit self, cause: Cause, id: VisitId, desk: Str) {
 }
 
 fn Office.handle(edit self, cause: Cause, id: VisitId, desk: Str, action: Action) {
+  claim if action is :no_show { keeps_no_shows(old self, self) }
+
   at = cause.at
   name = @visits[id].name()
   if action is :finished | :referred(_) and @visits[id].place() == :called(desk) {

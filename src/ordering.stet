@@ -1,7 +1,6 @@
 // Decides the order of rows that fall in the same minute. In one minute a desk may finish with one
-// visitor, call the next and start on them, and the times don't say how the two logs interleave.
-// So the next row is one that fits the state of the office. The ticket log keeps its own order, and
-// so do the rows of each desk.
+// visitor, call the next and start on them. Where the seconds don't say how the two logs
+// interleave, that's guessed.
 import ./logs { DeskEvent, Row, TicketEvent }
 import ./office { Office }
 import ./timeline { Minute }
@@ -10,20 +9,86 @@ import ./visit { VisitId }
 // The rows of the ticket and desk logs for some part of a day.
 pub data Rows { tickets: [Row<TicketEvent>], desks: [Row<DeskEvent>] }
 
+fn Rows.have_seconds(self) -> Bool {
+  @tickets.all(row => row.has_seconds) and @desks.all(row => row.has_seconds)
+}
+
+// Says whether each of these rows was applied once, and no other row was.
+spec fn applies(before: Office, after: Office, rows: Rows) -> Bool {
+  after.ticket_rows == before.ticket_rows + rows.tickets
+    and is_permutation(after.desk_rows, before.desk_rows + rows.desks)
+}
+
 // Applies the rows of one minute. `onward` has those, and the rest of the day's.
 pub fn apply_minute(edit office: Office, now: Rows, onward: Rows) {
-  // Whatever the order, every row is applied once.
-  claim Office.apply_ticket_row.calls.size == now.tickets.size
-  claim Office.apply_desk_row.calls.size == now.desks.size
-  claim every row in now.tickets { Office.apply_ticket_row(_, row) called }
-  claim every row in now.desks { Office.apply_desk_row(_, row) called }
+  claim applies(old office, office, now)
+
+  if now.have_seconds() and make_sense_by_seconds(office, now, onward) {
+    apply_by_seconds(edit office, now, onward)
+  } else {
+    apply_by_guess(edit office, now, onward)
+  }
+}
+
+// A minute's rows make sense in an order if none of them gets a warning in it.
+fn make_sense_by_seconds(office: Office, now: Rows, onward: Rows) -> Bool {
+  at = now.tickets.first()?.minute() else now.desks.first()?.minute() else return true
+  var tickets = Set<Text>(), desks = Set<Text>()
+  for row in now.tickets {
+    tickets.add(row.subject)
+    match row.event {
+      :called(desk) => desks.add(desk)
+      :reissued(replaces, _, _) => tickets.add(replaces)
+      :issued(_, _) | :left => {}
+    }
+  }
+
+  for row in now.desks {
+    desks.add(row.subject)
+    if row.event is :handled(ticket, _) { tickets.add(ticket) }
+  }
+
+  var trial = office.excerpt(at, tickets, desks)
+  apply_by_seconds(edit trial, now, onward)
+  trial.warnings.is_empty()
+}
+
+fn apply_by_seconds(edit office: Office, now: Rows, onward: Rows) {
+  claim applies(old office, office, now)
+
+  var tickets_done = 0, desks_done = 0
+  while tickets_done < now.tickets.size or desks_done < now.desks.size {
+    invariant office.ticket_rows == (old office).ticket_rows + now.tickets[..tickets_done]
+    invariant is_permutation(office.desk_rows, (old office).desk_rows + now.desks[..desks_done])
+
+    tied = first_second(now.tickets[tickets_done..], now.desks[desks_done..])
+    rest = Rows { tickets: onward.tickets[tickets_done..], desks: onward.desks[desks_done..] }
+    apply_by_guess(edit office, tied, rest)
+    tickets_done += tied.tickets.size
+    desks_done += tied.desks.size
+  }
+}
+
+fn first_second(tickets: [Row<TicketEvent>], desks: [Row<DeskEvent>]) -> Rows {
+  var second = 59
+  if tickets.first() is some(row) { second = min(second, row.time.second) }
+  if desks.first() is some(row) { second = min(second, row.time.second) }
+  Rows {
+    tickets: tickets[..tickets.partition_point(row => row.time.second <= second)],
+    desks: desks[..desks.partition_point(row => row.time.second <= second)],
+  }
+}
+
+// The next row is one that fits the state of the office. The ticket log keeps its own order, and so
+// do the rows of each desk.
+fn apply_by_guess(edit office: Office, now: Rows, onward: Rows) {
+  claim applies(old office, office, now)
 
   tickets = now.tickets
   var tickets_done = 0, pending = copy now.desks
   while tickets_done < tickets.size or not pending.is_empty() {
-    invariant Office.apply_ticket_row.calls.size == tickets_done
-    invariant every row in tickets[..tickets_done] { Office.apply_ticket_row(_, row) called }
-    invariant every row in now.desks { pending.has(row) or Office.apply_desk_row(_, row) called }
+    invariant office.ticket_rows == (old office).ticket_rows + tickets[..tickets_done]
+    invariant is_permutation(office.desk_rows + pending, (old office).desk_rows + now.desks)
 
     // What follows the next ticket row, and the desk rows of later minutes.
     later = Rows {

@@ -77,3 +77,32 @@ test "a minute is read by its seconds just when it makes sense that way" (seed: 
   expect rebuilt.desks == plain.desks
   expect rebuilt.warnings.filter(warning => warning.source != :interpreters) == plain.warnings
 }
+
+// Returns the times of A1's calls, when a call and a return share a minute with these other rows.
+fn calls_around(called: Str, returned: Str, others: Str = "") -> List<Text> {
+  story = """
+    09:00 opened 1
+    09:00 issued A1 service=food
+    09:05 called A1 desk=1
+    {called} called A1 desk=1
+    {returned} returned 1 ticket=A1
+    09:20 called A1 desk=1
+    09:21 no_show 1 ticket=A1
+    {others}
+    """
+  changes = stories.day_of(story).visits[0].steps.changes
+  changes.filter(change => change.value.place is :called(_)).map(call => timeline.clock(call.at))
+}
+
+test "seconds count only if all of the minute's ticket and desk rows have them" {
+  by_seconds: List<Text> = ["09:05", "09:20"]
+  guessed: List<Text> = ["09:05", "09:10"]
+  expect calls_around("09:10:00", "09:10:01") == by_seconds
+  expect calls_around("09:10:00", "09:10:01", "09:10 on Amal language=Somali") == by_seconds
+  expect calls_around("09:10", "09:10:01") == guessed
+  expect calls_around("09:10:00", "09:10:01", "09:10 opened 2") == guessed
+}
+
+test "the order within a second is guessed, whatever its fractions say" {
+  expect calls_around("09:10:05.100", "09:10:05.900") == ["09:05", "09:10"]
+}

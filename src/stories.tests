@@ -41,6 +41,8 @@ pub table Time | text: Str {
   nine         | "09:00"
   soon_after   | "09:01"
   later        | "09:20"
+  timed        | "09:40:10"
+  timed_later  | "09:40:20"
   last         | "23:59"
 }
 

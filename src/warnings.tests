@@ -180,7 +180,7 @@ fn expect_accounted_for(rows: [AnyRow]) {
   rebuilt = day.rebuild(log, "English")
   expect_every_row_counted(rebuilt, log)
   expect_no_wait_after_a_no_show(rebuilt, log)
-  for minute in [0, 9 * 60, 9 * 60 + 1, 9 * 60 + 20, 23 * 60 + 59] {
+  for minute in [0, 9 * 60, 9 * 60 + 1, 9 * 60 + 20, 9 * 60 + 40, 23 * 60 + 59] {
     expect_every_ending_backed(rebuilt, log, minute)
   }
 }
