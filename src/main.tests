@@ -28,6 +28,10 @@ fn with_rows(tickets: Str, desks: Str, interpreters: Str, scene: fn()) {
   })
 }
 
+fn with_warning(lines: Str, warning: Str) -> CommandResult {
+  CommandResult { exit_code: 1, stdout: "{lines}\n", stderr: "waits: warning: {warning}\n" }
+}
+
 fn expect_output(arguments: Str, lines: Str) {
   with_example(() => {
     expect run_command(arguments) == CommandResult { stdout: "{lines}\n" }
@@ -323,5 +327,83 @@ test "seconds tell a repeated call from a new one" with scenarios {
     """
   with_rows(tickets, desks, interpreters, () => {
     expect run_command("early-calls logs") == CommandResult { stdout: "{lines}\n" }
+  })
+}
+
+test "a day that needs an interpreter and has no rows for any gets a warning" with scenarios {
+  tickets = """
+    2027-01-04 09:00,issued,A1,food,,,
+    2027-01-04 09:02,called,A1,,,1,
+    2027-01-05 09:00,issued,A1,food,Somali,,
+    2027-01-05 09:04,called,A1,,,1,
+    """
+  desks = """
+    2027-01-04 09:00,opened,1,,food
+    2027-01-04 09:03,started,1,A1,
+    2027-01-04 09:10,finished,1,A1,
+    2027-01-05 09:00,opened,1,,food
+    2027-01-05 09:05,started,1,A1,
+    2027-01-05 09:20,finished,1,A1,
+    """
+  interpreters = "2027-01-04 09:00,on,Amal,,Somali"
+  lines = """
+    Date        Called  Visit  Language  Service  Desk  Available  Then
+    2027-01-05  09:04   A1     Somali    food     1     never      served without an interpreter at 09:05
+    """
+  warning = "interpreters.csv: 2027-01-05 has no rows, so no interpreter is counted as available"
+  with_rows(tickets, desks, interpreters, () => {
+    expect run_command("early-calls logs") == with_warning(lines, warning)
+  })
+}
+
+test "a desk that starts a service it doesn't list gets a warning" with scenarios {
+  tickets = """
+    2027-01-04 09:00,issued,A1,food,,,
+    2027-01-04 09:05,called,A1,,,1,
+    """
+  desks = """
+    2027-01-04 09:00,opened,1,,snap
+    2027-01-04 09:06,started,1,A1,
+    2027-01-04 09:15,finished,1,A1,
+    """
+  lines = """
+    Date        Visit  Language  Service  From   To     Minutes  Where   Missing  Overtaken by
+    2027-01-04  A1     English   food     09:00  09:05        5  queue   clerk
+    2027-01-04  A1     English   food     09:05  09:06        1  desk 1  neither
+    """
+  warning = "desks.csv:3: desk 1 doesn't list food, so it isn't counted as free for it"
+  with_rows(tickets, desks, "", () => {
+    expect run_command("stretches logs") == with_warning(lines, warning)
+  })
+}
+
+test "logs with no visit in the office's language get a warning" with scenarios {
+  tickets = """
+    2027-01-04 09:00,issued,A1,food,en,,
+    2027-01-04 09:05,called,A1,,,1,
+    """
+  desks = """
+    2027-01-04 09:00,opened,1,,food
+    2027-01-04 09:06,started,1,A1,
+    2027-01-04 09:15,finished,1,A1,
+    """
+  interpreters = "2027-01-04 09:00,on,Amal,,so"
+  lines = """
+    Language  Visits  Mean  Median  Longest  Extra  Compared  Clerk  Interpreter  Both  Neither  Overtaken  Early calls  Unfinished
+    en             1   6.0     6.0        6                0      0            6     0        0          0            1           0
+    """
+  warning = "no visit is in English, the --office-language, so all are taken to need an interpreter"
+  with_rows(tickets, desks, interpreters, () => {
+    expect run_command("languages logs") == with_warning(lines, warning)
+  })
+}
+
+test "the office's language can't be blank, and loses the spaces around it" with scenarios {
+  with_example(() => {
+    refusal = run_command("languages logs --office-language '{each("", " ", "\t\u{a0}")}'")
+    expect refusal.exit_code == 2 and refusal.stdout == ""
+    expect refusal.stderr.contains("--office-language") and refusal.stderr.contains("blank")
+    expect run_command("languages logs --office-language ' English\u{a0}'")
+      == run_command("languages logs")
   })
 }
