@@ -1,5 +1,6 @@
 // These tests run the real main on a simulated machine, with the logs in example/.
 import server/scenarios { CommandResult, run_command, start_command, write_file }
+import ./stories { Two }
 
 const ticket_log: Str = embed "../example/tickets.csv"
 const desk_log: Str = embed "../example/desks.csv"
@@ -405,5 +406,74 @@ test "the office's language can't be blank, and loses the spaces around it" with
     expect refusal.stderr.contains("--office-language") and refusal.stderr.contains("blank")
     expect run_command("languages logs --office-language ' English\u{a0}'")
       == run_command("languages logs")
+  })
+}
+
+type Service = food | housing
+type Offer = everything | both | only(Service)
+type Tongue = blank | english | somali
+
+data Visitor { tongue: Tongue, service: Service, desk: Two }
+
+data Workday { has_interpreter: Bool, offers: [Offer; 2], visitors: List<Visitor> }
+  where visitors.size <= 5
+
+type Workdays = List<Workday> where it.size <= 3
+
+// Logs whose rows agree with each other, and the warnings that they should get all the same.
+data Draft {
+  tickets: List<Text> = [],
+  desks: List<Text> = [],
+  interpreters: List<Text> = [],
+  warnings: List<Text> = [],
+}
+
+fn Draft.add(edit self, date: Str, workday: Workday) {
+  for desk, offer in workday.offers {
+    services = match offer {
+      :everything => ""
+      :both => "food;housing"
+      :only(service) => service.name
+    }
+
+    @desks.push("{date} 09:00,opened,{desk},,{services}")
+  }
+
+  // The last visit comes first in the files, so that a first line isn't also the earliest.
+  var served = Set<(Int, Service)>()
+  for i, visitor in workday.visitors {
+    (hour, desk, service) = ("{date} {15 - i}", visitor.desk, visitor.service)
+    language = if visitor.tongue is :blank { "" } else { visitor.tongue.name }
+    @tickets.push("{hour}:00,issued,A{i},{service.name},{language},,")
+    @desks.append(["{hour}:05,started,{desk},A{i},", "{hour}:10,finished,{desk},A{i},"])
+    if served.add((desk, service)) and workday.offers[desk] is :only(listed) and listed != service {
+      problem = "desk {desk} doesn't list {service.name}, so it isn't counted as free for it"
+      @warnings.push("desks.csv:{@desks.size}: {problem}")
+    }
+  }
+
+  if workday.has_interpreter {
+    @interpreters.push("{date} 09:00,on,Lucia,,Spanish")
+  } else if workday.visitors.any(visitor => visitor.tongue is :somali) {
+    problem = "{date} has no rows, so no interpreter is counted as available"
+    @warnings.push("interpreters.csv: {problem}")
+  }
+}
+
+test "logs that agree get a warning for each likely mistake, and no other" (workdays: Workdays)
+    with scenarios {
+  var draft = Draft {}
+  for i, workday in workdays { draft.add("2027-01-0{i + 1}", workday) }
+  visitors = workdays.flat_map(workday => workday.visitors)
+  if not visitors.is_empty() and visitors.all(visitor => visitor.tongue is :somali) {
+    draft.warnings.push(
+      "no visit is in English, the --office-language, so all are taken to need an interpreter"
+    )
+  }
+
+  with_rows(draft.tickets.join("\n"), draft.desks.join("\n"), draft.interpreters.join("\n"), () => {
+    result = run_command("visits logs")
+    expect result.stderr == draft.warnings.map(warning => "waits: warning: {warning}\n").join("")
+    expect result.exit_code == if draft.warnings.is_empty() { 0 } else { 1 }
   })
 }
