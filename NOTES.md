@@ -13,11 +13,6 @@
 - **Should unfinished visits count toward the usual wait?** They do. So one such ticket among the
   visitors with no interpreter can hide the other groups' Extra, or make it negative. The alternative
   is to compare only visits that were served.
-- **Should these get a warning?** Each gives a wrong table and exit code 0 if it's a mistake, but each
-  could also be true.
-  - A day has no rows in interpreters.csv. Every call that needs an interpreter is then early.
-  - A desk serves a service that it doesn't list. It was never counted as free for that service.
-  - No ticket has the `--office-language`. If it's misspelled, that language needs an interpreter.
 - **Do any clerks speak other languages?** The program assumes not. Every visitor whose language
   isn't the office's needs an interpreter.
 
@@ -33,6 +28,8 @@
 7. No row that contradicts the others is skipped, and no visit's ending is guessed, without a warning.
 8. Nobody is counted as waiting after a no-show unless they turn up later.
 9. Ticket and desk rows that make sense in the order of their seconds are never read in another order.
+10. Logs that are complete and agree with each other get no warning, except for the three likely
+    mistakes that README.md lists.
 
 ## Other rules
 **Time**
@@ -85,6 +82,11 @@
   if the visit had ended in an earlier minute, unless the desks hadn't given up calling a no-show.
 - An interpreter who's assigned to a visit that has ended for good is busy, and the row gets a warning.
 - A stretch ends when the label, the service or the place of waiting changes.
+
+**Likely mistakes**
+- An unlisted service's warning names the lowest such line, even if the file isn't in order of time. A
+  row for which a `started` is assumed counts too.
+- The warnings about languages go by each visit's language after any correction by a reissue.
 
 **Turns and totals**
 - An early call is followed by a service "with an interpreter" if one was with the visitor as its first

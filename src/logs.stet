@@ -10,10 +10,13 @@ pub table Source | file: Str          | subject: Str  | other_columns: List<Text
   interpreters   | "interpreters.csv" | "interpreter" | ["ticket", "language"]
 }
 
-// Something wrong with a line of a log.
-pub data Problem { source: Source, line: Int, message: Text }
+// Something wrong with a log, usually with one of its lines.
+pub data Problem { source: Source, line: Int?, message: Text }
 
-pub fn Problem.describe(self) -> Text { "{@source.file}:{@line}: {@message}" }
+pub fn Problem.describe(self) -> Text {
+  at_line = if @line is some(line) { ":{line}" } else { "" }
+  "{@source.file}{at_line}: {@message}"
+}
 
 pub type TicketEvent =
   | issued(service: Text, language: Text?)

@@ -2,6 +2,7 @@
 import cli
 import io
 import system
+import unicode
 import ./day
 import ./logs
 import ./tables
@@ -9,10 +10,12 @@ import ./tables
 // Rebuilds visits to a benefits office, and measures the waiting of each language group. LOGS is a
 // folder with tickets.csv, desks.csv and interpreters.csv. Waits are in minutes.
 data Options {
-  office_language: Text = "English",  // the language that needs no interpreter
-  csv: Bool,                          // print CSV for a spreadsheet
+  office_language: Language = "English",  // the language that needs no interpreter
+  csv: Bool,                              // print CSV for a spreadsheet
   command: Command,
 }
+
+type Language = Text where not unicode.trim(it).is_empty(), "can't be blank"
 
 type Command =
   | languages(logs: cli.File)    // sum up the waits of each language group
@@ -37,6 +40,12 @@ fn complain(exit_code: u8, message: Str) -> u8 {
   io.report(exit_code, "waits: {system.unquoted_line(message)}")
 }
 
+// Says whether there are visits, and none of them is in the office's language.
+fn all_need_interpreters(days: [day.Day]) -> Bool {
+  days.any(day => not day.visits.is_empty())
+    and days.all(day => day.visits.all(visit => visit.language is not none))
+}
+
 fn main() -> u8 {
   options = cli.read<Options>("waits") catch e { return cli.report(e) }
   :languages(folder) | :early_calls(folder) | :visits(folder) | :stretches(folder) = options.command
@@ -47,12 +56,13 @@ fn main() -> u8 {
     }
   }
 
-  days = day_logs.map(log => day.rebuild(log, options.office_language))
+  office_language = unicode.trim(options.office_language)
+  days = day_logs.map(log => day.rebuild(log, office_language))
   table = match options.command {
-    :languages(_) => tables.summary(days, options.office_language)
+    :languages(_) => tables.summary(days, office_language)
     :early_calls(_) => tables.calls(days)
-    :visits(_) => tables.visits(days, options.office_language)
-    :stretches(_) => tables.stretches(days, options.office_language)
+    :visits(_) => tables.visits(days, office_language)
+    :stretches(_) => tables.stretches(days, office_language)
   }
 
   io.with_stdout(
@@ -64,6 +74,11 @@ fn main() -> u8 {
   var exit_code: u8 = 0
   for day in days {
     for warning in day.warnings { exit_code = complain(1, "warning: {warning.describe()}") }
+  }
+
+  if all_need_interpreters(days) {
+    problem = "no visit is in {office_language}, the --office-language"
+    exit_code = complain(1, "warning: {problem}, so all are taken to need an interpreter")
   }
 
   exit_code

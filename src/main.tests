@@ -125,6 +125,7 @@ test "each day has its own tickets, and the usual wait is taken from all days" w
   with_example(() => {
     next_day = "2027-01-05 09:00,issued,F1,food,Arabic,,\n2027-01-05 09:10,left,F1,,,,\n"
     write_file("logs/tickets.csv", ticket_log + next_day)
+    write_file("logs/interpreters.csv", "{interpreter_log}2027-01-05 09:00,on,Lucia,,Spanish\n")
     result = run_command("languages logs --csv")
     expect result.exit_code == 0
     expect result.stdout.contains("\nArabic,1,10.0,10.0,10,4.0,1,0,0,10,0,0,0,1\r\n")

@@ -12,6 +12,7 @@ pub type Office {
   first_lines: List<Int> = [],  // The line of the ticket log that began each visit.
   holders: Map<Text, Timeline<VisitId>> = Map(),  // A ticket's number can be used again.
   recalls: Map<VisitId, List<Cause>> = Map(),  // The calls that absent visitors have yet to answer.
+  unlisted: Map<(Text, Text), Int> = Map(),  // Each desk and unlisted service, with its first line.
   language_key: Text,
 
   // The rows that have been applied to this office, and not just tried on an excerpt of it.
@@ -356,6 +357,7 @@ fn Office.handle(edit self, cause: Cause, id: VisitId, desk: Str, action: Action
   if action is :finished | :referred(_) and @visits[id].place() == :called(desk) {
     @warn(cause, "{name} was never started, so it's taken to have started when it was called")
     @visits[id].move(@visits[id].steps.last_changed(), :served(desk))
+    @note_start(cause, desk, @visits[id].service)
   }
 
   is_here = @visits[id].place().desk() == desk
@@ -366,6 +368,7 @@ fn Office.handle(edit self, cause: Cause, id: VisitId, desk: Str, action: Action
     :started => {
       @call(cause, id, desk)
       @visits[id].move(at, :served(desk))
+      @note_start(cause, desk, @visits[id].service)
     }
     :finished if is_here => @change(at, id, (edit visit) => visit.finish(at))
     :returned if is_here => @change(at, id, (edit visit) => visit.move(at, :queued))
@@ -387,6 +390,22 @@ fn Office.handle(edit self, cause: Cause, id: VisitId, desk: Str, action: Action
     }
     else => @warn(cause, "{name} isn't waiting at desk {desk}, so the row is skipped")
   }
+}
+
+fn Office.note_start(edit self, cause: Cause, desk: Str, service: Str) {
+  if @desks.duty(desk).skills.allow(service) { return }
+  edit line = @unlisted.get_or_insert((desk, service), cause.line)
+  line = min(line, cause.line)
+}
+
+// Warns of the services that open desks started without listing them. These are apart from the
+// other warnings, since such a row still makes sense where it is.
+pub fn Office.unlisted_services(self) -> List<Problem> {
+  @unlisted.entry_list().sorted_by(entry => entry.value).map(entry => {
+    (desk, service) = entry.key
+    message = "desk {desk} doesn't list {service}, so it isn't counted as free for it"
+    Problem { source: :desks, line: entry.value, message }
+  })
 }
 
 fn Office.clear_desk(edit self, cause: Cause, desk: Str) {

@@ -75,7 +75,8 @@ test "a minute is read by its seconds just when it makes sense that way" (seed: 
   (rebuilt, plain) = (day.rebuild(log, "English"), rebuild_plainly(story, log))
   expect rebuilt.visits == plain.visits
   expect rebuilt.desks == plain.desks
-  expect rebuilt.warnings.filter(warning => warning.source != :interpreters) == plain.warnings
+  expect rebuilt.warnings.filter(warning => warning.source != :interpreters)
+    == plain.warnings + plain.unlisted_services()
 }
 
 // Returns the times of A1's calls, when a call and a return share a minute with these other rows.
@@ -105,4 +106,11 @@ test "seconds count only if all of the minute's ticket and desk rows have them" 
 
 test "the order within a second is guessed, whatever its fractions say" {
   expect calls_around("09:10:05.100", "09:10:05.900") == ["09:05", "09:10"]
+}
+
+test "an unlisted service doesn't stop a minute from making sense, but a stray row does" {
+  unlisted =
+    "09:00 opened 2 service=snap\n09:00 issued A2 service=food\n09:10:30 started 2 ticket=A2"
+  expect calls_around("09:10:05", "09:10:40", unlisted) == ["09:05", "09:20"]
+  expect calls_around("09:10:05", "09:10:40", "09:10:30 left X1") == ["09:05", "09:10"]
 }

@@ -28,8 +28,16 @@ END
 echo time,event,desk,ticket,service > logs/desks.csv
 echo time,event,interpreter,ticket,language > logs/interpreters.csv
 
-expect_exit 0 "$PROGRAM" visits logs
+expect_exit 1 "$PROGRAM" visits logs
 expect_text out 'A1/A2  Somali    housing   09:00    09:25  left         25'
+expect_text err '2027-01-04 has no rows'
+expect_text err 'no visit is in English'
+
+expect_exit 0 "$PROGRAM" visits logs --office-language ' Somali '
+expect_text out 'A1/A2  Somali    housing   09:00    09:25  left         25'
+
+expect_exit 2 "$PROGRAM" visits logs --office-language ' '
+expect_text err "can't be blank"
 
 expect_exit 2 "$PROGRAM" visits missing
 expect_text err 'no such file or folder'
