@@ -49,3 +49,11 @@ expect_equal "$(grep -c finished out)" 230400
 "$PROGRAM" stretches logs --csv > out
 expect_equal "$(tr -d '"' < out | awk -F, 'NR > 1 { sum += $7 } END { print sum }')" \
   $((184320 * 21 + 46080 * 51))
+
+# With seconds, where each call comes two seconds before or after its desk's last visitor finishes.
+mkdir timed
+cp logs/interpreters.csv timed
+sed 's/,/:10,/; 1s/:10//' logs/desks.csv > timed/desks.csv
+sed '2,$s/,/:12,/; s/\(:[024]0\):12,called/\1:08,called/' logs/tickets.csv > timed/tickets.csv
+"$PROGRAM" stretches timed --csv > timed_out
+cmp out timed_out
