@@ -1,20 +1,7 @@
 # Notes
 
 ## Open questions
-- **What do the office's real logs look like?** SPEC.md gives no format, so the program reads three
-  CSV files of its own design, which README.md describes.
-- **Does a referred visitor keep their place?** SPEC.md speaks only of a "later arrival", so turns go
-  by arrival at the office. A referred visitor is overtaken by a later arrival even if that person
-  joined the second queue first.
-- **What is "extra" waiting measured against?** The program compares each wait with the average wait
-  for the same service among visitors who needed no interpreter, over all the days in the logs.
-- **Can a visit last more than a day?** The program assumes not, since ticket numbers start again
-  each morning. A reissue can only replace a ticket of the same day.
-- **Should unfinished visits count toward the usual wait?** They do. So one such ticket among the
-  visitors with no interpreter can hide the other groups' Extra, or make it negative. The alternative
-  is to compare only visits that were served.
-- **Do any clerks speak other languages?** The program assumes not. Every visitor whose language
-  isn't the office's needs an interpreter.
+None.
 
 ## Rules that must always hold
 1. A reissued ticket keeps the visit's original arrival time.
@@ -23,7 +10,8 @@
 3. A clerk or an interpreter is missing only when none was with the visitor or free for them. A
    visitor who needs no interpreter never waits for one.
 4. A visitor counts as overtaken only by a later arrival who needed the same service.
-5. Every call made before an interpreter was available is listed, and no other call is.
+5. Every call that's part of a visit, and was made before an interpreter was available, is listed. No
+   other call is.
 6. Every visit and every waiting minute counts toward exactly one language.
 7. No row that contradicts the others is skipped, and no visit's ending is guessed, without a warning.
 8. Nobody is counted as waiting after a no-show unless they turn up later.
@@ -32,7 +20,8 @@
     mistakes that README.md lists.
 
 ## Other rules
-**Time**
+**Logs and time**
+- The logs are the three CSV files that README.md describes, and they share the office's clock.
 - A minute counts as whatever was true at its end. So a call is listed as early if the free
   interpreter goes to someone else later in its minute.
 - A minute's rows make sense in the order of their seconds if none of them then gets a warning. The
@@ -52,15 +41,17 @@
   `opened` or `on` replaces their services or languages.
 
 **Visits**
+- A visit lasts one day at most. A reissue can only replace a ticket of the same day.
 - A row about a ticket means the visit that most recently got that number. Old tickets stay valid.
 - Someone who left and then gets a reissue or a call, or a no-show who turns up, has waited through
   the gap, in the queue that they went from.
 - But a call to someone who had left or finished is left out of their visit, with a warning, if it
   ends as a no-show or in another `left`. It only keeps the desk busy.
 - A no-show's later calls and `left` rows get no warning, however many there are. If they turn up,
-  those calls are part of their visit. A call that has no ending gets a warning either way.
+  those calls are part of their visit. A call that has no ending gets a warning, and isn't turning up.
 - A no-show who's returned or referred with no call has turned up, with a warning. So has one who's
   finished after a call, since a `started` is then assumed. A row that's skipped shows nothing.
+- A `no_show` that's skipped with a warning, as it is for someone who had left, makes nobody a no-show.
 - A `left` after a finished service changes nothing: the visit is still finished.
 - A reissue after a finished service continues the visit, but the gap isn't waiting.
 - A ticket for another service that's given during a service takes effect when that service ends.
@@ -75,6 +66,7 @@
 - A visitor who's finished or referred after a call, with no `started`, started when they were called.
 
 **Labels**
+- Clerks speak only the office's language, so every visitor with another needs an interpreter.
 - One free clerk or interpreter counts as available to everyone who could have used them.
 - An interpreter who's assigned while off duty, as on the phone, is taken to speak the visitor's
   language. One who's on duty without that language is busy, and is no help.
@@ -93,7 +85,10 @@
   minute ended, or was assigned in that minute or later, but not just as it ended.
 - If a visitor is waiting with their interpreter as a minute begins, and a whole call or service falls
   within that minute, the interpreter is taken to have stayed for it.
+- Turns go by arrival at the office. A referred visitor is overtaken by a later arrival even if that
+  person joined the second queue first.
 - Visitors who arrive in the same minute can't overtake each other.
 - A visitor who has been called, and lacks nothing, isn't overtaken while they walk to the desk.
+- Extra compares the same services over all the days in the logs, with unfinished visits on both sides.
 - For Extra, time in a wrong queue counts toward the service that the visitor turned out to need.
 - `languages` lists the office's language first, and then the longest mean wait first.
