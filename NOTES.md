@@ -16,8 +16,14 @@ None.
 7. No row that contradicts the others is skipped, and no visit's ending is guessed, without a warning.
 8. Nobody is counted as waiting after a no-show unless they turn up later.
 9. Ticket and desk rows that make sense in the order of their seconds are never read in another order.
-10. Logs that are complete and agree with each other get no warning, except for the three likely
+10. Logs that are complete and agree with each other get no warning, except for the four likely
     mistakes that README.md lists.
+11. Every short minute has exactly one row and one reason in `staffing`. For any dates and any `--by`,
+    a language's Uncovered, Held and Busy add up to its Interpreter plus Both in `languages`, its Clerk
+    ready to Interpreter, and its Early calls to Early calls.
+12. Choosing dates never changes a visit, stretch or early call on those dates.
+
+With `--from` or `--to`, these rules are about the days that were chosen.
 
 ## Other rules
 **Logs and time**
@@ -89,6 +95,16 @@ None.
   person joined the second queue first.
 - Visitors who arrive in the same minute can't overtake each other.
 - A visitor who has been called, and lacks nothing, isn't overtaken while they walk to the desk.
-- Extra compares the same services over all the days in the logs, with unfinished visits on both sides.
+- Extra compares the same services over all the chosen days, with unfinished visits on both sides.
 - For Extra, time in a wrong queue counts toward the service that the visitor turned out to need.
 - `languages` lists the office's language first, and then the longest mean wait first.
+
+**Staffing**
+- A no-show who never turns up is past the end of their visit, even while a desk calls them again. So
+  is someone whose call is left out of their visit. An interpreter who's assigned to either is held.
+- So is one whose visitor is between a finished service and a reissue.
+- Reasons, On duty and Idle go by what was true at a minute's end, as labels do. They leave out the
+  minute of the day's last row, which may be a row that was skipped.
+- An interpreter who lists a language twice counts once for it.
+- Names that tie are in the order of their letters' Unicode numbers, in lower case. So an accented
+  letter comes after z.
