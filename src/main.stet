@@ -2,7 +2,9 @@
 import cli
 import io
 import system
+import time
 import unicode
+import ./dates { Dates }
 import ./day
 import ./logs
 import ./tables
@@ -12,8 +14,10 @@ import ./tables
 data Options {
   office_language: Language = "English",  // the language that needs no interpreter
   csv: Bool,                              // print CSV for a spreadsheet
+  from: time.Date?,                       // leave out the days before this one, as in 2027-01-04
+  to: time.Date?,                         // leave out the days after this one
   command: Command,
-}
+} where not (from is some(first) and to is some(last) and first > last), "--from is after --to"
 
 type Language = Text where not unicode.trim(it).is_empty(), "can't be blank"
 
@@ -25,7 +29,10 @@ type Command =
   | stretches(logs: cli.File)
 
 Options is cli.Cli {
-  office_language as "--office-language NAME", command as "COMMAND"
+  office_language as "--office-language NAME",
+  from as "--from DATE",
+  to as "--to DATE",
+  command as "COMMAND"
 }
 
 fn read_logs(folder: Path) -> List<logs.DayLog> {
@@ -49,13 +56,15 @@ fn all_need_interpreters(days: [day.Day]) -> Bool {
 fn main() -> u8 {
   options = cli.read<Options>("waits") catch e { return cli.report(e) }
   :languages(folder) | :early_calls(folder) | :visits(folder) | :stretches(folder) = options.command
-  day_logs = read_logs(folder.path()) catch e {
+  var day_logs = read_logs(folder.path()) catch e {
     return match e {
       logs.Problem(problem) => complain(2, problem.describe())
       io.Error(reason) => complain(2, "{reason}")
     }
   }
 
+  dates = Dates { from: options.from, to: options.to }
+  dates.choose(edit day_logs)
   office_language = unicode.trim(options.office_language)
   days = day_logs.map(log => day.rebuild(log, office_language))
   table = match options.command {
@@ -79,6 +88,11 @@ fn main() -> u8 {
   if all_need_interpreters(days) {
     problem = "no visit is in {office_language}, the --office-language"
     exit_code = complain(1, "warning: {problem}, so all are taken to need an interpreter")
+  }
+
+  if days.is_empty() and dates != Dates {} {
+    given = dates.options().join(" ")
+    exit_code = complain(1, "warning: no log has a row on the dates chosen by {given}")
   }
 
   exit_code

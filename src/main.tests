@@ -478,3 +478,194 @@ test "logs that agree get a warning for each likely mistake, and no other" (work
     expect result.exit_code == if draft.warnings.is_empty() { 0 } else { 1 }
   })
 }
+
+// Two Somali visitors arrive before their interpreter's shift begins.
+fn with_late_interpreter(scene: fn()) {
+  tickets = """
+    2027-01-04 09:30,issued,A1,housing,,,
+    2027-01-04 09:30,called,A1,,,1,
+    2027-01-04 09:40,issued,A2,housing,Somali,,
+    2027-01-04 09:45,issued,A3,housing,Somali,,
+    2027-01-04 09:52,called,A2,,,1,
+    2027-01-04 10:22,called,A3,,,1,
+    """
+  desks = """
+    2027-01-04 09:30,opened,1,,housing
+    2027-01-04 09:31,started,1,A1,
+    2027-01-04 09:50,finished,1,A1,
+    2027-01-04 10:06,started,1,A2,
+    2027-01-04 10:20,finished,1,A2,
+    2027-01-04 10:23,started,1,A3,
+    2027-01-04 10:35,finished,1,A3,
+    2027-01-04 11:10,closed,1,,
+    """
+  interpreters = """
+    2027-01-04 10:05,on,Amal,,Somali;Arabic
+    2027-01-04 10:05,assigned,Amal,A2,
+    2027-01-04 10:20,released,Amal,,
+    2027-01-04 10:22,assigned,Amal,A3,
+    2027-01-04 10:35,released,Amal,,
+    2027-01-04 11:10,off,Amal,,
+    """
+  with_rows(tickets, desks, interpreters, scene)
+}
+
+// The first of these days has no rows for interpreters.
+fn with_four_days(scene: fn()) {
+  tickets = """
+    2027-01-04 09:00,issued,A1,food,,,
+    2027-01-04 09:02,called,A1,,,1,
+    2027-01-04 09:10,issued,B1,food,Somali,,
+    2027-01-04 09:30,called,B1,,,1,
+    2027-01-05 09:00,issued,A1,food,,,
+    2027-01-05 09:04,called,A1,,,1,
+    2027-01-05 09:22,issued,B1,food,Somali,,
+    2027-01-05 09:30,called,B1,,,1,
+    2027-01-06 09:00,issued,A1,food,,,
+    2027-01-06 09:10,called,A1,,,1,
+    2027-01-06 09:18,issued,B1,food,Somali,,
+    2027-01-06 09:30,called,B1,,,1,
+    2027-01-07 09:00,issued,A1,food,,,
+    2027-01-07 09:01,called,A1,,,1,
+    2027-01-07 09:25,issued,B1,food,Somali,,
+    2027-01-07 09:30,called,B1,,,1,
+    """
+  desks = """
+    2027-01-04 09:00,opened,1,,
+    2027-01-04 09:02,started,1,A1,
+    2027-01-04 09:20,finished,1,A1,
+    2027-01-04 09:30,started,1,B1,
+    2027-01-04 09:40,finished,1,B1,
+    2027-01-04 09:55,closed,1,,
+    2027-01-05 09:00,opened,1,,
+    2027-01-05 09:04,started,1,A1,
+    2027-01-05 09:20,finished,1,A1,
+    2027-01-05 09:30,started,1,B1,
+    2027-01-05 09:40,finished,1,B1,
+    2027-01-05 09:55,closed,1,,
+    2027-01-06 09:00,opened,1,,
+    2027-01-06 09:10,started,1,A1,
+    2027-01-06 09:20,finished,1,A1,
+    2027-01-06 09:30,started,1,B1,
+    2027-01-06 09:40,finished,1,B1,
+    2027-01-06 09:55,closed,1,,
+    2027-01-07 09:00,opened,1,,
+    2027-01-07 09:01,started,1,A1,
+    2027-01-07 09:20,finished,1,A1,
+    2027-01-07 09:30,started,1,B1,
+    2027-01-07 09:40,finished,1,B1,
+    2027-01-07 09:55,closed,1,,
+    """
+  interpreters = """
+    2027-01-05 09:30,on,Amal,,Somali
+    2027-01-05 09:30,assigned,Amal,B1,
+    2027-01-05 09:40,released,Amal,,
+    2027-01-05 09:55,off,Amal,,
+    2027-01-06 09:30,on,Amal,,Somali
+    2027-01-06 09:30,assigned,Amal,B1,
+    2027-01-06 09:40,released,Amal,,
+    2027-01-06 09:55,off,Amal,,
+    2027-01-07 09:30,on,Amal,,Somali
+    2027-01-07 09:30,assigned,Amal,B1,
+    2027-01-07 09:40,released,Amal,,
+    2027-01-07 09:55,off,Amal,,
+    """
+  with_rows(tickets, desks, interpreters, scene)
+}
+
+test "Extra and the warnings go by the chosen dates alone" with scenarios {
+  lines = """
+    Language  Visits  Mean  Median  Longest  Extra  Compared  Clerk  Interpreter  Both  Neither  Overtaken  Early calls  Unfinished
+    English        2   7.0     7.0       10    0.0         2      0            0     0       14          0            0           0
+    Somali         2  10.0    10.0       12    3.0         2      0           18     2        0          0            0           0
+    """
+  with_four_days(() => {
+    expect run_command("languages logs --from 2027-01-05 --to 2027-01-06")
+      == CommandResult { stdout: "{lines}\n" }
+    expect run_command("languages logs --to 2027-01-06").stderr.contains("2027-01-04 has no rows")
+  })
+}
+
+test "dates on which no log has a row give the headings and a warning" with scenarios {
+  options = each("--to 2026-12-31", "--from 2027-01-05", "--from 2027-01-03 --to 2027-01-03")
+  headings = "Date  Visit  Language  Services  Arrived  Ended  Outcome  Waited  Overtakers"
+  with_late_interpreter(() => {
+    expect run_command("visits logs {options}")
+      == with_warning(headings, "no log has a row on the dates chosen by {options}")
+  })
+}
+
+test "a bad date, or --from after --to, gives exit code 2" with scenarios {
+  (options, named) = each(
+    ("--from 2027-01-05 --to 2027-01-04", "--from"),
+    ("--from 2027-02-30", "--from"),
+    ("--from 2027-1-4", "--from"),
+    ("--from ''", "--from"),
+    ("--to 20270104", "--to"),
+    ("--to '2027-01-04 09:00'", "--to"),
+  )
+  with_late_interpreter(() => {
+    refusal = run_command("visits logs {options}")
+    expect refusal.exit_code == 2 and refusal.stdout == "" and refusal.stderr.contains(named)
+  })
+}
+
+test "lines, spellings and rows that can't be read come from the whole files" with scenarios {
+  tickets = """
+    2027-01-04 09:00,issued,a1,FOOD,,,
+    2027-01-05 09:00,issued,A1,food,,,
+    """
+  lines = """
+    Date        Visit  Language  Services  Arrived  Ended  Outcome  Waited  Overtakers
+    2027-01-05  a1     English   FOOD      09:00    09:00  unknown       0           0
+    """
+  with_rows(tickets, "", "", () => {
+    expect run_command("visits logs --from 2027-01-05")
+      == with_warning(lines, "tickets.csv:3: a1 has no ending, so it's counted until 09:00")
+  })
+
+  with_rows(tickets, "2027-01-04 09:00,opened,,,", "", () => {
+    expect run_command("visits logs --from 2027-01-05")
+      == CommandResult { exit_code: 2, stderr: "waits: desks.csv:2: the desk column is empty\n" }
+  })
+}
+
+test "a visit in the office's language on another date prevents no warning" with scenarios {
+  with_example(() => {
+    next_day = "2027-01-05 09:00,issued,F1,food,Arabic,,\n2027-01-05 09:10,left,F1,,,,\n"
+    write_file("logs/tickets.csv", ticket_log + next_day)
+    warning = "no visit is in English"
+    expect not run_command("visits logs").stderr.contains(warning)
+    expect run_command("visits logs --from 2027-01-05").stderr.contains(warning)
+  })
+}
+
+// Repeats the example's rows on each of these days of January 2027.
+fn write_example_on(days: [Int]) {
+  for (name, log) in [
+    ("tickets", ticket_log),
+    ("desks", desk_log),
+    ("interpreters", interpreter_log),
+  ] {
+    (header, some(rows)) = log.cut('\n') else panic("the example has rows")
+    copies = days.map(day => rows.replace("2027-01-04", "2027-01-0{day}"))
+    write_file("logs/{name}.csv", "{header}\n{copies.join("")}")
+  }
+}
+
+test "choosing dates is the same as having only those days in the logs" with scenarios {
+  command = each("languages", "early-calls", "visits", "stretches")
+  (options, first, last) = each(
+    ("--from 2027-01-04", 4, 9),
+    ("--to 2027-01-04", 1, 4),
+    ("--from 2027-01-03 --to 2027-01-05", 3, 5),
+    ("--from 2027-01-06 --to 2027-01-06", 6, 6),
+  )
+  days: List<Int> = [6, 2, 4, 5]
+  with_example(() => {
+    write_example_on(days)
+    chosen = run_command("{command} logs {options}")
+    write_example_on(days.filter(day => first <= day <= last))
+    expect chosen.exit_code == 0 and chosen == run_command("{command} logs")
+  })
+}
