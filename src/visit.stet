@@ -138,6 +138,10 @@ pub fn Visit.is_waiting(self, minute: Minute) -> Bool {
   @steps.at(minute) is some(step) and step.place.is_waiting()
 }
 
+pub fn Visit.is_at_desk(self, minute: Minute) -> Bool {
+  @steps.at(minute) is some(step) and step.place.desk() is not none
+}
+
 pub fn Visit.minutes_waited(self) -> Int {
   var minutes = 0
   for minute in @arrived..@steps.last_changed() {
