@@ -10,6 +10,7 @@ import ./visit { Visit }
 
 pub data Day {
   date: time.Date,
+  last_minute: Minute,  // The time of the day's last row in any log.
   visits: List<Visit>,
   desks: Roster,
   interpreters: Roster,
@@ -51,7 +52,14 @@ pub fn rebuild(log: DayLog, office_language: Str) -> Day {
     warnings.push(Problem { source: :interpreters, line: none, message })
   }
 
-  Day { date: log.date, visits: office.visits, desks: office.desks, interpreters: roster, warnings }
+  Day {
+    date: log.date,
+    last_minute: last_minute(log),
+    visits: office.visits,
+    desks: office.desks,
+    interpreters: roster,
+    warnings,
+  }
 }
 
 fn count_before<Event>(rows: [Row<Event>], minute: Int) -> Int {

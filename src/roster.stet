@@ -77,6 +77,39 @@ pub fn Roster.has_had_since(self, visitor: VisitId, minute: Minute) -> Bool {
   false
 }
 
+// Returns every skill that anyone listed.
+pub fn Roster.listed_skills(self) -> Set<Text> {
+  var found = Set<Text>()
+  for _, duties in @workers {
+    for change in duties.changes {
+      if change.value.skills is :listed(skills) { found.extend(skills) }
+    }
+  }
+
+  found
+}
+
+// Part of one worker's time on duty, from `start` up to but not including `end`.
+pub data Spell { start: Minute, end: Minute, is_idle: Bool }
+
+pub fn Spell.minutes_within(self, start: Int, end: Int) -> Int {
+  max(min(@end, end) - max(@start, start), 0)
+}
+
+// Lists the time on duty of everyone with this skill, in a day whose last row is at `last_minute`.
+pub fn Roster.spells(self, skill: Str, last_minute: Minute) -> List<Spell> {
+  var found = List<Spell>()
+  for _, duties in @workers {
+    for position, change in duties.changes {
+      if not change.value.skills.cover(skill) { continue }
+      end = duties.changes.get(position + 1)?.at else last_minute
+      found.push(Spell { start: change.at, end, is_idle: change.value.visitor is none })
+    }
+  }
+
+  found
+}
+
 test "a worker is free while on duty with no visitor, and only for their own skills" {
   var roster = Roster.new()
   roster.set_skills(10, "Amal", :listed(["Somali", "Arabic"]))
