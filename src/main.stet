@@ -27,6 +27,7 @@ type Command =
   | visits(logs: cli.File)       // list every visit
   // list every stretch of waiting, with what was missing and who overtook
   | stretches(logs: cli.File)
+  | staffing(logs: cli.File)  // show when and why each language's interpreters were missing
 
 Options is cli.Cli {
   office_language as "--office-language NAME",
@@ -55,7 +56,11 @@ fn all_need_interpreters(days: [day.Day]) -> Bool {
 
 fn main() -> u8 {
   options = cli.read<Options>("waits") catch e { return cli.report(e) }
-  :languages(folder) | :early_calls(folder) | :visits(folder) | :stretches(folder) = options.command
+  :languages(folder)
+    | :early_calls(folder)
+    | :visits(folder)
+    | :stretches(folder)
+    | :staffing(folder) = options.command
   var day_logs = read_logs(folder.path()) catch e {
     return match e {
       logs.Problem(problem) => complain(2, problem.describe())
@@ -72,6 +77,7 @@ fn main() -> u8 {
     :early_calls(_) => tables.calls(days)
     :visits(_) => tables.visits(days, office_language)
     :stretches(_) => tables.stretches(days, office_language)
+    :staffing(_) => tables.hours(days, office_language)
   }
 
   io.with_stdout(

@@ -149,7 +149,8 @@ test "every command prints the warnings of every log and every day" with scenari
     write_file("logs/tickets.csv", "{ticket_log}2027-01-05 09:00,issued,A1,food,,,\n")
     write_file("logs/desks.csv", "{desk_log}2027-01-03 09:00,closed,1,,\n")
     write_file("logs/interpreters.csv", "{interpreter_log}2027-01-05 09:30,released,Amal,,\n")
-    result = run_command("{each("languages", "early-calls", "visits", "stretches")} logs")
+    result =
+      run_command("{each("languages", "early-calls", "visits", "stretches", "staffing")} logs")
     expect result.exit_code == 1
     expect result.stderr.lines() == [
       "waits: warning: desks.csv:25: desk 1 isn't open, so the row is skipped",
@@ -605,7 +606,7 @@ test "a bad date, or --from after --to, gives exit code 2" with scenarios {
     ("--to '2027-01-04 09:00'", "--to"),
   )
   with_late_interpreter(() => {
-    refusal = run_command("visits logs {options}")
+    refusal = run_command("{each("visits", "staffing")} logs {options}")
     expect refusal.exit_code == 2 and refusal.stdout == "" and refusal.stderr.contains(named)
   })
 }
@@ -654,7 +655,7 @@ fn write_example_on(days: [Int]) {
 }
 
 test "choosing dates is the same as having only those days in the logs" with scenarios {
-  command = each("languages", "early-calls", "visits", "stretches")
+  command = each("languages", "early-calls", "visits", "stretches", "staffing")
   (options, first, last) = each(
     ("--from 2027-01-04", 4, 9),
     ("--to 2027-01-04", 1, 4),
@@ -667,5 +668,128 @@ test "choosing dates is the same as having only those days in the logs" with sce
     chosen = run_command("{command} logs {options}")
     write_example_on(days.filter(day => first <= day <= last))
     expect chosen.exit_code == 0 and chosen == run_command("{command} logs")
+  })
+}
+
+test "staffing shows the hours before and after a shift begins" with scenarios {
+  lines = """
+    Language  When   Days  Visits  Uncovered  Held  Busy  Clerk ready  Peak  Early calls  On duty  Idle
+    Somali    09:00     1       2         35     0     0           12     2            1        0     0
+    Somali    10:00     1       2         10     0    15            5     2            0       55    27
+    Somali    11:00     0       0          0     0     0            0     0            0       10    10
+    Arabic    10:00     0       0          0     0     0            0     0            0       55    27
+    Arabic    11:00     0       0          0     0     0            0     0            0       10    10
+    """
+  with_late_interpreter(() => {
+    expect run_command("staffing logs") == CommandResult { stdout: "{lines}\n" }
+  })
+}
+
+test "staffing tells a held interpreter from a busy one" with scenarios {
+  tickets = """
+    2027-01-04 09:00,issued,A1,housing,Spanish,,
+    2027-01-04 09:00,issued,A2,food,Spanish,,
+    2027-01-04 09:01,called,A1,,,1,
+    2027-01-04 09:01,called,A2,,,2,
+    2027-01-04 09:05,issued,A3,housing,Spanish,,
+    2027-01-04 09:21,called,A1,,,2,
+    2027-01-04 09:28,called,A3,,,1,
+    2027-01-04 09:35,issued,A4,food,,,
+    2027-01-04 09:36,called,A4,,,2,
+    """
+  desks = """
+    2027-01-04 09:00,opened,1,,housing
+    2027-01-04 09:00,opened,2,,food
+    2027-01-04 09:02,started,1,A1,
+    2027-01-04 09:02,started,2,A2,
+    2027-01-04 09:10,referred,1,A1,food
+    2027-01-04 09:20,finished,2,A2,
+    2027-01-04 09:22,started,2,A1,
+    2027-01-04 09:29,started,1,A3,
+    2027-01-04 09:30,finished,2,A1,
+    2027-01-04 09:36,started,2,A4,
+    2027-01-04 09:40,finished,1,A3,
+    2027-01-04 09:45,finished,2,A4,
+    """
+  interpreters = """
+    2027-01-04 09:00,on,Lucia,,Spanish
+    2027-01-04 09:00,on,Mateo,,Spanish
+    2027-01-04 09:01,assigned,Lucia,A1,
+    2027-01-04 09:01,assigned,Mateo,A2,
+    2027-01-04 09:26,released,Mateo,,
+    2027-01-04 09:28,assigned,Mateo,A3,
+    2027-01-04 09:30,released,Lucia,,
+    2027-01-04 09:40,released,Mateo,,
+    2027-01-04 09:50,off,Lucia,,
+    2027-01-04 09:50,off,Mateo,,
+    """
+  lines = """
+    Language  When   Days  Visits  Uncovered  Held  Busy  Clerk ready  Peak  Early calls  On duty  Idle
+    Spanish   09:00     1       1          0    16     5           16     1            0      100    34
+    """
+  with_rows(tickets, desks, interpreters, () => {
+    expect run_command("staffing logs") == CommandResult { stdout: "{lines}\n" }
+  })
+}
+
+test "staffing with the phone, a corrected language and a missing off" with scenarios {
+  tickets = """
+    2027-01-04 09:00,issued,A1,food,Arabic,,
+    2027-01-04 09:01,called,A1,,,1,
+    2027-01-04 09:04,issued,A2,food,Somali,,
+    2027-01-04 09:05,issued,A3,food,Hmong,,
+    2027-01-04 09:06,issued,A4,food,,,
+    2027-01-04 09:08,called,A3,,,2,
+    2027-01-04 09:10,reissued,A5,,Hmong,,A4
+    2027-01-04 09:14,left,A2,,,,
+    2027-01-04 09:18,left,A5,,,,
+    2027-01-04 10:00,issued,A6,food,Dari,,
+    2027-01-04 10:00,called,A6,,,1,
+    2027-01-04 10:15,issued,A7,food,,,
+    2027-01-04 10:16,called,A7,,,1,
+    """
+  desks = """
+    2027-01-04 09:00,opened,1,,
+    2027-01-04 09:00,opened,2,,
+    2027-01-04 09:02,started,1,A1,
+    2027-01-04 09:09,started,2,A3,
+    2027-01-04 09:15,finished,1,A1,
+    2027-01-04 09:20,finished,2,A3,
+    2027-01-04 10:00,started,1,A6,
+    2027-01-04 10:10,finished,1,A6,
+    2027-01-04 10:17,started,1,A7,
+    2027-01-04 10:30,finished,1,A7,
+    """
+  interpreters = """
+    2027-01-04 09:00,on,Amal,,Somali;English;Arabic
+    2027-01-04 09:01,assigned,Amal,A1,
+    2027-01-04 09:08,assigned,Phone,A3,
+    2027-01-04 09:15,released,Amal,,
+    2027-01-04 09:20,released,Phone,,
+    """
+  lines = """
+    Language  When   Days  Visits  Uncovered  Held  Busy  Clerk ready  Peak  Early calls  On duty  Idle
+    Hmong     09:00     1       2         15     0     0            8     2            0        0     0
+    Somali    09:00     1       1          0     0    10            4     1            0       60    46
+    Somali    10:00     0       0          0     0     0            0     0            0       30    30
+    Arabic    09:00     0       0          0     0     0            0     0            0       60    46
+    Arabic    10:00     0       0          0     0     0            0     0            0       30    30
+    Dari      10:00     0       0          0     0     0            0     0            1        0     0
+    """
+  with_rows(tickets, desks, interpreters, () => {
+    expect run_command("staffing logs") == CommandResult { stdout: "{lines}\n" }
+  })
+}
+
+test "staffing takes --csv and --office-language" with scenarios {
+  lines = [
+    "\u{feff}Language,When,Days,Visits,Uncovered,Held,Busy,Clerk ready,Peak,Early calls,On duty,Idle\r",
+    "Arabic,10:00,0,0,0,0,0,0,0,0,55,27\r",
+    "Arabic,11:00,0,0,0,0,0,0,0,0,10,10\r",
+  ]
+
+  with_late_interpreter(() => {
+    expect run_command("staffing logs --csv --office-language somali").stdout
+      == "{lines.join("\n")}\n"
   })
 }

@@ -6,6 +6,7 @@ import ./day { Day }
 import ./early_calls
 import ./languages
 import ./overtaking
+import ./staffing
 import ./timeline { clock }
 import ./waiting { Missing }
 
@@ -184,6 +185,44 @@ pub fn calls(days: [Day]) -> Table {
     ("Desk", :words),
     ("Available", :time),
     ("Then", :words),
+  ]
+
+  Table { columns, rows }
+}
+
+pub fn hours(days: [Day], office_language: Str) -> Table {
+  var rows = List<List<Text>>()
+  for row in staffing.rows(days, office_language) {
+    counts = row.counts
+    rows.push([
+      row.language,
+      clock(row.hour * 60),
+      "{counts.days}",
+      "{counts.visits}",
+      "{counts.uncovered}",
+      "{counts.held}",
+      "{counts.busy}",
+      "{counts.clerk_ready}",
+      "{counts.peak}",
+      "{counts.early_calls}",
+      "{counts.on_duty}",
+      "{counts.idle}",
+    ])
+  }
+
+  columns: List<(Text, Kind)> = [
+    ("Language", :words),
+    ("When", :time),
+    ("Days", :number),
+    ("Visits", :number),
+    ("Uncovered", :number),
+    ("Held", :number),
+    ("Busy", :number),
+    ("Clerk ready", :number),
+    ("Peak", :number),
+    ("Early calls", :number),
+    ("On duty", :number),
+    ("Idle", :number),
   ]
 
   Table { columns, rows }

@@ -5,7 +5,7 @@ fn Table.total(self, heading: Str) -> Int {
   @rows.sum(row => row[column].to_int() else panic("not a number"))
 }
 
-test "however the logs contradict themselves, the four tables agree" (rows: List<AnyRow>) {
+test "however the logs contradict themselves, the five tables agree" (rows: List<AnyRow>) {
   days: List<Day> = [day_of(story_of(rows))]
   by_language = summary(days, "English")
   by_visit = visits(days, "English")
@@ -15,6 +15,12 @@ test "however the logs contradict themselves, the four tables agree" (rows: List
     == waited
   expect by_language.total("Visits") == by_visit.rows.size
   expect by_language.total("Early calls") == calls(days).rows.size
+
+  by_hour = hours(days, "English")
+  expect ["Uncovered", "Held", "Busy"].sum(reason => by_hour.total(reason))
+    == by_language.total("Interpreter") + by_language.total("Both")
+  expect by_hour.total("Clerk ready") == by_language.total("Interpreter")
+  expect by_hour.total("Early calls") == by_language.total("Early calls")
 }
 
 expect tenths(-0.04) == "0.0" and tenths(-0.06) == "-0.1" and tenths(7.25) == "7.3"
