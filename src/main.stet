@@ -8,6 +8,7 @@ import ./dates { Dates }
 import ./day
 import ./logs
 import ./tables
+import ./when { Split }
 
 // Rebuilds visits to a benefits office, and measures the waiting of each language group. LOGS is a
 // folder with tickets.csv, desks.csv and interpreters.csv. Waits are in minutes.
@@ -16,8 +17,11 @@ data Options {
   csv: Bool,                              // print CSV for a spreadsheet
   from: time.Date?,                       // leave out the days before this one, as in 2027-01-04
   to: time.Date?,                         // leave out the days after this one
+  split: Split?,                          // how staffing splits its rows, by hour if it's left out
   command: Command,
-} where not (from is some(first) and to is some(last) and first > last), "--from is after --to"
+}
+  where not (from is some(first) and to is some(last) and first > last), "--from is after --to",
+    split is none or command is :staffing(_), "--by is only for staffing"
 
 type Language = Text where not unicode.trim(it).is_empty(), "can't be blank"
 
@@ -33,6 +37,7 @@ Options is cli.Cli {
   office_language as "--office-language NAME",
   from as "--from DATE",
   to as "--to DATE",
+  split as "--by",
   command as "COMMAND"
 }
 
@@ -77,7 +82,7 @@ fn main() -> u8 {
     :early_calls(_) => tables.calls(days)
     :visits(_) => tables.visits(days, office_language)
     :stretches(_) => tables.stretches(days, office_language)
-    :staffing(_) => tables.hours(days, office_language)
+    :staffing(_) => tables.hours(days, office_language, options.split else :hour)
   }
 
   io.with_stdout(

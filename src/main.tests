@@ -793,3 +793,123 @@ test "staffing takes --csv and --office-language" with scenarios {
       == "{lines.join("\n")}\n"
   })
 }
+
+// The days are a Sunday, a Monday, a Friday and another Monday.
+fn with_two_weeks(scene: fn()) {
+  tickets = """
+    2027-01-03 09:00,issued,A1,food,,,
+    2027-01-03 09:01,called,A1,,,1,
+    2027-01-03 09:25,issued,B1,food,Somali,,
+    2027-01-03 09:30,called,B1,,,1,
+    2027-01-04 09:00,issued,A1,food,,,
+    2027-01-04 09:02,called,A1,,,1,
+    2027-01-04 09:10,issued,B1,food,Somali,,
+    2027-01-04 09:15,issued,B2,food,Somali,,
+    2027-01-04 09:30,called,B1,,,1,
+    2027-01-04 09:40,called,B2,,,1,
+    2027-01-08 09:00,issued,A1,food,,,
+    2027-01-08 09:04,called,A1,,,1,
+    2027-01-08 09:22,issued,B1,food,Somali,,
+    2027-01-08 09:30,called,B1,,,1,
+    2027-01-11 09:00,issued,A1,food,,,
+    2027-01-11 09:10,called,A1,,,1,
+    2027-01-11 09:18,issued,B1,food,Somali,,
+    2027-01-11 09:30,called,B1,,,1,
+    """
+  desks = """
+    2027-01-03 09:00,opened,1,,
+    2027-01-03 09:01,started,1,A1,
+    2027-01-03 09:20,finished,1,A1,
+    2027-01-03 09:30,started,1,B1,
+    2027-01-03 09:40,finished,1,B1,
+    2027-01-03 09:55,closed,1,,
+    2027-01-04 09:00,opened,1,,
+    2027-01-04 09:02,started,1,A1,
+    2027-01-04 09:20,finished,1,A1,
+    2027-01-04 09:30,started,1,B1,
+    2027-01-04 09:40,finished,1,B1,
+    2027-01-04 09:40,started,1,B2,
+    2027-01-04 09:50,finished,1,B2,
+    2027-01-04 09:55,closed,1,,
+    2027-01-08 09:00,opened,1,,
+    2027-01-08 09:04,started,1,A1,
+    2027-01-08 09:20,finished,1,A1,
+    2027-01-08 09:30,started,1,B1,
+    2027-01-08 09:40,finished,1,B1,
+    2027-01-08 09:55,closed,1,,
+    2027-01-11 09:00,opened,1,,
+    2027-01-11 09:10,started,1,A1,
+    2027-01-11 09:20,finished,1,A1,
+    2027-01-11 09:30,started,1,B1,
+    2027-01-11 09:40,finished,1,B1,
+    2027-01-11 09:55,closed,1,,
+    """
+  interpreters = """
+    2027-01-03 09:30,on,Amal,,Somali
+    2027-01-03 09:30,assigned,Amal,B1,
+    2027-01-03 09:40,released,Amal,,
+    2027-01-03 09:55,off,Amal,,
+    2027-01-04 09:30,on,Amal,,Somali
+    2027-01-04 09:30,assigned,Amal,B1,
+    2027-01-04 09:40,released,Amal,,
+    2027-01-04 09:40,assigned,Amal,B2,
+    2027-01-04 09:50,released,Amal,,
+    2027-01-04 09:55,off,Amal,,
+    2027-01-08 09:30,on,Amal,,Somali
+    2027-01-08 09:30,assigned,Amal,B1,
+    2027-01-08 09:40,released,Amal,,
+    2027-01-08 09:55,off,Amal,,
+    2027-01-11 09:30,on,Amal,,Somali
+    2027-01-11 09:30,assigned,Amal,B1,
+    2027-01-11 09:40,released,Amal,,
+    2027-01-11 09:55,off,Amal,,
+    """
+  with_rows(tickets, desks, interpreters, scene)
+}
+
+test "staffing by weekday" with scenarios {
+  lines = """
+    Language  When       Days  Visits  Uncovered  Held  Busy  Clerk ready  Peak  Early calls  On duty  Idle
+    Somali    Mon 09:00     2       3         47     0    10           30     2            0       50    20
+    Somali    Fri 09:00     1       1          8     0     0            8     1            0       25    15
+    Somali    Sun 09:00     1       1          5     0     0            5     1            0       25    15
+    """
+  with_two_weeks(() => {
+    expect run_command("staffing logs --by weekday") == CommandResult { stdout: "{lines}\n" }
+  })
+}
+
+test "staffing by date, from a date on" with scenarios {
+  lines = """
+    Language  When              Days  Visits  Uncovered  Held  Busy  Clerk ready  Peak  Early calls  On duty  Idle
+    Somali    2027-01-08 09:00     1       1          8     0     0            8     1            0       25    15
+    Somali    2027-01-11 09:00     1       1         12     0     0           10     1            0       25    15
+    """
+  with_two_weeks(() => {
+    expect run_command("staffing logs --by date --from 2027-01-08")
+      == CommandResult { stdout: "{lines}\n" }
+  })
+}
+
+test "staffing is by hour unless --by says otherwise, before or after the command" with scenarios {
+  with_two_weeks(() => {
+    expect run_command("staffing logs --by hour") == run_command("staffing logs")
+    expect run_command("--by date staffing logs") == run_command("staffing logs --by date")
+  })
+}
+
+test "another value of --by, or --by with another command, gives exit code 2" with scenarios {
+  arguments = each(
+    "staffing logs --by month",
+    "staffing logs --by ''",
+    "staffing logs --by",
+    "languages logs --by hour",
+    "early-calls logs --by weekday",
+    "visits logs --by date",
+    "--by hour stretches logs",
+  )
+  with_example(() => {
+    refusal = run_command(arguments)
+    expect refusal.exit_code == 2 and refusal.stdout == "" and refusal.stderr.contains("--by")
+  })
+}

@@ -5,6 +5,7 @@ import ./early_calls
 import ./roster { Spell }
 import ./shortage { Short }
 import ./timeline { Minute }
+import ./when { Split, When }
 
 pub data Counts {
   days: Int = 0,
@@ -37,14 +38,14 @@ fn Counts.plus(self, other: Counts) -> Counts {
 
 fn Counts.short_minutes(self) -> Int { @uncovered + @held + @busy }
 
-pub data Row { language: Text, hour: Int, counts: Counts = Counts {} }
+pub data Row { language: Text, when: When, counts: Counts = Counts {} }
 
 // Returns the rows of the language with the most short minutes first, and each language's in order
 // of time.
-pub fn rows(days: [Day], office_language: Str) -> List<Row> {
-  var tally = Map<(Text, Int), Row>()
+pub fn rows(days: [Day], office_language: Str, split: Split) -> List<Row> {
+  var tally = Map<(Text, When), Row>()
   for day in days {
-    for language in languages_of(day, office_language) { add_day(edit tally, day, language) }
+    for language in languages_of(day, office_language) { add_day(edit tally, day, language, split) }
   }
 
   var found = tally.values(), totals = Map<Text, Int>()
@@ -52,7 +53,7 @@ pub fn rows(days: [Day], office_language: Str) -> List<Row> {
     totals.get_or_insert(row.language, 0) += row.counts.short_minutes()
   }
 
-  found.sort_by(row => (-totals[row.language], unicode.name_key(row.language), row.hour))
+  found.sort_by(row => (-totals[row.language], unicode.name_key(row.language), row.when.rank()))
   found
 }
 
@@ -68,14 +69,15 @@ fn languages_of(day: Day, office_language: Str) -> Set<Text> {
   languages
 }
 
-fn add_day(edit tally: Map<(Text, Int), Row>, day: Day, language: Text) {
+fn add_day(edit tally: Map<(Text, When), Row>, day: Day, language: Text, split: Split) {
   shorts = shortage.minutes_of(day, language)
   calls = early_call_times(day, language)
   spells = day.interpreters.spells(language, day.last_minute)
   for hour in 0..24 {
     counts = count_hour(hour, shorts, calls, spells)
     if counts == Counts {} { continue }
-    edit row = tally.get_or_insert((language, hour), Row { language, hour })
+    when = When { period: split.period(day.date), hour }
+    edit row = tally.get_or_insert((language, when), Row { language, when })
     row.counts = row.counts.plus(counts)
   }
 }

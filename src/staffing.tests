@@ -1,6 +1,8 @@
 import ./stories { day_of }
 
-fn rows_of(stories: [Str]) -> List<Row> { rows(stories.map(story => day_of(story)), "English") }
+fn rows_of(stories: [Str]) -> List<Row> {
+  rows(stories.map(story => day_of(story)), "English", :hour)
+}
 
 test "duty is split at the hour, and stops at the day's last row" {
   story = """
@@ -13,8 +15,8 @@ test "duty is split at the hour, and stops at the day's last row" {
     11:00 opened 1
     """
   expect rows_of([story]) == [
-    Row { language: "Somali", hour: 9, counts: Counts { on_duty: 20, idle: 15 } },
-    Row { language: "Somali", hour: 10, counts: Counts { on_duty: 110, idle: 105 } },
+    Row { language: "Somali", when: When { hour: 9 }, counts: Counts { on_duty: 20, idle: 15 } },
+    Row { language: "Somali", when: When { hour: 10 }, counts: Counts { on_duty: 110, idle: 105 } },
   ]
 }
 
@@ -52,6 +54,6 @@ test "languages go by their short minutes in all, and then by name in any case" 
     09:58 issued A2 service=food language=Somali
     10:02 left A2
     """
-  expect rows_of([story]).map(row => "{row.language} {row.hour}")
+  expect rows_of([story]).map(row => "{row.language} {row.when.hour}")
     == ["Somali 9", "Somali 10", "Hmong 9", "Arabic 8", "dari 8", "Zulu 8"]
 }

@@ -9,6 +9,7 @@ import ./overtaking
 import ./staffing
 import ./timeline { clock }
 import ./waiting { Missing }
+import ./when { Split }
 
 // In a spreadsheet, a column of words keeps a visit such as 12/31 from turning into a date.
 pub table Kind | alignment: Align | format: csv.ColumnFormat {
@@ -190,13 +191,13 @@ pub fn calls(days: [Day]) -> Table {
   Table { columns, rows }
 }
 
-pub fn hours(days: [Day], office_language: Str) -> Table {
+pub fn hours(days: [Day], office_language: Str, split: Split) -> Table {
   var rows = List<List<Text>>()
-  for row in staffing.rows(days, office_language) {
+  for row in staffing.rows(days, office_language, split) {
     counts = row.counts
     rows.push([
       row.language,
-      clock(row.hour * 60),
+      row.when.label(),
       "{counts.days}",
       "{counts.visits}",
       "{counts.uncovered}",

@@ -5,7 +5,10 @@ fn Table.total(self, heading: Str) -> Int {
   @rows.sum(row => row[column].to_int() else panic("not a number"))
 }
 
-test "however the logs contradict themselves, the five tables agree" (rows: List<AnyRow>) {
+test "however the logs contradict themselves, the five tables agree" (
+  rows: List<AnyRow>,
+  split: Split,
+) {
   days: List<Day> = [day_of(story_of(rows))]
   by_language = summary(days, "English")
   by_visit = visits(days, "English")
@@ -16,7 +19,7 @@ test "however the logs contradict themselves, the five tables agree" (rows: List
   expect by_language.total("Visits") == by_visit.rows.size
   expect by_language.total("Early calls") == calls(days).rows.size
 
-  by_hour = hours(days, "English")
+  by_hour = hours(days, "English", split)
   expect ["Uncovered", "Held", "Busy"].sum(reason => by_hour.total(reason))
     == by_language.total("Interpreter") + by_language.total("Both")
   expect by_hour.total("Clerk ready") == by_language.total("Interpreter")
