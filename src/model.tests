@@ -1,8 +1,11 @@
 // Plays out random days in a small office, writing its three logs and noting what's true at the end
 // of each minute. The program then has to print the same things from the logs alone.
 import random
+import time
+import ./day { Day }
 import ./stories { day_of }
 import ./tables
+import ./when { Split }
 
 const services: List<Text> = ["housing", "food"]
 const tongues: List<Text> = ["English", "Somali", "Arabic"]
@@ -11,6 +14,10 @@ const spoken: List<Text> = ["Somali", "Somali;Arabic"]           // By each inte
 
 // One minute of waiting. The overtakers are those who started out of turn in it.
 data Waited { at: Int, service: Text, desk: Int?, missing: Text, overtakers: List<Int> }
+
+// One minute in which a visitor lacked an interpreter, and one of an interpreter's duty.
+data Lacked { person: Int, at: Int, reason: Text, has_clerk: Bool }
+data Worked { interpreter: Int, at: Int, is_idle: Bool }
 
 data Person {
   arrived: Int,
@@ -66,6 +73,8 @@ type World {
   calls: List<Call> = [],
   open: List<Bool> = [false, false, false],
   interpreters: List<Interpreter> = [Interpreter {}, Interpreter {}],
+  lacked: List<Lacked> = [],
+  worked: List<Worked> = [],
   story: List<Text> = [],
   unended: List<Int> = [],
   // Who missed a call since its desk last served anyone. If they walked up, a last try would read
@@ -119,6 +128,9 @@ fn World.end_visit(edit self, id: Int, outcome: Str) {
   @answer_call(id, outcome)
   @send_to_queue(id, @people[id].needs())
   @people[id].ending = (@now, outcome)
+
+  // Now and then, an interpreter isn't released until later.
+  if outcome != "unknown" and @story.size % 3 == 0 { return }
   for i in 0..@interpreters.size {
     if @interpreters[i].person == id { @release(i) }
   }
@@ -380,6 +392,10 @@ fn World.release(edit self, i: Int) {
   @log("released I{i}")
 }
 
+fn World.is_left_behind(self, i: Int) -> Bool {
+  @interpreters[i].person is some(id) and @people[id].ending is not none
+}
+
 fn World.change_shift(edit self, i: Int) {
   if not @interpreters[i].is_on and @interpreters[i].person is not none { @release(i) }
   @interpreters[i] = Interpreter { is_on: not @interpreters[i].is_on }
@@ -387,6 +403,8 @@ fn World.change_shift(edit self, i: Int) {
 }
 
 fn World.act_as_interpreter(edit self, edit rng: random.Rng, i: Int) {
+  if @is_left_behind(i) { return @release(i) }
+
   // Now and then, going off duty or to the next visitor is all that ends an assignment.
   if @interpreters[i].person is not none and rng.below(4) > 0 { return @release(i) }
   is_on = @interpreters[i].is_on
@@ -441,6 +459,13 @@ fn World.note_calls(edit self) {
   }
 }
 
+fn World.why_lacking(self, language: Str) -> Text {
+  on_duty = [0, 1].filter(i => @interpreters[i].is_on and spoken[i].contains(language))
+  at_desks =
+    on_duty.count(i => @interpreters[i].person is some(id) and @people[id].desk is not none)
+  if on_duty.is_empty() { "uncovered" } else if at_desks == on_duty.size { "busy" } else { "held" }
+}
+
 fn World.note_wait(edit self, id: Int) {
   person = @people[id]
   has_interpreter = @has_interpreter(id)
@@ -462,6 +487,10 @@ fn World.note_wait(edit self, id: Int) {
 
   waited = Waited { at: @now, service: person.service, desk: person.desk, missing, overtakers }
   @people[id].minutes.push(waited)
+  if not has_interpreter {
+    reason = @why_lacking(person.language)
+    @lacked.push(Lacked { person: id, at: @now, reason, has_clerk: @has_clerk(person) })
+  }
 }
 
 fn World.end_minute(edit self) {
@@ -471,6 +500,12 @@ fn World.end_minute(edit self) {
     if @people[id].ending is not none or @people[id].is_served { continue }
     @note_wait(id)
     if @is_accompanied(id) { @kept.push(id) }
+  }
+
+  for i, interpreter in @interpreters {
+    if interpreter.is_on {
+      @worked.push(Worked { interpreter: i, at: @now, is_idle: interpreter.person is none })
+    }
   }
 
   @started.clear()
@@ -508,6 +543,10 @@ fn World.close(edit self, edit rng: random.Rng) {
   }
 
   for _ in 0..rng.below(3) { @end_minute() }
+  for i in 0..@interpreters.size {
+    if @is_left_behind(i) { @release(i) }
+  }
+
   @change_shift(0)
   for id in 0..@people.size {
     if @people[id].ending is none {
@@ -695,6 +734,87 @@ fn expect_languages(rows: [List<Text>], worlds: [World]) {
   for i in 1..order.size { expect order[i - 1] <= order[i] }
 }
 
+// Returns a row's numbers, from the days that it covers.
+fn staffing_numbers(worlds: [World], language: Text, hour: Int) -> List<Int> {
+  lacked = worlds.map(world => {
+    world.lacked.filter(
+      minute => minute.at / 60 == hour and world.people[minute.person].language == language
+    )
+  })
+
+  // The last row is in the minute before `now`.
+  worked = worlds.flat_map(world => {
+    world.worked.filter(minute => {
+      minute.at / 60 == hour
+        and minute.at < world.now - 1
+        and spoken[minute.interpreter].contains(language)
+    })
+  })
+
+  all_lacked = lacked.flat_map(day => day)
+  crowds = lacked.flat_map(day => day.map(minute => day.count(other => other.at == minute.at)))
+  [
+    lacked.count(day => not day.is_empty()),
+    lacked.sum(day => Set.of(day.map(minute => minute.person)).size),
+    all_lacked.count(minute => minute.reason == "uncovered"),
+    all_lacked.count(minute => minute.reason == "held"),
+    all_lacked.count(minute => minute.reason == "busy"),
+    all_lacked.count(minute => minute.has_clerk),
+    crowds.max() else 0,
+    worlds.sum(world => world.calls.count(call => {
+      call.is_early and call.at / 60 == hour and world.people[call.person].language == language
+    })),
+    worked.size,
+    worked.count(minute => minute.is_idle),
+  ]
+}
+
+// `periods` has what comes before the hour in When, with its days.
+fn staffing_rows(worlds: [World], periods: [(Text, List<World>)]) -> List<List<Text>> {
+  short_minutes = ["Arabic", "Somali"].map(language => {
+    worlds.sum(
+      world => world.lacked.count(minute => world.people[minute.person].language == language)
+    )
+  })
+
+  languages = if short_minutes[1] > short_minutes[0] {
+    ["Somali", "Arabic"]
+  } else {
+    ["Arabic", "Somali"]
+  }
+
+  var rows = List<List<Text>>()
+  for language in languages {
+    for (prefix, days) in periods {
+      for hour in 0..24 {
+        numbers = staffing_numbers(days, language, hour)
+        if numbers.all(number => number == 0) { continue }
+        names: List<Text> = [language, "{prefix}{hh_mm(hour * 60)}"]
+        rows.push(names + numbers.map(number => "{number}"))
+      }
+    }
+  }
+
+  rows
+}
+
+// The first day is a Thursday. Any second one is the next Monday, or the next Thursday.
+fn expect_staffing(take days: List<Day>, worlds: [World], is_same_weekday: Bool) {
+  later = if is_same_weekday { "2027-01-14" } else { "2027-01-11" }
+  if edit days.get(1) is some(second) { second.date = time.Date.parse(later) else panic("a date") }
+  (first, rest) = (copy worlds[..1], copy worlds[1..])
+  for split in Split.all {
+    periods: List<(Text, List<World>)> = match split {
+      :hour => [("", first + rest)]
+      :weekday if is_same_weekday => [("Thu ", first + rest)]
+      :weekday => [("Mon ", rest), ("Thu ", first)]
+      :date => [("{date} ", first), ("{later} ", rest)]
+    }
+
+    expect_rows(tables.hours(days, "English", split).rows, staffing_rows(worlds, periods))
+  }
+}
+
 // Row by row, so that a failure shows the first that differs.
 fn expect_rows(printed: [List<Text>], expected: [List<Text>]) {
   for i, row in expected { expect printed.get(i) == row }
@@ -722,6 +842,7 @@ test "what's worked out from the logs is what happened" (seed: u32, pace: Pace) 
   )
   expect_rows(tables.calls(days).rows, worlds.flat_map(world => world.call_rows()))
   expect_languages(tables.summary(days, "English").rows, worlds)
+  expect_staffing(days, worlds, rng.below(2) == 0)
   for i, world in worlds {
     unended = world.unended.map(
       id => "{world.name(id)} has no ending, so it's counted until {hh_mm(world.now - 1)}"
