@@ -57,3 +57,21 @@ sed 's/,/:10,/; 1s/:10//' logs/desks.csv > timed/desks.csv
 sed '2,$s/,/:12,/; s/\(:[024]0\):12,called/\1:08,called/' logs/tickets.csv > timed/tickets.csv
 "$PROGRAM" stretches timed --csv > timed_out
 cmp out timed_out
+
+# The interpreters are idle until 08:50, and busy from then until the last row, at 16:50. So a Somali
+# minute is short unless it's one of the 600 before 08:50, or one of the 144 with an interpreter.
+short=$((192 * 51 - 600 - 144))
+staffing_totals() {
+  "$PROGRAM" staffing logs "$@" > out
+  awk 'NR > 1 { uncovered += $(NF - 7); held += $(NF - 6); busy += $(NF - 5); early += $(NF - 2)
+                on_duty += $(NF - 1); idle += $NF }
+       END { print NR - 1, uncovered, held, busy, early, on_duty, idle }' out
+}
+
+expect_equal "$(staffing_totals)" "9 0 0 $((240 * short)) 11520 $((240 * 1590)) $((240 * 150))"
+
+# The hour from noon has ten fours in the queue, five at a time, and one who's called as it begins.
+expect_equal "$(awk '$2 == "12:00" { print $3, $4, $9 }' out)" "240 $((240 * 41)) 21"
+
+expect_equal "$(staffing_totals --by date --from 2026-03-01 --to 2026-04-10)" \
+  "$((30 * 9)) 0 0 $((30 * short)) $((30 * 48)) $((30 * 1590)) $((30 * 150))"
