@@ -30,7 +30,7 @@ pub fn Group.mean_extra(self) -> F64? {
 }
 
 // The columns that add up over a group's visits.
-type Total = visits | minutes | labeled(Missing) | overtaken | early_calls | unfinished
+pub type Total = visits | minutes | labeled(Missing) | overtaken | early_calls | unfinished
 
 spec fn Group.total(self, total: Total) -> Int {
   match total {
@@ -60,7 +60,7 @@ spec fn share(day: Day, id: VisitId, total: Total) -> Int {
 }
 
 // Adds up the shares of one language, among a day's first visits.
-spec fn shares(day: Day, end: Int, language: Text?, total: Total) -> Int {
+pub spec fn shares(day: Day, end: Int, language: Text?, total: Total) -> Int {
   range_list(0, end).sum(position => {
     if VisitId.of(position) is some(id)
         and day.visits.get(id) is some(visit)
@@ -72,7 +72,7 @@ spec fn shares(day: Day, end: Int, language: Text?, total: Total) -> Int {
   })
 }
 
-spec fn all_shares(days: [Day], language: Text?, total: Total) -> Int {
+pub spec fn all_shares(days: [Day], language: Text?, total: Total) -> Int {
   days.sum(day => shares(day, day.visits.size, language, total))
 }
 
