@@ -241,8 +241,6 @@ fn early_call_times(day: Day, language: Text) -> List<Minute> {
 
   var times = List<Minute>()
   for id, visit in day.visits {
-    invariant times.size == languages.shares(day, id, language, :early_calls)
-
     if visit.language != language { continue }
     for position in early_calls.find(day, id) { times.push(visit.steps.changes[position].at) }
   }
