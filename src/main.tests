@@ -891,6 +891,21 @@ test "staffing by date, from a date on" with scenarios {
   })
 }
 
+test "choosing dates changes no visit, stretch or early call on them" with scenarios {
+  command = each("early-calls", "visits", "stretches")
+  with_example(() => {
+    // The first day leaves a visitor at a desk, and an interpreter with them.
+    write_file("logs/tickets.csv", "{ticket_log}2027-01-03 09:00,issued,H1,food,Somali,,\n")
+    write_file("logs/desks.csv", "{desk_log}2027-01-03 09:05,started,1,H1,\n")
+    write_file("logs/interpreters.csv", "{interpreter_log}2027-01-03 09:09,assigned,Amal,H1,\n")
+    whole = run_command("{command} logs --csv").stdout
+    date = each("2027-01-03", "2027-01-04")
+    chosen = run_command("{command} logs --csv --from {date} --to {date}").stdout
+    expect chosen.lines().size > 1
+    expect chosen.lines()[1..] == whole.lines().filter(line => line.starts_with(date))
+  })
+}
+
 test "staffing is by hour unless --by says otherwise, before or after the command" with scenarios {
   with_two_weeks(() => {
     expect run_command("staffing logs --by hour") == run_command("staffing logs")

@@ -47,7 +47,7 @@ test "a visit counts once in each of its hours, and the peak is of one minute of
 
 test "languages go by their short minutes in all, and then by name in any case" {
   story = """
-    08:00 on Amal language=Zulu;dari;Arabic
+    08:00 on Amal language=Éwé;Zulu;dari;Arabic
     08:30 off Amal
     09:00 issued A1 service=food language=Hmong
     09:03 left A1
@@ -55,5 +55,5 @@ test "languages go by their short minutes in all, and then by name in any case" 
     10:02 left A2
     """
   expect rows_of([story]).map(row => "{row.language} {row.when.hour}")
-    == ["Somali 9", "Somali 10", "Hmong 9", "Arabic 8", "dari 8", "Zulu 8"]
+    == ["Somali 9", "Somali 10", "Hmong 9", "Arabic 8", "dari 8", "Zulu 8", "Éwé 8"]
 }
