@@ -1,7 +1,11 @@
 # Notes
 
 ## Open questions
-None.
+- Should `arrived` on a `reissued` row count? A reissue hands out a ticket, so its cell would be when
+  the visitor arrived, but SPEC.md and rule 1 say that it keeps the visit's original arrival time. For
+  now rule 1 wins: a cell that differs from the visit's arrival is taken as blank, with a warning. So a
+  reissue can't supply an arrival that the first ticket left out, and time in line for another ticket
+  after a finished service isn't counted.
 
 ## Rules that must always hold
 1. A reissued ticket keeps the visit's original arrival time.
@@ -22,6 +26,9 @@ None.
     a language's Uncovered, Held and Busy add up to its Interpreter plus Both in `languages`, its Clerk
     ready to Interpreter, and its Early calls to Early calls.
 12. Choosing dates never changes a visit, stretch or early call on those dates.
+13. Logs whose `arrived` column is all blank get the same answers as logs without it, in which a visitor
+    arrives with their first ticket.
+14. One visitor's `arrived` never changes how long anyone else waited, or what was missing for them.
 
 With `--from` or `--to`, these rules are about the days that were chosen.
 
@@ -31,7 +38,7 @@ With `--from` or `--to`, these rules are about the days that were chosen.
 - A minute counts as whatever was true at its end. So a call is listed as early if the free
   interpreter goes to someone else later in its minute.
 - A minute's rows make sense in the order of their seconds if none of them then gets a warning. The
-  warning of an unlisted service doesn't count.
+  warnings of an unlisted service and of an `arrived` cell don't count.
 - Where the order is guessed, it's one that makes sense, such as finish, call, start. If a call and a
   return could go either way, the call is a new one when that desk's next row is about the same
   visit, and a repeat otherwise. The same goes for a call and a no-show, except that it's also a
@@ -70,6 +77,12 @@ With `--from` or `--to`, these rules are about the days that were chosen.
 - If a desk closes or calls someone else without ending its last visitor, that visitor has finished if
   they had started, and is a no-show if they hadn't.
 - A visitor who's finished or referred after a call, with no `started`, started when they were called.
+
+**The `arrived` column**
+- A reissue of an unknown ticket that becomes a new visit takes its `arrived`, as an `issued` row does.
+- A number that's issued twice in one minute is a repeated row, whatever the two `arrived` cells say. A
+  row that's skipped gives nobody an arrival.
+- The warning about a cell belongs to the date of its row's `time`, for `--from` and `--to`.
 
 **Labels**
 - Clerks speak only the office's language, so every visitor with another needs an interpreter.
