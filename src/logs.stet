@@ -19,10 +19,13 @@ pub fn Problem.describe(self) -> Text {
 }
 
 pub type TicketEvent =
-  | issued(service: Text, language: Text?)
+  | issued(service: Text, language: Text?, Arrived)
   | called(desk: Text)
-  | reissued(replaces: Text, service: Text?, language: Text?)
+  | reissued(replaces: Text, service: Text?, language: Text?, Arrived)
   | left
+
+// What a row's `arrived` cell says. A minute is one of the row's own date.
+pub type Arrived = blank | at(Minute) | other_date
 
 pub type DeskEvent =
   | opened(services: List<Text>)  // With none listed, the desk offers every service.
@@ -42,7 +45,9 @@ pub data Row<Event> {
   event: Event,
 }
 
-pub fn Row.minute(self) -> Minute { @time.hour * 60 + @time.minute }
+pub fn Row.minute(self) -> Minute { minute_of(@time) }
+
+fn minute_of(time_of_day: time.TimeOfDay) -> Minute { time_of_day.hour * 60 + time_of_day.minute }
 
 // Each list is in order of time, and then in the order of its log.
 pub data DayLog {
@@ -112,19 +117,36 @@ fn Cells.list(self, column: Str, edit spellings: Spellings) -> List<Text> {
   names
 }
 
+fn Cells.date_and_time(self, column: Str) -> (time.Date, time.TimeOfDay) {
+  text = @text(column)
+  if parse_time(text) is some(parsed) { return parsed }
+  name = if column == "time" { "time" } else { "{column} time" }
+  fail @problem("the {name} is \"{text}\", but should be like 2027-01-07 09:05")
+}
+
+fn Cells.arrived(self) -> Arrived {
+  if @reader.get("arrived") is none or @text("arrived").is_empty() { return :blank }
+  (date, time_of_day) = @date_and_time("arrived")
+  if date == @date_and_time("time").0 { :at(minute_of(time_of_day)) } else { :other_date }
+}
+
 fn Cells.unknown_event(self, expected: Str) -> Problem {
   @problem("the event is \"{@text("event")}\", but should be {expected}")
 }
 
 fn ticket_event(cells: Cells, edit spellings: Spellings) -> TicketEvent {
   match cells.text("event").lower_ascii() {
-    "issued" =>
-      :issued(cells.required("service", edit spellings), cells.optional("language", edit spellings))
+    "issued" => :issued(
+      cells.required("service", edit spellings),
+      cells.optional("language", edit spellings),
+      cells.arrived(),
+    )
     "called" => :called(cells.required("desk", edit spellings))
     "reissued" => :reissued(
       cells.required("replaces", edit spellings),
       cells.optional("service", edit spellings),
       cells.optional("language", edit spellings),
+      cells.arrived(),
     )
     "left" => :left
     else => fail cells.unknown_event("issued, called, reissued or left")
@@ -174,10 +196,7 @@ fn read_rows<Event: Owned>(
 ) -> List<(time.Date, Row<Event>)> {
   var rows = List<(time.Date, Row<Event>)>()
   for_each_line(source, text, cells => {
-    (date, time_of_day) = parse_time(cells.text("time")) else fail cells.problem(
-      "the time is \"{cells.text("time")}\", but should be like 2027-01-07 09:05"
-    )
-
+    (date, time_of_day) = cells.date_and_time("time")
     has_seconds = cells.text("time").count(":") == 2
     subject = cells.required(source.subject, edit spellings)
     event = read_event(cells, edit spellings)

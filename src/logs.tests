@@ -24,7 +24,7 @@ test "rows are sorted into days, and by time within a day" {
   days = read(ticket_header + tickets, desk_header, interpreter_header)
   expect days.map(day => "{day.date}") == ["2027-01-07", "2027-01-08"]
   expect days[0].tickets.map(row => (row.line, Int(row.minute()))) == [(5, 545), (3, 545)]
-  expect days[0].tickets.map(row => row.event) == [:issued("housing", none), :called("2")]
+  expect days[0].tickets.map(row => row.event) == [:issued("housing", none, :blank), :called("2")]
 }
 
 test "case, spaces, the order of columns and extra columns don't matter" {
@@ -81,4 +81,34 @@ test "a missing column isn't taken for an empty one" {
     line: 1,
     message: "the header has no time column",
   }
+}
+
+fn event_with_arrived(event: Str, cell: Str) -> TicketEvent {
+  tickets = " Arrived ,{ticket_header}{cell},2027-01-07 09:00,{event},A2,food,,1,A1"
+  read(tickets, desk_header, interpreter_header)[0].tickets[0].event
+}
+
+test "a row that hands out a ticket has its arrived cell read like a time" {
+  (cell, arrived) = each(
+    ("", Arrived.blank),
+    (" \u{a0}", Arrived.blank),
+    ("2027-01-07 00:00", Arrived.at(0)),
+    (" 2027-01-07T08:45:59 ", Arrived.at(525)),
+    ("2027-01-07 23:59", Arrived.at(1439)),
+    ("2027-01-06 23:59", Arrived.other_date),
+    ("9999-01-07 08:45", Arrived.other_date),
+  )
+  expect event_with_arrived("issued", cell) == :issued("food", none, arrived)
+  expect event_with_arrived("reissued", cell) == :reissued("A1", "food", none, arrived)
+}
+
+test "an arrived cell has to be a time, except on a called or left row" {
+  cell = each("soon", "08:45", "2027-01-07", "2027-02-30 08:45", "2027-01-07T08:45:00Z")
+  message = "the arrived time is \"{cell}\", but should be like 2027-01-07 09:05"
+  for event in ["issued", "reissued"] {
+    expect event_with_arrived(event, cell) fails Problem { source: :tickets, line: 2, message }
+  }
+
+  expect event_with_arrived("called", cell) == :called("1")
+  expect event_with_arrived("left", cell) == :left
 }

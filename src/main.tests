@@ -928,3 +928,154 @@ test "another value of --by, or --by with another command, gives exit code 2" wi
     expect refusal.exit_code == 2 and refusal.stdout == "" and refusal.stderr.contains("--by")
   })
 }
+
+fn with_arrived_rows(tickets: Str, desks: Str, interpreters: Str, scene: fn()) {
+  with_rows("", desks, interpreters, () => {
+    write_file("logs/tickets.csv", "{ticket_log.lines()[0]},arrived\n{tickets}")
+    scene()
+  })
+}
+
+// Two visitors, with these `arrived` cells.
+fn with_arrivals(first: Str, second: Str, scene: fn()) {
+  tickets = """
+    2027-01-04 09:02,issued,A1,housing,,,,{first}
+    2027-01-04 09:03,called,A1,,,1,,
+    2027-01-04 09:10,issued,A2,housing,Somali,,,{second}
+    2027-01-04 09:15,called,A2,,,1,,
+    """
+  desks = """
+    2027-01-04 09:00,opened,1,,housing
+    2027-01-04 09:04,started,1,A1,
+    2027-01-04 09:14,finished,1,A1,
+    2027-01-04 09:16,started,1,A2,
+    2027-01-04 09:30,finished,1,A2,
+    2027-01-04 09:31,closed,1,,
+    """
+  interpreters = """
+    2027-01-04 09:00,on,Amal,,Somali
+    2027-01-04 09:15,assigned,Amal,A2,
+    2027-01-04 09:30,released,Amal,,
+    2027-01-04 09:31,off,Amal,,
+    """
+  with_arrived_rows(tickets, desks, interpreters, scene)
+}
+
+test "visits shows the arrived time, and turns go by it" with scenarios {
+  lines = """
+    Date        Visit  Language  Services  Arrived  Ended  Outcome   Waited  Overtakers
+    2027-01-04  A1     English   housing   09:02    09:14  finished       2           0
+    2027-01-04  A2     Somali    housing   08:45    09:30  finished      31           1
+    """
+  with_arrivals("", "2027-01-04 08:45", () => {
+    expect run_command("visits logs") == CommandResult { stdout: "{lines}\n" }
+  })
+}
+
+test "the minutes before a ticket are labeled, even before the day's first row" with scenarios {
+  lines = """
+    Date        Visit  Language  Service  From   To     Minutes  Where   Missing  Overtaken by
+    2027-01-04  A1     English   housing  09:02  09:03        1  queue   neither
+    2027-01-04  A1     English   housing  09:03  09:04        1  desk 1  neither
+    2027-01-04  A2     Somali    housing  08:45  09:00       15  queue   both
+    2027-01-04  A2     Somali    housing  09:00  09:03        3  queue   neither
+    2027-01-04  A2     Somali    housing  09:03  09:14       11  queue   clerk    A1 at 09:04
+    2027-01-04  A2     Somali    housing  09:14  09:15        1  queue   neither
+    2027-01-04  A2     Somali    housing  09:15  09:16        1  desk 1  neither
+    """
+  with_arrivals("", "2027-01-04 08:45", () => {
+    expect run_command("stretches logs") == CommandResult { stdout: "{lines}\n" }
+  })
+}
+
+test "languages counts the minutes before a ticket" with scenarios {
+  lines = """
+    Language  Visits  Mean  Median  Longest  Extra  Compared  Clerk  Interpreter  Both  Neither  Overtaken  Early calls  Unfinished
+    English        1  24.0    24.0       24    0.0         1     20            0     0        4          0            0           0
+    Somali         1  31.0    31.0       31    7.0         1     11            0    15        5          0            0           0
+    """
+  with_arrivals("2027-01-04 08:40", "2027-01-04 08:45", () => {
+    expect run_command("languages logs") == CommandResult { stdout: "{lines}\n" }
+  })
+}
+
+test "staffing counts the minutes before a ticket" with scenarios {
+  lines = """
+    Language  When   Days  Visits  Uncovered  Held  Busy  Clerk ready  Peak  Early calls  On duty  Idle
+    Somali    08:00     1       1         15     0     0            0     1            0        0     0
+    Somali    09:00     0       0          0     0     0            0     0            0       31    16
+    """
+  with_arrivals("", "2027-01-04 08:45", () => {
+    expect run_command("staffing logs") == CommandResult { stdout: "{lines}\n" }
+  })
+}
+
+test "a number is a visitor's only from its row's own time" with scenarios {
+  tickets = """
+    2027-01-04 09:01:10,issued,F1,food,,,,2027-01-04 09:01:50
+    2027-01-04 09:05:10,called,F1,,,1,,2027-01-04 08:00
+    2027-01-04 09:20:10,issued,F1,food,,,,2027-01-04 09:01:05
+    2027-01-04 09:25:10,left,F1,,,,,soon
+    """
+  desks = """
+    2027-01-04 09:00:01,opened,1,,food
+    2027-01-04 09:06:10,started,1,F1,
+    2027-01-04 09:12:10,finished,1,F1,
+    2027-01-04 09:30:10,closed,1,,
+    """
+  lines = """
+    Date        Visit  Language  Services  Arrived  Ended  Outcome   Waited  Overtakers
+    2027-01-04  F1     English   food      09:01    09:12  finished       5           0
+    2027-01-04  F1     English   food      09:01    09:25  left          24           0
+    """
+  with_arrived_rows(tickets, desks, "", () => {
+    expect run_command("visits logs") == CommandResult { stdout: "{lines}\n" }
+  })
+}
+
+test "an arrival after its row or on another date is taken as blank" with scenarios {
+  (cell, problem) =
+    each(("2027-01-04 09:11", "later than the row's own"), ("2027-01-03 08:45", "on another date"))
+  lines = """
+    Date        Visit  Language  Services  Arrived  Ended  Outcome   Waited  Overtakers
+    2027-01-04  A1     English   housing   09:02    09:14  finished       2           0
+    2027-01-04  A2     Somali    housing   09:10    09:30  finished       6           0
+    """
+  warning = "tickets.csv:4: the arrived time is {problem}, so the cell is taken as blank"
+  with_arrivals("", cell, () => {
+    expect run_command("visits logs") == with_warning(lines, warning)
+  })
+}
+
+test "an arrival that can't be read gives exit code 2, on any date" with scenarios {
+  problem = "the arrived time is \"08:45\", but should be like 2027-01-07 09:05"
+  with_arrivals("", "08:45", () => {
+    expect run_command("visits logs {each("", "--from 2027-01-05")}")
+      == CommandResult { exit_code: 2, stderr: "waits: tickets.csv:4: {problem}\n" }
+  })
+}
+
+test "the warning about an arrival goes with the date of its row" with scenarios {
+  tickets = """
+    2027-01-04 09:00,issued,A1,food,,,,
+    2027-01-04 09:05,left,A1,,,,,
+    2027-01-05 09:00,issued,A1,food,,,,2027-01-04 08:45
+    2027-01-05 09:05,left,A1,,,,,
+    """
+  with_arrived_rows(tickets, "", "", () => {
+    expect run_command("visits logs --to 2027-01-04").exit_code == 0
+    expect run_command("visits logs --from 2027-01-05").exit_code == 1
+  })
+}
+
+test "an arrived column that's all blank changes no answer" with scenarios {
+  command = each("languages", "early-calls", "visits", "stretches", "staffing")
+  with_example(() => {
+    without = run_command("{command} logs")
+    write_file(
+      "logs/tickets.csv",
+      ticket_log.replace("\n", ",\n").replace("replaces,", "replaces,arrived"),
+    )
+    expect run_command("{command} logs") == without
+  })
+}

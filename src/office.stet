@@ -1,19 +1,23 @@
 // Rebuilds a day's visits, and what its desks were doing, from the ticket and desk logs.
 import unicode
-import ./logs { Action, DeskEvent, Problem, Row, Source, TicketEvent }
+import ./logs { Action, Arrived, DeskEvent, Problem, Row, Source, TicketEvent }
 import ./roster { Duty, Roster }
 import ./timeline { Minute, Timeline, clock }
 import ./visit { Place, Visit, VisitId }
 
 pub type Office {
-  pub readonly visits: List<Visit> = [],  // In order of arrival.
+  pub readonly visits: List<Visit> = [],  // In the order of their first tickets.
   pub readonly desks: Roster = Roster.new(),
   pub readonly warnings: List<Problem> = [],
-  first_lines: List<Int> = [],  // The line of the ticket log that began each visit.
+  first_rows: List<Cause> = [],  // The row of the ticket log that began each visit.
   holders: Map<Text, Timeline<VisitId>> = Map(),  // A ticket's number can be used again.
   recalls: Map<VisitId, List<Cause>> = Map(),  // The calls that absent visitors have yet to answer.
   unlisted: Map<(Text, Text), Int> = Map(),  // Each desk and unlisted service, with its first line.
   language_key: Text,
+
+  // The warnings about `arrived` cells. The others decide the order of a minute's rows, so these
+  // are kept apart, or one visitor's cell could change another's wait.
+  pub readonly arrival_warnings: List<Problem> = [],
 
   // The rows that have been applied to this office, and not just tried on an excerpt of it.
   pub readonly ticket_rows: ProofOnly<List<Row<TicketEvent>>> = proof_only([]),
@@ -58,7 +62,7 @@ pub fn Office.excerpt(self, at: Minute, tickets: Set<Text>, desks: Set<Text>) ->
   for desk in desks { excerpt.desks.set_skills(at, desk, @desks.duty(desk).skills) }
   for new_id, id in ids.keys() {
     excerpt.visits.push(@visits[id])
-    excerpt.first_lines.push(@first_lines[id])
+    excerpt.first_rows.push(@first_rows[id])
     for ticket in @tickets_held(id, at) { excerpt.holders[ticket] = Timeline.new(at, new_id) }
     if @recalls.get(id) is some(calls) { excerpt.recalls[new_id] = calls }
     if @visits[id].place().desk() is some(desk) { excerpt.desks.set_visitor(at, desk, new_id) }
@@ -86,22 +90,22 @@ spec fn changes_only(before: Office, after: Office, id: VisitId) -> Bool {
 
 spec fn follows_ticket_row(before: Office, after: Office, row: Row<TicketEvent>) -> Bool {
   at = row.minute()
-  if row.event is :issued(service, _) {
+  if row.event is :issued(service, _, arrived) {
     return after.visits.last() is some(visit)
       and identical(after.visits, before.visits + [visit])
-      and visit.arrived == at
+      and visit.arrived == if arrived is :at(minute) { min(minute, at) } else { at }
       and visit.service == service
       and visit.place() is :queued
   }
 
-  ticket = if row.event is :reissued(replaces, _, _) { replaces } else { row.subject }
+  ticket = if row.event is :reissued(replaces, _, _, _) { replaces } else { row.subject }
   id = before.holder(ticket, at) else return false
   if not changes_only(before, after, id) { return false }
   from = before.visits[id].place()
   to = after.visits[id].place()
   match row.event {
-    :issued(_, _) => false
-    :reissued(_, _, _) => after.visits[id].tickets.has(row.subject) and to is not :gone(_)
+    :issued(_, _, _) => false
+    :reissued(_, _, _, _) => after.visits[id].tickets.has(row.subject) and to is not :gone(_)
     :called(desk) => if from == :served(desk) {
       to == from
     } else {
@@ -168,10 +172,10 @@ pub fn Office.apply_ticket_row(edit self, row: Row<TicketEvent>) {
   claim follows_ticket_row(old self, self, row) or warns_of(old self, self, :tickets, row.line)
 
   // Of these rows, only a reissue shows that a no-show has turned up.
-  claim row.event is :reissued(_, _, _) or keeps_no_shows(old self, self)
+  claim row.event is :reissued(_, _, _, _) or keeps_no_shows(old self, self)
 
   // A reissue makes no new visit, and the new ticket belongs to the visit that had the old one.
-  claim if row.event is :reissued(replaces, _, _)
+  claim if row.event is :reissued(replaces, _, _, _)
       and (old self).holder(replaces, row.minute()) is some(id) {
     @visits.size == old @visits.size and @holder(row.subject, row.minute()) == id
   }
@@ -182,13 +186,17 @@ pub fn Office.apply_ticket_row(edit self, row: Row<TicketEvent>) {
   cause = Cause { source: :tickets, line: row.line, at: row.minute() }
   ticket = row.subject
   match row.event {
-    :issued(service, language) => @issue(cause, ticket, service, language)
-    :reissued(replaces, service, language) => {
+    :issued(service, language, cell) => {
+      arrived = @check_arrived(cause, cell)
+      @issue(cause, ticket, service, language, arrived)
+    }
+    :reissued(replaces, service, language, cell) => {
+      arrived = @check_arrived(cause, cell)
       if @holder(replaces, cause.at) is some(id) {
         @reissue(cause, id, ticket, service, language)
       } else if service is some(needed) and not @was_just_issued(ticket, cause.at) {
         @warn(cause, "ticket {replaces} hasn't been issued that day, so {ticket} is a new visit")
-        @issue(cause, ticket, needed, language)
+        @issue(cause, ticket, needed, language, arrived)
       } else {
         @warn(cause, unknown_ticket(replaces))
       }
@@ -265,7 +273,7 @@ pub fn Office.close(edit self, at: Minute) {
 
   for id in 0..@visits.size {
     if @visits[id].place() is not :gone(_) {
-      @warn(Cause { source: :tickets, line: @first_lines[id], at }, no_ending(@visits[id], at))
+      @warn(@first_rows[id], no_ending(@visits[id], at))
       @change(at, id, (edit visit) => visit.move(at, :gone(:unknown)))
     }
 
@@ -281,18 +289,42 @@ fn no_ending(visit: Visit, at: Minute) -> Text {
   }
 }
 
-fn Office.was_just_issued(self, ticket: Str, at: Minute) -> Bool {
-  @holder(ticket, at) is some(id) and @visits[id].arrived == at
+// Returns the arrival that a cell gives, or none if it's blank or is taken as blank.
+fn Office.check_arrived(edit self, cause: Cause, cell: Arrived) -> Minute? {
+  match cell {
+    :blank => {}
+    :at(minute) if minute <= cause.at => return minute
+    :at(_) => @ignore_arrived(cause, "the arrived time is later than the row's own")
+    :other_date => @ignore_arrived(cause, "the arrived time is on another date")
+  }
+
+  none
 }
 
-fn Office.issue(edit self, cause: Cause, ticket: Str, service: Str, language: Str?) {
+fn Office.ignore_arrived(edit self, cause: Cause, problem: Str) {
+  message = "{problem}, so the cell is taken as blank"
+  @arrival_warnings.push(Problem { source: cause.source, line: cause.line, message })
+}
+
+fn Office.was_just_issued(self, ticket: Str, at: Minute) -> Bool {
+  @holder(ticket, at) is some(id) and @first_rows[id].at == at
+}
+
+fn Office.issue(
+  edit self,
+  cause: Cause,
+  ticket: Str,
+  service: Str,
+  language: Str?,
+  arrived: Minute?,
+) {
   if @was_just_issued(ticket, cause.at) {
     return @warn(cause, "ticket {ticket} was just issued, so the row is skipped")
   }
 
   @hand_out(cause, ticket, @visits.size)
-  @visits.push(Visit.new(cause.at, ticket, service, @foreign(language)))
-  @first_lines.push(cause.line)
+  @visits.push(Visit.new(arrived else cause.at, ticket, service, @foreign(language)))
+  @first_rows.push(cause)
 }
 
 fn Office.reissue(

@@ -38,8 +38,8 @@ fn make_sense_by_seconds(office: Office, now: Rows, onward: Rows) -> Bool {
     tickets.add(row.subject)
     match row.event {
       :called(desk) => desks.add(desk)
-      :reissued(replaces, _, _) => tickets.add(replaces)
-      :issued(_, _) | :left => {}
+      :reissued(replaces, _, _, _) => tickets.add(replaces)
+      :issued(_, _, _) | :left => {}
     }
   }
 
@@ -159,10 +159,10 @@ fn awaits_ticket_row(
   var held = office.tickets_held(id, start.minute())
   for row in tickets {
     match row.event {
-      :issued(_, _) | :reissued(_, _, _) if start.event == :handled(row.subject, :started) =>
+      :issued(_, _, _) | :reissued(_, _, _, _) if start.event == :handled(row.subject, :started) =>
         return true
-      :reissued(replaces, _, _) if held.has(replaces) => held.push(row.subject)
-      :issued(_, _) | :reissued(_, _, _) => held.retain(ticket => ticket != row.subject)
+      :reissued(replaces, _, _, _) if held.has(replaces) => held.push(row.subject)
+      :issued(_, _, _) | :reissued(_, _, _, _) => held.retain(ticket => ticket != row.subject)
       :called(desk) if desk == start.subject and held.has(row.subject) => return true
       :called(_) | :left => {}
     }
@@ -189,8 +189,8 @@ fn can_walk_up(
 // Returns the position of a start with no call that the next ticket row only makes sense after.
 fn walk_up_before(office: Office, tickets: [Row<TicketEvent>], pending: [Row<DeskEvent>]) -> Int? {
   row = tickets[0]
-  if row.event is :issued(_, _) { return none }
-  ticket = if row.event is :reissued(replaces, _, _) { replaces } else { row.subject }
+  if row.event is :issued(_, _, _) { return none }
+  ticket = if row.event is :reissued(replaces, _, _, _) { replaces } else { row.subject }
   visitor = try office.holder(ticket, row.minute())
   for position, start in pending {
     id = newcomer(office, start) else continue
@@ -199,7 +199,7 @@ fn walk_up_before(office: Office, tickets: [Row<TicketEvent>], pending: [Row<Des
     // A reissue can come during the service, but a call or a leaving has to follow its end.
     next = pending[position + 1..].first_where(later => later.subject == start.subject)
     is_brief = next is some(parting) and is_about(office, parting, id)
-    if not is_brief and row.event is not :reissued(_, _, _) { continue }
+    if not is_brief and row.event is not :reissued(_, _, _, _) { continue }
 
     // A call comes first if it's a repeat, or if its desk deals with the visitor before the start.
     if row.event is :called(desk)
@@ -245,8 +245,8 @@ fn desks_in_the_way(
   at = row.minute()
   desks: List<Text?> = match row.event {
     :left => [desk_of(office, row.subject, at)]
-    :issued(_, _) => [desk_using(office, row.subject, at, pending)]
-    :reissued(replaces, _, _) => [
+    :issued(_, _, _) => [desk_using(office, row.subject, at, pending)]
+    :reissued(replaces, _, _, _) => [
       desk_of(office, replaces, at),
       desk_using(office, row.subject, at, pending),
     ]
@@ -296,9 +296,10 @@ fn comes_back(
   for row in later.tickets {
     if row.minute() > next.minute() { break }
     match row.event {
-      :reissued(replaces, _, _) if tickets.has(replaces) => tickets.push(row.subject)
-      :issued(_, _) | :reissued(_, _, _) if is_no_show and row.subject == handled => return false
-      :issued(_, _) | :reissued(_, _, _) => if is_no_show or row.minute() < next.minute() {
+      :reissued(replaces, _, _, _) if tickets.has(replaces) => tickets.push(row.subject)
+      :issued(_, _, _) | :reissued(_, _, _, _) if is_no_show and row.subject == handled =>
+        return false
+      :issued(_, _, _) | :reissued(_, _, _, _) => if is_no_show or row.minute() < next.minute() {
         tickets.retain(ticket => ticket != row.subject)
       }
 

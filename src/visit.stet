@@ -1,4 +1,4 @@
-// One visitor's stay, from their first ticket to their departure.
+// One visitor's stay, from their arrival to their departure.
 import ./timeline { Minute, Timeline }
 
 // A visit's position in its day's list of visits.

@@ -59,11 +59,11 @@ fn Day.is_dropped(self, ticket: Text, at: Minute) -> Bool {
 fn Day.shows_ticket_row(self, row: Row<TicketEvent>) -> Bool {
   (ticket, at) = (row.subject, row.minute())
   match row.event {
-    :issued(_, _) => @visits.any(visit => visit.arrived == at and visit.tickets[0] == ticket)
+    :issued(_, _, _) => @visits.any(visit => visit.arrived == at and visit.tickets[0] == ticket)
     :called(desk) => @was(ticket, at, place => place.desk() == desk)
       or @warns(:tickets, row, "the call is left out")
       or @is_dropped(ticket, at)
-    :reissued(replaces, _, _) => @warns(:tickets, row, "is a new visit")
+    :reissued(replaces, _, _, _) => @warns(:tickets, row, "is a new visit")
       or @visits.any(visit => visit.tickets.has(ticket) and visit.tickets.has(replaces))
     :left => @moves(ticket, at, (_, to) => to is :gone(:left))
       or @was(ticket, at, place => place is :gone(:finished))
@@ -111,7 +111,7 @@ fn expect_every_row_counted(day: Day, log: DayLog) {
   }
 
   arrivals = log.tickets.count(row => {
-    (row.event is :issued(_, _) and not day.skips(:tickets, row))
+    (row.event is :issued(_, _, _) and not day.skips(:tickets, row))
       or day.warns(:tickets, row, "is a new visit")
   })
 
@@ -155,7 +155,9 @@ fn expect_every_ending_backed(day: Day, log: DayLog, at: Minute) {
 // A `finished` counts too, since it stands in for a missing `started`.
 fn turns_up(visit: Visit, log: DayLog, since: Minute) -> Bool {
   log.tickets.any(row => {
-    row.minute() >= since and row.event is :reissued(replaces, _, _) and visit.tickets.has(replaces)
+    row.minute() >= since
+      and row.event is :reissued(replaces, _, _, _)
+      and visit.tickets.has(replaces)
   })
     or log.desks.any(row => {
       row.minute() >= since
