@@ -513,3 +513,29 @@ test "a last try stays one when its number is issued, and then replaced, before 
     """
   expect outline(story) == ["A1 09:00 4", "A1/A2 09:05 0"]
 }
+
+test "a reissue keeps the visit's arrival, with a warning if its own cell differs" {
+  first =
+    each("08:45 issued A1 service=food", "09:00 issued A1 service=food arrived=2027-01-07T08:45")
+  kept = "a reissue keeps its visit's arrival at 08:45"
+  (cell, problem) = each(
+    ("", ""),
+    ("2027-01-07T08:45:30", ""),
+    ("2027-01-07T08:30", kept),
+    ("2027-01-07T09:10", kept),
+    ("2027-01-07T09:11", "the arrived time is later than the row's own"),
+    ("2027-01-06T08:45", "the arrived time is on another date"),
+  )
+  var lines: List<Text> = ["A1/A2 08:45 35"]
+  if problem != "" {
+    lines.push("tickets.csv:3: {problem}, so the cell is taken as blank")
+  }
+
+  expect outline("{first}\n09:10 reissued A2 replaces=A1 arrived={cell}\n09:20 left A2") == lines
+}
+
+test "a reissue that becomes a new visit has its own arrival" {
+  story = "09:00 reissued A1 replaces=X1 service=food arrived=2027-01-07T08:45\n09:05 left A1"
+  expect outline(story)
+    == ["A1 08:45 20", "tickets.csv:2: ticket X1 hasn't been issued that day, so A1 is a new visit"]
+}

@@ -193,6 +193,11 @@ pub fn Office.apply_ticket_row(edit self, row: Row<TicketEvent>) {
     :reissued(replaces, service, language, cell) => {
       arrived = @check_arrived(cause, cell)
       if @holder(replaces, cause.at) is some(id) {
+        original = @visits[id].arrived
+        if arrived is some(minute) and minute != original {
+          @ignore_arrived(cause, "a reissue keeps its visit's arrival at {clock(original)}")
+        }
+
         @reissue(cause, id, ticket, service, language)
       } else if service is some(needed) and not @was_just_issued(ticket, cause.at) {
         @warn(cause, "ticket {replaces} hasn't been issued that day, so {ticket} is a new visit")

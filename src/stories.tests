@@ -12,16 +12,21 @@ pub fn source_of(event: Str) -> logs.Source {
   }
 }
 
-// After the time, the event and its subject, a line names its other cells.
+fn other_columns(source: logs.Source) -> List<Text> {
+  if source is :tickets { source.other_columns + ["arrived"] } else { source.other_columns }
+}
+
+// After the time, the event and its subject, a line names its other cells. An arrival has its date,
+// as in arrived=2027-01-07T08:45.
 pub fn log_of(story: Str) -> DayLog {
   var texts = logs.Source.all.map(source => {
-    "time,event,{source.subject},{source.other_columns.join(",")}\n"
+    "time,event,{source.subject},{other_columns(source).join(",")}\n"
   })
 
   for line in story.lines() {
     words = line.words().list()
     source = source_of(words[1])
-    cells = source.other_columns.map(column => {
+    cells = other_columns(source).map(column => {
       "{words.filter_map(word => word.strip_prefix("{column}=")).first() else ""}"
     })
 
