@@ -539,3 +539,27 @@ test "a reissue that becomes a new visit has its own arrival" {
   expect outline(story)
     == ["A1 08:45 20", "tickets.csv:2: ticket X1 hasn't been issued that day, so A1 is a new visit"]
 }
+
+test "a number that's issued twice in a minute is a repeat, whenever its visitor arrived" {
+  story = """
+    09:00 issued A1 service=food arrived=2027-01-07T08:45
+    09:00 issued A1 service=food arrived={each("", "2027-01-07T08:45", "2027-01-07T08:30")}
+    09:05 left A1
+    """
+  expect outline(story)
+    == ["A1 08:45 20", "tickets.csv:3: ticket A1 was just issued, so the row is skipped"]
+}
+
+test "a row from before a ticket was handed out isn't about its visitor" {
+  story = """
+    08:50 called A1 desk=1
+    08:50 assigned Amal ticket=A1
+    09:00 issued A1 service=food language=Somali arrived=2027-01-07T00:00
+    09:05 left A1
+    """
+  expect outline(story) == [
+    "A1 00:00 545",
+    "tickets.csv:2: ticket A1 hasn't been issued that day, so the row is skipped",
+    "interpreters.csv:2: ticket A1 hasn't been issued that day, so the row is skipped",
+  ]
+}

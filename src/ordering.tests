@@ -2,7 +2,8 @@ import random
 import ./day
 import ./logs { DayLog }
 import ./model { Pace, random_story }
-import ./stories { log_of }
+import ./stories { AnyRow, log_of }
+import ./waiting
 
 // Gives each row a second that no other has, and which is now and then a little out of order. A few
 // rows get none.
@@ -113,4 +114,54 @@ test "an unlisted service doesn't stop a minute from making sense, but a stray r
     "09:00 opened 2 service=snap\n09:00 issued A2 service=food\n09:10:30 started 2 ticket=A2"
   expect calls_around("09:10:05", "09:10:40", unlisted) == ["09:05", "09:20"]
   expect calls_around("09:10:05", "09:10:40", "09:10:30 left X1") == ["09:05", "09:10"]
+}
+
+test "nor does a warning about someone else's arrived cell" {
+  row = each(
+    "issued A3 service=food arrived=2027-01-07T09:11",
+    "issued A3 service=food arrived=2027-01-06T09:00",
+    "reissued A3 replaces=A2 arrived=2027-01-07T08:45",
+  )
+  others = "09:00 issued A2 service=food\n09:10:30 {row}"
+  expect calls_around("09:10:05", "09:10:40", others) == ["09:05", "09:20"]
+}
+
+// Fills in the `arrived` cells of some tickets, rightly or wrongly, and compares everyone else.
+fn expect_others_unchanged(story: Str, edit rng: random.Rng) {
+  var is_filled = Map<Text, Bool>(), lines = List<Text>()
+  for line in story.lines() {
+    subject = line.words().list()[2]
+    if not is_filled.get_or_insert(subject, rng.below(2) == 0) {
+      lines.push(line)
+      continue
+    }
+
+    date = if rng.below(8) == 0 { "2027-01-06" } else { "2027-01-07" }
+    lines.push(
+      "{line.cut_text(" arrived=").0} arrived={date}T{timeline.clock(500 + rng.below(100))}"
+    )
+  }
+
+  (before, after) = (stories.day_of(story), stories.day_of(lines.join("\n")))
+  expect after.visits.map(visit => visit.name()) == before.visits.map(visit => visit.name())
+  expect after.desks == before.desks and after.interpreters == before.interpreters
+  for id, visit in before.visits {
+    // Even the visitor's own cell changes only where their first step begins.
+    expect after.visits[id].steps.changes[1..] == visit.steps.changes[1..]
+    if not is_filled[visit.tickets[0]] {
+      expect waiting.stretches(after, id) == waiting.stretches(before, id)
+    }
+  }
+}
+
+test "an arrived cell changes nobody else's waiting" (seed: u32, pace: Pace) {
+  set_time_limit(120s)
+  var rng = random.new(seed)
+  story = with_rough_seconds(random_story(edit rng, pace), edit rng)
+  expect_others_unchanged(story, edit rng)
+}
+
+test "nor in logs that contradict themselves" (seed: u32, rows: List<AnyRow>) {
+  var rng = random.new(seed)
+  expect_others_unchanged(stories.story_of(rows), edit rng)
 }

@@ -75,12 +75,14 @@ pub data AnyRow {
   other: Ticket,
   worker: Two,
   skill: Two,
+  arrived: Time? = none,
 }
 
 fn AnyRow.line(self) -> Text {
   subject = if @event is :issued | :called | :reissued | :left { "T{@ticket}" } else { "{@worker}" }
   cells = "ticket=T{@ticket} replaces=T{@other} desk={@worker} service=S{@skill} language=L{@skill}"
-  "{@time.text} {@event.name} {subject} {cells}"
+  arrived = if @arrived is some(time) { "2027-01-07T{time.text}" } else { "" }
+  "{@time.text} {@event.name} {subject} {cells} arrived={arrived}"
 }
 
 pub fn story_of(rows: [AnyRow]) -> Text {

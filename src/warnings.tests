@@ -59,7 +59,15 @@ fn Day.is_dropped(self, ticket: Text, at: Minute) -> Bool {
 fn Day.shows_ticket_row(self, row: Row<TicketEvent>) -> Bool {
   (ticket, at) = (row.subject, row.minute())
   match row.event {
-    :issued(_, _, _) => @visits.any(visit => visit.arrived == at and visit.tickets[0] == ticket)
+    :issued(_, _, cell) => {
+      arrived = if cell is :at(minute) and not @warns(:tickets, row, "taken as blank") {
+        minute
+      } else {
+        at
+      }
+
+      @visits.any(visit => visit.arrived == arrived and visit.tickets[0] == ticket)
+    }
     :called(desk) => @was(ticket, at, place => place.desk() == desk)
       or @warns(:tickets, row, "the call is left out")
       or @is_dropped(ticket, at)
@@ -201,5 +209,6 @@ test "nor in a long log" (seed: u32) {
     other: rng.below(3),
     worker: rng.below(2),
     skill: rng.below(2),
+    arrived: Time.all.get(rng.below(2 * Time.all.size)),
   }))
 }
