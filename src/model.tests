@@ -11,6 +11,7 @@ const services: List<Text> = ["housing", "food"]
 const tongues: List<Text> = ["English", "Somali", "Arabic"]
 const offered: List<Text> = ["housing", "food", "housing;food"]  // By each desk.
 const spoken: List<Text> = ["Somali", "Somali;Arabic"]           // By each interpreter.
+const longest_line = 10                                          // In minutes, for a ticket.
 
 // One minute of waiting. The overtakers are those who started out of turn in it.
 data Waited { at: Int, service: Text, desk: Int?, missing: Text, overtakers: List<Int> }
@@ -19,8 +20,13 @@ data Waited { at: Int, service: Text, desk: Int?, missing: Text, overtakers: Lis
 data Lacked { person: Int, at: Int, reason: Text, has_clerk: Bool }
 data Worked { interpreter: Int, at: Int, is_idle: Bool }
 
+// What a minute held for anyone who had no ticket yet. `reasons` has the languages that lacked an
+// interpreter.
+data Past { has_clerk: List<Text>, reasons: Map<Text, Text>, started: List<(Int, Text)> }
+
 data Person {
   arrived: Int,
+  first_ticket_at: Int,
   language: Text,
   service: Text,
   ticket: Text,
@@ -67,7 +73,7 @@ data Interpreter { is_on: Bool = false, person: Int? = none }
 type World {
   // Each row will have a second of its own, so no coincidence within a minute has to be avoided.
   is_exact: Bool,
-  now: Int = 9 * 60,
+  now: Int = 9 * 60 - longest_line,
   people: List<Person> = [],
   holders: Map<Text, Int> = Map(),
   calls: List<Call> = [],
@@ -75,6 +81,7 @@ type World {
   interpreters: List<Interpreter> = [Interpreter {}, Interpreter {}],
   lacked: List<Lacked> = [],
   worked: List<Worked> = [],
+  past: Map<Int, Past> = Map(),
   story: List<Text> = [],
   unended: List<Int> = [],
   // Who missed a call since its desk last served anyone. If they walked up, a last try would read
@@ -153,7 +160,9 @@ fn World.is_spare(self, ticket: Str, taker: Int) -> Bool {
 
   // In the minute of the holder's arrival, of an assignment or of a start with no call, the logs
   // couldn't tell who is meant.
-  if holder.arrived == @now or @assigned.has(id) or @walked_up.any(((who, _)) => who == id) {
+  if holder.first_ticket_at == @now
+      or @assigned.has(id)
+      or @walked_up.any(((who, _)) => who == id) {
     return false
   }
 
@@ -173,9 +182,13 @@ fn World.arrive(edit self, edit rng: random.Rng) {
   service = services[rng.below(2)]
   language = tongues[rng.below(3)]
   filed = if rng.below(5) == 0 { tongues[rng.below(3)] } else { language }
-  @log("issued {ticket} service={service} language={filed}")
+  is_noted = rng.below(2) == 0
+  arrived = if is_noted { @now - rng.below(longest_line + 1) } else { @now }
+  cell = if is_noted { "{date}T{hh_mm(arrived)}:{rng.below(60).zero_pad(2)}" } else { "" }
+  @log("issued {ticket} service={service} language={filed} arrived={cell}")
   @people.push(Person {
-    arrived: @now,
+    arrived,
+    first_ticket_at: @now,
     language,
     service,
     ticket,
@@ -183,6 +196,8 @@ fn World.arrive(edit self, edit rng: random.Rng) {
     services: [service],
     is_misfiled: filed != language,
   })
+
+  for at in arrived..@now { @note_wait_for_ticket(@people.size - 1, at) }
 }
 
 // A reissue corrects a wrong language, and otherwise leaves it blank.
@@ -420,11 +435,12 @@ fn World.act_as_interpreter(edit self, edit rng: random.Rng, i: Int) {
   @log("assigned I{i} ticket={@people[id].ticket}")
 }
 
+fn World.has_free_desk(self, service: Str) -> Bool {
+  [0, 1, 2].any(desk => @open[desk] and @occupant(desk) is none and offered[desk].contains(service))
+}
+
 fn World.has_clerk(self, person: Person) -> Bool {
-  person.desk is not none
-    or [0, 1, 2].any(
-      desk => @open[desk] and @occupant(desk) is none and offered[desk].contains(person.service)
-    )
+  person.desk is not none or @has_free_desk(person.service)
 }
 
 fn World.is_accompanied(self, id: Int) -> Bool {
@@ -432,14 +448,17 @@ fn World.is_accompanied(self, id: Int) -> Bool {
 }
 
 fn World.has_interpreter(self, id: Int) -> Bool {
-  language = @people[id].language
+  @can_interpret(@people[id].language) or @is_accompanied(id)
+}
+
+fn World.can_interpret(self, language: Str) -> Bool {
   for i, interpreter in @interpreters {
     if interpreter.is_on and interpreter.person is none and spoken[i].contains(language) {
       return true
     }
   }
 
-  language == "English" or @is_accompanied(id)
+  language == "English"
 }
 
 fn World.note_calls(edit self) {
@@ -466,10 +485,24 @@ fn World.why_lacking(self, language: Str) -> Text {
   if on_duty.is_empty() { "uncovered" } else if at_desks == on_duty.size { "busy" } else { "held" }
 }
 
-fn World.note_wait(edit self, id: Int) {
+fn World.note_wait_for_ticket(edit self, id: Int, at: Int) {
+  (person, past) = (@people[id], @past[at])
+  reason = past.reasons.get(person.language)
+  @note_wait(id, at, past.has_clerk.has(person.service), reason, past.started)
+}
+
+// `reason` is why they lacked an interpreter, if they did.
+fn World.note_wait(
+  edit self,
+  id: Int,
+  at: Int,
+  has_clerk: Bool,
+  reason: Text?,
+  started: [(Int, Text)],
+) {
   person = @people[id]
-  has_interpreter = @has_interpreter(id)
-  missing = match (@has_clerk(person), has_interpreter) {
+  has_interpreter = reason is none
+  missing = match (has_clerk, has_interpreter) {
     (true, true) => "neither"
     (true, false) => "interpreter"
     (false, true) => "clerk"
@@ -477,7 +510,7 @@ fn World.note_wait(edit self, id: Int) {
   }
 
   var overtakers = List<Int>()
-  for (other, service) in @started.sorted() {
+  for (other, service) in started.sorted() {
     if @people[other].arrived > person.arrived
         and service == person.service
         and (person.desk is none or not has_interpreter) {
@@ -485,11 +518,10 @@ fn World.note_wait(edit self, id: Int) {
     }
   }
 
-  waited = Waited { at: @now, service: person.service, desk: person.desk, missing, overtakers }
+  waited = Waited { at, service: person.service, desk: person.desk, missing, overtakers }
   @people[id].minutes.push(waited)
-  if not has_interpreter {
-    reason = @why_lacking(person.language)
-    @lacked.push(Lacked { person: id, at: @now, reason, has_clerk: @has_clerk(person) })
+  if reason is some(why) {
+    @lacked.push(Lacked { person: id, at, reason: why, has_clerk })
   }
 }
 
@@ -498,7 +530,8 @@ fn World.end_minute(edit self) {
   @kept.clear()
   for id in 0..@people.size {
     if @people[id].ending is not none or @people[id].is_served { continue }
-    @note_wait(id)
+    reason: Text? = if @has_interpreter(id) { none } else { @why_lacking(@people[id].language) }
+    @note_wait(id, @now, @has_clerk(@people[id]), reason, @started)
     if @is_accompanied(id) { @kept.push(id) }
   }
 
@@ -506,6 +539,13 @@ fn World.end_minute(edit self) {
     if interpreter.is_on {
       @worked.push(Worked { interpreter: i, at: @now, is_idle: interpreter.person is none })
     }
+  }
+
+  lacking = tongues.filter(language => not @can_interpret(language))
+  @past[@now] = Past {
+    has_clerk: services.filter(service => @has_free_desk(service)),
+    reasons: Map.of(lacking, language => (copy language, @why_lacking(language))),
+    started: @started,
   }
 
   @started.clear()
@@ -563,6 +603,7 @@ fn World.close(edit self, edit rng: random.Rng) {
 // `pace` is about how many things happen in a minute.
 fn play(edit rng: random.Rng, pace: Int) -> World {
   var world = World { is_exact: rng.below(3) == 0 }
+  for _ in 0..longest_line { world.end_minute() }  // People may come before the day's first row.
   for _ in 0..200 {
     if rng.below(pace) == 0 { world.end_minute() }
     world.make_room()

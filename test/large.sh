@@ -75,3 +75,16 @@ expect_equal "$(awk '$2 == "12:00" { print $3, $4, $9 }' out)" "240 $((240 * 41)
 
 expect_equal "$(staffing_totals --by date --from 2026-03-01 --to 2026-04-10)" \
   "$((30 * 9)) 0 0 $((30 * short)) $((30 * 48)) $((30 * 1590)) $((30 * 150))"
+
+# Everyone stood in line for their ticket: 15 minutes if they speak Somali, and 5 if not.
+mkdir noted
+cp logs/desks.csv logs/interpreters.csv noted
+awk -F, '
+NR == 1 { print $0 ",arrived"; next }
+$2 != "issued" { print $0 ","; next }
+{ m = substr($1, 12, 2) * 60 + substr($1, 15, 2) - ($5 == "Somali" ? 15 : 5)
+  printf "%s,%s %02d:%02d\n", $0, substr($1, 1, 10), m / 60, m % 60 }
+' logs/tickets.csv > noted/tickets.csv
+"$PROGRAM" languages noted > out
+expect_equal "$(awk '$1 == "English" { print $2, $3, $6, $13 }' out)" "184320 26.0 0.0 0"
+expect_equal "$(awk '$1 == "Somali" { print $2, $3, $6, $13 }' out)" "46080 66.0 40.0 11520"
