@@ -90,10 +90,10 @@ spec fn changes_only(before: Office, after: Office, id: VisitId) -> Bool {
 
 spec fn follows_ticket_row(before: Office, after: Office, row: Row<TicketEvent>) -> Bool {
   at = row.minute()
-  if row.event is :issued(service, _, arrived) {
+  if row.event is :issued(service, _, _) {
     return after.visits.last() is some(visit)
       and identical(after.visits, before.visits + [visit])
-      and visit.arrived == if arrived is :at(minute) { min(minute, at) } else { at }
+      and visit.arrived == arrival(row)
       and visit.service == service
       and visit.place() is :queued
   }
@@ -168,6 +168,28 @@ spec fn keeps_no_shows(before: Office, after: Office) -> Bool {
   }
 }
 
+spec fn arrived_cell(row: Row<TicketEvent>) -> Arrived {
+  if row.event is :issued(_, _, cell) | :reissued(_, _, _, cell) { cell } else { :blank }
+}
+
+// When the visitor arrived, if this row begins their visit.
+spec fn arrival(row: Row<TicketEvent>) -> Minute {
+  if arrived_cell(row) is :at(minute) { min(minute, row.minute()) } else { row.minute() }
+}
+
+// Says whether a row's `arrived` cell is blank, or agrees with the row and any visit that it
+// continues.
+spec fn arrived_fits(before: Office, row: Row<TicketEvent>) -> Bool {
+  :at(minute) = arrived_cell(row) else return arrived_cell(row) is :blank
+  minute <= row.minute()
+    and if row.event is :reissued(replaces, _, _, _)
+        and before.holder(replaces, row.minute()) is some(id) {
+          before.visits.get(id) is some(visit) and visit.arrived == minute
+        } else {
+          true
+        }
+}
+
 pub fn Office.apply_ticket_row(edit self, row: Row<TicketEvent>) {
   claim follows_ticket_row(old self, self, row) or warns_of(old self, self, :tickets, row.line)
 
@@ -178,6 +200,30 @@ pub fn Office.apply_ticket_row(edit self, row: Row<TicketEvent>) {
   claim if row.event is :reissued(replaces, _, _, _)
       and (old self).holder(replaces, row.minute()) is some(id) {
     @visits.size == old @visits.size and @holder(row.subject, row.minute()) == id
+  }
+
+  // A new visitor is in the queue for their service from their arrival until the row's own time.
+  claim if @visits.get(old @visits.size) is some(visit) {
+    visit.arrived == arrival(row) and every minute in arrival(row)..=row.minute() {
+      visit.steps.at(minute) is some(step)
+        and step.place is :queued
+        and step.service == visit.service
+    }
+  }
+
+  // A cell that doesn't fit gets a warning that names its line, and no other does.
+  claim if arrived_fits(old self, row) {
+    @arrival_warnings == old @arrival_warnings
+  } else {
+    @arrival_warnings.last() is some(warning)
+      and @arrival_warnings == old @arrival_warnings + [warning]
+      and warning.source == :tickets
+      and warning.line == row.line
+  }
+
+  // However early someone arrived, they don't take the number from whoever had it before the row.
+  claim every minute in 0..row.minute() {
+    @holder(row.subject, minute) == (old self).holder(row.subject, minute)
   }
 
   claim @ticket_rows == old @ticket_rows + [row]
