@@ -118,3 +118,130 @@ With a warning, but with hours of waiting added to a language's totals:
 With a warning, and a false early call:
 - **Can an interpreter join someone who's in line for a ticket?** With `arrived` at 08:45, `assigned` at
   08:50 and the ticket at 09:00, the assignment is skipped, and they're "served without an interpreter".
+
+## 2027-01-07, a second review, at 279a846
+The code is as the first review left it, so its bugs and questions still stand. **Tried,** on the built
+program:
+- About 45 days written by hand, on interpreters' rows, replaced tickets, repeated calls, clocks that are
+  two seconds out, midnight and `staffing`.
+- 107,000 random days with complete logs, read with seconds and without, looking for false warnings.
+- 15,000 pairs of unrelated offices, each read alone and then mixed into one day's logs. No visit,
+  stretch, early call or warning changed.
+- Other scripts, invisible characters, odd headers, time zones, and dates from year 1 to 9999.
+- All five commands on five years (1,152,000 visits), which took up to 25 s and 3.2 GB. A year with 100
+  languages, and one day of 19,200 visits, took up to 7 s.
+
+### Bugs, worst first
+All three are in minutes with no seconds, and give exit code 1. README.md allows a wrong guess between a
+new call and a repeat. But in these logs only one of the two makes sense, and the program takes the other.
+NOTES.md says that a guessed order is "one that makes sense", and rule 10 that complete logs which agree
+get no warning. Each right answer is what the program gives once seconds are added.
+
+The ticket in 26947a4 said "Don't sharpen the guess", so the owner may prefer to narrow those two rules.
+
+**1. A repeated call, and then a clerk's break, cut a wait short and add an early call.**
+
+    tickets.csv
+    2027-01-04 08:00,issued,E1,food,,,
+    2027-01-04 08:01,left,E1,,,,
+    2027-01-04 09:00,issued,A1,food,Somali,,
+    2027-01-04 09:05,called,A1,,,1,
+    2027-01-04 09:10,called,A1,,,1,
+    2027-01-04 11:00,called,A1,,,1,
+    desks.csv
+    2027-01-04 08:00,opened,1,,
+    2027-01-04 09:10,returned,1,A1,
+    2027-01-04 09:20,closed,1,,
+    2027-01-04 10:00,opened,1,,
+    2027-01-04 11:02,no_show,1,A1,
+    interpreters.csv
+    2027-01-04 11:00,on,Amal,,Somali
+
+- **Right:** the call at 09:10 is a repeat, since the desk's next row is `closed`. A1 is a no-show at 11:02
+  after 122 minutes, with one early call and no warning.
+- **Seen:** a no-show at 09:20 after 20 minutes, a second early call at 09:10, and a warning that "desk 1
+  still has A1".
+
+**2. A visitor who's called straight back, twice, waits all day.**
+
+    tickets.csv
+    2027-01-04 09:00,issued,A1,food,,,
+    2027-01-04 09:05,called,A1,,,1,
+    2027-01-04 09:07,called,A1,,,1,
+    2027-01-04 09:10,called,A1,,,1,
+    desks.csv
+    2027-01-04 08:00,opened,1,,
+    2027-01-04 09:07,no_show,1,A1,
+    2027-01-04 09:10,returned,1,A1,
+    2027-01-04 09:13,no_show,1,A1,
+    2027-01-04 17:00,closed,1,,
+    interpreters.csv has no rows
+
+- **Right:** each of the three calls has its own ending. A1 is a no-show at 09:13 after 13 minutes, with
+  no warning.
+- **Seen:** `unknown` at 17:00 after 480 minutes, with two warnings. The `no_show` at 09:13 is skipped.
+
+**3. A repeated call in the minute of a `finished` keeps an empty desk busy.**
+
+    tickets.csv
+    2027-01-04 09:00,issued,A1,food,,,
+    2027-01-04 09:05,called,A1,,,1,
+    2027-01-04 09:06,called,A1,,,1,
+    2027-01-04 09:10,issued,A2,food,,,
+    2027-01-04 09:40,called,A2,,,1,
+    desks.csv
+    2027-01-04 08:00,opened,1,,
+    2027-01-04 09:05,started,1,A1,
+    2027-01-04 09:06,finished,1,A1,
+    2027-01-04 09:41,started,1,A2,
+    2027-01-04 09:50,finished,1,A2,
+    interpreters.csv has no rows
+
+- **Right:** "Calling again to the same desk changes nothing." The desk is free from 09:06, so A2's 30
+  minutes in the queue are Neither, with no warning.
+- **Seen:** `stretches` labels them `clerk`, with three warnings.
+- It can add waiting too. Drop A2, and move A1's start to 09:06. Give A1 a housing reissue at 10:00, which
+  desk 1 calls at 10:05, starts at 10:06 and finishes at 10:20. The wait should be 12 minutes. It's 66,
+  beside a warning that "its wait for this call isn't counted".
+
+### For the owner to decide
+Each of these was seen, and could mislead a manager. README.md and NOTES.md rule out none of them.
+
+With no warning, and exit code 0:
+- **Should `released` heed its `ticket` cell?** At 09:20 Amal is `assigned` to A2, and then `released` with
+  A1 in that cell. Amal counts as free during A2's whole service. So another Somali visitor's 30 minutes
+  are Neither, and their early call isn't listed.
+- **Can a call to a replaced ticket make a no-show?** A1 for food becomes B1 for housing at 09:02. A desk
+  that offers only food still calls A1, and logs `no_show` at 09:07. B1 leaves at 11:00, and has waited
+  7 minutes instead of 120.
+- **Should a reissue that changes a finished visit's language get a warning?** A Somali speaker brings
+  back yesterday's A1 at 14:00. Today's A1 spoke English, and finished at 09:45. They become one Somali
+  visit, with the English speaker's 40 minutes.
+- **Do two `on` rows in one minute add up?** With one for Somali and one for Arabic, Amal speaks only
+  Arabic. A Somali visitor's 30 minutes are Uncovered while Amal is idle.
+- **Should a missing `off` get a warning?** Without one, Amal is free all day, so no call is early. Where a
+  no-show's ticket is cleared at 23:59, `staffing` shows Amal idle until then.
+- **Does an interpreter who has gone off duty speak every language?** One who listed only Vietnamese that
+  morning counts as a Somali visitor's interpreter.
+- **Is it waiting when a service starts with no interpreter?** It starts at 09:01, and one joins at 09:50.
+  The wait is 1 minute, and Then says "served with an interpreter at 09:01".
+- **Should one desk's slip discard the seconds of every desk?** Desk 2 calls two seconds before its
+  `finished`. A repeat at desk 1 at 09:10:05, before a return at 09:10:40, is then listed as an early call,
+  and the real one at 09:50 isn't.
+- **Should invisible characters count?** `Arabic` with a right-to-left mark after it is a second row named
+  Arabic, with no interpreter. An `arrived` heading with a no-break space after it is passed over, which
+  turned a wait of 75 minutes into 30.
+- **Should a cell that spans lines get a warning?** Two ditto marks (`"`) in a notes column are one quoted
+  cell in CSV. That hid Amal's `on` row, and 30 minutes went from Neither to Interpreter.
+- **How early can `arrived` be?** `00:00` on a ticket of 09:30 gives a wait of 571 minutes, 480 of them
+  under Clerk.
+
+With a warning:
+- **May a call be two seconds early across the turn of a minute?** The next visitor is called at 09:09:59,
+  and the last is `returned` at 09:10:01. The return is skipped, and 57 minutes of waiting become 7. A second
+  later, both rows are read rightly. A `finished` there gets two warnings, though the ticket in 26947a4
+  said that a call two seconds before one gets none.
+- **Is a call always a start's own, if they share a minute and a desk?** Without seconds, someone starts
+  with no call, is referred and is called back, all at 09:05. Their `no_show` at 09:08 is skipped, and
+  8 minutes become 480. With a reissue before the call, they start the wrong service, and falsely
+  overtake someone in its queue.
