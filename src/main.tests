@@ -1079,3 +1079,78 @@ test "an arrived column that's all blank changes no answer" with scenarios {
     expect run_command("{command} logs") == without
   })
 }
+
+test "an interpreter who's released from their last visitor stays with the next" with scenarios {
+  tickets = """
+    2027-01-04 08:00,issued,E1,food,,,
+    2027-01-04 08:01,left,E1,,,,
+    2027-01-04 09:00,issued,A1,food,Somali,,
+    2027-01-04 09:01,called,A1,,,1,
+    2027-01-04 09:10,issued,A2,food,Somali,,
+    2027-01-04 09:15,issued,A3,food,Somali,,
+    2027-01-04 09:20,called,A2,,,1,
+    2027-01-04 09:25,called,A3,,,2,
+    """
+  desks = """
+    2027-01-04 08:00,opened,1,,
+    2027-01-04 08:00,opened,2,,
+    2027-01-04 09:02,started,1,A1,
+    2027-01-04 09:20,finished,1,A1,
+    2027-01-04 09:21,started,1,A2,
+    2027-01-04 09:50,finished,1,A2,
+    2027-01-04 09:50,started,2,A3,
+    2027-01-04 10:00,finished,2,A3,
+    """
+  interpreters = """
+    2027-01-04 08:00,on,Amal,,Somali
+    2027-01-04 09:01,assigned,Amal,A1,
+    2027-01-04 09:20,assigned,Amal,A2,
+    2027-01-04 09:20,released,Amal,A1,
+    2027-01-04 09:50,released,Amal,A2,
+    2027-01-04 09:50,assigned,Amal,A3,
+    2027-01-04 10:00,released,Amal,,
+    """
+  lines = """
+    Date        Called  Visit  Language  Service  Desk  Available  Then
+    2027-01-04  09:25   A3     Somali    food     2     09:50      served with an interpreter at 09:50
+    """
+  with_rows(tickets, desks, interpreters, () => {
+    expect run_command("early-calls logs") == CommandResult { stdout: "{lines}\n" }
+  })
+}
+
+test "a release has to name its own visitor, by any of their numbers" with scenarios {
+  tickets = """
+    2027-01-04 08:00,issued,E1,food,,,
+    2027-01-04 08:01,left,E1,,,,
+    2027-01-04 09:00,issued,A1,food,,,
+    2027-01-04 09:01,reissued,B1,,Somali,,A1
+    2027-01-04 09:02,called,B1,,,1,
+    2027-01-04 09:05,issued,A2,food,Somali,,
+    2027-01-04 09:30,left,A2,,,,
+    """
+  desks = """
+    2027-01-04 08:00,opened,1,,
+    2027-01-04 08:00,opened,2,,
+    2027-01-04 09:03,started,1,B1,
+    2027-01-04 09:20,finished,1,B1,
+    """
+  interpreters = """
+    2027-01-04 08:00,on,Amal,,Somali
+    2027-01-04 09:02,assigned,Amal,B1,
+    2027-01-04 09:10,released,Amal,A2,
+    2027-01-04 09:20,released,Amal,A1,
+    """
+  lines = """
+    Date        Visit  Language  Service  From   To     Minutes  Where   Missing      Overtaken by
+    2027-01-04  E1     English   food     08:00  08:01        1  queue   neither
+    2027-01-04  A1/B1  Somali    food     09:00  09:02        2  queue   neither
+    2027-01-04  A1/B1  Somali    food     09:02  09:03        1  desk 1  neither
+    2027-01-04  A2     Somali    food     09:05  09:20       15  queue   interpreter
+    2027-01-04  A2     Somali    food     09:20  09:30       10  queue   neither
+    """
+  warning = "interpreters.csv:4: Amal isn't assigned to A2, so the row is skipped"
+  with_rows(tickets, desks, interpreters, () => {
+    expect run_command("stretches logs") == with_warning(lines, warning)
+  })
+}
