@@ -2,7 +2,7 @@
 import ./logs { InterpreterEvent, Problem, Row }
 import ./office { Office, unknown_ticket }
 import ./roster { Duty, Roster }
-import ./timeline { clock }
+import ./timeline { Minute, clock }
 
 pub fn replay(
   rows: [Row<InterpreterEvent>],
@@ -41,15 +41,39 @@ fn never_released(interpreter: Str, visit: Str, period: Str) -> Text {
   "{interpreter} was never released from {visit}, and is counted as busy {period}"
 }
 
+// Says whether a row is a release from the visitor whom this duty is with.
+spec fn releases(row: Row<InterpreterEvent>, duty: Duty, office: Office) -> Bool {
+  row.event is :released(cell)
+    and duty.visitor is some(id)
+    and if cell is some(ticket) { office.has_held(id, ticket, row.minute()) } else { true }
+}
+
+// Says whether a row is a release that names a visitor from whom its interpreter went straight to
+// another in that minute.
+spec fn ends_handover(roster: Roster, row: Row<InterpreterEvent>, office: Office) -> Bool {
+  row.event is :released(some(_))
+    and roster.workers.get(row.subject) is some(duties)
+    and any i in 1..duties.changes.size {
+      duties.changes[i].at == row.minute()
+        and releases(row, duties.changes[i - 1].value, office)
+        and duties.changes[i].value.visitor is some(next)
+        and duties.changes[i - 1].value.visitor != next
+    }
+}
+
 // Says whether a row fits what the interpreter was doing, and is taken at its word.
-spec fn follows(before: Duty, after: Duty, row: Row<InterpreterEvent>, office: Office) -> Bool {
+spec fn follows(roster: Roster, after: Duty, row: Row<InterpreterEvent>, office: Office) -> Bool {
+  before = roster.duty(row.subject)
   match row.event {
     :on(languages) => after.skills == :listed(languages) and after.visitor == before.visitor
     :off => (before.skills is not :off_duty or before.visitor is not none)
       and after.skills is :off_duty
       and after.visitor is none
-    :released =>
-      before.visitor is not none and after.visitor is none and after.skills == before.skills
+    :released(_) => if releases(row, before, office) {
+      after.visitor is none and after.skills == before.skills
+    } else {
+      ends_handover(roster, row, office)
+    }
     :assigned(ticket) => office.holder(ticket, row.minute()) is some(id)
       and after.visitor == id
       and after.skills == before.skills
@@ -62,8 +86,15 @@ spec fn follows(before: Duty, after: Duty, row: Row<InterpreterEvent>, office: O
 
 // Returns any warnings about the row.
 fn apply(edit roster: Roster, row: Row<InterpreterEvent>, office: Office) -> List<Text> {
-  claim follows((old roster).duty(row.subject), roster.duty(row.subject), row, office)
-    or not result.is_empty()
+  claim follows(old roster, roster.duty(row.subject), row, office) or not result.is_empty()
+
+  // Releasing an interpreter from one visitor never frees them from another. A release from their
+  // own visitor always does, and neither it nor the end of a handover gets a warning.
+  claim if releases(row, (old roster).duty(row.subject), office) {
+    roster.duty(row.subject).visitor is none and result.is_empty()
+  } else if row.event is :released(_) {
+    identical(roster, old roster) and result.is_empty() == ends_handover(roster, row, office)
+  }
 
   at = row.minute()
   name = row.subject
@@ -74,7 +105,7 @@ fn apply(edit roster: Roster, row: Row<InterpreterEvent>, office: Office) -> Lis
       roster.set_skills(at, name, :listed(languages))
       return []
     }
-    :released => {
+    :released(_) => {
       if duty.visitor is none { return ["{name} isn't assigned, so the row is skipped"] }
       roster.set_visitor(at, name, none)
       return []

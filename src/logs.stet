@@ -34,7 +34,11 @@ pub type DeskEvent =
 
 pub type Action = started | finished | referred(service: Text) | returned | no_show
 
-pub type InterpreterEvent = on(languages: List<Text>) | off | assigned(ticket: Text) | released
+pub type InterpreterEvent =
+  | on(languages: List<Text>)
+  | off
+  | assigned(ticket: Text)
+  | released(ticket: Text?)
 
 // The subject is the ticket, the desk or the interpreter that the row is about.
 pub data Row<Event> {
@@ -178,7 +182,7 @@ fn interpreter_event(cells: Cells, edit spellings: Spellings) -> InterpreterEven
     }
     "off" => :off
     "assigned" => :assigned(cells.required("ticket", edit spellings))
-    "released" => :released
+    "released" => :released(cells.optional("ticket", edit spellings))
     else => fail cells.unknown_event("on, off, assigned or released")
   }
 }

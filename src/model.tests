@@ -87,15 +87,17 @@ type World {
   // Who missed a call since its desk last served anyone. If they walked up, a last try would read
   // as a new call.
   tried: List<(Int, Int)> = [],
-  warnings: List<Text> = [],  // What the calls in vain should be reported as.
+  warnings: List<Text> = [],  // What the calls in vain and stray releases should be reported as.
 
   // What has happened in the current minute.
   started: List<(Int, Text)> = [],
   assigned: List<Int> = [],
-  kept: List<Int> = [],              // Those who were waiting with their interpreter as it began.
-  missed: List<(Int, Int)> = [],     // Each person who missed a call, and the desk.
-  walked_up: List<(Int, Int)> = [],  // Each who started with no call, and the desk.
-  vacated: List<Int> = [],           // The desks whose call was ended by a row of the ticket log.
+  kept: List<Int> = [],                // Those who were waiting with their interpreter as it began.
+  missed: List<(Int, Int)> = [],       // Each person who missed a call, and the desk.
+  walked_up: List<(Int, Int)> = [],    // Each who started with no call, and the desk.
+  vacated: List<Int> = [],             // The desks whose call was ended by a row of the ticket log.
+  handed_over: List<(Int, Int)> = [],  // Each interpreter who went straight on, and from whom.
+  named: List<Text> = [],              // The numbers in releases that freed nobody.
 }
 
 fn hh_mm(minute: Int) -> Text { "{(minute / 60).zero_pad(2)}:{(minute % 60).zero_pad(2)}" }
@@ -158,10 +160,11 @@ fn World.is_spare(self, ticket: Str, taker: Int) -> Bool {
   id = @holders[ticket]
   holder = @people[id]
 
-  // In the minute of the holder's arrival, of an assignment or of a start with no call, the logs
-  // couldn't tell who is meant.
+  // In the minute of the holder's arrival, of an assignment, of a release that frees nobody or of a
+  // start with no call, the logs couldn't tell who is meant.
   if holder.first_ticket_at == @now
       or @assigned.has(id)
+      or @named.has(ticket)
       or @walked_up.any(((who, _)) => who == id) {
     return false
   }
@@ -402,9 +405,23 @@ fn World.act_at_empty_desk(edit self, edit rng: random.Rng, desk: Int) {
   @start(id, desk)
 }
 
+// The row names any number that the visitor has had, or none.
 fn World.release(edit self, i: Int) {
+  tickets = @people[@interpreters[i].person else panic("they're assigned")].tickets
   @interpreters[i].person = none
-  @log("released I{i}")
+  @log("released I{i} ticket={tickets.get(@story.size % (tickets.size + 1)) else ""}")
+}
+
+// Logs a release from someone other than the interpreter's visitor, which changes nothing.
+fn World.release_from_other(edit self, edit rng: random.Rng, i: Int, other: Int) {
+  id = @interpreters[i].person else return
+  tickets = @people[other].tickets.filter(ticket => not @people[id].tickets.has(ticket))
+  ticket = rng.choice(tickets) else return
+  @log("released I{i} ticket={ticket}")
+  @named.push(ticket)
+  if not @handed_over.any(((who, from)) => who == i and @people[from].tickets.has(ticket)) {
+    @warnings.push("I{i} isn't assigned to {ticket}, so the row is skipped")
+  }
 }
 
 fn World.is_left_behind(self, i: Int) -> Bool {
@@ -418,6 +435,10 @@ fn World.change_shift(edit self, i: Int) {
 }
 
 fn World.act_as_interpreter(edit self, edit rng: random.Rng, i: Int) {
+  if rng.below(8) == 0 and @pick(edit rng, _ => true) is some(other) {
+    @release_from_other(edit rng, i, other)
+  }
+
   if @is_left_behind(i) { return @release(i) }
 
   // Now and then, going off duty or to the next visitor is all that ends an assignment.
@@ -430,9 +451,13 @@ fn World.act_as_interpreter(edit self, edit rng: random.Rng, i: Int) {
     edit rng,
     person => person.language != "English" and (not is_on or spoken[i].contains(person.language)),
   ) else return
-  @interpreters[i].person = id
+  last = replace(edit @interpreters[i].person, id)
   @assigned.push(id)
   @log("assigned I{i} ticket={@people[id].ticket}")
+  if last is some(other) and other != id {
+    @handed_over.push((i, other))
+    if rng.below(2) == 0 { @release_from_other(edit rng, i, other) }
+  }
 }
 
 fn World.has_free_desk(self, service: Str) -> Bool {
@@ -553,6 +578,8 @@ fn World.end_minute(edit self) {
   @missed.clear()
   @walked_up.clear()
   @vacated.clear()
+  @handed_over.clear()
+  @named.clear()
   @now += 1
 }
 

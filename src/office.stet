@@ -46,6 +46,12 @@ pub fn Office.holder(self, ticket: Str, at: Minute) -> VisitId? {
   try (try @holders.get(ticket)).at(at)
 }
 
+// Says whether a visit had got this ticket by the end of a minute, whoever has had it since.
+pub fn Office.has_held(self, id: VisitId, ticket: Str, at: Minute) -> Bool {
+  @holders.get(ticket) is some(holders)
+    and holders.changes.any(change => change.at <= at and change.value == id)
+}
+
 // Returns those of a visit's tickets that haven't gone to someone else.
 pub fn Office.tickets_held(self, id: VisitId, at: Minute) -> List<Text> {
   @visits[id].tickets.filter(ticket => @holder(ticket, at) == id)

@@ -80,7 +80,8 @@ pub data AnyRow {
 
 fn AnyRow.line(self) -> Text {
   subject = if @event is :issued | :called | :reissued | :left { "T{@ticket}" } else { "{@worker}" }
-  cells = "ticket=T{@ticket} replaces=T{@other} desk={@worker} service=S{@skill} language=L{@skill}"
+  ticket = if @event is :released and @skill == 0 { "" } else { "T{@ticket}" }
+  cells = "ticket={ticket} replaces=T{@other} desk={@worker} service=S{@skill} language=L{@skill}"
   arrived = if @arrived is some(time) { "2027-01-07T{time.text}" } else { "" }
   "{@time.text} {@event.name} {subject} {cells} arrived={arrived}"
 }

@@ -107,7 +107,9 @@ fn Day.shows_interpreter_row(self, row: Row<InterpreterEvent>) -> Bool {
     :on(languages) => to.skills == :listed(languages)
     :off => ends_shift(from, to)
     :assigned(ticket) => to.visitor is some(id) and @visits[id].tickets.has(ticket)
-    :released => from.visitor is not none and to.visitor is none
+    :released(none) => from.visitor is not none and to.visitor is none
+    :released(some(ticket)) =>
+      from.visitor is some(id) and @visits[id].tickets.has(ticket) and to.visitor != id
   })
 }
 
