@@ -29,6 +29,7 @@
 13. Logs whose `arrived` column is all blank get the same answers as logs without it, in which a visitor
     arrives with their first ticket.
 14. One visitor's `arrived` never changes how long anyone else waited, or what was missing for them.
+15. Releasing an interpreter from one visitor never frees them from another.
 
 With `--from` or `--to`, these rules are about the days that were chosen.
 
@@ -49,7 +50,9 @@ With `--from` or `--to`, these rules are about the days that were chosen.
   - A reissue that shares a minute with the end of a service comes after it, unless the desk's row
     names a ticket that the visitor didn't have before.
   - As a number changes hands, a desk's row means its old holder if they're at that desk.
-- In the minute that a number changes hands, an interpreter's row means its new holder.
+- In the minute that a number changes hands, an `assigned` means its new holder.
+- A `released` means the interpreter's own visitor if they'd had its number by the end of that minute,
+  even if it has since gone to someone else.
 - Desks and interpreters start each day off duty, and stay on until a row says otherwise. A second
   `opened` or `on` replaces their services or languages.
 
@@ -91,6 +94,7 @@ With `--from` or `--to`, these rules are about the days that were chosen.
   language. One who's on duty without that language is busy, and is no help.
 - `off` and another `assigned` also end an assignment. The end of the visit doesn't. They get a warning
   if the visit had ended in an earlier minute, unless the desks hadn't given up calling a no-show.
+- The `released` that ends a handover gets no warning, even if the interpreter is free again by then.
 - An interpreter who's assigned to a visit that has ended for good is busy, and the row gets a warning.
 - A stretch ends when the label, the service or the place of waiting changes.
 

@@ -2,7 +2,7 @@
 import ./logs { InterpreterEvent, Problem, Row }
 import ./office { Office, unknown_ticket }
 import ./roster { Duty, Roster }
-import ./timeline { Minute, clock }
+import ./timeline { clock }
 
 pub fn replay(
   rows: [Row<InterpreterEvent>],
@@ -105,7 +105,15 @@ fn apply(edit roster: Roster, row: Row<InterpreterEvent>, office: Office) -> Lis
       roster.set_skills(at, name, :listed(languages))
       return []
     }
-    :released(_) => {
+    :released(cell) => {
+      if cell is some(ticket)
+          and not (duty.visitor is some(id) and office.has_held(id, ticket, at)) {
+        if roster.was_moved_from(name, at, last => office.has_held(last, ticket, at)) { return [] }
+        if duty.visitor is not none {
+          return ["{name} isn't assigned to {ticket}, so the row is skipped"]
+        }
+      }
+
       if duty.visitor is none { return ["{name} isn't assigned, so the row is skipped"] }
       roster.set_visitor(at, name, none)
       return []

@@ -100,3 +100,42 @@ test "an interpreter can stay for as long as a no-show is being called" {
   expect messages("{held}\n09:17 off Amal")
     == ["Amal was never released from A1, and is counted as busy until now"]
 }
+
+const with_first = """
+  09:00 on Amal language=Somali;Arabic
+  09:00 issued A4 service=housing language=Somali
+  09:01 reissued B1 replaces=A1
+  09:02 assigned Amal ticket=A1
+  09:30 left A4
+  09:30 off Amal
+  """
+
+test "a release that ends a handover changes nothing, whatever else its minute holds" {
+  (between, is_free) =
+    each(("", false), ("09:05 assigned Amal ticket=A4\n", false), ("09:05 released Amal\n", true))
+  release = "09:05 released Amal ticket={each("A1", "b1")}"
+  day = day_of("{visitors}\n{with_first}\n09:05 assigned Amal ticket=A2\n{between}{release}")
+  expect day.interpreters.has_free("Somali", nine + 5) == is_free
+  expect day.warnings.is_empty()
+}
+
+test "any other release from someone else is skipped with a warning" {
+  (before, ticket) = each(
+    ("09:04 assigned Amal ticket=A2", "A1"),
+    ("09:05 assigned Amal ticket=A2", "X1"),
+    ("09:05 released Amal\n09:05 assigned Amal ticket=A2", "A1"),
+    ("09:04 assigned Phone ticket=A2\n09:05 assigned Phone ticket=A4\n09:06 off Phone", "A2"),
+    ("09:06 reissued C1 replaces=B1", "C1"),
+  )
+  day = day_of("{visitors}\n{with_first}\n{before}\n09:05 released Amal ticket={ticket}")
+  expect not day.interpreters.has_free("Somali", nine + 5)
+  expect day.warnings.map(warning => warning.message)
+    == ["Amal isn't assigned to {ticket}, so the row is skipped"]
+}
+
+test "a release can name a number that has since gone to someone else" {
+  story = "09:04 issued A1 service=food\n09:05 released Amal ticket=A1\n09:06 left A1"
+  day = day_of("{visitors.replace("left A1", "left B1")}\n{with_first}\n{story}")
+  expect day.interpreters.has_free("Somali", nine + 5)
+  expect day.warnings.is_empty()
+}
