@@ -1154,3 +1154,56 @@ test "a release has to name its own visitor, by any of their numbers" with scena
     expect run_command("stretches logs") == with_warning(lines, warning)
   })
 }
+
+test "an interpreter who comes back on with no seconds is on duty" with scenarios {
+  tickets = """
+    2027-01-04 08:00,issued,E1,food,,,
+    2027-01-04 08:01,left,E1,,,,
+    2027-01-04 13:00,issued,A1,food,Somali,,
+    2027-01-04 13:30,called,A1,,,1,
+    """
+  desks = """
+    2027-01-04 08:00,opened,1,,
+    2027-01-04 13:31,started,1,A1,
+    2027-01-04 13:40,finished,1,A1,
+    """
+  interpreters = """
+    2027-01-04 08:00,on,Amal,,Somali
+    2027-01-04 12:00:10,off,Amal,,
+    2027-01-04 12:00,on,Amal,,Somali;Arabic
+    2027-01-04 13:31,assigned,Amal,A1,
+    2027-01-04 13:40,released,Amal,,
+    """
+  lines = """
+    Language  Visits  Mean  Median  Longest  Extra  Compared  Clerk  Interpreter  Both  Neither  Overtaken  Early calls  Unfinished
+    English        1   1.0     1.0        1    0.0         1      0            0     0        1          0            0           1
+    Somali         1  31.0    31.0       31   30.0         1      0            0     0       31          0            0           0
+    """
+  with_rows(tickets, desks, interpreters, () => {
+    expect run_command("languages logs") == CommandResult { stdout: "{lines}\n" }
+  })
+}
+
+test "a call or a finish with no seconds follows the row above it" with scenarios {
+  tickets = """
+    2027-01-04 09:00:20,issued,A1,food,,,
+    2027-01-04 09:00,called,A1,,,1,
+    2027-01-04 09:10,issued,A2,food,,,
+    2027-01-04 09:14,called,A2,,,1,
+    """
+  desks = """
+    2027-01-04 08:00,opened,1,,
+    2027-01-04 09:02,no_show,1,A1,
+    2027-01-04 09:15:30,started,1,A2,
+    2027-01-04 09:15,finished,1,A2,
+    2027-01-04 17:00,closed,1,,
+    """
+  lines = """
+    Date        Visit  Language  Services  Arrived  Ended  Outcome   Waited  Overtakers
+    2027-01-04  A1     English   food      09:00    09:02  no show        2           0
+    2027-01-04  A2     English   food      09:10    09:15  finished       5           0
+    """
+  with_rows(tickets, desks, "", () => {
+    expect run_command("visits logs") == CommandResult { stdout: "{lines}\n" }
+  })
+}
