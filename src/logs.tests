@@ -27,6 +27,52 @@ test "rows are sorted into days, and by time within a day" {
   expect days[0].tickets.map(row => row.event) == [:issued("housing", none, :blank), :called("2")]
 }
 
+table Seconds | text: Str {
+  unwritten   | ""
+  zero        | ":00"
+  ten         | ":10"
+  just_after  | ":10.500"
+  last        | ":59.999"
+}
+
+data Stamp { is_next_day: Bool, is_next_minute: Bool, seconds: Seconds }
+
+fn Stamp.minute(self) -> Text {
+  "2027-01-0{if @is_next_day { 8 } else { 7 }} 09:0{if @is_next_minute { 1 } else { 0 }}"
+}
+
+fn Stamp.time(self) -> Text { "{@minute()}{@seconds.text}" }
+
+// Sorts the rows that have seconds, and then puts each other row in its place.
+fn plain_order(stamps: [Stamp]) -> List<Int> {
+  var order = List
+    .filled_by(stamps.size, i => Int(i))
+    .filter(i => stamps[i].seconds is not :unwritten)
+    .sorted_by(i => stamps[i].time())
+  for i, stamp in stamps {
+    if stamp.seconds is not :unwritten { continue }
+    if stamps[..i].find_last_where(other => other.minute() == stamp.minute()) is some(above) {
+      order.insert((order.find(above) else panic("it has been placed")) + 1, i)
+    } else {
+      order.insert(order.count(other => stamps[other].minute() < stamp.minute()), i)
+    }
+  }
+
+  order
+}
+
+test "a row with no seconds follows the nearest one above it in its minute" (stamps: List<Stamp>) {
+  days = read(
+    ticket_header + stamps.map(stamp => "{stamp.time()},left,A1,,,,").join("\n"),
+    desk_header + stamps.map(stamp => "{stamp.time()},closed,1,,").join("\n"),
+    interpreter_header + stamps.map(stamp => "{stamp.time()},off,Amal,,").join("\n"),
+  )
+  lines = plain_order(stamps).map(i => i + 2)
+  expect days.flat_map(day => day.tickets.map(row => row.line)) == lines
+  expect days.flat_map(day => day.desks.map(row => row.line)) == lines
+  expect days.flat_map(day => day.interpreters.map(row => row.line)) == lines
+}
+
 test "case, spaces, the order of columns and extra columns don't matter" {
   days = read(
     ticket_header + "2027-01-07 09:00,Issued,A1,Housing,Somali,,",

@@ -661,6 +661,18 @@ fn World.story_with_seconds(self, edit rng: random.Rng) -> List<Text> {
   groups.flat_map(group => group)
 }
 
+// Gives about half of the rows seconds, and leaves them all in order.
+fn World.story_with_some_seconds(self, edit rng: random.Rng) -> List<Text> {
+  var seconds = Map<Text, Int>(), lines = List<Text>()
+  for line in @story {
+    edit second = seconds.get_or_insert(line[..5], 0)
+    second = min(second + rng.below(4), 59)
+    lines.push(if rng.below(2) == 0 { "{line[..5]}:{second.zero_pad(2)}{line[5..]}" } else { line })
+  }
+
+  lines
+}
+
 // The rest turns what happened into the tables that should be printed.
 const date = "2027-01-07"
 
@@ -898,8 +910,12 @@ test "what's worked out from the logs is what happened" (seed: u32, pace: Pace) 
   var rng = random.new(seed)
   worlds = List.filled_by(1 + rng.below(2), _ => play(edit rng, pace))
   days = worlds.map(world => {
-    has_seconds = world.is_exact or rng.below(2) == 0
-    story = if has_seconds { world.story_with_seconds(edit rng) } else { world.story }
+    story = match rng.below(3) {
+      0 if not world.is_exact => world.story
+      1 if not world.is_exact => world.story_with_some_seconds(edit rng)
+      else => world.story_with_seconds(edit rng)
+    }
+
     day_of(story.join("\n"))
   })
 
