@@ -30,6 +30,8 @@
     arrives with their first ticket.
 14. One visitor's `arrived` never changes how long anyone else waited, or what was missing for them.
 15. Releasing an interpreter from one visitor never frees them from another.
+16. Ticket rows, interpreters' rows and each desk's rows keep their order, if written in order, with or
+    without seconds.
 
 With `--from` or `--to`, these rules are about the days that were chosen.
 

@@ -43,6 +43,7 @@ pub type InterpreterEvent =
 // The subject is the ticket, the desk or the interpreter that the row is about.
 pub data Row<Event> {
   line: Int,
+  // A row with no seconds takes those of the last one above it in its minute.
   time: time.TimeOfDay,
   has_seconds: Bool,
   subject: Text,
@@ -199,9 +200,12 @@ fn read_rows<Event: Owned>(
   read_event: fn(Cells, edit Spellings) -> Event fails Problem,
 ) -> List<(time.Date, Row<Event>)> {
   var rows = List<(time.Date, Row<Event>)>()
+  var last_times = Map<(time.Date, Minute), time.TimeOfDay>()
   for_each_line(source, text, cells => {
-    (date, time_of_day) = cells.date_and_time("time")
+    (date, written) = cells.date_and_time("time")
     has_seconds = cells.text("time").count(":") == 2
+    edit time_of_day = last_times.get_or_insert((date, minute_of(written)), written)
+    if has_seconds { time_of_day = written }
     subject = cells.required(source.subject, edit spellings)
     event = read_event(cells, edit spellings)
     line = cells.reader.line
