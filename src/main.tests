@@ -1207,3 +1207,38 @@ test "a call or a finish with no seconds follows the row above it" with scenario
     expect run_command("visits logs") == CommandResult { stdout: "{lines}\n" }
   })
 }
+
+test "a call with no ending doesn't bring back someone who had gone" with scenarios {
+  tickets = """
+    2027-01-04 09:00,issued,A1,food,,,
+    2027-01-04 09:00,issued,A2,food,,,
+    2027-01-04 09:05,called,A2,,,2,
+    2027-01-04 09:10,left,A1,,,,
+    2027-01-04 09:30,called,A1,,,1,
+    2027-01-04 09:40,called,A2,,,2,
+    """
+  desks = """
+    2027-01-04 08:00,opened,1,,
+    2027-01-04 08:00,opened,2,,
+    2027-01-04 08:00,opened,3,,
+    2027-01-04 09:06,started,2,A2,
+    2027-01-04 09:20,finished,2,A2,
+    2027-01-04 17:00,closed,3,,
+    """
+  lines = """
+    Date        Visit  Language  Services  Arrived  Ended  Outcome   Waited  Overtakers
+    2027-01-04  A1     English   food      09:00    09:10  left          10           0
+    2027-01-04  A2     English   food      09:00    09:20  finished       6           0
+    """
+  warnings = """
+    waits: warning: tickets.csv:7: A2 had ended, so its wait for this call isn't counted
+    waits: warning: tickets.csv:2: A1's last call has no ending, so its desk is counted as busy until 17:00
+    waits: warning: tickets.csv:6: A1 had gone and didn't answer, so the call is left out of its visit
+    waits: warning: tickets.csv:3: A2's last call has no ending, so its desk is counted as busy until 17:00
+    waits: warning: tickets.csv:7: A2 had gone and didn't answer, so the call is left out of its visit
+    """
+  with_rows(tickets, desks, "", () => {
+    expect run_command("visits logs")
+      == CommandResult { exit_code: 1, stdout: "{lines}\n", stderr: "{warnings}\n" }
+  })
+}
