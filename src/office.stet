@@ -168,9 +168,12 @@ spec fn warns_of(before: Office, after: Office, source: Source, line: Int) -> Bo
     and warning.line == line
 }
 
-spec fn keeps_no_shows(before: Office, after: Office) -> Bool {
+// Says whether all who had left, finished or missed a call still have, with the same steps before.
+spec fn keeps_departures(before: Office, after: Office) -> Bool {
   every id, visit in before.visits {
-    if visit.missed_at() is some(at) { after.visits.get(id) is some(now) and now.missed_at() == at }
+    if visit.until_departure() is some(steps) {
+      after.visits.get(id) is some(now) and now.until_departure() == steps
+    }
   }
 }
 
@@ -199,8 +202,8 @@ spec fn arrived_fits(before: Office, row: Row<TicketEvent>) -> Bool {
 pub fn Office.apply_ticket_row(edit self, row: Row<TicketEvent>) {
   claim follows_ticket_row(old self, self, row) or warns_of(old self, self, :tickets, row.line)
 
-  // Of these rows, only a reissue shows that a no-show has turned up.
-  claim row.event is :reissued(_, _, _, _) or keeps_no_shows(old self, self)
+  // Of these rows, only a reissue shows that someone who had gone has turned up.
+  claim row.event is :reissued(_, _, _, _) or keeps_departures(old self, self)
 
   // A reissue makes no new visit, and the new ticket belongs to the visit that had the old one.
   claim if row.event is :reissued(replaces, _, _, _)
@@ -279,9 +282,9 @@ pub fn Office.apply_ticket_row(edit self, row: Row<TicketEvent>) {
 pub fn Office.apply_desk_row(edit self, row: Row<DeskEvent>) {
   claim follows_desk_row(old self, self, row) or warns_of(old self, self, :desks, row.line)
 
-  // Nor does a desk show that a no-show has turned up, unless it deals with a visitor.
+  // Nor does a desk show that they have turned up, unless it deals with a visitor.
   claim row.event is :handled(_, :started | :finished | :returned | :referred(_))
-    or keeps_no_shows(old self, self)
+    or keeps_departures(old self, self)
 
   claim @desk_rows == old @desk_rows + [row]
 
@@ -311,16 +314,16 @@ pub fn Office.apply_desk_row(edit self, row: Row<DeskEvent>) {
   }
 }
 
-// Ends the visits that the logs leave open, at the time of the day's last row. A no-show can no
-// longer turn up, so their visit ends at the call that they missed.
+// Ends the visits that the logs leave open, at the time of the day's last row. Someone who had gone
+// can no longer turn up, so their visit ends as it did then.
 pub fn Office.close(edit self, at: Minute) {
   // Each ending that's guessed gets a warning, and is marked as unknown. The others stay.
   claim @warnings.size
     == old @warnings.size + (old @visits).count(visit => visit.place() is not :gone(_))
   claim @visits.size == old @visits.size
   claim every id, visit in old @visits {
-    if visit.missed_at() is some(missed) {
-      @visits[id].place() is :gone(:no_show) and @visits[id].steps.last_changed() == missed
+    if visit.until_departure() is some(steps) {
+      @visits[id].place() is :gone(_) and @visits[id].steps.changes == steps
     } else if visit.place() is :gone(_) {
       identical(@visits[id], visit)
     } else {
@@ -420,7 +423,7 @@ fn Office.hand_out(edit self, cause: Cause, ticket: Str, id: VisitId) {
 }
 
 fn Office.call(edit self, cause: Cause, id: VisitId, desk: Str) {
-  claim keeps_no_shows(old self, self)
+  claim keeps_departures(old self, self)
 
   if @visits[id].place().desk() == desk { return }  // It's the same call, repeated.
 
@@ -439,7 +442,7 @@ fn Office.call(edit self, cause: Cause, id: VisitId, desk: Str) {
 }
 
 fn Office.handle(edit self, cause: Cause, id: VisitId, desk: Str, action: Action) {
-  claim if action is :no_show { keeps_no_shows(old self, self) }
+  claim if action is :no_show { keeps_departures(old self, self) }
 
   at = cause.at
   name = @visits[id].name()
@@ -503,7 +506,7 @@ fn Office.clear_desk(edit self, cause: Cause, desk: Str) {
 
 // Lets go of a visitor whom a desk has moved on from without logging it.
 fn Office.let_go(edit self, cause: Cause, id: VisitId, desk: Str) {
-  claim keeps_no_shows(old self, self)
+  claim keeps_departures(old self, self)
 
   problem = "desk {desk} still has {@visits[id].name()}"
   if @visits[id].place() is :served(_) {

@@ -1,5 +1,5 @@
 // One visitor's stay, from their arrival to their departure.
-import ./timeline { Minute, Timeline }
+import ./timeline { Change, Minute, Timeline }
 
 // A visit's position in its day's list of visits.
 pub type VisitId = Size
@@ -53,6 +53,11 @@ pub type Visit {
       and @steps.latest().place is :called(_) | :gone(_)
   }
 
+  // Only a no-show can go again without having turned up.
+  claim if @departure is some(step) and step < @steps.changes.size - 1 {
+    @steps.latest().place is :called(_) or @steps.changes[step].value.place is :gone(:no_show)
+  }
+
 pub fn Visit.new(at: Minute, ticket: Str, service: Str, language: Str?) -> Visit {
   claim result.arrived == at
 
@@ -72,6 +77,11 @@ pub fn Visit.needs(self, ticket: Str) -> Bool {
 
 // Says whether the visitor has left or finished, and nothing since has shown them to be back.
 pub fn Visit.is_absent(self) -> Bool { @departure is not none and not @is_no_show() }
+
+// The visit's steps as far as the visitor's departure, if they haven't turned up since.
+pub spec fn Visit.until_departure(self) -> [Change<Step>]? {
+  @steps.changes[..(try @departure) + 1]
+}
 
 // Returns the time of the first call that the visitor has missed since they last turned up.
 pub fn Visit.missed_at(self) -> Minute? {

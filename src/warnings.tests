@@ -1,6 +1,6 @@
 // Rule 7, on logs that contradict themselves: the rebuilt day and its warnings together have to
 // account for every row, and the rows and the warnings for every ending. And a row has to account
-// for each visit that goes on after a no-show.
+// for each visit that goes on after its visitor had gone.
 import random
 import ./day { Day }
 import ./logs { DayLog, DeskEvent, InterpreterEvent, Row, Source, TicketEvent }
@@ -177,10 +177,10 @@ fn turns_up(visit: Visit, log: DayLog, since: Minute) -> Bool {
     })
 }
 
-fn expect_no_wait_after_a_no_show(day: Day, log: DayLog) {
+fn expect_no_wait_after_going(day: Day, log: DayLog) {
   for visit in day.visits {
     for position, change in visit.steps.changes {
-      if change.value.place is :gone(:no_show) {
+      if change.value.place is :gone(:no_show | :left | :finished) {
         expect position == visit.steps.changes.size - 1 or turns_up(visit, log, change.at)
       }
     }
@@ -191,7 +191,7 @@ fn expect_accounted_for(rows: [AnyRow]) {
   log = log_of(story_of(rows))
   rebuilt = day.rebuild(log, "English")
   expect_every_row_counted(rebuilt, log)
-  expect_no_wait_after_a_no_show(rebuilt, log)
+  expect_no_wait_after_going(rebuilt, log)
   for minute in [0, 9 * 60, 9 * 60 + 1, 9 * 60 + 20, 9 * 60 + 40, 23 * 60 + 59] {
     expect_every_ending_backed(rebuilt, log, minute)
   }
