@@ -32,6 +32,7 @@
 15. Releasing an interpreter from one visitor never frees them from another.
 16. Ticket rows, interpreters' rows and each desk's rows keep their order, if written in order, with or
     without seconds.
+17. A call never adds waiting for someone who had gone, unless they turn up.
 
 With `--from` or `--to`, these rules are about the days that were chosen.
 
@@ -63,8 +64,9 @@ With `--from` or `--to`, these rules are about the days that were chosen.
 - A row about a ticket means the visit that most recently got that number. Old tickets stay valid.
 - Someone who left and then gets a reissue or a call, or a no-show who turns up, has waited through
   the gap, in the queue that they went from.
-- But a call to someone who had left or finished is left out of their visit, with a warning, if it
-  ends as a no-show or in another `left`. It only keeps the desk busy.
+- But a call to someone who had left or finished is left out of their visit, with a warning, unless they
+  turn up before it ends. It only keeps the desk busy. If it has no ending, that's until the day's last
+  row, or until their newest number is issued again.
 - A no-show's later calls and `left` rows get no warning, however many there are. If they turn up,
   those calls are part of their visit. A call that has no ending gets a warning, and isn't turning up.
 - A no-show who's returned or referred with no call has turned up, with a warning. So has one who's

@@ -440,12 +440,32 @@ test "a call that isn't answered doesn't bring back someone who had left or fini
     "11:01 called A1 desk=2\n11:02 no_show 2 ticket=A1",
     "11:02 closed 1",
     "11:02 left A1",
+    "17:00 closed 2",
+    "11:01 called A1 desk=1\n11:02 called A1 desk=2\n17:00 closed 1",
+    "11:01 called A1 desk=2\n11:02 issued A1 service=food",
+    "11:01 issued A2 service=food\n11:02 reissued A1 replaces=A2",
   )
   story = "09:00 issued A1 service=food\n{ending}\n11:00 called A1 desk=1\n{unanswered}"
   expect outline(story).first() == "A1 09:00 10"
   visit = day_of(story).visits[0]
   expect visit.place() is :gone(ended) and ended.text == outcome
   expect clock(visit.steps.last_changed()) == "09:10"
+  expect outline(story).count(line => line.contains("the call is left out"))
+    == story.count(" called ")
+}
+
+test "such a call keeps its desk busy until the day ends or the number is issued again" {
+  last = each("11:30 closed 2", "11:30 issued A1 service=food")
+  day = day_of("""
+    08:00 opened 1
+    08:00 opened 2 service=housing
+    09:00 issued A1 service=food
+    09:10 left A1
+    11:00 called A1 desk=1
+    {last}
+    """)
+  expect day.desks.has_free("food", 10 * 60 + 59) and day.desks.has_free("food", 11 * 60 + 30)
+  expect not day.desks.has_free("food", 11 * 60 + each(0, 29))
 }
 
 test "only the calls since a visitor last went are left out, and each gets a warning" {

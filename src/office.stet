@@ -314,12 +314,25 @@ pub fn Office.apply_desk_row(edit self, row: Row<DeskEvent>) {
   }
 }
 
+// Counts a warning for each of the first visits that's still open, and one for each call that its
+// visitor was absent for.
+spec fn closing_warnings(office: Office, end: Int) -> Int {
+  range_list(0, end).sum(position => {
+    if VisitId.of(position) is some(id)
+        and office.visits.get(id) is some(visit)
+        and visit.place() is not :gone(_) {
+      if visit.is_absent() and office.recalls.get(id) is some(calls) { 1 + calls.size } else { 1 }
+    } else {
+      0
+    }
+  })
+}
+
 // Ends the visits that the logs leave open, at the time of the day's last row. Someone who had gone
 // can no longer turn up, so their visit ends as it did then.
 pub fn Office.close(edit self, at: Minute) {
   // Each ending that's guessed gets a warning, and is marked as unknown. The others stay.
-  claim @warnings.size
-    == old @warnings.size + (old @visits).count(visit => visit.place() is not :gone(_))
+  claim @warnings.size == old @warnings.size + closing_warnings(old self, @visits.size)
   claim @visits.size == old @visits.size
   claim every id, visit in old @visits {
     if visit.until_departure() is some(steps) {
@@ -332,9 +345,16 @@ pub fn Office.close(edit self, at: Minute) {
   }
 
   for id in 0..@visits.size {
+    invariant @warnings.size == old @warnings.size + closing_warnings(old self, id)
+    invariant every later in id..@visits.size { @recalls.get(later) == (old @recalls).get(later) }
+
     if @visits[id].place() is not :gone(_) {
       @warn(@first_rows[id], no_ending(@visits[id], at))
-      @change(at, id, (edit visit) => visit.move(at, :gone(:unknown)))
+      if @visits[id].is_absent() {
+        @forget_calls(at, id)
+      } else {
+        @change(at, id, (edit visit) => visit.move(at, :gone(:unknown)))
+      }
     }
 
     if @visits[id].is_no_show() { @visits[id].forget_calls() }
@@ -342,7 +362,7 @@ pub fn Office.close(edit self, at: Minute) {
 }
 
 fn no_ending(visit: Visit, at: Minute) -> Text {
-  if visit.is_no_show() {
+  if visit.has_gone() {
     "{visit.name()}'s last call has no ending, so its desk is counted as busy until {clock(at)}"
   } else {
     "{visit.name()} has no ending, so it's counted until {clock(at)}"
@@ -411,7 +431,7 @@ fn Office.hand_out(edit self, cause: Cause, ticket: Str, id: VisitId) {
   if @holder(ticket, cause.at) is some(earlier)
       and earlier != id
       and @visits[earlier].needs(ticket) {
-    if @visits[earlier].is_no_show() and @visits[earlier].place() is :called(desk) {
+    if @visits[earlier].has_gone() and @visits[earlier].place() is :called(desk) {
       @let_go(cause, earlier, desk)
     } else {
       @warn(cause, "ticket {ticket} is still in use, so its earlier visit is counted until now")

@@ -49,7 +49,7 @@ pub type Visit {
   // Nobody is queuing or being served who hasn't turned up.
   claim if @departure is some(step) {
     step < @steps.changes.size
-      and @steps.changes[step].value.place is :gone(_)
+      and @steps.changes[step].value.place is :gone(:left | :finished | :no_show)
       and @steps.latest().place is :called(_) | :gone(_)
   }
 
@@ -75,8 +75,11 @@ pub fn Visit.needs(self, ticket: Str) -> Bool {
   @place() is not :gone(_) and @newest_ticket == ticket
 }
 
+// Says whether the visitor has left, finished or missed a call, and hasn't turned up since.
+pub fn Visit.has_gone(self) -> Bool { @departure is not none }
+
 // Says whether the visitor has left or finished, and nothing since has shown them to be back.
-pub fn Visit.is_absent(self) -> Bool { @departure is not none and not @is_no_show() }
+pub fn Visit.is_absent(self) -> Bool { @has_gone() and not @is_no_show() }
 
 // The visit's steps as far as the visitor's departure, if they haven't turned up since.
 pub spec fn Visit.until_departure(self) -> [Change<Step>]? {
@@ -99,6 +102,10 @@ pub fn Visit.forget_calls(edit self) {
 }
 
 pub fn Visit.move(edit self, at: Minute, take place: Place) {
+  claim if place is :called(_) or (place is :gone(_) and (old self).is_no_show()) {
+    @until_departure() == (old self).until_departure()
+  }
+
   is_no_show = @is_no_show()
 
   // Someone who missed a call or gave up, and then turns up again, has been waiting all along.
