@@ -1242,3 +1242,58 @@ test "a call with no ending doesn't bring back someone who had gone" with scenar
       == CommandResult { exit_code: 1, stdout: "{lines}\n", stderr: "{warnings}\n" }
   })
 }
+
+test "a call in the minute of a return is a repeat if the desk then closes" with scenarios {
+  tickets = """
+    2027-01-04 08:00,issued,E1,food,,,
+    2027-01-04 08:01,left,E1,,,,
+    2027-01-04 09:00,issued,A1,food,Somali,,
+    2027-01-04 09:05,called,A1,,,1,
+    2027-01-04 09:10,called,A1,,,1,
+    2027-01-04 11:00,called,A1,,,1,
+    """
+  desks = """
+    2027-01-04 08:00,opened,1,,
+    2027-01-04 09:10,returned,1,A1,
+    2027-01-04 09:20,closed,1,,
+    2027-01-04 10:00,opened,1,,
+    2027-01-04 11:02,no_show,1,A1,
+    """
+  interpreters = """
+    2027-01-04 11:00,on,Amal,,Somali
+    """
+  lines = """
+    Date        Visit  Language  Services  Arrived  Ended  Outcome  Waited  Overtakers
+    2027-01-04  E1     English   food      08:00    08:01  left          1           0
+    2027-01-04  A1     Somali    food      09:00    11:02  no show     122           0
+    """
+  with_rows(tickets, desks, interpreters, () => {
+    expect run_command("visits logs") == CommandResult { stdout: "{lines}\n" }
+  })
+}
+
+test "a call in the minute of a finish is a repeat, and leaves the desk free" with scenarios {
+  tickets = """
+    2027-01-04 09:00,issued,A1,food,,,
+    2027-01-04 09:05,called,A1,,,1,
+    2027-01-04 09:06,called,A1,,,1,
+    2027-01-04 09:10,issued,A2,food,,,
+    2027-01-04 09:40,called,A2,,,1,
+    """
+  desks = """
+    2027-01-04 08:00,opened,1,,
+    2027-01-04 09:05,started,1,A1,
+    2027-01-04 09:06,finished,1,A1,
+    2027-01-04 09:41,started,1,A2,
+    2027-01-04 09:50,finished,1,A2,
+    """
+  lines = """
+    Date        Visit  Language  Service  From   To     Minutes  Where   Missing  Overtaken by
+    2027-01-04  A1     English   food     09:00  09:05        5  queue   neither
+    2027-01-04  A2     English   food     09:10  09:40       30  queue   neither
+    2027-01-04  A2     English   food     09:40  09:41        1  desk 1  neither
+    """
+  with_rows(tickets, desks, "", () => {
+    expect run_command("stretches logs") == CommandResult { stdout: "{lines}\n" }
+  })
+}
