@@ -87,11 +87,17 @@ type World {
   // Who missed a call since its desk last served anyone. If they walked up, a last try would read
   // as a new call.
   tried: List<(Int, Int)> = [],
+  // Who was called again just before a return. That desk's next row can't be about them, or the
+  // repeat would read as a new call.
+  repeated: List<(Int, Int)> = [],
   warnings: List<Text> = [],  // What the calls in vain and stray releases should be reported as.
 
   // What has happened in the current minute.
   started: List<(Int, Text)> = [],
   assigned: List<Int> = [],
+  reissued: List<Int> = [],
+  finished: List<(Int, Int)> = [],     // Each person whose service was finished, and the desk.
+  closed: List<Int> = [],              // The desks that closed.
   kept: List<Int> = [],                // Those who were waiting with their interpreter as it began.
   missed: List<(Int, Int)> = [],       // Each person who missed a call, and the desk.
   walked_up: List<(Int, Int)> = [],    // Each who started with no call, and the desk.
@@ -220,6 +226,7 @@ fn World.reissue(edit self, edit rng: random.Rng, id: Int, service: Str) {
   }
 
   @people[id].tickets.push_unique(ticket)
+  @reissued.push(id)
   if @people[id].is_served {
     @people[id].next_service = service
   } else if service != @people[id].service {
@@ -337,6 +344,7 @@ fn World.start(edit self, id: Int, desk: Int) {
   @log("started {desk} ticket={@people[id].ticket}")
   @answer_call(id, "served")
   @tried.retain(((_, at)) => at != desk)
+  @repeated.retain(((_, at)) => at != desk)
   @people[id] = Person { ..@people[id], is_served: true, has_missed: false }
   @people[id].settle()
   @started.push((id, @people[id].service))
@@ -346,8 +354,16 @@ fn World.act_at_desk(edit self, edit rng: random.Rng, desk: Int) {
   id = @occupant(desk) else return @act_at_empty_desk(edit rng, desk)
   ticket = copy @people[id].ticket
   if @is_exact and rng.below(4) == 0 { @log("called {ticket} desk={desk}") }  // A repeat.
+
+  // The guess can tell a repeat too, just before a return or a finish, unless it follows a reissue.
+  repeats = not @is_exact and not @reissued.has(id) and rng.below(3) == 0
   roll = rng.below(6)
   if roll == 0 or (roll < 4 and @people[id].is_misfiled) {
+    if repeats {
+      @log("called {ticket} desk={desk}")
+      @repeated.push((id, desk))
+    }
+
     @log("returned {desk} ticket={ticket}")
     @send_to_queue(id, @people[id].needs())
   } else if not @people[id].is_served {
@@ -358,7 +374,9 @@ fn World.act_at_desk(edit self, edit rng: random.Rng, desk: Int) {
     @log("referred {desk} ticket={ticket} service={service}")
     @send_to_queue(id, service)
   } else if roll < 4 {
+    if repeats { @log("called {ticket} desk={desk}") }
     @log("finished {desk} ticket={ticket}")
+    @finished.push((id, desk))
     person = copy @people[id]
     if person.needs() == person.service {
       @end_visit(id, "finished")
@@ -368,24 +386,33 @@ fn World.act_at_desk(edit self, edit rng: random.Rng, desk: Int) {
   }
 }
 
+fn World.open_or_close(edit self, desk: Int) {
+  @open[desk] = not @open[desk]
+  @log(if @open[desk] { "opened {desk} service={offered[desk]}" } else { "closed {desk}" })
+  if not @open[desk] { @closed.push(desk) }
+  @repeated.retain(((_, at)) => at != desk)
+}
+
 fn World.act_at_empty_desk(edit self, edit rng: random.Rng, desk: Int) {
-  if not @open[desk] or rng.below(8) == 0 {
-    @open[desk] = not @open[desk]
-    return @log(if @open[desk] { "opened {desk} service={offered[desk]}" } else { "closed {desk}" })
-  }
+  if not @open[desk] or rng.below(8) == 0 { return @open_or_close(desk) }
 
   absent = if rng.below(8) == 0 { @pick_absent(edit rng) } else { none }
   id = absent
     else @pick(edit rng, person => person.desk is none and offered[desk].contains(person.service))
     else return
+  if @repeated.has((id, desk)) { return @open_or_close(desk) }
 
-  // In the minute of a no-show, the logs couldn't tell this call from a last try.
-  if not @is_exact and @missed.has((id, desk)) { @end_minute() }
+  // In the minute of a no-show, the logs couldn't tell this call from a last try. In that of a
+  // finish it would be taken for a repeat, unless it followed a reissue.
+  if not @is_exact
+      and (@missed.has((id, desk)) or (@finished.has((id, desk)) and not @reissued.has(id))) {
+    @end_minute()
+  }
 
   // Nor could they tell it from the person's last one, if this desk has just sent them off and has
-  // also started on someone with no call.
+  // also closed, or started on someone with no call.
   if not @is_exact
-      and @walked_up.any(((_, at)) => at == desk)
+      and (@closed.has(desk) or @walked_up.any(((_, at)) => at == desk))
       and @calls.any(call => call.person == id and call.desk == desk and call.ended_at == @now) {
     @end_minute()
   }
@@ -575,6 +602,9 @@ fn World.end_minute(edit self) {
 
   @started.clear()
   @assigned.clear()
+  @reissued.clear()
+  @finished.clear()
+  @closed.clear()
   @missed.clear()
   @walked_up.clear()
   @vacated.clear()
