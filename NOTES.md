@@ -21,7 +21,7 @@
 8. Nobody is counted as waiting after a no-show unless they turn up later.
 9. Ticket and desk rows that make sense in the order of their seconds are never read in another order.
 10. Logs that are complete and agree with each other get no warning, except for the four likely
-    mistakes that README.md lists.
+    mistakes that README.md lists, or where the order within a minute is guessed wrongly.
 11. Every short minute has exactly one row and one reason in `staffing`. For any dates and any `--by`,
     a language's Uncovered, Held and Busy add up to its Interpreter plus Both in `languages`, its Clerk
     ready to Interpreter, and its Early calls to Early calls.
@@ -43,10 +43,12 @@ With `--from` or `--to`, these rules are about the days that were chosen.
   interpreter goes to someone else later in its minute.
 - A minute's rows make sense in the order of their seconds if none of them then gets a warning. The
   warnings of an unlisted service and of an `arrived` cell don't count.
-- Where the order is guessed, it's one that makes sense, such as finish, call, start. If a call and a
-  return could go either way, the call is a new one when that desk's next row is about the same
-  visit, and a repeat otherwise. The same goes for a call and a no-show, except that it's also a
-  repeat if a later call comes in time for that next row.
+- Where the order is guessed, it's one that makes sense, such as finish, call, start, unless the guess
+  is wrong. If a call and a return could go either way, the call is a new one when that desk's next row
+  is about the same visit, and a repeat otherwise, as when it's `closed` or `opened`. The same goes for a
+  call and a no-show, except that it's also a repeat if a later call comes in time for that next row.
+  - A call to the desk where a visitor is, in the minute of their `finished` there, is a repeat unless it
+    follows a reissue of theirs in that minute.
   - A `started` with no call comes before a reissue of the ticket that it names. If the service also
     ends in that minute, it comes before the visitor's `left`, their call to another desk and that
     desk's next call. A call of theirs to the same desk in that minute is taken as the start's own.

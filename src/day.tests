@@ -430,6 +430,46 @@ test "a repeated call stays one when the visitor's old number goes to the desk's
   expect outline(story) == ["A1/A2 09:00 20", "A1 09:07 2"]
 }
 
+const called_once = "09:00 issued A1 service=food\n09:01 called A1 desk=1"
+
+test "a repeated call changes nothing in the minute of a return or a finish" {
+  started = each("09:02", "09:05")
+  rest = each(
+    "09:05 returned 1 ticket=A1\n09:05 closed 1\n09:10 opened 1\n09:20 started 1 ticket=A1",
+    "09:05 finished 1 ticket=A1\n09:10 reissued B1 replaces=A1\n09:20 started 1 ticket=B1",
+    "09:05 finished 1 ticket=A1\n09:05 reissued B1 replaces=A1\n09:20 started 1 ticket=B1",
+  )
+  before = "08:00 opened 1\n{called_once}\n{started} started 1 ticket=A1"
+  repeated = day_of("{before}\n09:05 called A1 desk=1\n{rest}\n09:30 left A1")
+  expect repeated.visits == day_of("{before}\n{rest}\n09:30 left A1").visits
+  expect repeated.warnings.is_empty()
+}
+
+test "it's still a repeat if someone else starts with no call, and gets a reissue" {
+  story = """
+    09:00 issued A2 service=food
+    09:02 started 1 ticket=A1
+    09:05 reissued B2 replaces=A2
+    09:05 called A1 desk=1
+    09:05 finished 1 ticket=A1
+    09:05 started 2 ticket=A2
+    09:20 finished 2 ticket=B2
+    """
+  expect outline("{called_once}\n{story}") == ["A1 09:00 2", "A2/B2 09:00 5"]
+}
+
+test "a call that follows a reissue in the minute of a finish is a new one" {
+  (reissued, called) = each(("09:05", "09:05"), ("09:05:10", "09:05:30"))
+  story = """
+    09:02 started 1 ticket=A1
+    {reissued} reissued B1 replaces=A1 service=housing
+    {called} finished 1 ticket={each("A1", "B1")}
+    {called} called B1 desk=1
+    09:08 no_show 1 ticket=B1
+    """
+  expect outline("{called_once}\n{story}") == ["A1/B1 09:00 5"]
+}
+
 test "a call that isn't answered doesn't bring back someone who had left or finished" {
   (ending, outcome) = each(
     ("09:10 left A1", "left"),

@@ -136,9 +136,17 @@ fn next_desk_row(
   }
 
   // A start with no call has no place in the ticket log, so it may have to be brought forward. The
-  // desk rows before it then come first too.
+  // desk rows before it then come first too, though a finish waits for a repeated call if it can.
   walk_up = try walk_up_before(office, tickets, pending)
-  try fitting.first_where(position => position <= walk_up)
+  ahead = fitting.filter(position => position <= walk_up)
+  try ahead.min_by(position => awaits_repeat(office, pending[position], tickets))
+}
+
+fn awaits_repeat(office: Office, row: Row<DeskEvent>, tickets: [Row<TicketEvent>]) -> Bool {
+  row.event is :handled(ticket, :finished) and tickets.any(call => {
+    call.event == :called(row.subject)
+      and office.holder(call.subject, row.minute()) == office.holder(ticket, row.minute())
+  })
 }
 
 // Returns the visitor whom a row starts on, if they aren't at that desk yet.
@@ -252,9 +260,7 @@ fn desks_in_the_way(
     ]
     :called(desk) => {
       id = office.holder(row.subject, at) else return []
-      is_repeat = office.visits[id].place() == :called(desk)
-        and not comes_back(office, id, at, desk, pending, later)
-      if is_repeat { return [] }
+      if is_repeat(office, id, at, desk, pending, later) { return [] }
       is_busy = office.desks.duty(desk).visitor is not none
       [desk_of(office, row.subject, at), if is_busy { desk } else { none }]
     }
@@ -272,9 +278,9 @@ fn desk_using(office: Office, ticket: Str, at: Minute, pending: [Row<DeskEvent>]
   if is_named or office.visits[id].needs(ticket) { desk } else { none }
 }
 
-// Says whether a desk lets its visitor go in this minute, and yet has them again in its next row. A
-// call to that desk is then a new one, and not a repeat of the call that brought them.
-fn comes_back(
+// Says whether a call repeats the one that brought its visitor to the desk. If not, it's a new one,
+// and has to follow any row that lets them go.
+fn is_repeat(
   office: Office,
   id: VisitId,
   at: Minute,
@@ -282,11 +288,30 @@ fn comes_back(
   pending: [Row<DeskEvent>],
   later: Rows,
 ) -> Bool {
+  visit = office.visits[id]
+  if visit.place().desk() != desk { return false }
   parting = pending.find_where(
     row => row.subject == desk and row.event is not :handled(_, :started)
-  ) else return false
-  next = pending[parting + 1..].first_where(row => is_handling(row, desk))
-    else later.desks.first_where(row => is_handling(row, desk))
+  ) else return true
+  match pending[parting].event {
+    :handled(_, :finished) if visit.last_reissued != at => true
+    :handled(_, :returned) => not comes_back(office, id, parting, pending, later)
+    else => visit.place() is :called(_) and not comes_back(office, id, parting, pending, later)
+  }
+}
+
+// Says whether a desk that lets its visitor go, by the row at `parting`, has them again in its
+// next.
+fn comes_back(
+  office: Office,
+  id: VisitId,
+  parting: Int,
+  pending: [Row<DeskEvent>],
+  later: Rows,
+) -> Bool {
+  (desk, at) = (pending[parting].subject, pending[parting].minute())
+  next = pending[parting + 1..].first_where(row => row.subject == desk)
+    else later.desks.first_where(row => row.subject == desk)
     else return false
   :handled(handled, _) = next.event else return false
   is_no_show = pending[parting].event is :handled(_, :no_show)
@@ -311,10 +336,6 @@ fn comes_back(
   }
 
   tickets.has(handled)
-}
-
-fn is_handling(row: Row<DeskEvent>, desk: Str) -> Bool {
-  row.subject == desk and row.event is :handled(_, _)
 }
 
 fn desk_of(office: Office, ticket: Str, at: Minute) -> Text? {

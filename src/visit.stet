@@ -31,6 +31,7 @@ pub type Visit {
   pub readonly language: Text?,  // What they need an interpreter for, if they need one.
   pub readonly service: Text,    // What they need now or, while they're being served, next.
   pub readonly steps: Timeline<Step>,
+  pub readonly last_reissued: Minute? = none,
   newest_ticket: Text,  // This needn't be the last of `tickets`, since they may get a number back.
   // The step at which they left, finished or missed a call, if they haven't turned up since.
   departure: Size? = none,
@@ -141,6 +142,7 @@ pub fn Visit.reissue(edit self, at: Minute, ticket: Str, service: Str?) {
 
   @tickets.push_unique(ticket)
   @newest_ticket = ticket
+  @last_reissued = at
   @departure = none
   if @place() is :gone(_) { @move(at, :queued) }
   if service is some(needed) and needed != @service {
