@@ -1297,3 +1297,28 @@ test "a call in the minute of a finish is a repeat, and leaves the desk free" wi
     expect run_command("stretches logs") == CommandResult { stdout: "{lines}\n" }
   })
 }
+
+test "an interpreter who came and went within a minute was available in it" with scenarios {
+  tickets = """
+    2027-01-04 08:00,issued,E1,food,,,
+    2027-01-04 08:01,left,E1,,,,
+    2027-01-04 09:00,issued,A1,food,Somali,,
+    2027-01-04 09:05,called,A1,,,1,
+    """
+  desks = """
+    2027-01-04 08:00,opened,1,,
+    2027-01-04 09:20,started,1,A1,
+    2027-01-04 09:20,finished,1,A1,
+    """
+  interpreters = """
+    2027-01-04 09:20,assigned,Phone,A1,
+    2027-01-04 09:20,released,Phone,,
+    """
+  lines = """
+    Date        Called  Visit  Language  Service  Desk  Available  Then
+    2027-01-04  09:05   A1     Somali    food     1     09:20      served with an interpreter at 09:20
+    """
+  with_rows(tickets, desks, interpreters, () => {
+    expect run_command("early-calls logs") == CommandResult { stdout: "{lines}\n" }
+  })
+}
