@@ -109,10 +109,14 @@ spec fn is_faithful(day: Day, call: EarlyCall) -> Bool {
     and is_next_available(day, call.visitor, call.at, call.available)
 }
 
+spec fn is_available(day: Day, id: VisitId, minute: Minute) -> Bool {
+  not lacks_interpreter(day, id, minute) or is_given_interpreter(day, id, minute)
+}
+
 spec fn is_next_available(day: Day, id: VisitId, after: Minute, available: Minute?) -> Bool {
-  (every minute in after..(available else minutes_per_day) { lacks_interpreter(day, id, minute) })
+  (every minute in after..(available else minutes_per_day) { not is_available(day, id, minute) })
     and if available is some(minute) {
-      minute >= after and not lacks_interpreter(day, id, minute)
+      minute >= after and is_available(day, id, minute)
     } else {
       true
     }
@@ -173,6 +177,11 @@ fn describe(day: Day, id: VisitId, position: Int) -> EarlyCall {
   require id < day.visits.size
   claim result.visitor == id and result.position == position
   claim if is_early(day, id, position) { is_faithful(day, result) }
+
+  // Nobody is said to have been served with an interpreter who was never available.
+  claim if is_early(day, id, position) and result.sequel == "served with an interpreter" {
+    result.available is not none
+  }
 
   // A visit's last step is its ending, so a call and a service each have a step after them.
   changes = day.visits[id].steps.changes

@@ -524,7 +524,7 @@ fn World.note_calls(edit self) {
       call.is_early = not has_interpreter and not is_joined and not is_seen_out
     }
 
-    if has_interpreter { call.available = call.available else @now }
+    if has_interpreter or is_joined { call.available = call.available else @now }
     if is_joined and (call.is_serving or call.sequel_at == @now) { call.is_interpreted = true }
     if is_seen_out and call.sequel_at == @now { call.is_interpreted = true }
   }
