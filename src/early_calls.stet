@@ -210,9 +210,22 @@ fn describe(day: Day, id: VisitId, position: Int) -> EarlyCall {
 // Says whether an interpreter was there for any of a service. One who came as it ended was too
 // late.
 fn is_interpreted(day: Day, id: VisitId, position: Int) -> Bool {
+  claim if result and is_early(day, id, position - 1) {
+    not is_next_available(day, id, day.visits[id].steps.changes[position - 1].at, none)
+  }
+
   changes = day.visits[id].steps.changes
   (start, end) = (changes[position].at, changes[position + 1].at)
   language = day.visits[id].language else panic("only a visitor with a language is called early")
+  prove if day.interpreters.is_with(id, language, start) { is_available(day, id, start) }
+  prove every _, duties in day.interpreters.workers {
+    every change in duties.changes {
+      if change.value.visitor == id and change.value.skills.allow(language) {
+        is_available(day, id, change.at)
+      }
+    }
+  }
+
   day.interpreters.is_with(id, language, start)
     or day.interpreters.joined(id, language, start, max(start, end - 1))
     or is_brief_and_accompanied(day, id, position)
@@ -222,9 +235,11 @@ fn next_available(day: Day, id: VisitId, after: Minute) -> Minute? {
   require id < day.visits.size
   claim is_next_available(day, id, after, result)
 
-  for minute in after..minutes_per_day {
+  language = day.visits[id].language else return after
+  joined = day.interpreters.next_joined(id, language, after)
+  for minute in after..(joined else minutes_per_day) {
     if has_interpreter(day, id, minute) { return minute }
   }
 
-  none
+  joined
 }

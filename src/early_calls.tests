@@ -90,3 +90,19 @@ test "nor is one who goes while the visitor stays at the desk" {
     """
   expect calls_in(story) == ["09:05 never: served without an interpreter at 09:05"]
 }
+
+test "a brief assignment counts for Available, if it's to this visitor and can help them" {
+  (before, ticket, available) = each(
+    ("", "A1", "09:10"),
+    ("", "A2", "09:30"),
+    ("09:00 on Lucia language=Spanish\n", "A1", "09:30"),
+  )
+  story = """
+    {before}09:05 called A1 desk=1
+    09:10 assigned Lucia ticket={ticket}
+    09:10 released Lucia
+    09:20 left A1
+    09:30 on Amal language=Somali
+    """
+  expect calls_in(story) == ["09:05 {available}: left at 09:20"]
+}

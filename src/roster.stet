@@ -1,5 +1,5 @@
 // What each of a day's desks, or each of its interpreters, was doing at every minute.
-import ./timeline { Minute, Timeline }
+import ./timeline { Minute, Timeline, minutes_per_day }
 import ./visit { VisitId }
 
 // The services that a desk offers, or the languages that an interpreter speaks.
@@ -64,6 +64,40 @@ pub fn Roster.joined(self, visitor: VisitId, skill: Str, first: Int, last: Int) 
         and change.value.skills.allow(skill)
     })
   })
+}
+
+// Returns the first minute, from this one on, in which anyone with this skill was given this
+// visitor.
+pub fn Roster.next_joined(self, visitor: VisitId, skill: Str, first: Minute) -> Minute? {
+  claim if result is some(minute) { first <= minute and @joined(visitor, skill, minute, minute) }
+  claim every _, duties in @workers {
+    every change in duties.changes {
+      if first <= change.at
+          and change.value.visitor == visitor
+          and change.value.skills.allow(skill) {
+        result is some(minute) and minute <= change.at
+      }
+    }
+  }
+
+  var next = minutes_per_day
+  for _, duties in @workers {
+    invariant every worker, done in @workers {
+      _rest.has(worker) or every earlier in done.changes {
+        not (first <= earlier.at < next
+          and earlier.value.visitor == visitor
+          and earlier.value.skills.allow(skill))
+      }
+    }
+
+    change = duties.changes.first_where(change => {
+      first <= change.at and change.value.visitor == visitor and change.value.skills.allow(skill)
+    }) else continue
+
+    next = min(next, change.at)
+  }
+
+  Minute.of(next)
 }
 
 // Says whether a worker went straight from such a visitor to another in this minute.
