@@ -105,6 +105,11 @@ fn apply_by_guess(edit office: Office, now: Rows, onward: Rows) {
   }
 }
 
+spec fn is_first_of_desk(rows: [Row<DeskEvent>], position: Int) -> Bool {
+  row = rows.get(position) else return true
+  every earlier in 0..position { rows[earlier].subject != row.subject }
+}
+
 // Returns the position of the desk row to apply next, or none if a ticket row comes first.
 fn next_desk_row(
   office: Office,
@@ -112,8 +117,14 @@ fn next_desk_row(
   pending: [Row<DeskEvent>],
   later: Rows,
 ) -> Int? {
+  // No row is applied before an earlier one of its own desk.
+  claim if result is some(position) { is_first_of_desk(pending, position) }
+
   var seen = Set<Text>(), fitting = List<Int>()
   for position, row in pending {
+    invariant every earlier in 0..position { seen.has(pending[earlier].subject) }
+    invariant every found in fitting { is_first_of_desk(pending, found) }
+
     is_desks_first = seen.add(row.subject)
     if not is_desks_first { continue }
     if not desk_row_fits(office, row) and not can_walk_up(office, position, tickets, pending) {
