@@ -217,7 +217,6 @@ fn is_interpreted(day: Day, id: VisitId, position: Int) -> Bool {
   changes = day.visits[id].steps.changes
   (start, end) = (changes[position].at, changes[position + 1].at)
   language = day.visits[id].language else panic("only a visitor with a language is called early")
-  prove if day.interpreters.is_with(id, language, start) { is_available(day, id, start) }
   prove every _, duties in day.interpreters.workers {
     every change in duties.changes {
       if change.value.visitor == id and change.value.skills.allow(language) {
