@@ -1,11 +1,16 @@
 # Notes
 
 ## Open questions
-- Should `arrived` on a `reissued` row count? A reissue hands out a ticket, so its cell would be when
-  the visitor arrived, but SPEC.md and rule 1 say that it keeps the visit's original arrival time. For
-  now rule 1 wins: a cell that differs from the visit's arrival is taken as blank, with a warning. So a
-  reissue can't supply an arrival that the first ticket left out, and time in line for another ticket
-  after a finished service isn't counted.
+- Should an earlier reissue make a call in the minute of a `finished` a new one? A visitor gets a ticket
+  for another service at 09:08, while being served. At 09:20 their desk finishes, and calls that ticket.
+  For now that's a repeat, so a `no_show` at 09:22 is skipped with a warning, and they wait all day.
+- Should a late handover get a warning? A1's visit ends at 09:19, and at 09:20 Amal is `assigned` to A2
+  and then `released` from A1. For now the `assigned` gets its usual "never released" warning, though
+  rule 10 suggests none. The tables are right.
+- Whom does a `released` mean, if both visitors in a handover have held its number? For now it's the
+  current one, so the interpreter is freed. If the other was meant, that goes against rule 15.
+- Has someone gone, for rule 17, whose visit was cut off because their newest number was issued again?
+  For now they haven't, so a call to an older ticket of theirs has them waiting again, with a warning.
 
 ## Rules that must always hold
 1. A reissued ticket keeps the visit's original arrival time.
@@ -43,6 +48,7 @@ With `--from` or `--to`, these rules are about the days that were chosen.
   interpreter goes to someone else later in its minute.
 - A minute's rows make sense in the order of their seconds if none of them then gets a warning. The
   warnings of an unlisted service and of an `arrived` cell don't count.
+- Rows of different minutes are never reordered, even if they're two seconds apart.
 - Where the order is guessed, it's one that makes sense, such as finish, call, start, unless the guess
   is wrong. If a call and a return could go either way, the call is a new one when that desk's next row
   is about the same visit, and a repeat otherwise, as when it's `closed` or `opened`. The same goes for a
@@ -88,6 +94,8 @@ With `--from` or `--to`, these rules are about the days that were chosen.
 - A visitor who's finished or referred after a call, with no `started`, started when they were called.
 
 **The `arrived` column**
+- A reissue's cell never changes its visit's arrival. So it can't supply one that the first ticket left
+  out, and time in line for another ticket after a finished service isn't counted.
 - A reissue of an unknown ticket that becomes a new visit takes its `arrived`, as an `issued` row does.
 - A number that's issued twice in one minute is a repeated row, whatever the two `arrived` cells say. A
   row that's skipped gives nobody an arrival.
