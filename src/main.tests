@@ -1322,3 +1322,85 @@ test "an interpreter who came and went within a minute was available in it" with
     expect run_command("early-calls logs") == CommandResult { stdout: "{lines}\n" }
   })
 }
+
+test "a late handover gets no warning if its release is in the same minute" with scenarios {
+  released = each("09:20", "09:21")
+  tickets = """
+    2027-01-04 08:00,issued,E1,food,,,
+    2027-01-04 08:01,left,E1,,,,
+    2027-01-04 09:00,issued,A1,food,Somali,,
+    2027-01-04 09:01,called,A1,,,1,
+    2027-01-04 09:10,issued,A2,food,Somali,,
+    2027-01-04 09:20,called,A2,,,1,
+    """
+  desks = """
+    2027-01-04 08:00,opened,1,,
+    2027-01-04 09:02,started,1,A1,
+    2027-01-04 09:19,finished,1,A1,
+    2027-01-04 09:21,started,1,A2,
+    2027-01-04 09:30,finished,1,A2,
+    """
+  interpreters = """
+    2027-01-04 09:00,on,Amal,,Somali
+    2027-01-04 09:01,assigned,Amal,A1,
+    2027-01-04 09:20,assigned,Amal,A2,
+    2027-01-04 {released},released,Amal,A1,
+    2027-01-04 09:30,released,Amal,A2,
+    2027-01-04 09:40,off,Amal,,
+    """
+  lines = """
+    Language  When   Days  Visits  Uncovered  Held  Busy  Clerk ready  Peak  Early calls  On duty  Idle
+    Somali    09:00     1       1          0     1     9            1     1            0       40    11
+    """
+  warnings = """
+    waits: warning: interpreters.csv:4: Amal was never released from A1, and is counted as busy until now
+    waits: warning: interpreters.csv:5: Amal isn't assigned to A1, so the row is skipped
+    """
+  with_rows(tickets, desks, interpreters, () => {
+    expect run_command("staffing logs")
+      == if released == "09:20" {
+        CommandResult { stdout: "{lines}\n" }
+      } else {
+        CommandResult { exit_code: 1, stdout: "{lines}\n", stderr: "{warnings}\n" }
+      }
+  })
+}
+
+test "that release can name an old number, and follow other rows" with scenarios {
+  tickets = """
+    2027-01-04 08:00:05,issued,E1,food,,,
+    2027-01-04 08:01:05,left,E1,,,,
+    2027-01-04 09:00:10,issued,A1,food,,,
+    2027-01-04 09:01:10,reissued,B1,,Somali,,A1
+    2027-01-04 09:03:10,issued,A2,food,Somali,,
+    2027-01-04 09:04:10,issued,A3,food,Somali,,
+    2027-01-04 09:05:10,left,B1,,,,
+    2027-01-04 09:15:30,called,A2,,,1,
+    2027-01-04 09:20:10,left,A3,,,,
+    """
+  desks = """
+    2027-01-04 08:00:01,opened,1,,
+    2027-01-04 09:16:10,started,1,A2,
+    2027-01-04 09:30:10,finished,1,A2,
+    """
+  interpreters = """
+    2027-01-04 09:00:01,on,Amal,,Somali
+    2027-01-04 09:02:10,assigned,Amal,B1,
+    2027-01-04 09:15:05,assigned,Amal,A3,
+    2027-01-04 09:15:20,assigned,Amal,A2,
+    2027-01-04 09:15:40,released,Amal,A1,
+    2027-01-04 09:30:20,released,Amal,,
+    """
+  lines = """
+    Date        Visit  Language  Service  From   To     Minutes  Where   Missing      Overtaken by
+    2027-01-04  E1     English   food     08:00  08:01        1  queue   neither
+    2027-01-04  A1/B1  Somali    food     09:00  09:05        5  queue   neither
+    2027-01-04  A2     Somali    food     09:03  09:15       12  queue   interpreter
+    2027-01-04  A2     Somali    food     09:15  09:16        1  desk 1  neither
+    2027-01-04  A3     Somali    food     09:04  09:15       11  queue   interpreter
+    2027-01-04  A3     Somali    food     09:15  09:20        5  queue   both
+    """
+  with_rows(tickets, desks, interpreters, () => {
+    expect run_command("stretches logs") == CommandResult { stdout: "{lines}\n" }
+  })
+}
