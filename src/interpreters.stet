@@ -3,6 +3,7 @@ import ./logs { InterpreterEvent, Problem, Row }
 import ./office { Office, unknown_ticket }
 import ./roster { Duty, Roster }
 import ./timeline { clock }
+import ./visit { VisitId }
 
 pub fn replay(
   rows: [Row<InterpreterEvent>],
@@ -11,17 +12,17 @@ pub fn replay(
 ) -> Roster {
   // Every row is applied once, and no warning is lost.
   claim apply.calls.size == rows.size
-  claim every row in rows { apply(_, row, _) called }
+  claim every position, row in rows { apply(_, row, rows[position + 1..], _) called }
   claim (old warnings).is_prefix_of(warnings)
-  claim every apply(_, row, _) returned messages {
+  claim every apply(_, row, _, _) returned messages {
     every message in messages {
       warnings.has(Problem { source: :interpreters, line: row.line, message })
     }
   }
 
   var roster = Roster.new(), last_lines = Map<Text, Int>()
-  for row in rows {
-    for message in take apply(edit roster, row, office) {
+  for position, row in rows {
+    for message in take apply(edit roster, row, rows[position + 1..], office) {
       warnings.push(Problem { source: :interpreters, line: row.line, message })
     }
 
@@ -84,8 +85,37 @@ spec fn follows(roster: Roster, after: Duty, row: Row<InterpreterEvent>, office:
   }
 }
 
-// Returns any warnings about the row.
-fn apply(edit roster: Roster, row: Row<InterpreterEvent>, office: Office) -> List<Text> {
+// Says whether a row is an assignment to someone who has held this number.
+spec fn assigns_holder(row: Row<InterpreterEvent>, ticket: Text, office: Office) -> Bool {
+  row.event is :assigned(named)
+    and office.holder(named, row.minute()) is some(id)
+    and office.has_held(id, ticket, row.minute())
+}
+
+// Returns the number by which the later row at `position` names this visitor, if it's a release of
+// the same interpreter in the same minute.
+spec fn released_as(
+  id: VisitId,
+  row: Row<InterpreterEvent>,
+  later: [Row<InterpreterEvent>],
+  position: Int,
+  office: Office,
+) -> Text? {
+  release = try later.get(position)
+  :released(some(ticket)) = release.event else return none
+  fits = release.subject == row.subject
+    and office.has_held(id, ticket, row.minute())
+    and every i in 0..=position { later[i].minute() == row.minute() }
+  if fits { ticket } else { none }
+}
+
+// Returns any warnings about the row. `later` has the rest of the day's rows.
+fn apply(
+  edit roster: Roster,
+  row: Row<InterpreterEvent>,
+  later: [Row<InterpreterEvent>],
+  office: Office,
+) -> List<Text> {
   claim follows(old roster, roster.duty(row.subject), row, office) or not result.is_empty()
 
   // Releasing an interpreter from one visitor never frees them from another. A release from their
@@ -94,6 +124,45 @@ fn apply(edit roster: Roster, row: Row<InterpreterEvent>, office: Office) -> Lis
     roster.duty(row.subject).visitor is none and result.is_empty()
   } else if row.event is :released(_) {
     identical(roster, old roster) and result.is_empty() == ends_handover(roster, row, office)
+  }
+
+  // An `assigned` that fits gets no warning if its handover's release follows in that minute, by a
+  // number that none of the interpreter's new visitors has held.
+  claim if row.event is :assigned(_)
+      and follows(old roster, roster.duty(row.subject), row, office)
+      and (old roster).duty(row.subject).visitor is some(id) {
+    every position in 0..later.size {
+      if released_as(id, row, later, position, office) is some(ticket)
+          and not assigns_holder(row, ticket, office)
+          and every i in 0..position {
+            later[i].subject != row.subject or not assigns_holder(later[i], ticket, office)
+          } {
+        result.is_empty()
+      }
+    }
+  }
+
+  // Nor does it if the release came first.
+  claim if row.event is :assigned(_)
+      and follows(old roster, roster.duty(row.subject), row, office)
+      and (old roster).duty(row.subject).visitor is none {
+    result.is_empty()
+  }
+
+  // Moving on from a visit that was over gets its warning if no such release follows, and so does
+  // going off duty.
+  claim if (old roster).duty(row.subject).visitor is some(id)
+      and office.visits.get(id) is some(visit)
+      and visit.steps.last_changed() < row.minute()
+      and not (visit.is_no_show() and office.desks.has_had_since(id, row.minute())) {
+    if row.event is :off
+        or (row.event is :assigned(ticket)
+          and office.holder(ticket, row.minute()) is not none
+          and every position in 0..later.size {
+            released_as(id, row, later, position, office) is none
+          }) {
+      result.has(never_released(row.subject, visit.name(), "until now"))
+    }
   }
 
   at = row.minute()

@@ -1,3 +1,4 @@
+import random
 import ./stories { day_of }
 
 const visitors = """
@@ -138,4 +139,80 @@ test "a release can name a number that has since gone to someone else" {
   day = day_of("{visitors.replace("left A1", "left B1")}\n{with_first}\n{story}")
   expect day.interpreters.has_free("Somali", nine + 5)
   expect day.warnings.is_empty()
+}
+
+// Two of these visitors have held A1.
+const leaving_in_turn = """
+  09:00 issued A1 service=food language=Somali
+  09:00 issued A2 service=food language=Somali
+  09:00 issued A3 service=food language=Somali
+  09:01 reissued B1 replaces=A1
+  09:02 issued A1 service=food language=Somali
+  09:19 left B1
+  09:19 left A2
+  09:20 left A1
+  09:30 left A3
+  """
+
+data Guest { tickets: List<Text>, left: Text }
+
+const guests: List<Guest> = [
+  Guest { tickets: ["A1", "B1"], left: "09:19" },
+  Guest { tickets: ["A2"], left: "09:19" },
+  Guest { tickets: ["A1"], left: "09:20" },
+  Guest { tickets: ["A3"], left: "09:30" },
+]
+
+// A row that took an interpreter from a visit that was over.
+data Unreleased { line: Int, at: Text, name: Text, guest: Guest, is_handover: Bool }
+
+test "leaving a visit that's over gets a warning unless a release ends the handover" (seed: u32) {
+  var rng = random.new(seed), story = copy leaving_in_turn
+  var assigned = Map<Text, Guest>(), unreleased = List<Unreleased>()
+  for line in 2..60 {
+    at = "09:{20 + line / 20}"
+    name = "I{rng.below(2)}"
+    ticket = "{["A1", "B1", "A2", "A3", "X1"][rng.below(5)]}"
+    last = copy assigned.get(name)
+    match rng.below(10) {
+      0..=3 => {
+        story += "\n{at} assigned {name} ticket={ticket}"
+        next = guests.last_where(guest => guest.tickets.has(ticket)) else continue
+        assigned[name] = next
+        if last is some(guest) and guest.left < at {
+          unreleased.push(Unreleased { line, at, name, guest, is_handover: guest != next })
+        }
+      }
+      4..=6 => {
+        story += "\n{at} released {name} ticket={ticket}"
+        if last is some(guest) and guest.tickets.has(ticket) {
+          _ = assigned.swap_remove(name)
+        } else {
+          unreleased.retain(row => {
+            not (row.is_handover
+              and row.at == at
+              and row.name == name
+              and row.guest.tickets.has(ticket))
+          })
+        }
+      }
+      7 => {
+        story += "\n{at} released {name}"
+        _ = assigned.swap_remove(name)
+      }
+      8 => {
+        story += "\n{at} off {name}"
+        if assigned.swap_remove(name) is some(guest) and guest.left < at {
+          unreleased.push(Unreleased { line, at, name, guest, is_handover: false })
+        }
+      }
+      else => story += "\n{at} on {name} language=Somali"
+    }
+  }
+
+  warnings = day_of(story).warnings.map(warning => warning.describe())
+  expect warnings.filter(warning => warning.ends_with("until now")) == unreleased.map(row => {
+    problem = "{row.name} was never released from {row.guest.tickets.join("/")}"
+    "interpreters.csv:{row.line}: {problem}, and is counted as busy until now"
+  })
 }

@@ -40,6 +40,7 @@ data Person {
   has_missed: Bool = false,    // They missed a call, and will turn up but haven't yet.
   is_answering: Bool = false,  // They had left, and their latest call brought them back.
   ending: (Int, Text)? = none,
+  last_sought: Int = 0,  // When a desk last gave up calling them as a no-show.
   minutes: List<Waited> = [],
   by_service: Map<Text, Int> = Map(),
 }
@@ -91,6 +92,8 @@ type World {
   // repeat would read as a new call.
   repeated: List<(Int, Int)> = [],
   warnings: List<Text> = [],  // What the calls in vain and stray releases should be reported as.
+  // Each interpreter who went straight on and has logged no release, from whom, and when.
+  unreleased: List<(Int, Int, Int)> = [],
 
   // What has happened in the current minute.
   started: List<(Int, Text)> = [],
@@ -321,7 +324,7 @@ fn World.call_in_vain(edit self, edit rng: random.Rng, id: Int, desk: Int) {
   }
 
   warnings.push("{@name(id)} had already gone, so the row is skipped")
-  if not is_no_show { @warnings.append(warnings) }
+  if is_no_show { @people[id].last_sought = @now } else { @warnings.append(warnings) }
   @open[desk] = true
   @missed.push((id, desk))
   @tried.push((id, desk))
@@ -446,6 +449,10 @@ fn World.release_from_other(edit self, edit rng: random.Rng, i: Int, other: Int)
   ticket = rng.choice(tickets) else return
   @log("released I{i} ticket={ticket}")
   @named.push(ticket)
+  @unreleased.retain(((who, from, at)) => {
+    not (who == i and at == @now and @people[from].tickets.has(ticket))
+  })
+
   if not @handed_over.any(((who, from)) => who == i and @people[from].tickets.has(ticket)) {
     @warnings.push("I{i} isn't assigned to {ticket}, so the row is skipped")
   }
@@ -466,14 +473,24 @@ fn World.act_as_interpreter(edit self, edit rng: random.Rng, i: Int) {
     @release_from_other(edit rng, i, other)
   }
 
-  if @is_left_behind(i) { return @release(i) }
+  // A handover's release may follow other rows, or come too late.
+  if rng.below(3) == 0 and @unreleased.last_where(((who, _, _)) => who == i) is some((_, from, _)) {
+    @release_from_other(edit rng, i, from)
+  }
+
+  if @is_left_behind(i) {
+    return if rng.below(2) == 0 { @release(i) } else { @assign(edit rng, i) }
+  }
 
   // Now and then, going off duty or to the next visitor is all that ends an assignment.
   if @interpreters[i].person is not none and rng.below(4) > 0 { return @release(i) }
-  is_on = @interpreters[i].is_on
-  if rng.below(4) < if is_on { 1 } else { 3 } { return @change_shift(i) }
+  if rng.below(4) < if @interpreters[i].is_on { 1 } else { 3 } { return @change_shift(i) }
+  @assign(edit rng, i)
+}
 
+fn World.assign(edit self, edit rng: random.Rng, i: Int) {
   // One who's off duty helps on the phone, in any language.
+  is_on = @interpreters[i].is_on
   id = @pick(
     edit rng,
     person => person.language != "English" and (not is_on or spoken[i].contains(person.language)),
@@ -483,6 +500,7 @@ fn World.act_as_interpreter(edit self, edit rng: random.Rng, i: Int) {
   @log("assigned I{i} ticket={@people[id].ticket}")
   if last is some(other) and other != id {
     @handed_over.push((i, other))
+    @unreleased.push((i, other, @now))
     if rng.below(2) == 0 { @release_from_other(edit rng, i, other) }
   }
 }
@@ -707,6 +725,19 @@ fn World.story_with_some_seconds(self, edit rng: random.Rng) -> List<Text> {
 const date = "2027-01-07"
 
 fn World.name(self, id: Int) -> Text { @people[id].tickets.join("/") }
+
+// A handover needs its release if the visit was over for good in an earlier minute.
+fn World.missing_releases(self) -> List<Text> {
+  var warnings = List<Text>()
+  for (i, id, at) in @unreleased {
+    (ended, _) = @people[id].ending else panic("the office has closed")
+    if max(ended, @people[id].last_sought) < at {
+      warnings.push("I{i} was never released from {@name(id)}, and is counted as busy until now")
+    }
+  }
+
+  warnings
+}
 
 fn Person.overtakers(self) -> Int { Set.of(@minutes.flat_map(minute => minute.overtakers)).size }
 
@@ -963,6 +994,6 @@ test "what's worked out from the logs is what happened" (seed: u32, pace: Pace) 
     )
 
     expect days[i].warnings.map(warning => warning.message).sorted()
-      == (world.warnings + unended).sorted()
+      == (world.warnings + unended + world.missing_releases()).sorted()
   }
 }
