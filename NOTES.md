@@ -4,11 +4,6 @@
 - Should an earlier reissue make a call in the minute of a `finished` a new one? A visitor gets a ticket
   for another service at 09:08, while being served. At 09:20 their desk finishes, and calls that ticket.
   For now that's a repeat, so a `no_show` at 09:22 is skipped with a warning, and they wait all day.
-- Should a late handover get a warning? A1's visit ends at 09:19, and at 09:20 Amal is `assigned` to A2
-  and then `released` from A1. For now the `assigned` gets its usual "never released" warning, though
-  rule 10 suggests none. The tables are right.
-- Whom does a `released` mean, if both visitors in a handover have held its number? For now it's the
-  current one, so the interpreter is freed. If the other was meant, that goes against rule 15.
 - Has someone gone, for rule 17, whose visit was cut off because their newest number was issued again?
   For now they haven't, so a call to an older ticket of theirs has them waiting again, with a warning.
 
@@ -38,6 +33,9 @@
 16. Ticket rows, interpreters' rows and each desk's rows keep their order, if written in order, with or
     without seconds.
 17. A call never adds waiting for someone who had gone, unless they turn up.
+18. A handover that's logged in full within one minute never gets a "never released" warning, whichever
+    of its two rows comes first.
+19. An interpreter who really was never released from a visit that was over still gets that warning.
 
 With `--from` or `--to`, these rules are about the days that were chosen.
 
@@ -63,7 +61,8 @@ With `--from` or `--to`, these rules are about the days that were chosen.
   - As a number changes hands, a desk's row means its old holder if they're at that desk.
 - In the minute that a number changes hands, an `assigned` means its new holder.
 - A `released` means the interpreter's own visitor if they'd had its number by the end of that minute,
-  even if it has since gone to someone else.
+  even if it has since gone to someone else. So if both visitors in a handover have held the number, the
+  row frees the interpreter from the current one, and doesn't end the handover.
 - Desks and interpreters start each day off duty, and stay on until a row says otherwise. A second
   `opened` or `on` replaces their services or languages.
 
@@ -108,7 +107,8 @@ With `--from` or `--to`, these rules are about the days that were chosen.
   language. One who's on duty without that language is busy, and is no help.
 - `off` and another `assigned` also end an assignment. The end of the visit doesn't. They get a warning
   if the visit had ended in an earlier minute, unless the desks hadn't given up calling a no-show.
-- The `released` that ends a handover gets no warning, even if the interpreter is free again by then.
+- The `released` that ends a handover gets no warning, even if the interpreter is free again by then. It
+  ends each of their earlier handovers in that minute from anyone who has held its number.
 - An interpreter who's assigned to a visit that has ended for good is busy, and the row gets a warning.
 - A stretch ends when the label, the service or the place of waiting changes.
 

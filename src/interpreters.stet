@@ -85,28 +85,43 @@ spec fn follows(roster: Roster, after: Duty, row: Row<InterpreterEvent>, office:
   }
 }
 
-// Says whether a row is an assignment to someone who has held this number.
-spec fn assigns_holder(row: Row<InterpreterEvent>, ticket: Text, office: Office) -> Bool {
-  row.event is :assigned(named)
-    and office.holder(named, row.minute()) is some(id)
+// Says whether the later row at `position` is a release of the same interpreter, in the same
+// minute, by a number that this visitor has held.
+spec fn is_named_release(
+  row: Row<InterpreterEvent>,
+  id: VisitId,
+  later: [Row<InterpreterEvent>],
+  position: Int,
+  office: Office,
+) -> Bool {
+  later.get(position) is some(release)
+    and release.subject == row.subject
+    and release.event is :released(some(ticket))
     and office.has_held(id, ticket, row.minute())
+    and every i in 0..=position { later[i].minute() == row.minute() }
 }
 
-// Returns the number by which the later row at `position` names this visitor, if it's a release of
-// the same interpreter in the same minute.
-spec fn released_as(
-  id: VisitId,
+// Says whether that release's number has also been held by someone to whom the interpreter is
+// assigned, by this row or one between the two.
+spec fn may_mean_new_visitor(
   row: Row<InterpreterEvent>,
   later: [Row<InterpreterEvent>],
   position: Int,
   office: Office,
-) -> Text? {
-  release = try later.get(position)
-  :released(some(ticket)) = release.event else return none
-  fits = release.subject == row.subject
-    and office.has_held(id, ticket, row.minute())
-    and every i in 0..=position { later[i].minute() == row.minute() }
-  if fits { ticket } else { none }
+) -> Bool {
+  release = later.get(position) else return false
+  :released(some(ticket)) = release.event else return false
+  assigns_holder(row, ticket, office) or any i in 0..position {
+    later[i].subject == row.subject and assigns_holder(later[i], ticket, office)
+  }
+}
+
+spec fn assigns_holder(row: Row<InterpreterEvent>, ticket: Text, office: Office) -> Bool {
+  assignee(row, office) is some(id) and office.has_held(id, ticket, row.minute())
+}
+
+spec fn assignee(row: Row<InterpreterEvent>, office: Office) -> VisitId? {
+  if row.event is :assigned(ticket) { office.holder(ticket, row.minute()) } else { none }
 }
 
 // Returns any warnings about the row. `later` has the rest of the day's rows.
@@ -126,27 +141,20 @@ fn apply(
     identical(roster, old roster) and result.is_empty() == ends_handover(roster, row, office)
   }
 
-  // An `assigned` that fits gets no warning if its handover's release follows in that minute, by a
-  // number that none of the interpreter's new visitors has held.
+  // An `assigned` that fits gets no warning if the interpreter had been released, or if a release
+  // follows in that minute that can't mean a new visitor.
   claim if row.event is :assigned(_)
-      and follows(old roster, roster.duty(row.subject), row, office)
-      and (old roster).duty(row.subject).visitor is some(id) {
-    every position in 0..later.size {
-      if released_as(id, row, later, position, office) is some(ticket)
-          and not assigns_holder(row, ticket, office)
-          and every i in 0..position {
-            later[i].subject != row.subject or not assigns_holder(later[i], ticket, office)
-          } {
-        result.is_empty()
+      and follows(old roster, roster.duty(row.subject), row, office) {
+    if (old roster).duty(row.subject).visitor is some(id) {
+      every i in 0..later.size {
+        if is_named_release(row, id, later, i, office)
+            and not may_mean_new_visitor(row, later, i, office) {
+          result.is_empty()
+        }
       }
+    } else {
+      result.is_empty()
     }
-  }
-
-  // Nor does it if the release came first.
-  claim if row.event is :assigned(_)
-      and follows(old roster, roster.duty(row.subject), row, office)
-      and (old roster).duty(row.subject).visitor is none {
-    result.is_empty()
   }
 
   // Moving on from a visit that was over gets its warning if no such release follows, and so does
@@ -158,9 +166,7 @@ fn apply(
     if row.event is :off
         or (row.event is :assigned(ticket)
           and office.holder(ticket, row.minute()) is not none
-          and every position in 0..later.size {
-            released_as(id, row, later, position, office) is none
-          }) {
+          and every i in 0..later.size { not is_named_release(row, id, later, i, office) }) {
       result.has(never_released(row.subject, visit.name(), "until now"))
     }
   }
@@ -215,12 +221,67 @@ fn apply(
   }
 
   // Going off duty or to another visitor ends an assignment too. That's only in doubt if the last
-  // visitor had already gone, and the desks had given up calling a no-show.
+  // visitor had already gone, the desks had given up calling a no-show, and no release follows.
   if duty.visitor is some(id)
       and office.visits[id].steps.last_changed() < at
-      and not (office.visits[id].is_no_show() and office.desks.has_had_since(id, at)) {
+      and not (office.visits[id].is_no_show() and office.desks.has_had_since(id, at))
+      and not begins_full_handover(row, id, later, office) {
     warnings.push(never_released(name, office.visits[id].name(), "until now"))
   }
 
   warnings
+}
+
+// Says whether a row moves its interpreter from this visitor to another, and a `released` later in
+// its minute ends that handover.
+fn begins_full_handover(
+  row: Row<InterpreterEvent>,
+  from: VisitId,
+  later: [Row<InterpreterEvent>],
+  office: Office,
+) -> Bool {
+  claim if result {
+    row.event is :assigned(_)
+      and any i in 0..later.size { is_named_release(row, from, later, i, office) }
+  }
+
+  claim every i in 0..later.size {
+    if row.event is :assigned(_) and is_named_release(row, from, later, i, office) {
+      result or may_mean_new_visitor(row, later, i, office)
+    }
+  }
+
+  at = row.minute()
+  :assigned(first) = row.event else return false
+  var visitor = office.holder(first, at)
+  if visitor == from { return false }
+  for position, next in later {
+    invariant every i in 0..position { later[i].minute() == at }
+    invariant every i in 0..position {
+      if is_named_release(row, from, later, i, office) {
+        may_mean_new_visitor(row, later, i, office)
+      }
+    }
+
+    invariant visitor is none or visitor == assignee(row, office) or any i in 0..position {
+      later[i].subject == row.subject and visitor == assignee(later[i], office)
+    }
+
+    if next.minute() != at { break }
+    if next.subject != row.subject { continue }
+    match next.event {
+      :on(_) => {}
+      :assigned(ticket) => visitor = office.holder(ticket, at) else visitor
+      :off | :released(none) => visitor = none
+
+      // A number that both visitors have held means the current one.
+      :released(some(ticket)) => if visitor is some(id) and office.has_held(id, ticket, at) {
+        visitor = none
+      } else if office.has_held(from, ticket, at) {
+        return true
+      }
+    }
+  }
+
+  false
 }
