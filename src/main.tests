@@ -1404,3 +1404,83 @@ test "that release can name an old number, and follow other rows" with scenarios
     expect run_command("stretches logs") == CommandResult { stdout: "{lines}\n" }
   })
 }
+
+test "a call for a second service, in the minute that the first finishes, is a new one"
+    with scenarios {
+  tickets = """
+    2027-01-04 09:00,issued,A1,food,,,
+    2027-01-04 09:04,called,A1,,,1,
+    2027-01-04 09:08,reissued,B1,housing,,,A1
+    2027-01-04 09:20,called,B1,,,1,
+    """
+  desks = """
+    2027-01-04 08:00,opened,1,,
+    2027-01-04 09:05,started,1,A1,
+    2027-01-04 09:20,finished,1,A1,
+    2027-01-04 09:22,no_show,1,B1,
+    2027-01-04 17:00,closed,1,,
+    """
+  lines = """
+    Date        Visit  Language  Services       Arrived  Ended  Outcome  Waited  Overtakers
+    2027-01-04  A1/B1  English   food, housing  09:00    09:22  no show       7           0
+    """
+  with_rows(tickets, desks, "", () => {
+    expect run_command("visits logs") == CommandResult { stdout: "{lines}\n" }
+  })
+}
+
+test "that call can be early" with scenarios {
+  tickets = """
+    2027-01-04 08:00,issued,E1,food,,,
+    2027-01-04 08:01,left,E1,,,,
+    2027-01-04 09:00,issued,A1,food,Somali,,
+    2027-01-04 09:04,called,A1,,,1,
+    2027-01-04 09:08,reissued,B1,housing,,,A1
+    2027-01-04 09:20,called,B1,,,1,
+    """
+  desks = """
+    2027-01-04 08:00,opened,1,,
+    2027-01-04 09:05,started,1,A1,
+    2027-01-04 09:20,finished,1,B1,
+    2027-01-04 09:50,started,1,B1,
+    2027-01-04 09:55,finished,1,B1,
+    """
+  interpreters = """
+    2027-01-04 09:04,assigned,Phone,A1,
+    2027-01-04 09:20,released,Phone,,
+    2027-01-04 09:50,assigned,Phone,B1,
+    2027-01-04 09:55,released,Phone,,
+    """
+  lines = """
+    Date        Called  Visit  Language  Service  Desk  Available  Then
+    2027-01-04  09:20   A1/B1  Somali    housing  1     09:50      served with an interpreter at 09:50
+    """
+  with_rows(tickets, desks, interpreters, () => {
+    expect run_command("early-calls logs") == CommandResult { stdout: "{lines}\n" }
+  })
+}
+
+test "after an earlier reissue for the same service, it's still a repeat" with scenarios {
+  tickets = """
+    2027-01-04 09:00,issued,A1,food,,,
+    2027-01-04 09:04,called,A1,,,1,
+    2027-01-04 09:08,reissued,B1,food,,,A1
+    2027-01-04 09:20,called,B1,,,1,
+    2027-01-04 09:25,issued,A2,food,,,
+    2027-01-04 09:40,left,A2,,,,
+    """
+  desks = """
+    2027-01-04 08:00,opened,1,,
+    2027-01-04 09:05,started,1,A1,
+    2027-01-04 09:20,finished,1,B1,
+    """
+  lines = """
+    Date        Visit  Language  Service  From   To     Minutes  Where   Missing  Overtaken by
+    2027-01-04  A1/B1  English   food     09:00  09:04        4  queue   neither
+    2027-01-04  A1/B1  English   food     09:04  09:05        1  desk 1  neither
+    2027-01-04  A2     English   food     09:25  09:40       15  queue   neither
+    """
+  with_rows(tickets, desks, "", () => {
+    expect run_command("stretches logs") == CommandResult { stdout: "{lines}\n" }
+  })
+}
