@@ -470,6 +470,34 @@ test "a call that follows a reissue in the minute of a finish is a new one" {
   expect outline("{called_once}\n{story}") == ["A1/B1 09:00 5"]
 }
 
+test "after earlier reissues, it's a new one just if they leave another service to wait for" {
+  (first, last) = (each("", "food", "housing"), each("", "food", "housing", "snap"))
+  is_new = (if last == "" { first } else { last }) is "housing" | "snap"
+  before = """
+    08:00 opened 1
+    {called_once}
+    09:02 started 1 ticket=A1
+    {each("09:02", "09:03")} reissued B1 replaces=A1 service={first}
+    09:04 reissued C1 replaces=B1 service={last}
+    """
+  (call, finish) = ("called {each("A1", "C1")} desk=1", "finished 1 ticket={each("A1", "C1")}")
+  var minute: List<Text> = if is_new { [finish, call] } else { [call, finish] }
+  if is_new {
+    sequel = each("", "no_show", "returned", "started", "started finished")
+    minute.append(sequel.words().map(event => "{event} 1 ticket=C1"))
+  }
+
+  var guessed = copy before, timed = copy before
+  for second, row in minute {
+    guessed += "\n09:05 {row}"
+    timed += "\n09:05:0{second} {row}"
+  }
+
+  (day, truth) = (day_of("{guessed}\n09:30 left C1"), day_of("{timed}\n09:30 left C1"))
+  expect day.visits == truth.visits and day.desks == truth.desks
+  expect day.warnings.is_empty()
+}
+
 test "a call that isn't answered doesn't bring back someone who had left or finished" {
   (ending, outcome) = each(
     ("09:10 left A1", "left"),

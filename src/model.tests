@@ -99,7 +99,7 @@ type World {
   started: List<(Int, Text)> = [],
   assigned: List<Int> = [],
   reissued: List<Int> = [],
-  finished: List<(Int, Int)> = [],     // Each person whose service was finished, and the desk.
+  finished: List<(Int, Int)> = [],     // Each person whose last service ended, and the desk.
   closed: List<Int> = [],              // The desks that closed.
   kept: List<Int> = [],                // Those who were waiting with their interpreter as it began.
   missed: List<(Int, Int)> = [],       // Each person who missed a call, and the desk.
@@ -377,11 +377,13 @@ fn World.act_at_desk(edit self, edit rng: random.Rng, desk: Int) {
     @log("referred {desk} ticket={ticket} service={service}")
     @send_to_queue(id, service)
   } else if roll < 4 {
-    if repeats { @log("called {ticket} desk={desk}") }
-    @log("finished {desk} ticket={ticket}")
-    @finished.push((id, desk))
+    // If they have a ticket for another service, a repeat would read as the call for that.
     person = copy @people[id]
-    if person.needs() == person.service {
+    is_done = person.needs() == person.service
+    if repeats and is_done { @log("called {ticket} desk={desk}") }
+    @log("finished {desk} ticket={ticket}")
+    if is_done {
+      @finished.push((id, desk))
       @end_visit(id, "finished")
     } else {
       @send_to_queue(id, person.needs())
@@ -406,7 +408,7 @@ fn World.act_at_empty_desk(edit self, edit rng: random.Rng, desk: Int) {
   if @repeated.has((id, desk)) { return @open_or_close(desk) }
 
   // In the minute of a no-show, the logs couldn't tell this call from a last try. In that of a
-  // finish it would be taken for a repeat, unless it followed a reissue.
+  // finish that ended the visit it would be taken for a repeat, unless it followed a reissue.
   if not @is_exact
       and (@missed.has((id, desk)) or (@finished.has((id, desk)) and not @reissued.has(id))) {
     @end_minute()
