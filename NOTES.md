@@ -1,9 +1,6 @@
 # Notes
 
 ## Open questions
-- Should an earlier reissue make a call in the minute of a `finished` a new one? A visitor gets a ticket
-  for another service at 09:08, while being served. At 09:20 their desk finishes, and calls that ticket.
-  For now that's a repeat, so a `no_show` at 09:22 is skipped with a warning, and they wait all day.
 - Has someone gone, for rule 17, whose visit was cut off because their newest number was issued again?
   For now they haven't, so a call to an older ticket of theirs has them waiting again, with a warning.
 
@@ -52,7 +49,9 @@ With `--from` or `--to`, these rules are about the days that were chosen.
   is about the same visit, and a repeat otherwise, as when it's `closed` or `opened`. The same goes for a
   call and a no-show, except that it's also a repeat if a later call comes in time for that next row.
   - A call to the desk where a visitor is, in the minute of their `finished` there, is a repeat unless it
-    follows a reissue of theirs in that minute.
+    follows a reissue of theirs in that minute, or a ticket given during the service leaves them waiting
+    for another. It's then a new one, whichever of their tickets it names. If a later ticket changed the
+    service back, they aren't waiting for another.
   - A `started` with no call comes before a reissue of the ticket that it names. If the service also
     ends in that minute, it comes before the visitor's `left`, their call to another desk and that
     desk's next call. A call of theirs to the same desk in that minute is taken as the start's own.

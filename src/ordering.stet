@@ -154,9 +154,10 @@ fn next_desk_row(
 }
 
 fn awaits_repeat(office: Office, row: Row<DeskEvent>, tickets: [Row<TicketEvent>]) -> Bool {
-  row.event is :handled(ticket, :finished) and tickets.any(call => {
-    call.event == :called(row.subject)
-      and office.holder(call.subject, row.minute()) == office.holder(ticket, row.minute())
+  :handled(ticket, :finished) = row.event else return false
+  id = office.holder(ticket, row.minute()) else return false
+  not office.visits[id].has_next_service() and tickets.any(call => {
+    call.event == :called(row.subject) and office.holder(call.subject, row.minute()) == id
   })
 }
 
@@ -305,7 +306,7 @@ fn is_repeat(
     row => row.subject == desk and row.event is not :handled(_, :started)
   ) else return true
   match pending[parting].event {
-    :handled(_, :finished) if visit.last_reissued != at => true
+    :handled(_, :finished) if visit.last_reissued != at and not visit.has_next_service() => true
     :handled(_, :returned) => not comes_back(office, id, parting, pending, later)
     else => visit.place() is :called(_) and not comes_back(office, id, parting, pending, later)
   }

@@ -129,10 +129,12 @@ pub fn Visit.refer(edit self, at: Minute, service: Str) {
   @move(at, :queued)
 }
 
-// Ends the service at a desk. That ends the visit too, unless the visitor has meanwhile been given
-// a ticket for another service.
+// Says whether a ticket that was given during this service leaves the visitor needing another.
+pub fn Visit.has_next_service(self) -> Bool { @service != @steps.latest().service }
+
+// Ends the service at a desk. That ends the visit too, unless there's a next service to wait for.
 pub fn Visit.finish(edit self, at: Minute) {
-  @move(at, if @steps.latest().service == @service { :gone(:finished) } else { :queued })
+  @move(at, if @has_next_service() { :queued } else { :gone(:finished) })
 }
 
 // Gives the visitor another ticket, which may be for another service.
