@@ -430,6 +430,25 @@ test "a repeated call stays one when the visitor's old number goes to the desk's
   expect outline(story) == ["A1/A2 09:00 20", "A1 09:07 2"]
 }
 
+test "if the number changes hands in the minute of that next row, only seconds can tell" {
+  story = """
+    09:00 issued A1 service=food
+    09:01 called A1 desk=1
+    09:05:10 called A1 desk=1
+    09:05:40 returned 1 ticket=A1
+    09:06 reissued A2 replaces=A1
+    09:07 issued A1 service=food
+    09:07 started 1 ticket=A1
+    09:07 finished 1 ticket=A1
+    09:20 left A2
+    09:20 left A1
+    """
+  expect outline(story) == ["A1/A2 09:00 20", "A1 09:07 0"]
+
+  // This is a limit of the guess, which takes the desk's rows to mean the old holder.
+  expect outline(story.replace("09:05:10", "09:05")) == ["A1/A2 09:00 7", "A1 09:07 13"]
+}
+
 const called_once = "09:00 issued A1 service=food\n09:01 called A1 desk=1"
 
 test "a repeated call changes nothing in the minute of a return or a finish" {
@@ -456,6 +475,24 @@ test "it's still a repeat if someone else starts with no call, and gets a reissu
     09:20 finished 2 ticket=B2
     """
   expect outline("{called_once}\n{story}") == ["A1 09:00 2", "A2/B2 09:00 5"]
+}
+
+test "seconds put two starts with no call in their places among calls and a reissue" {
+  story = """
+    09:00 issued A2 service=food
+    09:00 issued A3 service=food
+    09:05:01 called A2 desk=2
+    09:05:02 called A1 desk=1
+    09:05:03 no_show 1 ticket=A1
+    09:05:04 started 1 ticket=A3
+    09:05:05 reissued B2 replaces=A2
+    09:05:06 returned 2 ticket=B2
+    09:05:07 started 2 ticket=A1
+    09:05:08 finished 2 ticket=A1
+    09:10 finished 1 ticket=A3
+    09:10 left B2
+    """
+  expect outline("{called_once}\n{story}") == ["A1 09:00 5", "A2/B2 09:00 10", "A3 09:00 5"]
 }
 
 test "a call that follows a reissue in the minute of a finish is a new one" {

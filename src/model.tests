@@ -407,6 +407,15 @@ fn World.act_at_empty_desk(edit self, edit rng: random.Rng, desk: Int) {
     else return
   if @repeated.has((id, desk)) { return @open_or_close(desk) }
 
+  // A repeat before a return would read as a new call if the desk's next row named one of that
+  // visitor's numbers in the minute that it changed hands.
+  if (@people[id].first_ticket_at == @now or @reissued.has(id))
+      and @repeated.any(
+        ((who, at)) => at == desk and @people[who].tickets.has(@people[id].ticket)
+      ) {
+    @end_minute()
+  }
+
   // In the minute of a no-show, the logs couldn't tell this call from a last try. In that of a
   // finish that ended the visit it would be taken for a repeat, unless it followed a reissue.
   if not @is_exact
@@ -430,6 +439,16 @@ fn World.act_at_empty_desk(edit self, edit rng: random.Rng, desk: Int) {
   // The logs couldn't tell whether they walked up before or after their own leaving, or a call of
   // which the desk has no row.
   if not @is_exact and walks_up and (@people[id].has_left or @vacated.has(desk)) { @end_minute() }
+
+  // Or on which side of this desk's last call, if that visitor then got another ticket. A wrong
+  // guess there would bring another desk's start with no call forward.
+  if not @is_exact
+      and walks_up
+      and @walked_up.any(((_, at)) => at != desk)
+      and @calls.any(call => call.desk == desk and call.at == @now and @reissued.has(call.person)) {
+    @end_minute()
+  }
+
   @people[id] = Person { ..@people[id], desk, is_answering, has_left: false }
   @calls.push(Call { person: id, at: @now, desk, service: @people[id].service })
   if not walks_up { return @log("called {@people[id].ticket} desk={desk}") }
