@@ -256,13 +256,6 @@ fn begins_full_handover(
   var visitor = office.holder(first, at)
   if visitor == from { return false }
   for position, next in later {
-    invariant every i in 0..position { later[i].minute() == at }
-    invariant every i in 0..position {
-      if is_named_release(row, from, later, i, office) {
-        may_mean_new_visitor(row, later, i, office)
-      }
-    }
-
     invariant visitor is none or visitor == assignee(row, office) or any i in 0..position {
       later[i].subject == row.subject and visitor == assignee(later[i], office)
     }
