@@ -1,8 +1,9 @@
 # Notes
 
 ## Open questions
-- Has someone gone, for rule 17, whose visit was cut off because their newest number was issued again?
-  For now they haven't, so a call to an older ticket of theirs has them waiting again, with a warning.
+- Can one `released` end two handovers? In one minute Amal goes from A1's old holder to its new one, and
+  on to A2, and is then released from A1. For now that ends both, so neither gets a "never released"
+  warning. If only one was meant, the other goes against rule 19.
 
 ## Rules that must always hold
 1. A reissued ticket keeps the visit's original arrival time.
@@ -86,7 +87,8 @@ With `--from` or `--to`, these rules are about the days that were chosen.
 - A second `started` or `left` is skipped with a warning. So is a `closed` or an `off` for someone who
   is already off duty and has no visitor, since their `opened` or `on` may be missing.
 - A visit with no ending is counted until its day's last row in any log, or until its newest number
-  is issued again.
+  is issued again. A visitor who's cut off like that doesn't count as having gone, so a call to an older
+  ticket of theirs has them waiting again, with a warning.
 - If a desk closes or calls someone else without ending its last visitor, that visitor has finished if
   they had started, and is a no-show if they hadn't.
 - A visitor who's finished or referred after a call, with no `started`, started when they were called.

@@ -77,6 +77,23 @@ test "a visitor who gets their first number back no longer needs their second" {
   ]
 }
 
+test "someone whose visit was cut off hasn't gone, so a call has them waiting again" {
+  story = """
+    09:00 issued A1 service=housing
+    09:01 reissued A2 replaces=A1
+    09:10 issued A2 service=housing
+    09:20 called A1 desk=1
+    09:25 no_show 1 ticket=A1
+    09:30 left A2
+    """
+  expect outline(story) == [
+    "A1/A2 09:00 15",
+    "A2 09:10 20",
+    "tickets.csv:4: ticket A2 is still in use, so its earlier visit is counted until now",
+    "tickets.csv:5: A1/A2 had ended, so its wait for this call isn't counted",
+  ]
+}
+
 test "rows about unknown tickets get warnings, and so does a visit with no ending" {
   story = """
     09:00 called X1 desk=1
