@@ -59,7 +59,7 @@ fn all_need_interpreters(days: [day.Day]) -> Bool {
     and days.all(day => day.visits.all(visit => visit.language is not none))
 }
 
-fn main() -> u8 {
+pub fn main() -> u8 {
   options = cli.read<Options>("waits") catch e { return cli.report(e) }
   :languages(folder)
     | :early_calls(folder)

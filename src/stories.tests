@@ -12,27 +12,37 @@ pub fn source_of(event: Str) -> logs.Source {
   }
 }
 
-fn other_columns(source: logs.Source) -> List<Text> {
-  if source is :tickets { source.other_columns + ["arrived"] } else { source.other_columns }
-}
-
-// After the time, the event and its subject, a line names its other cells. An arrival has its date,
-// as in arrived=2027-01-07T08:45.
-pub fn log_of(story: Str) -> DayLog {
+// Returns the text of each log, in the order of `Source.all`. After the time, the event and its
+// subject, a line names its other cells. An arrival has its date, as in arrived=2027-01-07T08:45,
+// and a story that gives none has no such column. A line that's just a date begins that day.
+pub fn files_of(story: Str) -> List<Text> {
+  var columns = logs.Source.all.map(source => copy source.other_columns)
+  if story.contains("arrived=") { columns[Int(logs.Source.tickets)].push("arrived") }
   var texts = logs.Source.all.map(source => {
-    "time,event,{source.subject},{other_columns(source).join(",")}\n"
+    "time,event,{source.subject},{columns[Int(source)].join(",")}\n"
   })
 
+  var date = "2027-01-07"
   for line in story.lines() {
     words = line.words().list()
-    source = source_of(words[1])
-    cells = other_columns(source).map(column => {
+    if words is [next_date] {
+      date = next_date
+      continue
+    }
+
+    log = Int(source_of(words[1]))
+    cells = columns[log].map(column => {
       "{words.filter_map(word => word.strip_prefix("{column}=")).first() else ""}"
     })
 
-    texts[Int(source)].add("2027-01-07 {words[0]},{words[1]},{words[2]},{cells.join(",")}\n")
+    texts[log].add("{date} {words[0]},{words[1]},{words[2]},{cells.join(",")}\n")
   }
 
+  texts
+}
+
+pub fn log_of(story: Str) -> DayLog {
+  texts = files_of(story)
   days = logs.read(texts[0], texts[1], texts[2]) catch problem { panic("{problem.describe()}") }
   days[0]
 }
