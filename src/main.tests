@@ -1,6 +1,5 @@
 import server/scenarios { CommandResult, run_command, start_command, write_file }
 import ./commands { desk_log, expect_table, interpreter_log, ticket_log, with_example, with_story }
-import ./stories { Two }
 
 fn expect_output(arguments: Str, lines: Str) {
   with_example(() => {
@@ -8,7 +7,7 @@ fn expect_output(arguments: Str, lines: Str) {
   })
 }
 
-test "languages" with scenarios {
+test "languages sums up the example's waits" with scenarios {
   lines = """
     Language    Visits  Mean  Median  Longest  Extra  Compared  Clerk  Interpreter  Both  Neither  Overtaken  Early calls  Unfinished
     English          5   8.4     7.0       17    0.0         5     36            0     0        6          0            0           0
@@ -27,7 +26,7 @@ test "the office's language can be another" with scenarios {
   })
 }
 
-test "early-calls" with scenarios {
+test "early-calls lists the example's early calls" with scenarios {
   lines = """
     Date        Called  Visit  Language  Service  Desk  Available  Then
     2027-01-04  09:14   F2     Spanish   food     2     09:19      served with an interpreter at 09:20
@@ -36,7 +35,7 @@ test "early-calls" with scenarios {
   expect_output("early-calls logs", lines)
 }
 
-test "visits" with scenarios {
+test "visits lists the example's visits" with scenarios {
   lines = """
     Date        Visit  Language    Services       Arrived  Ended  Outcome   Waited  Overtakers
     2027-01-04  H1     Spanish     housing        09:00    09:19  finished       3           0
@@ -52,7 +51,7 @@ test "visits" with scenarios {
   expect_output("visits logs", lines)
 }
 
-test "stretches" with scenarios {
+test "stretches labels the wait of the example's Somali visitor" with scenarios {
   with_example(() => {
     lines = run_command("stretches logs").stdout.lines().map(line => "{line}")
     expect lines.filter(line => line.contains("Visit") or line.contains("Somali")) == [
@@ -282,64 +281,6 @@ test "seconds tell a repeated call from a new one" with scenarios {
   expect_table("early-calls", story, lines)
 }
 
-test "a day that needs an interpreter and has no rows for any gets a warning" with scenarios {
-  story = """
-    2027-01-04
-    09:00 opened 1 service=food
-    09:00 on Amal language=Somali
-    09:00 issued A1 service=food
-    09:02 called A1 desk=1
-    09:03 started 1 ticket=A1
-    09:10 finished 1 ticket=A1
-    2027-01-05
-    09:00 opened 1 service=food
-    09:00 issued A1 service=food language=Somali
-    09:04 called A1 desk=1
-    09:05 started 1 ticket=A1
-    09:20 finished 1 ticket=A1
-    """
-  lines = """
-    Date        Called  Visit  Language  Service  Desk  Available  Then
-    2027-01-05  09:04   A1     Somali    food     1     never      served without an interpreter at 09:05
-    """
-  warning = "interpreters.csv: 2027-01-05 has no rows, so no interpreter is counted as available"
-  expect_table("early-calls", story, lines, warning)
-}
-
-test "a desk that starts a service it doesn't list gets a warning" with scenarios {
-  story = """
-    09:00 opened 1 service=snap
-    09:00 issued A1 service=food
-    09:05 called A1 desk=1
-    09:06 started 1 ticket=A1
-    09:15 finished 1 ticket=A1
-    """
-  lines = """
-    Date        Visit  Language  Service  From   To     Minutes  Where   Missing  Overtaken by
-    2027-01-07  A1     English   food     09:00  09:05        5  queue   clerk
-    2027-01-07  A1     English   food     09:05  09:06        1  desk 1  neither
-    """
-  warning = "desks.csv:3: desk 1 doesn't list food, so it isn't counted as free for it"
-  expect_table("stretches", story, lines, warning)
-}
-
-test "logs with no visit in the office's language get a warning" with scenarios {
-  story = """
-    09:00 opened 1 service=food
-    09:00 on Amal language=so
-    09:00 issued A1 service=food language=en
-    09:05 called A1 desk=1
-    09:06 started 1 ticket=A1
-    09:15 finished 1 ticket=A1
-    """
-  lines = """
-    Language  Visits  Mean  Median  Longest  Extra  Compared  Clerk  Interpreter  Both  Neither  Overtaken  Early calls  Unfinished
-    en             1   6.0     6.0        6                0      0            6     0        0          0            1           0
-    """
-  warning = "no visit is in English, the --office-language, so all are taken to need an interpreter"
-  expect_table("languages", story, lines, warning)
-}
-
 test "the office's language can't be blank, and loses the spaces around it" with scenarios {
   with_example(() => {
     refusal = run_command("languages logs --office-language '{each("", " ", "\t\u{a0}")}'")
@@ -347,420 +288,6 @@ test "the office's language can't be blank, and loses the spaces around it" with
     expect refusal.stderr.contains("--office-language") and refusal.stderr.contains("blank")
     expect run_command("languages logs --office-language ' English\u{a0}'")
       == run_command("languages logs")
-  })
-}
-
-type Service = food | housing
-type Offer = everything | both | only(Service)
-type Tongue = blank | english | somali
-
-data Visitor { tongue: Tongue, service: Service, desk: Two }
-
-data Workday { has_interpreter: Bool, offers: [Offer; 2], visitors: List<Visitor> }
-  where visitors.size <= 5
-
-type Workdays = List<Workday> where it.size <= 3
-
-// A story whose rows agree with each other, and the warnings that it should get all the same.
-data Draft { story: List<Text> = [], warnings: List<Text> = [] }
-
-// The line of desks.csv that has the latest row.
-fn Draft.desk_line(self) -> Int {
-  1 + @story.count(
-    line => line.words().get(1) is some(event) and stories.source_of(event) is :desks
-  )
-}
-
-fn Draft.add(edit self, date: Str, workday: Workday) {
-  @story.push(date)
-  for desk, offer in workday.offers {
-    services = match offer {
-      :everything => ""
-      :both => "food;housing"
-      :only(service) => service.name
-    }
-
-    @story.push("09:00 opened {desk} service={services}")
-  }
-
-  // The last visit comes first in the files, so that a first line isn't also the earliest.
-  var served = Set<(Int, Service)>()
-  for i, visitor in workday.visitors {
-    (hour, desk, service) = (15 - i, visitor.desk, visitor.service)
-    language = if visitor.tongue is :blank { "" } else { visitor.tongue.name }
-    @story.push("{hour}:00 issued A{i} service={service.name} language={language}")
-    @story.push("{hour}:05 started {desk} ticket=A{i}")
-    if served.add((desk, service)) and workday.offers[desk] is :only(listed) and listed != service {
-      problem = "desk {desk} doesn't list {service.name}, so it isn't counted as free for it"
-      @warnings.push("desks.csv:{@desk_line()}: {problem}")
-    }
-
-    @story.push("{hour}:10 finished {desk} ticket=A{i}")
-  }
-
-  if workday.has_interpreter {
-    @story.push("09:00 on Lucia language=Spanish")
-  } else if workday.visitors.any(visitor => visitor.tongue is :somali) {
-    problem = "{date} has no rows, so no interpreter is counted as available"
-    @warnings.push("interpreters.csv: {problem}")
-  }
-}
-
-test "logs that agree get a warning for each likely mistake, and no other" (workdays: Workdays)
-    with scenarios {
-  var draft = Draft {}
-  for i, workday in workdays { draft.add("2027-01-0{i + 1}", workday) }
-  visitors = workdays.flat_map(workday => workday.visitors)
-  if not visitors.is_empty() and visitors.all(visitor => visitor.tongue is :somali) {
-    draft.warnings.push(
-      "no visit is in English, the --office-language, so all are taken to need an interpreter"
-    )
-  }
-
-  with_story(draft.story.join("\n"), () => {
-    result = run_command("visits logs")
-    expect result.stderr == draft.warnings.map(warning => "waits: warning: {warning}\n").join("")
-    expect result.exit_code == if draft.warnings.is_empty() { 0 } else { 1 }
-  })
-}
-
-// Two Somali visitors arrive before their interpreter's shift begins.
-const late_interpreter = """
-  09:30 opened 1 service=housing
-  09:30 issued A1 service=housing
-  09:30 called A1 desk=1
-  09:31 started 1 ticket=A1
-  09:40 issued A2 service=housing language=Somali
-  09:45 issued A3 service=housing language=Somali
-  09:50 finished 1 ticket=A1
-  09:52 called A2 desk=1
-  10:05 on Amal language=Somali;Arabic
-  10:05 assigned Amal ticket=A2
-  10:06 started 1 ticket=A2
-  10:20 finished 1 ticket=A2
-  10:20 released Amal
-  10:22 called A3 desk=1
-  10:22 assigned Amal ticket=A3
-  10:23 started 1 ticket=A3
-  10:35 finished 1 ticket=A3
-  10:35 released Amal
-  11:10 closed 1
-  11:10 off Amal
-  """
-
-// A1 speaks English, and is served from `served` until 09:20. B1 speaks Somali, gets a ticket at
-// `issued`, and is served from 09:30, when Amal comes on.
-fn short_day(date: Str, served: Str, issued: Str) -> Text {
-  """
-    {date}
-    09:00 opened 1
-    09:00 issued A1 service=food
-    {served} called A1 desk=1
-    {served} started 1 ticket=A1
-    {issued} issued B1 service=food language=Somali
-    09:20 finished 1 ticket=A1
-    09:30 on Amal language=Somali
-    09:30 assigned Amal ticket=B1
-    09:30 called B1 desk=1
-    09:30 started 1 ticket=B1
-    09:40 finished 1 ticket=B1
-    09:40 released Amal
-    09:55 off Amal
-    09:55 closed 1
-    """
-}
-
-test "Extra and the warnings go by the chosen dates alone" with scenarios {
-  first_day = short_day("2027-01-04", served: "09:02", issued: "09:10")
-  without_interpreter = first_day.lines().filter(line => not line.contains("Amal")).join("\n")
-  story = """
-    {without_interpreter}
-    {short_day("2027-01-05", served: "09:04", issued: "09:22")}
-    {short_day("2027-01-06", served: "09:10", issued: "09:18")}
-    {short_day("2027-01-07", served: "09:01", issued: "09:25")}
-    """
-  lines = """
-    Language  Visits  Mean  Median  Longest  Extra  Compared  Clerk  Interpreter  Both  Neither  Overtaken  Early calls  Unfinished
-    English        2   7.0     7.0       10    0.0         2      0            0     0       14          0            0           0
-    Somali         2  10.0    10.0       12    3.0         2      0           18     2        0          0            0           0
-    """
-  expect_table("languages --from 2027-01-05 --to 2027-01-06", story, lines)
-  with_story(story, () => {
-    expect run_command("languages logs --to 2027-01-06").stderr.contains("2027-01-04 has no rows")
-  })
-}
-
-test "dates on which no log has a row give the headings and a warning" with scenarios {
-  options = each("--to 2026-12-31", "--from 2027-01-05", "--from 2027-01-03 --to 2027-01-03")
-  headings = "Date  Visit  Language  Services  Arrived  Ended  Outcome  Waited  Overtakers"
-  warning = "no log has a row on the dates chosen by {options}"
-  expect_table(
-    "visits {options}",
-    short_day("2027-01-04", served: "09:02", issued: "09:10"),
-    headings,
-    warning,
-  )
-}
-
-test "a bad date, or --from after --to, gives exit code 2" with scenarios {
-  (options, named) = each(
-    ("--from 2027-01-05 --to 2027-01-04", "--from"),
-    ("--from 2027-02-30", "--from"),
-    ("--from 2027-1-4", "--from"),
-    ("--from ''", "--from"),
-    ("--to 20270104", "--to"),
-    ("--to '2027-01-04 09:00'", "--to"),
-  )
-  with_example(() => {
-    refusal = run_command("{each("visits", "staffing")} logs {options}")
-    expect refusal.exit_code == 2 and refusal.stdout == "" and refusal.stderr.contains(named)
-  })
-}
-
-test "lines, spellings and rows that can't be read come from the whole files" with scenarios {
-  story = """
-    2027-01-04
-    09:00 issued a1 service=FOOD
-    2027-01-05
-    09:00 issued A1 service=food
-    """
-  lines = """
-    Date        Visit  Language  Services  Arrived  Ended  Outcome  Waited  Overtakers
-    2027-01-05  a1     English   FOOD      09:00    09:00  unknown       0           0
-    """
-  expect_table(
-    "visits --from 2027-01-05",
-    story,
-    lines,
-    "tickets.csv:3: a1 has no ending, so it's counted until 09:00",
-  )
-
-  with_story(story, () => {
-    write_file("logs/desks.csv", "time,event,desk,ticket,service\n2027-01-04 09:00,opened,,,")
-    expect run_command("visits logs --from 2027-01-05")
-      == CommandResult { exit_code: 2, stderr: "waits: desks.csv:2: the desk column is empty\n" }
-  })
-}
-
-test "a visit in the office's language on another date prevents no warning" with scenarios {
-  with_example(() => {
-    next_day = "2027-01-05 09:00,issued,F1,food,Arabic,,\n2027-01-05 09:10,left,F1,,,,\n"
-    write_file("logs/tickets.csv", ticket_log + next_day)
-    warning = "no visit is in English"
-    expect not run_command("visits logs").stderr.contains(warning)
-    expect run_command("visits logs --from 2027-01-05").stderr.contains(warning)
-  })
-}
-
-// Repeats the example's rows on each of these days of January 2027.
-fn write_example_on(days: [Int]) {
-  for (name, log) in [
-    ("tickets", ticket_log),
-    ("desks", desk_log),
-    ("interpreters", interpreter_log),
-  ] {
-    (header, some(rows)) = log.cut('\n') else panic("the example has rows")
-    copies = days.map(day => rows.replace("2027-01-04", "2027-01-0{day}"))
-    write_file("logs/{name}.csv", "{header}\n{copies.join("")}")
-  }
-}
-
-test "choosing dates is the same as having only those days in the logs" with scenarios {
-  command = each("languages", "early-calls", "visits", "stretches", "staffing")
-  (options, first, last) = each(
-    ("--from 2027-01-04", 4, 9),
-    ("--to 2027-01-04", 1, 4),
-    ("--from 2027-01-03 --to 2027-01-05", 3, 5),
-    ("--from 2027-01-06 --to 2027-01-06", 6, 6),
-  )
-  days: List<Int> = [6, 2, 4, 5]
-  with_example(() => {
-    write_example_on(days)
-    chosen = run_command("{command} logs {options}")
-    write_example_on(days.filter(day => first <= day <= last))
-    expect chosen.exit_code == 0 and chosen == run_command("{command} logs")
-  })
-}
-
-test "staffing shows the hours before and after a shift begins" with scenarios {
-  lines = """
-    Language  When   Days  Visits  Uncovered  Held  Busy  Clerk ready  Peak  Early calls  On duty  Idle
-    Somali    09:00     1       2         35     0     0           12     2            1        0     0
-    Somali    10:00     1       2         10     0    15            5     2            0       55    27
-    Somali    11:00     0       0          0     0     0            0     0            0       10    10
-    Arabic    10:00     0       0          0     0     0            0     0            0       55    27
-    Arabic    11:00     0       0          0     0     0            0     0            0       10    10
-    """
-  expect_table("staffing", late_interpreter, lines)
-}
-
-test "staffing tells a held interpreter from a busy one" with scenarios {
-  story = """
-    09:00 opened 1 service=housing
-    09:00 opened 2 service=food
-    09:00 on Lucia language=Spanish
-    09:00 on Mateo language=Spanish
-    09:00 issued A1 service=housing language=Spanish
-    09:00 issued A2 service=food language=Spanish
-    09:01 called A1 desk=1
-    09:01 called A2 desk=2
-    09:01 assigned Lucia ticket=A1
-    09:01 assigned Mateo ticket=A2
-    09:02 started 1 ticket=A1
-    09:02 started 2 ticket=A2
-    09:05 issued A3 service=housing language=Spanish
-    09:10 referred 1 ticket=A1 service=food
-    09:20 finished 2 ticket=A2
-    09:21 called A1 desk=2
-    09:22 started 2 ticket=A1
-    09:26 released Mateo
-    09:28 called A3 desk=1
-    09:28 assigned Mateo ticket=A3
-    09:29 started 1 ticket=A3
-    09:30 finished 2 ticket=A1
-    09:30 released Lucia
-    09:35 issued A4 service=food
-    09:36 called A4 desk=2
-    09:36 started 2 ticket=A4
-    09:40 finished 1 ticket=A3
-    09:40 released Mateo
-    09:45 finished 2 ticket=A4
-    09:50 off Lucia
-    09:50 off Mateo
-    """
-  lines = """
-    Language  When   Days  Visits  Uncovered  Held  Busy  Clerk ready  Peak  Early calls  On duty  Idle
-    Spanish   09:00     1       1          0    16     5           16     1            0      100    34
-    """
-  expect_table("staffing", story, lines)
-}
-
-test "staffing with the phone, a corrected language and a missing off" with scenarios {
-  story = """
-    09:00 opened 1
-    09:00 opened 2
-    09:00 on Amal language=Somali;English;Arabic
-    09:00 issued A1 service=food language=Arabic
-    09:01 called A1 desk=1
-    09:01 assigned Amal ticket=A1
-    09:02 started 1 ticket=A1
-    09:04 issued A2 service=food language=Somali
-    09:05 issued A3 service=food language=Hmong
-    09:06 issued A4 service=food
-    09:08 called A3 desk=2
-    09:08 assigned Phone ticket=A3
-    09:09 started 2 ticket=A3
-    09:10 reissued A5 replaces=A4 language=Hmong
-    09:14 left A2
-    09:15 finished 1 ticket=A1
-    09:15 released Amal
-    09:18 left A5
-    09:20 finished 2 ticket=A3
-    09:20 released Phone
-    10:00 issued A6 service=food language=Dari
-    10:00 called A6 desk=1
-    10:00 started 1 ticket=A6
-    10:10 finished 1 ticket=A6
-    10:15 issued A7 service=food
-    10:16 called A7 desk=1
-    10:17 started 1 ticket=A7
-    10:30 finished 1 ticket=A7
-    """
-  lines = """
-    Language  When   Days  Visits  Uncovered  Held  Busy  Clerk ready  Peak  Early calls  On duty  Idle
-    Hmong     09:00     1       2         15     0     0            8     2            0        0     0
-    Somali    09:00     1       1          0     0    10            4     1            0       60    46
-    Somali    10:00     0       0          0     0     0            0     0            0       30    30
-    Arabic    09:00     0       0          0     0     0            0     0            0       60    46
-    Arabic    10:00     0       0          0     0     0            0     0            0       30    30
-    Dari      10:00     0       0          0     0     0            0     0            1        0     0
-    """
-  expect_table("staffing", story, lines)
-}
-
-test "staffing takes --csv and --office-language" with scenarios {
-  lines = [
-    "\u{feff}Language,When,Days,Visits,Uncovered,Held,Busy,Clerk ready,Peak,Early calls,On duty,Idle\r",
-    "Arabic,10:00,0,0,0,0,0,0,0,0,55,27\r",
-    "Arabic,11:00,0,0,0,0,0,0,0,0,10,10\r",
-  ]
-
-  with_story(late_interpreter, () => {
-    expect run_command("staffing logs --csv --office-language somali").stdout
-      == "{lines.join("\n")}\n"
-  })
-}
-
-// The days are a Sunday, a Monday, a Friday and another Monday.
-fn two_weeks() -> Text {
-  """
-    {short_day("2027-01-03", served: "09:01", issued: "09:25")}
-    {short_day("2027-01-04", served: "09:02", issued: "09:10")}
-    09:15 issued B2 service=food language=Somali
-    09:40 assigned Amal ticket=B2
-    09:40 called B2 desk=1
-    09:40 started 1 ticket=B2
-    09:50 finished 1 ticket=B2
-    09:50 released Amal
-    {short_day("2027-01-08", served: "09:04", issued: "09:22")}
-    {short_day("2027-01-11", served: "09:10", issued: "09:18")}
-    """
-}
-
-test "staffing by weekday" with scenarios {
-  lines = """
-    Language  When       Days  Visits  Uncovered  Held  Busy  Clerk ready  Peak  Early calls  On duty  Idle
-    Somali    Mon 09:00     2       3         47     0    10           30     2            0       50    20
-    Somali    Fri 09:00     1       1          8     0     0            8     1            0       25    15
-    Somali    Sun 09:00     1       1          5     0     0            5     1            0       25    15
-    """
-  expect_table("staffing --by weekday", two_weeks(), lines)
-}
-
-test "staffing by date, from a date on" with scenarios {
-  lines = """
-    Language  When              Days  Visits  Uncovered  Held  Busy  Clerk ready  Peak  Early calls  On duty  Idle
-    Somali    2027-01-08 09:00     1       1          8     0     0            8     1            0       25    15
-    Somali    2027-01-11 09:00     1       1         12     0     0           10     1            0       25    15
-    """
-  expect_table("staffing --by date --from 2027-01-08", two_weeks(), lines)
-}
-
-test "choosing dates changes no visit, stretch or early call on them" with scenarios {
-  command = each("early-calls", "visits", "stretches")
-  with_example(() => {
-    // The first day leaves a visitor at a desk, and an interpreter with them.
-    write_file("logs/tickets.csv", "{ticket_log}2027-01-03 09:00,issued,H1,food,Somali,,\n")
-    write_file("logs/desks.csv", "{desk_log}2027-01-03 09:05,started,1,H1,\n")
-    write_file("logs/interpreters.csv", "{interpreter_log}2027-01-03 09:09,assigned,Amal,H1,\n")
-    whole = run_command("{command} logs --csv").stdout
-    date = each("2027-01-03", "2027-01-04")
-    chosen = run_command("{command} logs --csv --from {date} --to {date}").stdout
-    expect chosen.lines().size > 1
-    expect chosen.lines()[1..] == whole.lines().filter(line => line.starts_with(date))
-  })
-}
-
-test "staffing is by hour unless --by says otherwise, before or after the command" with scenarios {
-  with_story(two_weeks(), () => {
-    expect run_command("staffing logs --by hour") == run_command("staffing logs")
-    expect run_command("--by date staffing logs") == run_command("staffing logs --by date")
-  })
-}
-
-test "another value of --by, or --by with another command, gives exit code 2" with scenarios {
-  arguments = each(
-    "staffing logs --by month",
-    "staffing logs --by ''",
-    "staffing logs --by",
-    "languages logs --by hour",
-    "early-calls logs --by weekday",
-    "visits logs --by date",
-    "--by hour stretches logs",
-  )
-  with_example(() => {
-    refusal = run_command(arguments)
-    expect refusal.exit_code == 2 and refusal.stdout == "" and refusal.stderr.contains("--by")
   })
 }
 

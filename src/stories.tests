@@ -47,6 +47,28 @@ pub fn log_of(story: Str) -> DayLog {
   days[0]
 }
 
+// A1 speaks English, and is served from `served` until 09:20. B1 speaks Somali, gets a ticket at
+// `issued`, and is served from 09:30, when Amal comes on.
+pub fn short_day(date: Str, served: Str, issued: Str) -> Text {
+  """
+    {date}
+    09:00 opened 1
+    09:00 issued A1 service=food
+    {served} called A1 desk=1
+    {served} started 1 ticket=A1
+    {issued} issued B1 service=food language=Somali
+    09:20 finished 1 ticket=A1
+    09:30 on Amal language=Somali
+    09:30 assigned Amal ticket=B1
+    09:30 called B1 desk=1
+    09:30 started 1 ticket=B1
+    09:40 finished 1 ticket=B1
+    09:40 released Amal
+    09:55 off Amal
+    09:55 closed 1
+    """
+}
+
 // A few of everything, so that rows often contradict each other.
 pub type Two = Int where 0 <= it <= 1
 pub type Ticket = Int where 0 <= it <= 2
