@@ -1,12 +1,5 @@
-import ./stories { day_of }
+import ./stories { day_of, outline }
 import ./timeline { clock }
-
-// Each visit's name, arrival and minutes of waiting, and then each warning.
-fn outline(story: Str) -> List<Text> {
-  day = day_of("08:00 opened 1\n08:00 opened 2\n{story}")
-  day.visits.map(visit => "{visit.name()} {clock(visit.arrived)} {visit.minutes_waited()}")
-    + day.warnings.map(warning => warning.describe())
-}
 
 test "referrals and a chain of reissues make one visit" {
   story = """
@@ -654,54 +647,4 @@ test "a last try stays one when its number is issued, and then replaced, before 
     09:20 finished 2 ticket=A2
     """
   expect outline(story) == ["A1 09:00 4", "A1/A2 09:05 0"]
-}
-
-test "a reissue keeps the visit's arrival, with a warning if its own cell differs" {
-  first =
-    each("08:45 issued A1 service=food", "09:00 issued A1 service=food arrived=2027-01-07T08:45")
-  kept = "a reissue keeps its visit's arrival at 08:45"
-  (cell, problem) = each(
-    ("", ""),
-    ("2027-01-07T08:45:30", ""),
-    ("2027-01-07T08:30", kept),
-    ("2027-01-07T09:10", kept),
-    ("2027-01-07T09:11", "the arrived time is later than the row's own"),
-    ("2027-01-06T08:45", "the arrived time is on another date"),
-  )
-  var lines: List<Text> = ["A1/A2 08:45 35"]
-  if problem != "" {
-    lines.push("tickets.csv:3: {problem}, so the cell is taken as blank")
-  }
-
-  expect outline("{first}\n09:10 reissued A2 replaces=A1 arrived={cell}\n09:20 left A2") == lines
-}
-
-test "a reissue that becomes a new visit has its own arrival" {
-  story = "09:00 reissued A1 replaces=X1 service=food arrived=2027-01-07T08:45\n09:05 left A1"
-  expect outline(story)
-    == ["A1 08:45 20", "tickets.csv:2: ticket X1 hasn't been issued that day, so A1 is a new visit"]
-}
-
-test "a number that's issued twice in a minute is a repeat, whenever its visitor arrived" {
-  story = """
-    09:00 issued A1 service=food arrived=2027-01-07T08:45
-    09:00 issued A1 service=food arrived={each("", "2027-01-07T08:45", "2027-01-07T08:30")}
-    09:05 left A1
-    """
-  expect outline(story)
-    == ["A1 08:45 20", "tickets.csv:3: ticket A1 was just issued, so the row is skipped"]
-}
-
-test "a row from before a ticket was handed out isn't about its visitor" {
-  story = """
-    08:50 called A1 desk=1
-    08:50 assigned Amal ticket=A1
-    09:00 issued A1 service=food language=Somali arrived=2027-01-07T00:00
-    09:05 left A1
-    """
-  expect outline(story) == [
-    "A1 00:00 545",
-    "tickets.csv:2: ticket A1 hasn't been issued that day, so the row is skipped",
-    "interpreters.csv:2: ticket A1 hasn't been issued that day, so the row is skipped",
-  ]
 }

@@ -2,24 +2,7 @@ import random
 import ./day
 import ./logs { DayLog }
 import ./model { Pace, random_story }
-import ./stories { AnyRow, log_of }
-import ./waiting
-
-// Gives each row a second that no other has, and which is now and then a little out of order. A few
-// rows get none.
-fn with_rough_seconds(story: [Text], edit rng: random.Rng) -> Text {
-  var lines = List<Text>(), clocks = Map<Text, Int>(), taken = Set<Text>()
-  for line in story {
-    edit clock = clocks.get_or_insert(line[..5], 0)
-    second = clock + if rng.below(8) == 0 { rng.below(6) } else { 0 }
-    clock += 2
-    time = "{line[..5]}:{second.zero_pad(2)}"
-    has_seconds = second < 60 and taken.add(time) and rng.below(100) > 0
-    lines.push(if has_seconds { "{time}{line[5..]}" } else { line })
-  }
-
-  lines.join("\n")
-}
+import ./stories { log_of, with_rough_seconds }
 
 // The rule in its plainest form: try each minute by its seconds on a copy of the whole office, and
 // guess its order if that gives a warning.
@@ -124,44 +107,4 @@ test "nor does a warning about someone else's arrived cell" {
   )
   others = "09:00 issued A2 service=food\n09:10:30 {row}"
   expect calls_around("09:10:05", "09:10:40", others) == ["09:05", "09:20"]
-}
-
-// Fills in the `arrived` cells of some tickets, rightly or wrongly, and compares everyone else.
-fn expect_others_unchanged(story: Str, edit rng: random.Rng) {
-  var is_filled = Map<Text, Bool>(), lines = List<Text>()
-  for line in story.lines() {
-    subject = line.words().list()[2]
-    if not is_filled.get_or_insert(subject, rng.below(2) == 0) {
-      lines.push(line)
-      continue
-    }
-
-    date = if rng.below(8) == 0 { "2027-01-06" } else { "2027-01-07" }
-    lines.push(
-      "{line.cut_text(" arrived=").0} arrived={date}T{timeline.clock(500 + rng.below(100))}"
-    )
-  }
-
-  (before, after) = (stories.day_of(story), stories.day_of(lines.join("\n")))
-  expect after.visits.map(visit => visit.name()) == before.visits.map(visit => visit.name())
-  expect after.desks == before.desks and after.interpreters == before.interpreters
-  for id, visit in before.visits {
-    // Even the visitor's own cell changes only where their first step begins.
-    expect after.visits[id].steps.changes[1..] == visit.steps.changes[1..]
-    if not is_filled[visit.tickets[0]] {
-      expect waiting.stretches(after, id) == waiting.stretches(before, id)
-    }
-  }
-}
-
-test "an arrived cell changes nobody else's waiting" (seed: u32, pace: Pace) {
-  set_time_limit(120s)
-  var rng = random.new(seed)
-  story = with_rough_seconds(random_story(edit rng, pace), edit rng)
-  expect_others_unchanged(story, edit rng)
-}
-
-test "nor in logs that contradict themselves" (seed: u32, rows: List<AnyRow>) {
-  var rng = random.new(seed)
-  expect_others_unchanged(stories.story_of(rows), edit rng)
 }

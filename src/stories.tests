@@ -1,6 +1,8 @@
 // Lets a test tell a day as one list of lines, such as "09:05 called A1 desk=1".
+import random
 import ./day { Day }
 import ./logs { DayLog }
+import ./timeline { clock }
 
 pub fn day_of(story: Str) -> Day { day.rebuild(log_of(story), "English") }
 
@@ -67,6 +69,30 @@ pub fn short_day(date: Str, served: Str, issued: Str) -> Text {
     09:55 off Amal
     09:55 closed 1
     """
+}
+
+// Lists each visit's name, arrival and minutes of waiting, and then each warning, for a day on
+// which desks 1 and 2 open at 08:00.
+pub fn outline(story: Str) -> List<Text> {
+  day = day_of("08:00 opened 1\n08:00 opened 2\n{story}")
+  day.visits.map(visit => "{visit.name()} {clock(visit.arrived)} {visit.minutes_waited()}")
+    + day.warnings.map(warning => warning.describe())
+}
+
+// Gives each row a second that no other has, and which is now and then a little out of order. A few
+// rows get none.
+pub fn with_rough_seconds(story: [Text], edit rng: random.Rng) -> Text {
+  var lines = List<Text>(), clocks = Map<Text, Int>(), taken = Set<Text>()
+  for line in story {
+    edit clock = clocks.get_or_insert(line[..5], 0)
+    second = clock + if rng.below(8) == 0 { rng.below(6) } else { 0 }
+    clock += 2
+    time = "{line[..5]}:{second.zero_pad(2)}"
+    has_seconds = second < 60 and taken.add(time) and rng.below(100) > 0
+    lines.push(if has_seconds { "{time}{line[5..]}" } else { line })
+  }
+
+  lines.join("\n")
 }
 
 // A few of everything, so that rows often contradict each other.
