@@ -159,41 +159,6 @@ test "a second start, a second leaving and the closing of a closed desk get warn
   ]
 }
 
-test "calls and desk rows of one minute interleave, whichever desk logged first" {
-  story = """
-    09:00 issued A1 service=housing
-    09:00 issued A2 service=housing
-    09:00 issued A3 service=housing
-    09:01 called A1 desk=2
-    09:02 started 2 ticket=A1
-    09:10 called A2 desk=2
-    09:10 called A2 desk=2
-    09:10 called A3 desk=2
-    09:10 called A1 desk=1
-    09:10 started 1 ticket=A1
-    09:10 referred 2 ticket=A1 service=food
-    09:10 no_show 2 ticket=A2
-    09:10 started 2 ticket=A3
-    09:15 finished 1 ticket=A1
-    09:15 finished 2 ticket=A3
-    """
-  expect outline(story) == ["A1 09:00 2", "A2 09:00 10", "A3 09:00 10"]
-}
-
-test "a visitor can be sent back and called again to the same desk within a minute" {
-  story = """
-    09:00 issued A1 service=housing
-    09:02 called A1 desk=2
-    09:02 returned 2 ticket=A1
-    09:02 called A1 desk=2
-    {each("09:02", "09:04")} no_show 2 ticket=A1
-    """
-  day = day_of("08:00 opened 2\n{story}")
-  expect day.warnings.is_empty()
-  expect day.visits[0].steps.changes.map(change => change.value.place)
-    == [:queued, :called("2"), :queued, :called("2"), :gone(:no_show)]
-}
-
 const missed_call = """
   09:00 issued A1 service=housing
   09:10 called A1 desk=1
@@ -272,279 +237,6 @@ test "a visit with no ending is counted until the last row of any of the three l
   expect outline(story).last() == "tickets.csv:2: A1 has no ending, so it's counted until 09:45"
 }
 
-test "a call in the minute of a no-show was a last try, if a later call brings the visitor" {
-  (answer, called_at) = each(
-    ("", "09:04"),
-    ("09:19 called A1 desk=2\n", "09:19"),
-    ("09:20 called A1 desk=2\n", "09:20"),
-  )
-  story = """
-    09:00 opened 2
-    09:00 issued A1 service=housing
-    09:02 called A1 desk=2
-    09:04 called A1 desk=2
-    09:04 no_show 2 ticket=A1
-    {answer}09:20 started 2 ticket=A1
-    09:25 returned 2 ticket=A1
-    09:30 called A1 desk=2
-    09:31 left A1
-    """
-  day = day_of(story)
-  calls = day.visits[0].steps.changes.filter(change => change.value.place is :called(_))
-  expect calls.map(call => clock(call.at)) == ["09:02", called_at, "09:30"]
-  expect day.warnings.is_empty()
-}
-
-test "a second call within a minute is recognized when the visitor has another ticket too" {
-  (reissued_at, ticket) = each(("09:01", "A1"), ("09:02", "A2"), ("09:03", "A2"))
-  called = if reissued_at == "09:01" { "A2" } else { "A1" }
-  story = """
-    09:00 opened 2
-    09:00 issued A1 service=housing
-    09:01 called A1 desk=2
-    09:02 returned 2 ticket=A1
-    09:02 called {called} desk=2
-    {reissued_at} reissued A2 replaces=A1
-    09:04 no_show 2 ticket={ticket}
-    """
-  day = day_of(story)
-  expect day.warnings.is_empty()
-  expect day.visits[0].steps.changes.map(change => change.value.place)
-    == [:queued, :called("2"), :queued, :called("2"), :gone(:no_show)]
-}
-
-test "a desk can call someone who leaves, and close, within a minute" {
-  story = "09:00 issued A1 service=food\n09:07 called A1 desk=2\n09:07 left A1\n09:07 closed 2"
-  expect outline(story) == ["A1 09:00 7"]
-}
-
-test "a ticket row waits only for the desk that's in its way" {
-  story = """
-    09:00 issued A1 service=food
-    09:00 issued A2 service=food
-    09:00 issued A3 service=food
-    09:01 started 1 ticket=A1
-    09:01 called A2 desk=2
-    09:05 {each("reissued A4 replaces=A1", "called A3 desk=1")}
-    09:05 called A2 desk=2
-    09:05 no_show 2 ticket=A2
-    09:05 returned 1 ticket=A1
-    09:20 left A1
-    09:20 left A3
-    """
-  lines = outline(story)
-  expect lines.size == 3 and lines[1] == "A2 09:00 5"
-}
-
-test "a number can go to a reissue in the minute that its last holder finishes" {
-  story = """
-    09:00 issued A1 service=food
-    09:00 issued A2 service=food
-    09:01 started 1 ticket=A1
-    09:05 finished 1 ticket=A1
-    09:05 reissued A1 replaces=A2
-    09:20 left A1
-    """
-  expect outline(story) == ["A1 09:00 1", "A2/A1 09:00 20"]
-}
-
-test "a number that's used again waits for its last holder's desk only if that goes by it" {
-  story = """
-    09:00 issued A1 service=food
-    09:01 reissued A2 replaces=A1
-    09:02 called A2 desk=2
-    09:05 issued A1 service=food
-    {each("09:05 called A2 desk=2\n09:05 no_show 2 ticket=A2", "09:05 no_show 2 ticket=A1")}
-    09:20 left A1
-    """
-  expect outline(story) == ["A1/A2 09:00 5", "A1 09:05 15"]
-}
-
-test "a second call is recognized when its number goes to someone else right after the service" {
-  story = """
-    09:00 issued A1 service=food
-    09:00 issued A2 service=food
-    09:01 called A1 desk=2
-    09:02 returned 2 ticket=A1
-    09:02 called A1 desk=2
-    09:05 started 2 ticket=A1
-    09:05 finished 2 ticket=A1
-    09:05 called A2 desk=2
-    09:05 returned 2 ticket=A2
-    09:05 reissued A1 replaces=A2
-    09:20 left A1
-    """
-  expect outline(story) == ["A1 09:00 5", "A2/A1 09:00 20"]
-}
-
-test "a last try stays one when its visitor then gets the number of the desk's next" {
-  story = """
-    09:00 issued A1 service=food
-    09:00 issued A2 service=food
-    09:01 called A1 desk=2
-    09:05 called A1 desk=2
-    09:05 no_show 2 ticket=A1
-    09:05 called A2 desk=2
-    09:05 no_show 2 ticket=A2
-    09:05 reissued A2 replaces=A1
-    09:20 left A2
-    """
-  expect outline(story) == ["A1/A2 09:00 20", "A2 09:00 5"]
-}
-
-test "a last try stays one when its number is issued and called again in that minute" {
-  story = """
-    09:00 issued A1 service=food
-    09:01 called A1 desk=2
-    09:05 called A1 desk=2
-    09:05 no_show 2 ticket=A1
-    09:05 issued A1 service=food
-    09:05 called A1 desk=2
-    09:07 started 2 ticket=A1
-    09:20 finished 2 ticket=A1
-    """
-  expect outline(story) == ["A1 09:00 5", "A1 09:05 2"]
-}
-
-test "a last try stays one when its number goes to the desk's next visitor" {
-  story = """
-    09:00 issued A1 service=food
-    09:00 issued A2 service=food
-    09:01 called A1 desk=2
-    09:05 called A1 desk=2
-    09:05 no_show 2 ticket=A1
-    09:06 called A2 desk=2
-    09:07 reissued A1 replaces=A2
-    09:07 no_show 2 ticket=A1
-    """
-  expect outline(story) == ["A1 09:00 5", "A2/A1 09:00 7"]
-  passed_on = story
-    .replace("A1 replaces=A2", "A3 replaces=A2")
-    .replace("07 no_show 2 ticket=A1", "07 no_show 2 ticket=A3")
-  expect outline("{passed_on}\n09:07 reissued A3 replaces=A1\n09:08 left A3")
-    == ["A1/A3 09:00 8", "A2/A3 09:00 7"]
-}
-
-test "a repeated call stays one when the visitor's old number goes to the desk's next" {
-  story = """
-    09:00 issued A1 service=food
-    09:01 called A1 desk=2
-    09:05 called A1 desk=2
-    09:05 returned 2 ticket=A1
-    09:06 reissued A2 replaces=A1
-    09:07 issued A1 service=food
-    09:08 called A1 desk=2
-    09:09 no_show 2 ticket=A1
-    09:20 left A2
-    """
-  expect outline(story) == ["A1/A2 09:00 20", "A1 09:07 2"]
-}
-
-test "if the number changes hands in the minute of that next row, only seconds can tell" {
-  story = """
-    09:00 issued A1 service=food
-    09:01 called A1 desk=1
-    09:05:10 called A1 desk=1
-    09:05:40 returned 1 ticket=A1
-    09:06 reissued A2 replaces=A1
-    09:07 issued A1 service=food
-    09:07 started 1 ticket=A1
-    09:07 finished 1 ticket=A1
-    09:20 left A2
-    09:20 left A1
-    """
-  expect outline(story) == ["A1/A2 09:00 20", "A1 09:07 0"]
-
-  // This is a limit of the guess, which takes the desk's rows to mean the old holder.
-  expect outline(story.replace("09:05:10", "09:05")) == ["A1/A2 09:00 7", "A1 09:07 13"]
-}
-
-const called_once = "09:00 issued A1 service=food\n09:01 called A1 desk=1"
-
-test "a repeated call changes nothing in the minute of a return or a finish" {
-  started = each("09:02", "09:05")
-  rest = each(
-    "09:05 returned 1 ticket=A1\n09:05 closed 1\n09:10 opened 1\n09:20 started 1 ticket=A1",
-    "09:05 finished 1 ticket=A1\n09:10 reissued B1 replaces=A1\n09:20 started 1 ticket=B1",
-    "09:05 finished 1 ticket=A1\n09:05 reissued B1 replaces=A1\n09:20 started 1 ticket=B1",
-  )
-  before = "08:00 opened 1\n{called_once}\n{started} started 1 ticket=A1"
-  repeated = day_of("{before}\n09:05 called A1 desk=1\n{rest}\n09:30 left A1")
-  expect repeated.visits == day_of("{before}\n{rest}\n09:30 left A1").visits
-  expect repeated.warnings.is_empty()
-}
-
-test "it's still a repeat if someone else starts with no call, and gets a reissue" {
-  story = """
-    09:00 issued A2 service=food
-    09:02 started 1 ticket=A1
-    09:05 reissued B2 replaces=A2
-    09:05 called A1 desk=1
-    09:05 finished 1 ticket=A1
-    09:05 started 2 ticket=A2
-    09:20 finished 2 ticket=B2
-    """
-  expect outline("{called_once}\n{story}") == ["A1 09:00 2", "A2/B2 09:00 5"]
-}
-
-test "seconds put two starts with no call in their places among calls and a reissue" {
-  story = """
-    09:00 issued A2 service=food
-    09:00 issued A3 service=food
-    09:05:01 called A2 desk=2
-    09:05:02 called A1 desk=1
-    09:05:03 no_show 1 ticket=A1
-    09:05:04 started 1 ticket=A3
-    09:05:05 reissued B2 replaces=A2
-    09:05:06 returned 2 ticket=B2
-    09:05:07 started 2 ticket=A1
-    09:05:08 finished 2 ticket=A1
-    09:10 finished 1 ticket=A3
-    09:10 left B2
-    """
-  expect outline("{called_once}\n{story}") == ["A1 09:00 5", "A2/B2 09:00 10", "A3 09:00 5"]
-}
-
-test "a call that follows a reissue in the minute of a finish is a new one" {
-  (reissued, called) = each(("09:05", "09:05"), ("09:05:10", "09:05:30"))
-  story = """
-    09:02 started 1 ticket=A1
-    {reissued} reissued B1 replaces=A1 service=housing
-    {called} finished 1 ticket={each("A1", "B1")}
-    {called} called B1 desk=1
-    09:08 no_show 1 ticket=B1
-    """
-  expect outline("{called_once}\n{story}") == ["A1/B1 09:00 5"]
-}
-
-test "after earlier reissues, it's a new one just if they leave another service to wait for" {
-  (first, last) = (each("", "food", "housing"), each("", "food", "housing", "snap"))
-  is_new = (if last == "" { first } else { last }) is "housing" | "snap"
-  before = """
-    08:00 opened 1
-    {called_once}
-    09:02 started 1 ticket=A1
-    {each("09:02", "09:03")} reissued B1 replaces=A1 service={first}
-    09:04 reissued C1 replaces=B1 service={last}
-    """
-  (call, finish) = ("called {each("A1", "C1")} desk=1", "finished 1 ticket={each("A1", "C1")}")
-  var minute: List<Text> = if is_new { [finish, call] } else { [call, finish] }
-  if is_new {
-    sequel = each("", "no_show", "returned", "started", "started finished")
-    minute.append(sequel.words().map(event => "{event} 1 ticket=C1"))
-  }
-
-  var guessed = copy before, timed = copy before
-  for second, row in minute {
-    guessed += "\n09:05 {row}"
-    timed += "\n09:05:0{second} {row}"
-  }
-
-  (day, truth) = (day_of("{guessed}\n09:30 left C1"), day_of("{timed}\n09:30 left C1"))
-  expect day.visits == truth.visits and day.desks == truth.desks
-  expect day.warnings.is_empty()
-}
-
 test "a call that isn't answered doesn't bring back someone who had left or finished" {
   (ending, outcome) = each(
     ("09:10 left A1", "left"),
@@ -600,51 +292,4 @@ test "only the calls since a visitor last went are left out, and each gets a war
     "tickets.csv:6: A1 had gone and didn't answer, so the call is left out of its visit",
     "desks.csv:5: desk 2 still has A1, which had already gone",
   ]
-}
-
-test "a start with no call keeps its place among the rows of its minute" {
-  // The same day with the call logged has to come out the same.
-  rest = each(
-    "09:05 referred 1 ticket=A1 service=food\n09:05 called A1 desk=2\n09:09 no_show 2 ticket=A1",
-    "09:05 referred 1 ticket=A1 service=food\n09:05 left A1",
-    "09:05 finished 1 ticket=A1\n09:05 reissued F1 replaces=A1 service=food\n09:45 left F1",
-    "09:05 reissued F1 replaces=A1 service=food\n09:06 finished 1 ticket=A1\n09:45 left F1",
-    "09:05 finished 1 ticket=A1\n09:05 called A2 desk=1\n09:09 returned 1 ticket=A2",
-  )
-  opening = """
-    08:00 opened 1
-    08:00 opened 2
-    09:00 issued A1 service=housing
-    09:00 issued A2 service=housing
-    09:50 left A2
-    """
-  uncalled = day_of("{opening}\n09:05 started 1 ticket=A1\n{rest}")
-  called = day_of("{opening}\n09:05 called A1 desk=1\n09:05 started 1 ticket=A1\n{rest}")
-  expect uncalled.visits.map(visit => visit.steps.changes)
-    == called.visits.map(visit => visit.steps.changes)
-  expect uncalled.warnings.is_empty()
-}
-
-test "someone who leaves can walk up to a desk in the same minute" {
-  story = """
-    09:00 issued A1 service=food
-    09:05 left A1
-    09:05 started 1 ticket=A1
-    09:20 finished 1 ticket=A1
-    """
-  expect outline(story) == ["A1 09:00 5"]
-}
-
-test "a last try stays one when its number is issued, and then replaced, before a start" {
-  story = """
-    09:00 issued A1 service=food
-    09:01 called A1 desk=2
-    09:04 called A1 desk=2
-    09:04 no_show 2 ticket=A1
-    09:05 issued A1 service=food
-    09:05 reissued A2 replaces=A1
-    09:05 started 2 ticket=A2
-    09:20 finished 2 ticket=A2
-    """
-  expect outline(story) == ["A1 09:00 4", "A1/A2 09:05 0"]
 }

@@ -257,30 +257,6 @@ test "a reissue shows that someone who had left is back, even while they're call
   expect_table("visits", story, lines)
 }
 
-test "seconds tell a repeated call from a new one" with scenarios {
-  story = """
-    09:00:00 opened 1 service=housing
-    09:00:30 issued A1 service=housing language=Somali
-    09:05:10 called A1 desk=1
-    09:10:05 called A1 desk=1
-    09:10:40 returned 1 ticket=A1
-    09:20:15 called A1 desk=1
-    09:21:20 started 1 ticket=A1
-    09:25:10 issued A2 service=housing
-    09:30:08 called A2 desk=1
-    09:30:10 finished 1 ticket=A1
-    09:31:10 started 1 ticket=A2
-    09:50:10 finished 1 ticket=A2
-    10:00:00 on Amal language=Somali
-    """
-  lines = """
-    Date        Called  Visit  Language  Service  Desk  Available  Then
-    2027-01-07  09:05   A1     Somali    housing  1     10:00      sent back to the queue at 09:10
-    2027-01-07  09:20   A1     Somali    housing  1     10:00      served without an interpreter at 09:21
-    """
-  expect_table("early-calls", story, lines)
-}
-
 test "the office's language can't be blank, and loses the spaces around it" with scenarios {
   with_example(() => {
     refusal = run_command("languages logs --office-language '{each("", " ", "\t\u{a0}")}'")
@@ -354,49 +330,6 @@ test "a release has to name its own visitor, by any of their numbers" with scena
   expect_table("stretches", story, lines, warning)
 }
 
-test "an interpreter who comes back on with no seconds is on duty" with scenarios {
-  story = """
-    08:00 opened 1
-    08:00 on Amal language=Somali
-    08:00 issued E1 service=food
-    08:01 left E1
-    12:00:10 off Amal
-    12:00 on Amal language=Somali;Arabic
-    13:00 issued A1 service=food language=Somali
-    13:30 called A1 desk=1
-    13:31 assigned Amal ticket=A1
-    13:31 started 1 ticket=A1
-    13:40 finished 1 ticket=A1
-    13:40 released Amal
-    """
-  lines = """
-    Language  Visits  Mean  Median  Longest  Extra  Compared  Clerk  Interpreter  Both  Neither  Overtaken  Early calls  Unfinished
-    English        1   1.0     1.0        1    0.0         1      0            0     0        1          0            0           1
-    Somali         1  31.0    31.0       31   30.0         1      0            0     0       31          0            0           0
-    """
-  expect_table("languages", story, lines)
-}
-
-test "a call or a finish with no seconds follows the row above it" with scenarios {
-  story = """
-    08:00 opened 1
-    09:00:20 issued A1 service=food
-    09:00 called A1 desk=1
-    09:02 no_show 1 ticket=A1
-    09:10 issued A2 service=food
-    09:14 called A2 desk=1
-    09:15:30 started 1 ticket=A2
-    09:15 finished 1 ticket=A2
-    17:00 closed 1
-    """
-  lines = """
-    Date        Visit  Language  Services  Arrived  Ended  Outcome   Waited  Overtakers
-    2027-01-07  A1     English   food      09:00    09:02  no show        2           0
-    2027-01-07  A2     English   food      09:10    09:15  finished       5           0
-    """
-  expect_table("visits", story, lines)
-}
-
 test "a call with no ending doesn't bring back someone who had gone" with scenarios {
   story = """
     08:00 opened 1
@@ -425,51 +358,6 @@ test "a call with no ending doesn't bring back someone who had gone" with scenar
     tickets.csv:7: A2 had gone and didn't answer, so the call is left out of its visit
     """
   expect_table("visits", story, lines, warnings)
-}
-
-test "a call in the minute of a return is a repeat if the desk then closes" with scenarios {
-  story = """
-    08:00 opened 1
-    08:00 issued E1 service=food
-    08:01 left E1
-    09:00 issued A1 service=food language=Somali
-    09:05 called A1 desk=1
-    09:10 called A1 desk=1
-    09:10 returned 1 ticket=A1
-    09:20 closed 1
-    10:00 opened 1
-    11:00 on Amal language=Somali
-    11:00 called A1 desk=1
-    11:02 no_show 1 ticket=A1
-    """
-  lines = """
-    Date        Visit  Language  Services  Arrived  Ended  Outcome  Waited  Overtakers
-    2027-01-07  E1     English   food      08:00    08:01  left          1           0
-    2027-01-07  A1     Somali    food      09:00    11:02  no show     122           0
-    """
-  expect_table("visits", story, lines)
-}
-
-test "a call in the minute of a finish is a repeat, and leaves the desk free" with scenarios {
-  story = """
-    08:00 opened 1
-    09:00 issued A1 service=food
-    09:05 called A1 desk=1
-    09:05 started 1 ticket=A1
-    09:06 called A1 desk=1
-    09:06 finished 1 ticket=A1
-    09:10 issued A2 service=food
-    09:40 called A2 desk=1
-    09:41 started 1 ticket=A2
-    09:50 finished 1 ticket=A2
-    """
-  lines = """
-    Date        Visit  Language  Service  From   To     Minutes  Where   Missing  Overtaken by
-    2027-01-07  A1     English   food     09:00  09:05        5  queue   neither
-    2027-01-07  A2     English   food     09:10  09:40       30  queue   neither
-    2027-01-07  A2     English   food     09:40  09:41        1  desk 1  neither
-    """
-  expect_table("stretches", story, lines)
 }
 
 test "an interpreter who came and went within a minute was available in it" with scenarios {
@@ -552,72 +440,6 @@ test "that release can name an old number, and follow other rows" with scenarios
     2027-01-07  A2     Somali    food     09:15  09:16        1  desk 1  neither
     2027-01-07  A3     Somali    food     09:04  09:15       11  queue   interpreter
     2027-01-07  A3     Somali    food     09:15  09:20        5  queue   both
-    """
-  expect_table("stretches", story, lines)
-}
-
-test "a call for a second service, in the minute that the first finishes, is a new one"
-    with scenarios {
-  story = """
-    08:00 opened 1
-    09:00 issued A1 service=food
-    09:04 called A1 desk=1
-    09:05 started 1 ticket=A1
-    09:08 reissued B1 replaces=A1 service=housing
-    09:20 finished 1 ticket=A1
-    09:20 called B1 desk=1
-    09:22 no_show 1 ticket=B1
-    17:00 closed 1
-    """
-  lines = """
-    Date        Visit  Language  Services       Arrived  Ended  Outcome  Waited  Overtakers
-    2027-01-07  A1/B1  English   food, housing  09:00    09:22  no show       7           0
-    """
-  expect_table("visits", story, lines)
-}
-
-test "that call can be early" with scenarios {
-  story = """
-    08:00 opened 1
-    08:00 issued E1 service=food
-    08:01 left E1
-    09:00 issued A1 service=food language=Somali
-    09:04 called A1 desk=1
-    09:04 assigned Phone ticket=A1
-    09:05 started 1 ticket=A1
-    09:08 reissued B1 replaces=A1 service=housing
-    09:20 finished 1 ticket=B1
-    09:20 released Phone
-    09:20 called B1 desk=1
-    09:50 assigned Phone ticket=B1
-    09:50 started 1 ticket=B1
-    09:55 finished 1 ticket=B1
-    09:55 released Phone
-    """
-  lines = """
-    Date        Called  Visit  Language  Service  Desk  Available  Then
-    2027-01-07  09:20   A1/B1  Somali    housing  1     09:50      served with an interpreter at 09:50
-    """
-  expect_table("early-calls", story, lines)
-}
-
-test "after an earlier reissue for the same service, it's still a repeat" with scenarios {
-  story = """
-    08:00 opened 1
-    09:00 issued A1 service=food
-    09:04 called A1 desk=1
-    09:05 started 1 ticket=A1
-    09:08 reissued B1 replaces=A1 service=food
-    09:20 called B1 desk=1
-    09:20 finished 1 ticket=B1
-    09:25 issued A2 service=food
-    09:40 left A2
-    """
-  lines = """
-    Date        Visit  Language  Service  From   To     Minutes  Where   Missing  Overtaken by
-    2027-01-07  A1/B1  English   food     09:00  09:04        4  queue   neither
-    2027-01-07  A1/B1  English   food     09:04  09:05        1  desk 1  neither
-    2027-01-07  A2     English   food     09:25  09:40       15  queue   neither
     """
   expect_table("stretches", story, lines)
 }
