@@ -1,3 +1,5 @@
+import server/scenarios
+import ./commands { expect_table }
 import ./stories { day_of }
 import ./timeline { clock }
 
@@ -81,7 +83,7 @@ test "an interpreter who goes as the visitor's last service ends isn't there for
   expect calls_in(story) == ["09:05 never: sent back to the queue at 09:05"]
 }
 
-test "nor is one who goes while the visitor stays at the desk" {
+test "an interpreter who goes as a longer service starts isn't there for it" {
   story = """
     09:04 assigned Phone ticket=A1
     09:05 released Phone
@@ -105,4 +107,23 @@ test "a brief assignment counts for Available, if it's to this visitor and can h
     09:30 on Amal language=Somali
     """
   expect calls_in(story) == ["09:05 {available}: left at 09:20"]
+}
+
+test "an interpreter who came and went within a minute was available in it" with scenarios {
+  story = """
+    08:00 opened 1
+    08:00 issued E1 service=food
+    08:01 left E1
+    09:00 issued A1 service=food language=Somali
+    09:05 called A1 desk=1
+    09:20 assigned Phone ticket=A1
+    09:20 started 1 ticket=A1
+    09:20 finished 1 ticket=A1
+    09:20 released Phone
+    """
+  lines = """
+    Date        Called  Visit  Language  Service  Desk  Available  Then
+    2027-01-07  09:05   A1     Somali    food     1     09:20      served with an interpreter at 09:20
+    """
+  expect_table("early-calls", story, lines)
 }

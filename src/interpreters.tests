@@ -1,4 +1,6 @@
 import random
+import server/scenarios
+import ./commands { expect_table }
 import ./stories { day_of }
 
 const visitors = """
@@ -90,7 +92,7 @@ const called_twice = """
 
 fn messages(story: Str) -> List<Text> { day_of(story).warnings.map(warning => warning.message) }
 
-test "so does an assignment to a no-show who never turns up" {
+test "an assignment to a no-show who never turns up gets a warning" {
   expect messages("{called_twice}\n09:14 assigned Amal ticket=A1\n09:16 released Amal")
     == ["A1 had ended at 09:12, but Amal is counted as busy all the same"]
 }
@@ -120,7 +122,7 @@ test "a release that ends a handover changes nothing, whatever else its minute h
   expect day.warnings.is_empty()
 }
 
-test "any other release from someone else is skipped with a warning" {
+test "a release from someone else that ends no handover is skipped with a warning" {
   (before, ticket) = each(
     ("09:04 assigned Amal ticket=A2", "A1"),
     ("09:05 assigned Amal ticket=A2", "X1"),
@@ -139,6 +141,134 @@ test "a release can name a number that has since gone to someone else" {
   day = day_of("{visitors.replace("left A1", "left B1")}\n{with_first}\n{story}")
   expect day.interpreters.has_free("Somali", nine + 5)
   expect day.warnings.is_empty()
+}
+
+test "a release has to name its own visitor, by any of their numbers" with scenarios {
+  story = """
+    08:00 opened 1
+    08:00 opened 2
+    08:00 on Amal language=Somali
+    08:00 issued E1 service=food
+    08:01 left E1
+    09:00 issued A1 service=food
+    09:01 reissued B1 replaces=A1 language=Somali
+    09:02 called B1 desk=1
+    09:02 assigned Amal ticket=B1
+    09:03 started 1 ticket=B1
+    09:05 issued A2 service=food language=Somali
+    09:10 released Amal ticket=A2
+    09:20 finished 1 ticket=B1
+    09:20 released Amal ticket=A1
+    09:30 left A2
+    """
+  lines = """
+    Date        Visit  Language  Service  From   To     Minutes  Where   Missing      Overtaken by
+    2027-01-07  E1     English   food     08:00  08:01        1  queue   neither
+    2027-01-07  A1/B1  Somali    food     09:00  09:02        2  queue   neither
+    2027-01-07  A1/B1  Somali    food     09:02  09:03        1  desk 1  neither
+    2027-01-07  A2     Somali    food     09:05  09:20       15  queue   interpreter
+    2027-01-07  A2     Somali    food     09:20  09:30       10  queue   neither
+    """
+  warning = "interpreters.csv:4: Amal isn't assigned to A2, so the row is skipped"
+  expect_table("stretches", story, lines, warning)
+}
+
+test "an interpreter who's released from their last visitor stays with the next" with scenarios {
+  story = """
+    08:00 opened 1
+    08:00 opened 2
+    08:00 on Amal language=Somali
+    08:00 issued E1 service=food
+    08:01 left E1
+    09:00 issued A1 service=food language=Somali
+    09:01 called A1 desk=1
+    09:01 assigned Amal ticket=A1
+    09:02 started 1 ticket=A1
+    09:10 issued A2 service=food language=Somali
+    09:15 issued A3 service=food language=Somali
+    09:20 finished 1 ticket=A1
+    09:20 called A2 desk=1
+    09:20 assigned Amal ticket=A2
+    09:20 released Amal ticket=A1
+    09:21 started 1 ticket=A2
+    09:25 called A3 desk=2
+    09:50 finished 1 ticket=A2
+    09:50 released Amal ticket=A2
+    09:50 assigned Amal ticket=A3
+    09:50 started 2 ticket=A3
+    10:00 finished 2 ticket=A3
+    10:00 released Amal
+    """
+  lines = """
+    Date        Called  Visit  Language  Service  Desk  Available  Then
+    2027-01-07  09:25   A3     Somali    food     2     09:50      served with an interpreter at 09:50
+    """
+  expect_table("early-calls", story, lines)
+}
+
+test "a late handover gets no warning if its release is in the same minute" with scenarios {
+  released = each("09:20", "09:21")
+  story = """
+    08:00 opened 1
+    08:00 issued E1 service=food
+    08:01 left E1
+    09:00 on Amal language=Somali
+    09:00 issued A1 service=food language=Somali
+    09:01 called A1 desk=1
+    09:01 assigned Amal ticket=A1
+    09:02 started 1 ticket=A1
+    09:10 issued A2 service=food language=Somali
+    09:19 finished 1 ticket=A1
+    09:20 called A2 desk=1
+    09:20 assigned Amal ticket=A2
+    {released} released Amal ticket=A1
+    09:21 started 1 ticket=A2
+    09:30 finished 1 ticket=A2
+    09:30 released Amal ticket=A2
+    09:40 off Amal
+    """
+  lines = """
+    Language  When   Days  Visits  Uncovered  Held  Busy  Clerk ready  Peak  Early calls  On duty  Idle
+    Somali    09:00     1       1          0     1     9            1     1            0       40    11
+    """
+  warnings = """
+    interpreters.csv:4: Amal was never released from A1, and is counted as busy until now
+    interpreters.csv:5: Amal isn't assigned to A1, so the row is skipped
+    """
+  expect_table("staffing", story, lines, if released == "09:20" { "" } else { warnings })
+}
+
+test "a late handover's release can name an old number, and follow other rows" with scenarios {
+  story = """
+    08:00:01 opened 1
+    08:00:05 issued E1 service=food
+    08:01:05 left E1
+    09:00:01 on Amal language=Somali
+    09:00:10 issued A1 service=food
+    09:01:10 reissued B1 replaces=A1 language=Somali
+    09:02:10 assigned Amal ticket=B1
+    09:03:10 issued A2 service=food language=Somali
+    09:04:10 issued A3 service=food language=Somali
+    09:05:10 left B1
+    09:15:05 assigned Amal ticket=A3
+    09:15:20 assigned Amal ticket=A2
+    09:15:30 called A2 desk=1
+    09:15:40 released Amal ticket=A1
+    09:16:10 started 1 ticket=A2
+    09:20:10 left A3
+    09:30:10 finished 1 ticket=A2
+    09:30:20 released Amal
+    """
+  lines = """
+    Date        Visit  Language  Service  From   To     Minutes  Where   Missing      Overtaken by
+    2027-01-07  E1     English   food     08:00  08:01        1  queue   neither
+    2027-01-07  A1/B1  Somali    food     09:00  09:05        5  queue   neither
+    2027-01-07  A2     Somali    food     09:03  09:15       12  queue   interpreter
+    2027-01-07  A2     Somali    food     09:15  09:16        1  desk 1  neither
+    2027-01-07  A3     Somali    food     09:04  09:15       11  queue   interpreter
+    2027-01-07  A3     Somali    food     09:15  09:20        5  queue   both
+    """
+  expect_table("stretches", story, lines)
 }
 
 // Two of these visitors have held A1.

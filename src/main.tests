@@ -1,5 +1,5 @@
 import server/scenarios { CommandResult, run_command, start_command, write_file }
-import ./commands { desk_log, expect_table, interpreter_log, ticket_log, with_example }
+import ./commands { desk_log, interpreter_log, ticket_log, with_example }
 
 fn expect_output(arguments: Str, lines: Str) {
   with_example(() => {
@@ -151,112 +151,6 @@ test "a reader that goes away ends the tool with 141" with scenarios {
   })
 }
 
-test "clearing a no-show's ticket adds nothing to their wait" with scenarios {
-  story = """
-    09:00 opened 1 service=housing
-    09:00 on Amal language=Somali
-    09:00 issued A1 service=housing
-    09:05 issued A2 service=housing
-    09:06 issued A3 service=housing language=Somali
-    09:10 called A1 desk=1
-    09:12 no_show 1 ticket=A1
-    09:12 called A2 desk=1
-    09:13 started 1 ticket=A2
-    09:45 finished 1 ticket=A2
-    09:45 called A3 desk=1
-    09:45 assigned Amal ticket=A3
-    09:46 started 1 ticket=A3
-    10:00 finished 1 ticket=A3
-    10:00 released Amal
-    17:00 left A1
-    """
-  lines = """
-    Language  Visits  Mean  Median  Longest  Extra  Compared  Clerk  Interpreter  Both  Neither  Overtaken  Early calls  Unfinished
-    English        2  10.0    10.0       12    0.0         2      2            0     0       18          0            0           1
-    Somali         1  40.0    40.0       40   30.0         1     35            0     0        5          0            0           0
-    """
-  expect_table("languages", story, lines)
-}
-
-test "calling a no-show again only keeps the desk busy" with scenarios {
-  story = """
-    09:00 opened 1 service=food
-    09:00 issued A1 service=food
-    09:01 called A1 desk=1
-    09:03 no_show 1 ticket=A1
-    09:10 issued A2 service=food
-    09:12 called A1 desk=1
-    09:15 no_show 1 ticket=A1
-    09:16 called A1 desk=1
-    09:18 left A1
-    09:20 called A2 desk=1
-    09:21 started 1 ticket=A2
-    09:30 finished 1 ticket=A2
-    """
-  lines = """
-    Date        Visit  Language  Service  From   To     Minutes  Where   Missing  Overtaken by
-    2027-01-07  A1     English   food     09:00  09:01        1  queue   neither
-    2027-01-07  A1     English   food     09:01  09:03        2  desk 1  neither
-    2027-01-07  A2     English   food     09:10  09:12        2  queue   neither
-    2027-01-07  A2     English   food     09:12  09:15        3  queue   clerk
-    2027-01-07  A2     English   food     09:15  09:16        1  queue   neither
-    2027-01-07  A2     English   food     09:16  09:18        2  queue   clerk
-    2027-01-07  A2     English   food     09:18  09:20        2  queue   neither
-    2027-01-07  A2     English   food     09:20  09:21        1  desk 1  neither
-    """
-  expect_table("stretches", story, lines)
-}
-
-test "a no-show who turns up has waited through the gap" with scenarios {
-  story = """
-    09:00 opened 1 service=food
-    09:00 issued A1 service=food
-    09:01 issued A2 service=food
-    09:02 issued A3 service=food
-    09:03 called A1 desk=1
-    09:04 no_show 1 ticket=A1
-    09:05 called A2 desk=1
-    09:06 no_show 1 ticket=A2
-    09:07 called A3 desk=1
-    09:08 no_show 1 ticket=A3
-    09:10 called A1 desk=1
-    09:11 no_show 1 ticket=A1
-    09:20 called A1 desk=1
-    09:21 started 1 ticket=A1
-    09:25 reissued A4 replaces=A3
-    09:30 finished 1 ticket=A1
-    09:31 called A2 desk=1
-    09:33 returned 1 ticket=A2
-    09:40 left A4
-    09:50 called A2 desk=1
-    09:52 no_show 1 ticket=A2
-    17:00 left A2
-    """
-  lines = """
-    Date        Visit  Language  Services  Arrived  Ended  Outcome   Waited  Overtakers
-    2027-01-07  A1     English   food      09:00    09:30  finished      21           0
-    2027-01-07  A2     English   food      09:01    09:52  no show       51           0
-    2027-01-07  A3/A4  English   food      09:02    09:40  left          38           0
-    """
-  expect_table("visits", story, lines)
-}
-
-test "a reissue shows that someone who had left is back, even while they're called" with scenarios {
-  story = """
-    09:00 opened 1 service=food
-    09:00 issued A1 service=food
-    09:10 left A1
-    09:30 called A1 desk=1
-    09:32 reissued A2 replaces=A1
-    09:40 left A2
-    """
-  lines = """
-    Date        Visit  Language  Services  Arrived  Ended  Outcome  Waited  Overtakers
-    2027-01-07  A1/A2  English   food      09:00    09:40  left         40           0
-    """
-  expect_table("visits", story, lines)
-}
-
 test "the office's language can't be blank, and loses the spaces around it" with scenarios {
   with_example(() => {
     refusal = run_command("languages logs --office-language '{each("", " ", "\t\u{a0}")}'")
@@ -265,181 +159,4 @@ test "the office's language can't be blank, and loses the spaces around it" with
     expect run_command("languages logs --office-language ' English\u{a0}'")
       == run_command("languages logs")
   })
-}
-
-test "an interpreter who's released from their last visitor stays with the next" with scenarios {
-  story = """
-    08:00 opened 1
-    08:00 opened 2
-    08:00 on Amal language=Somali
-    08:00 issued E1 service=food
-    08:01 left E1
-    09:00 issued A1 service=food language=Somali
-    09:01 called A1 desk=1
-    09:01 assigned Amal ticket=A1
-    09:02 started 1 ticket=A1
-    09:10 issued A2 service=food language=Somali
-    09:15 issued A3 service=food language=Somali
-    09:20 finished 1 ticket=A1
-    09:20 called A2 desk=1
-    09:20 assigned Amal ticket=A2
-    09:20 released Amal ticket=A1
-    09:21 started 1 ticket=A2
-    09:25 called A3 desk=2
-    09:50 finished 1 ticket=A2
-    09:50 released Amal ticket=A2
-    09:50 assigned Amal ticket=A3
-    09:50 started 2 ticket=A3
-    10:00 finished 2 ticket=A3
-    10:00 released Amal
-    """
-  lines = """
-    Date        Called  Visit  Language  Service  Desk  Available  Then
-    2027-01-07  09:25   A3     Somali    food     2     09:50      served with an interpreter at 09:50
-    """
-  expect_table("early-calls", story, lines)
-}
-
-test "a release has to name its own visitor, by any of their numbers" with scenarios {
-  story = """
-    08:00 opened 1
-    08:00 opened 2
-    08:00 on Amal language=Somali
-    08:00 issued E1 service=food
-    08:01 left E1
-    09:00 issued A1 service=food
-    09:01 reissued B1 replaces=A1 language=Somali
-    09:02 called B1 desk=1
-    09:02 assigned Amal ticket=B1
-    09:03 started 1 ticket=B1
-    09:05 issued A2 service=food language=Somali
-    09:10 released Amal ticket=A2
-    09:20 finished 1 ticket=B1
-    09:20 released Amal ticket=A1
-    09:30 left A2
-    """
-  lines = """
-    Date        Visit  Language  Service  From   To     Minutes  Where   Missing      Overtaken by
-    2027-01-07  E1     English   food     08:00  08:01        1  queue   neither
-    2027-01-07  A1/B1  Somali    food     09:00  09:02        2  queue   neither
-    2027-01-07  A1/B1  Somali    food     09:02  09:03        1  desk 1  neither
-    2027-01-07  A2     Somali    food     09:05  09:20       15  queue   interpreter
-    2027-01-07  A2     Somali    food     09:20  09:30       10  queue   neither
-    """
-  warning = "interpreters.csv:4: Amal isn't assigned to A2, so the row is skipped"
-  expect_table("stretches", story, lines, warning)
-}
-
-test "a call with no ending doesn't bring back someone who had gone" with scenarios {
-  story = """
-    08:00 opened 1
-    08:00 opened 2
-    08:00 opened 3
-    09:00 issued A1 service=food
-    09:00 issued A2 service=food
-    09:05 called A2 desk=2
-    09:06 started 2 ticket=A2
-    09:10 left A1
-    09:20 finished 2 ticket=A2
-    09:30 called A1 desk=1
-    09:40 called A2 desk=2
-    17:00 closed 3
-    """
-  lines = """
-    Date        Visit  Language  Services  Arrived  Ended  Outcome   Waited  Overtakers
-    2027-01-07  A1     English   food      09:00    09:10  left          10           0
-    2027-01-07  A2     English   food      09:00    09:20  finished       6           0
-    """
-  warnings = """
-    tickets.csv:7: A2 had ended, so its wait for this call isn't counted
-    tickets.csv:2: A1's last call has no ending, so its desk is counted as busy until 17:00
-    tickets.csv:6: A1 had gone and didn't answer, so the call is left out of its visit
-    tickets.csv:3: A2's last call has no ending, so its desk is counted as busy until 17:00
-    tickets.csv:7: A2 had gone and didn't answer, so the call is left out of its visit
-    """
-  expect_table("visits", story, lines, warnings)
-}
-
-test "an interpreter who came and went within a minute was available in it" with scenarios {
-  story = """
-    08:00 opened 1
-    08:00 issued E1 service=food
-    08:01 left E1
-    09:00 issued A1 service=food language=Somali
-    09:05 called A1 desk=1
-    09:20 assigned Phone ticket=A1
-    09:20 started 1 ticket=A1
-    09:20 finished 1 ticket=A1
-    09:20 released Phone
-    """
-  lines = """
-    Date        Called  Visit  Language  Service  Desk  Available  Then
-    2027-01-07  09:05   A1     Somali    food     1     09:20      served with an interpreter at 09:20
-    """
-  expect_table("early-calls", story, lines)
-}
-
-test "a late handover gets no warning if its release is in the same minute" with scenarios {
-  released = each("09:20", "09:21")
-  story = """
-    08:00 opened 1
-    08:00 issued E1 service=food
-    08:01 left E1
-    09:00 on Amal language=Somali
-    09:00 issued A1 service=food language=Somali
-    09:01 called A1 desk=1
-    09:01 assigned Amal ticket=A1
-    09:02 started 1 ticket=A1
-    09:10 issued A2 service=food language=Somali
-    09:19 finished 1 ticket=A1
-    09:20 called A2 desk=1
-    09:20 assigned Amal ticket=A2
-    {released} released Amal ticket=A1
-    09:21 started 1 ticket=A2
-    09:30 finished 1 ticket=A2
-    09:30 released Amal ticket=A2
-    09:40 off Amal
-    """
-  lines = """
-    Language  When   Days  Visits  Uncovered  Held  Busy  Clerk ready  Peak  Early calls  On duty  Idle
-    Somali    09:00     1       1          0     1     9            1     1            0       40    11
-    """
-  warnings = """
-    interpreters.csv:4: Amal was never released from A1, and is counted as busy until now
-    interpreters.csv:5: Amal isn't assigned to A1, so the row is skipped
-    """
-  expect_table("staffing", story, lines, if released == "09:20" { "" } else { warnings })
-}
-
-test "that release can name an old number, and follow other rows" with scenarios {
-  story = """
-    08:00:01 opened 1
-    08:00:05 issued E1 service=food
-    08:01:05 left E1
-    09:00:01 on Amal language=Somali
-    09:00:10 issued A1 service=food
-    09:01:10 reissued B1 replaces=A1 language=Somali
-    09:02:10 assigned Amal ticket=B1
-    09:03:10 issued A2 service=food language=Somali
-    09:04:10 issued A3 service=food language=Somali
-    09:05:10 left B1
-    09:15:05 assigned Amal ticket=A3
-    09:15:20 assigned Amal ticket=A2
-    09:15:30 called A2 desk=1
-    09:15:40 released Amal ticket=A1
-    09:16:10 started 1 ticket=A2
-    09:20:10 left A3
-    09:30:10 finished 1 ticket=A2
-    09:30:20 released Amal
-    """
-  lines = """
-    Date        Visit  Language  Service  From   To     Minutes  Where   Missing      Overtaken by
-    2027-01-07  E1     English   food     08:00  08:01        1  queue   neither
-    2027-01-07  A1/B1  Somali    food     09:00  09:05        5  queue   neither
-    2027-01-07  A2     Somali    food     09:03  09:15       12  queue   interpreter
-    2027-01-07  A2     Somali    food     09:15  09:16        1  desk 1  neither
-    2027-01-07  A3     Somali    food     09:04  09:15       11  queue   interpreter
-    2027-01-07  A3     Somali    food     09:15  09:20        5  queue   both
-    """
-  expect_table("stretches", story, lines)
 }

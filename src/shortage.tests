@@ -33,7 +33,7 @@ test "an interpreter is busy while their visitor is called or served, and otherw
   expect reasons("{assigned}\n{story}") == ["09:10 held", "09:11 busy", "09:12 busy", "09:13 held"]
 }
 
-test "one who's held is enough, whichever came on duty first" {
+test "one held interpreter makes a minute held, whichever came on duty first" {
   (first, second) = each(("Amal", "Bashir"), ("Bashir", "Amal"))
   story = """
     09:00 on {first} language=Somali

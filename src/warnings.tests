@@ -202,7 +202,7 @@ test "no row is skipped, and no ending is guessed, without a warning" (rows: Lis
 }
 
 // A generated list is mostly short, and some contradictions take five or six rows to set up.
-test "nor in a long log" (seed: u32) {
+test "in a long log, no row is skipped, and no ending is guessed, without a warning" (seed: u32) {
   var rng = random.new(seed)
   expect_accounted_for(List.filled_by(150, _ => AnyRow {
     time: Time.all[rng.below(Time.all.size)],
