@@ -278,3 +278,25 @@ test "someone whose visit was cut off hasn't gone, so a call has them waiting ag
     "tickets.csv:5: A1/A2 had ended, so its wait for this call isn't counted",
   ]
 }
+
+test "the gap before someone comes back is waiting if they had left, but not if they had finished"
+    with scenarios {
+  story = """
+    09:00 opened 1
+    09:00 issued A1 service=food
+    09:10 left A1
+    09:20 called A1 desk=1
+    09:22 started 1 ticket=A1
+    09:30 finished 1 ticket=A1
+    09:40 reissued B1 replaces=A1 service=housing
+    09:45 started 1 ticket=B1
+    09:50 finished 1 ticket=B1
+    """
+  lines = """
+    Date        Visit  Language  Service  From   To     Minutes  Where   Missing  Overtaken by
+    2027-01-07  A1/B1  English   food     09:00  09:20       20  queue   neither
+    2027-01-07  A1/B1  English   food     09:20  09:22        2  desk 1  neither
+    2027-01-07  A1/B1  English   housing  09:40  09:45        5  queue   neither
+    """
+  expect_table("stretches", story, lines)
+}

@@ -134,6 +134,22 @@ test "a reissue keeps the visit's arrival, with a warning if its own cell differ
   expect outline("{first}\n09:10 reissued A2 replaces=A1 arrived={cell}\n09:20 left A2") == lines
 }
 
+test "a reissue's earlier arrived cell doesn't lengthen the wait" with scenarios {
+  story = """
+    09:00 issued A1 service=food arrived=2027-01-07T08:50
+    09:10 reissued B1 replaces=A1 arrived=2027-01-07T08:30
+    09:20 left B1
+    """
+  lines = """
+    Date        Visit  Language  Services  Arrived  Ended  Outcome  Waited  Overtakers
+    2027-01-07  A1/B1  English   food      08:50    09:20  left         30           0
+    """
+  warnings = """
+    tickets.csv:3: a reissue keeps its visit's arrival at 08:50, so the cell is taken as blank
+    """
+  expect_table("visits", story, lines, warnings)
+}
+
 test "a reissue that becomes a new visit has its own arrival" {
   story = "09:00 reissued A1 replaces=X1 service=food arrived=2027-01-07T08:45\n09:05 left A1"
   expect outline(story)

@@ -127,3 +127,24 @@ test "an interpreter who came and went within a minute was available in it" with
     """
   expect_table("early-calls", story, lines)
 }
+
+test "a visitor who's called early to two desks is listed for each" with scenarios {
+  story = """
+    08:00 issued E1 service=food
+    08:01 left E1
+    09:00 opened 1
+    09:00 opened 2
+    09:00 issued A1 service=food language=Somali
+    09:05 called A1 desk=1
+    09:08 called A1 desk=2
+    09:12 left A1
+    09:30 on Amal language=Somali
+    10:00 off Amal
+    """
+  lines = """
+    Date        Called  Visit  Language  Service  Desk  Available  Then
+    2027-01-07  09:05   A1     Somali    food     1     09:30      called to another desk at 09:08
+    2027-01-07  09:08   A1     Somali    food     2     09:30      left at 09:12
+    """
+  expect_table("early-calls", story, lines)
+}

@@ -271,6 +271,58 @@ test "a late handover's release can name an old number, and follow other rows" w
   expect_table("stretches", story, lines)
 }
 
+test "one release can end two handovers, if both earlier visitors have held its number"
+    with scenarios {
+  story = """
+    08:00 issued E1 service=food
+    08:01 left E1
+    09:00 opened 1
+    09:00 on Amal language=Somali
+    09:00 issued A1 service=food language=Somali
+    09:01 assigned Amal ticket=A1
+    09:10 left A1
+    09:15 issued A1 service=food language=Somali
+    09:15 issued A2 service=food language=Somali
+    09:20 left A1
+    09:20 assigned Amal ticket=A1
+    09:20 assigned Amal ticket=A2
+    09:20 released Amal ticket=A1
+    09:21 started 1 ticket=A2
+    09:30 finished 1 ticket=A2
+    09:30 released Amal ticket=A2
+    09:40 off Amal
+    """
+  lines = """
+    Language  When   Days  Visits  Uncovered  Held  Busy  Clerk ready  Peak  Early calls  On duty  Idle
+    Somali    09:00     1       2          0    10     0           10     2            0       40    11
+    """
+  expect_table("staffing", story, lines)
+}
+
+test "an interpreter who's never released is held until they go off duty" with scenarios {
+  story = """
+    08:00 issued E1 service=food
+    08:01 left E1
+    09:00 opened 1
+    09:00 on Amal language=Somali
+    09:00 issued A1 service=food language=Somali
+    09:00 assigned Amal ticket=A1
+    09:02 started 1 ticket=A1
+    09:10 finished 1 ticket=A1
+    09:15 issued A2 service=food language=Somali
+    09:30 off Amal
+    09:40 left A2
+    """
+  lines = """
+    Language  When   Days  Visits  Uncovered  Held  Busy  Clerk ready  Peak  Early calls  On duty  Idle
+    Somali    09:00     1       1         10    15     0           25     1            0       30     0
+    """
+  warnings = """
+    interpreters.csv:4: Amal was never released from A1, and is counted as busy until now
+    """
+  expect_table("staffing", story, lines, warnings)
+}
+
 // Two of these visitors have held A1.
 const leaving_in_turn = """
   09:00 issued A1 service=food language=Somali

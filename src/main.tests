@@ -1,5 +1,5 @@
 import server/scenarios { CommandResult, run_command, start_command, write_file }
-import ./commands { desk_log, interpreter_log, ticket_log, with_example }
+import ./commands { desk_log, expect_table, interpreter_log, ticket_log, with_example }
 
 fn expect_output(arguments: Str, lines: Str) {
   with_example(() => {
@@ -16,14 +16,6 @@ test "languages sums up the example's waits" with scenarios {
     Spanish          2   6.5     6.5       10   -2.5         2      2            6     3        2          0            1           0
     """
   expect_output("languages logs", lines)
-}
-
-test "the office's language can be another" with scenarios {
-  with_example(() => {
-    output = run_command("languages logs --office-language spanish").stdout
-    expect output.lines().map(line => "{line.cut(' ').0}")
-      == ["Language", "spanish", "Somali", "Vietnamese", "English"]
-  })
 }
 
 test "early-calls lists the example's early calls" with scenarios {
@@ -149,6 +141,37 @@ test "a reader that goes away ends the tool with 141" with scenarios {
     process.close_output()
     expect process.wait_for_exit(1m) == 141
   })
+}
+
+test "the office's language can be another" with scenarios {
+  with_example(() => {
+    output = run_command("languages logs --office-language spanish").stdout
+    expect output.lines().map(line => "{line.cut(' ').0}")
+      == ["Language", "spanish", "Somali", "Vietnamese", "English"]
+  })
+}
+
+test "a blank language is the office's, and English can need an interpreter" with scenarios {
+  story = """
+    09:00 opened 1
+    09:00 issued A1 service=food language=English
+    09:01 issued A2 service=food
+    09:02 called A2 desk=1
+    09:03 started 1 ticket=A2
+    09:10 finished 1 ticket=A2
+    09:20 on Amal language=English
+    09:21 called A1 desk=1
+    09:21 assigned Amal ticket=A1
+    09:22 started 1 ticket=A1
+    09:30 finished 1 ticket=A1
+    09:30 released Amal
+    """
+  lines = """
+    Language  Visits  Mean  Median  Longest  Extra  Compared  Clerk  Interpreter  Both  Neither  Overtaken  Early calls  Unfinished
+    Spanish        1   2.0     2.0        2    0.0         1      0            0     0        2          0            0           0
+    English        1  22.0    22.0       22   20.0         1      0           12     8        2          1            0           0
+    """
+  expect_table("languages --office-language Spanish", story, lines)
 }
 
 test "the office's language can't be blank, and loses the spaces around it" with scenarios {

@@ -1,3 +1,5 @@
+import server/scenarios
+import ./commands { expect_table }
 import ./stories { day_of, outline }
 
 test "referrals and a chain of reissues make one visit" {
@@ -152,4 +154,52 @@ test "a visit with no ending is counted until the last row of any of the three l
     """
   expect outline(story).first() == "A1 09:00 45"
   expect outline(story).last() == "tickets.csv:2: A1 has no ending, so it's counted until 09:45"
+}
+
+test "a desk that moves on has finished a visitor who had started, and missed one who hadn't"
+    with scenarios {
+  story = """
+    09:00 opened 1
+    09:00 issued A1 service=food
+    09:01 issued A2 service=food
+    09:02 issued A3 service=food
+    09:03 called A1 desk=1
+    09:04 started 1 ticket=A1
+    09:10 called A2 desk=1
+    09:20 finished 1 ticket=A2
+    09:21 called A3 desk=1
+    09:25 closed 1
+    """
+  lines = """
+    Date        Visit  Language  Services  Arrived  Ended  Outcome   Waited  Overtakers
+    2027-01-07  A1     English   food      09:00    09:10  finished       4           0
+    2027-01-07  A2     English   food      09:01    09:20  finished       9           0
+    2027-01-07  A3     English   food      09:02    09:25  no show       23           0
+    """
+  warnings = """
+    tickets.csv:6: desk 1 still has A1, which is taken to have finished now
+    desks.csv:4: A2 was never started, so it's taken to have started when it was called
+    desks.csv:5: desk 1 still has A3, which is taken as a no-show
+    """
+  expect_table("visits", story, lines, warnings)
+}
+
+test "a visit with no ending is counted until its number is issued again, or the day ends"
+    with scenarios {
+  story = """
+    09:00 opened 1
+    09:00 issued A1 service=food
+    09:20 issued A1 service=housing
+    10:00 closed 1
+    """
+  lines = """
+    Date        Visit  Language  Services  Arrived  Ended  Outcome  Waited  Overtakers
+    2027-01-07  A1     English   food      09:00    09:20  unknown      20           0
+    2027-01-07  A1     English   housing   09:20    10:00  unknown      40           0
+    """
+  warnings = """
+    tickets.csv:3: ticket A1 is still in use, so its earlier visit is counted until now
+    tickets.csv:3: A1 has no ending, so it's counted until 10:00
+    """
+  expect_table("visits", story, lines, warnings)
 }
