@@ -78,11 +78,11 @@ pub fn main() -> u8 {
   office_language = unicode.trim(options.office_language)
   days = day_logs.map(log => day.rebuild(log, office_language))
   table = match options.command {
-    :languages(_) => tables.summary(days, office_language)
-    :early_calls(_) => tables.calls(days)
+    :languages(_) => tables.languages(days, office_language)
+    :early_calls(_) => tables.early_calls(days)
     :visits(_) => tables.visits(days, office_language)
     :stretches(_) => tables.stretches(days, office_language)
-    :staffing(_) => tables.hours(days, office_language, options.split else :hour)
+    :staffing(_) => tables.staffing(days, office_language, options.split else :hour)
   }
 
   io.with_stdout(

@@ -973,7 +973,7 @@ fn expect_staffing(take days: List<Day>, worlds: [World], is_same_weekday: Bool)
       :date => [("{date} ", first), ("{later} ", rest)]
     }
 
-    expect_rows(tables.hours(days, "English", split).rows, staffing_rows(worlds, periods))
+    expect_rows(tables.staffing(days, "English", split).rows, staffing_rows(worlds, periods))
   }
 }
 
@@ -1006,8 +1006,8 @@ test "what's worked out from the logs is what happened" (seed: u32, pace: Pace) 
     tables.stretches(days, "English").rows,
     worlds.flat_map(world => world.stretch_rows()),
   )
-  expect_rows(tables.calls(days).rows, worlds.flat_map(world => world.call_rows()))
-  expect_languages(tables.summary(days, "English").rows, worlds)
+  expect_rows(tables.early_calls(days).rows, worlds.flat_map(world => world.call_rows()))
+  expect_languages(tables.languages(days, "English").rows, worlds)
   expect_staffing(days, worlds, rng.below(2) == 0)
   for i, world in worlds {
     unended = world.unended.map(

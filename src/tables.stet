@@ -45,7 +45,7 @@ fn tenths(minutes: F64) -> Text {
   if rounded == 0.0 { "0.0" } else { (rounded / 10.0).to_fixed(1) }
 }
 
-pub fn summary(days: [Day], office_language: Str) -> Table {
+pub fn languages(days: [Day], office_language: Str) -> Table {
   var rows = List<List<Text>>()
   for group in languages.groups(days) {
     var row: List<Text> = [
@@ -159,7 +159,7 @@ pub fn stretches(days: [Day], office_language: Str) -> Table {
   Table { columns, rows }
 }
 
-pub fn calls(days: [Day]) -> Table {
+pub fn early_calls(days: [Day]) -> Table {
   var rows = List<List<Text>>()
   for day in days {
     for call in early_calls.all_of(day) {
@@ -191,7 +191,7 @@ pub fn calls(days: [Day]) -> Table {
   Table { columns, rows }
 }
 
-pub fn hours(days: [Day], office_language: Str, split: Split) -> Table {
+pub fn staffing(days: [Day], office_language: Str, split: Split) -> Table {
   var rows = List<List<Text>>()
   for row in staffing.rows(days, office_language, split) {
     counts = row.counts

@@ -10,16 +10,16 @@ test "however the logs contradict themselves, the five tables agree" (
   split: Split,
 ) {
   days: List<Day> = [day_of(story_of(rows))]
-  by_language = summary(days, "English")
+  by_language = languages(days, "English")
   by_visit = visits(days, "English")
   waited = by_visit.total("Waited")
   expect stretches(days, "English").total("Minutes") == waited
   expect ["Clerk", "Interpreter", "Both", "Neither"].sum(label => by_language.total(label))
     == waited
   expect by_language.total("Visits") == by_visit.rows.size
-  expect by_language.total("Early calls") == calls(days).rows.size
+  expect by_language.total("Early calls") == early_calls(days).rows.size
 
-  by_hour = hours(days, "English", split)
+  by_hour = staffing(days, "English", split)
   expect ["Uncovered", "Held", "Busy"].sum(reason => by_hour.total(reason))
     == by_language.total("Interpreter") + by_language.total("Both")
   expect by_hour.total("Clerk ready") == by_language.total("Interpreter")
