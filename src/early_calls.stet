@@ -1,7 +1,7 @@
 // Finds the visitors who were called to a desk before an interpreter was available for them.
 import ./day { Day }
 import ./timeline { Minute, minutes_per_day }
-import ./visit { VisitId }
+import ./visit { Outcome, VisitId }
 import ./waiting { has_interpreter, lacks_interpreter }
 
 spec fn is_early(day: Day, id: VisitId, position: Int) -> Bool {
@@ -52,9 +52,6 @@ pub fn find(day: Day, id: VisitId) -> List<Int> {
 
   claim result.size == count_early(day, id)
 
-  // No desk is blamed for a turn that the visitor's own interpreter was waiting for and saw out.
-  claim every position in result { not is_seen_out(day, id, position) }
-
   language = day.visits[id].language else return []
   var positions = List<Int>()
   for position, change in day.visits[id].steps.changes {
@@ -87,6 +84,14 @@ fn is_brief_and_accompanied(day: Day, id: VisitId, position: Int) -> Bool {
     and day.interpreters.is_with(id, language, at - 1)
 }
 
+// What came of a call.
+pub type Sequel =
+  | served_with_interpreter
+  | served_without_interpreter
+  | called_elsewhere
+  | sent_back
+  | visit_ended(Outcome)
+
 pub data EarlyCall {
   visitor: VisitId,
   position: Int,  // In the visit's steps. Two calls can share a minute and a desk.
@@ -94,7 +99,7 @@ pub data EarlyCall {
   desk: Text,
   service: Text,
   available: Minute?,  // When an interpreter was next available, if one was that day.
-  sequel: Text,
+  sequel: Sequel,
   sequel_at: Minute,
 }
 
@@ -179,7 +184,7 @@ fn describe(day: Day, id: VisitId, position: Int) -> EarlyCall {
   claim if is_early(day, id, position) { is_faithful(day, result) }
 
   // Nobody is said to have been served with an interpreter who was never available.
-  claim if is_early(day, id, position) and result.sequel == "served with an interpreter" {
+  claim if is_early(day, id, position) and result.sequel is :served_with_interpreter {
     result.available is not none
   }
 
@@ -187,12 +192,12 @@ fn describe(day: Day, id: VisitId, position: Int) -> EarlyCall {
   changes = day.visits[id].steps.changes
   call = changes[position]
   next = changes[position + 1]
-  sequel = match next.value.place {
-    :served(_) if is_interpreted(day, id, position + 1) => "served with an interpreter"
-    :served(_) => "served without an interpreter"
-    :called(_) => "called to another desk"
-    :queued => "sent back to the queue"
-    :gone(outcome) => outcome.text
+  sequel: Sequel = match next.value.place {
+    :served(_) if is_interpreted(day, id, position + 1) => :served_with_interpreter
+    :served(_) => :served_without_interpreter
+    :called(_) => :called_elsewhere
+    :queued => :sent_back
+    :gone(outcome) => :visit_ended(outcome)
   }
 
   EarlyCall {

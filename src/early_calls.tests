@@ -1,7 +1,7 @@
 import server/scenarios
 import ./commands { expect_table }
 import ./stories { day_of }
-import ./timeline { clock }
+import ./tables
 
 const opening = """
   09:00 opened 1
@@ -11,10 +11,11 @@ const opening = """
   09:00 issued A3 service=housing
   """
 
+// Lists the Called, Available and Then cells of each early call.
 fn calls_in(story: Str) -> List<Text> {
-  all_of(day_of("{opening}\n{story}")).map(call => {
-    available = call.available.map(minute => clock(minute)) else "never"
-    "{clock(call.at)} {available}: {call.sequel} at {clock(call.sequel_at)}"
+  tables.early_calls([day_of("{opening}\n{story}")]).rows.map(row => {
+    [_, called, .., available, sequel] = row else panic("the table has more columns than that")
+    "{called} {available}: {sequel}"
   })
 }
 

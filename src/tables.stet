@@ -159,6 +159,16 @@ pub fn stretches(days: [Day], office_language: Str) -> Table {
   Table { columns, rows }
 }
 
+fn wording(sequel: early_calls.Sequel) -> Text {
+  match sequel {
+    :served_with_interpreter => "served with an interpreter"
+    :served_without_interpreter => "served without an interpreter"
+    :called_elsewhere => "called to another desk"
+    :sent_back => "sent back to the queue"
+    :visit_ended(outcome) => outcome.text
+  }
+}
+
 pub fn early_calls(days: [Day]) -> Table {
   var rows = List<List<Text>>()
   for day in days {
@@ -172,7 +182,7 @@ pub fn early_calls(days: [Day]) -> Table {
         call.service,
         call.desk,
         call.available.map(minute => clock(minute)) else "never",
-        "{call.sequel} at {clock(call.sequel_at)}",
+        "{wording(call.sequel)} at {clock(call.sequel_at)}",
       ])
     }
   }
