@@ -177,7 +177,7 @@ test "a call that isn't answered doesn't bring back someone who had left or fini
   story = "09:00 issued A1 service=food\n{ending}\n11:00 called A1 desk=1\n{unanswered}"
   expect outline(story).first() == "A1 09:00 10"
   visit = day_of(story).visits[0]
-  expect visit.place() is :gone(ended) and ended.text == outcome
+  expect visit.place() is :ended(ended) and ended.text == outcome
   expect clock(visit.steps.last_changed()) == "09:10"
   expect outline(story).count(line => line.contains("the call is left out"))
     == story.count(" called ")

@@ -26,7 +26,7 @@ pub fn rebuild(log: DayLog, office_language: Str) -> Day {
   }
 
   claim interpreters.replay(log.interpreters, _, _) called
-  claim every visit in result.visits { visit.place() is :gone(_) }
+  claim every visit in result.visits { visit.place() is :ended(_) }
 
   var office = Office.new(office_language)
   for minute in 0..minutes_per_day {

@@ -197,7 +197,7 @@ fn describe(day: Day, id: VisitId, position: Int) -> EarlyCall {
     :served(_) => :served_without_interpreter
     :called(_) => :called_elsewhere
     :queued => :sent_back
-    :gone(outcome) => :visit_ended(outcome)
+    :ended(outcome) => :visit_ended(outcome)
   }
 
   EarlyCall {

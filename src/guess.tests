@@ -257,7 +257,7 @@ test "a visitor can be sent back and called again to the same desk within a minu
   day = day_of("08:00 opened 2\n{story}")
   expect day.warnings.is_empty()
   expect day.visits[0].steps.changes.map(change => change.value.place)
-    == [:queued, :called("2"), :queued, :called("2"), :gone(:no_show)]
+    == [:queued, :called("2"), :queued, :called("2"), :ended(:no_show)]
 }
 
 test "a second call within a minute is recognized when the visitor has another ticket too" {
@@ -275,7 +275,7 @@ test "a second call within a minute is recognized when the visitor has another t
   day = day_of(story)
   expect day.warnings.is_empty()
   expect day.visits[0].steps.changes.map(change => change.value.place)
-    == [:queued, :called("2"), :queued, :called("2"), :gone(:no_show)]
+    == [:queued, :called("2"), :queued, :called("2"), :ended(:no_show)]
 }
 
 test "a second call is recognized when its number goes to someone else right after the service" {

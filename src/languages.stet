@@ -55,7 +55,7 @@ spec fn share(day: Day, id: VisitId, total: Total) -> Int {
     :labeled(missing) => waiting.minutes_missing(day, id, missing, minutes_per_day)
     :overtaken => Int(any other in 0..day.visits.size { overtaking.overtakes(day, other, id) })
     :early_calls => early_calls.count_early(day, id)
-    :unfinished => Int(visit.place() is :gone(:left | :no_show | :unknown))
+    :unfinished => Int(visit.place() is :ended(:left | :no_show | :unknown))
   }
 }
 
@@ -120,7 +120,7 @@ fn Group.add_visit(
   if extra_minutes(visit.waits_by_service(), usual) is some(extra) { @extras.push(extra) }
   if overtaking.count_overtakers(day, id, stretches, starts) > 0 { @overtaken += 1 }
   @early_calls += early_calls.find(day, id).size
-  if visit.place() is not :gone(:finished) { @unfinished += 1 }
+  if visit.place() is not :ended(:finished) { @unfinished += 1 }
   prove @overtaken == old @overtaken + share(day, id, :overtaken) by {
     count_range(range_list(0, day.visits.size), other => overtaking.overtakes(day, other, id))
   }

@@ -83,7 +83,7 @@ pub fn unknown_ticket(ticket: Str) -> Text {
 
 // The next five say what it means for a row to fit the office and to be taken at its word.
 spec fn can_be_called(place: Place) -> Bool {
-  place is :queued | :called(_) | :gone(:no_show | :left)
+  place is :queued | :called(_) | :ended(:no_show | :left)
 }
 
 spec fn changes_only(before: Office, after: Office, id: VisitId) -> Bool {
@@ -111,17 +111,17 @@ spec fn follows_ticket_row(before: Office, after: Office, row: Row<TicketEvent>)
   to = after.visits[id].place()
   match row.event {
     :issued(_, _, _) => false
-    :reissued(_, _, _, _) => after.visits[id].tickets.has(row.subject) and to is not :gone(_)
+    :reissued(_, _, _, _) => after.visits[id].tickets.has(row.subject) and to is not :ended(_)
     :called(desk) => if from == :served(desk) {
       to == from
     } else {
       can_be_called(from) and to == :called(desk)
     }
-    :left => if from is :gone(:finished) {
+    :left => if from is :ended(:finished) {
       to == from
     } else {
-      (from is not :gone(:left) or before.visits[id].is_no_show())
-        and to is :gone(:left)
+      (from is not :ended(:left) or before.visits[id].is_no_show())
+        and to is :ended(:left)
         and after.visits[id].steps.last_changed() == at
     }
   }
@@ -149,14 +149,14 @@ spec fn follows_action(before: Visit, after: Visit, desk: Text, action: Action) 
     :started => can_be_called(from) and to == :served(desk)
     :finished => from == :served(desk)
       and if before.service == before.steps.latest().service {
-        to is :gone(:finished)
+        to is :ended(:finished)
       } else {
         to is :queued
       }
     :referred(service) => from == :served(desk) and to is :queued and after.service == service
     :returned => (from == :called(desk) or from == :served(desk)) and to is :queued
     :no_show => from == :called(desk)
-      and to is :gone(:no_show)
+      and to is :ended(:no_show)
       and after.missed_at() == (before.missed_at() else after.steps.last_changed())
   }
 }
@@ -270,10 +270,10 @@ pub fn Office.apply_ticket_row(edit self, row: Row<TicketEvent>) {
       id = @holder(ticket, cause.at) else return @warn(cause, unknown_ticket(ticket))
       if @visits[id].is_absent() and @visits[id].place() is :called(_) {
         @skip_unanswered(cause, id)
-      } else if @visits[id].place() is :gone(:left) and not @visits[id].is_no_show() {
+      } else if @visits[id].place() is :ended(:left) and not @visits[id].is_no_show() {
         @warn(cause, "{@visits[id].name()} has already left, so the row is skipped")
-      } else if @visits[id].place() is not :gone(:finished) {
-        @change(cause.at, id, (edit visit) => visit.move(cause.at, :gone(:left)))
+      } else if @visits[id].place() is not :ended(:finished) {
+        @change(cause.at, id, (edit visit) => visit.move(cause.at, :ended(:left)))
       }
     }
   }
@@ -320,7 +320,7 @@ spec fn closing_warnings(office: Office, end: Int) -> Int {
   range_list(0, end).sum(position => {
     if VisitId.of(position) is some(id)
         and office.visits.get(id) is some(visit)
-        and visit.place() is not :gone(_) {
+        and visit.place() is not :ended(_) {
       if visit.is_absent() and office.recalls.get(id) is some(calls) { 1 + calls.size } else { 1 }
     } else {
       0
@@ -336,11 +336,11 @@ pub fn Office.close(edit self, at: Minute) {
   claim @visits.size == old @visits.size
   claim every id, visit in old @visits {
     if visit.until_departure() is some(steps) {
-      @visits[id].place() is :gone(_) and @visits[id].steps.changes == steps
-    } else if visit.place() is :gone(_) {
+      @visits[id].place() is :ended(_) and @visits[id].steps.changes == steps
+    } else if visit.place() is :ended(_) {
       identical(@visits[id], visit)
     } else {
-      @visits[id].place() is :gone(:unknown) and @visits[id].steps.last_changed() == at
+      @visits[id].place() is :ended(:unknown) and @visits[id].steps.last_changed() == at
     }
   }
 
@@ -348,12 +348,12 @@ pub fn Office.close(edit self, at: Minute) {
     invariant @warnings.size == old @warnings.size + closing_warnings(old self, id)
     invariant every later in id..@visits.size { @recalls.get(later) == (old @recalls).get(later) }
 
-    if @visits[id].place() is not :gone(_) {
+    if @visits[id].place() is not :ended(_) {
       @warn(@first_rows[id], no_ending(@visits[id], at))
       if @visits[id].is_absent() {
         @forget_calls(at, id)
       } else {
-        @change(at, id, (edit visit) => visit.move(at, :gone(:unknown)))
+        @change(at, id, (edit visit) => visit.move(at, :ended(:unknown)))
       }
     }
 
@@ -435,7 +435,7 @@ fn Office.hand_out(edit self, cause: Cause, ticket: Str, id: VisitId) {
       @let_go(cause, earlier, desk)
     } else {
       @warn(cause, "ticket {ticket} is still in use, so its earlier visit is counted until now")
-      @change(cause.at, earlier, (edit visit) => visit.move(cause.at, :gone(:unknown)))
+      @change(cause.at, earlier, (edit visit) => visit.move(cause.at, :ended(:unknown)))
     }
   }
 
@@ -449,7 +449,7 @@ fn Office.call(edit self, cause: Cause, id: VisitId, desk: Str) {
 
   if @visits[id].place() is :served(other_desk) {
     @let_go(cause, id, other_desk)
-  } else if @visits[id].place() is :gone(:finished | :unknown) {
+  } else if @visits[id].place() is :ended(:finished | :unknown) {
     @warn(cause, "{@visits[id].name()} had ended, so its wait for this call isn't counted")
   }
 
@@ -491,7 +491,7 @@ fn Office.handle(edit self, cause: Cause, id: VisitId, desk: Str, action: Action
     :no_show if @visits[id].place() == :called(desk) => if @visits[id].is_absent() {
       @skip_unanswered(cause, id)
     } else {
-      @change(at, id, (edit visit) => visit.move(at, :gone(:no_show)))
+      @change(at, id, (edit visit) => visit.move(at, :ended(:no_show)))
     }
     :referred(service) if is_here or @visits[id].place().desk() is none => {
       if not is_here {
@@ -537,7 +537,7 @@ fn Office.let_go(edit self, cause: Cause, id: VisitId, desk: Str) {
     @warn(cause, "{problem}, which had already gone")
   } else {
     @warn(cause, "{problem}, which is taken as a no-show")
-    @change(cause.at, id, (edit visit) => visit.move(cause.at, :gone(:no_show)))
+    @change(cause.at, id, (edit visit) => visit.move(cause.at, :ended(:no_show)))
   }
 }
 

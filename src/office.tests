@@ -18,7 +18,7 @@ test "referrals and a chain of reissues make one visit" {
     09:55 left A8
     """
   expect outline(story) == ["A1/A7/A8 09:00 36"]
-  expect day_of(story).visits[0].place() == :gone(:finished)
+  expect day_of(story).visits[0].place() == :ended(:finished)
 }
 
 test "a reissue can correct the language, and the office's own needs no interpreter" {

@@ -200,7 +200,7 @@ fn can_walk_up(
 ) -> Bool {
   row = pending[position]
   newcomer(office, row) is some(id)
-    and office.visits[id].place() is :queued | :gone(:no_show | :left)
+    and office.visits[id].place() is :queued | :ended(:no_show | :left)
     and office.desks.duty(row.subject).visitor is none
     and not awaits_ticket_row(office, row, id, tickets)
     and not pending[..position].any(earlier => is_about(office, earlier, id))

@@ -124,7 +124,7 @@ pub fn minutes_of(day: Day, language: Text) -> List<Short> {
 }
 
 fn minutes_of_visit(day: Day, id: VisitId, language: Text) -> List<Short> {
-  require id < day.visits.size, day.visits[id].place() is :gone(_)
+  require id < day.visits.size, day.visits[id].place() is :ended(_)
   require day.visits[id].language == language
   claim result.size
     == waiting.minutes_missing(day, id, :interpreter, minutes_per_day)
@@ -179,7 +179,7 @@ proof fn none_after_the_end(
   hour: Int,
   reason: Reason,
 ) {
-  require id < day.visits.size, day.visits[id].place() is :gone(_)
+  require id < day.visits.size, day.visits[id].place() is :ended(_)
   require end >= day.visits[id].steps.last_changed()
   claim count_in_visit(day, id, end, language, hour, reason)
     == count_in_visit(day, id, day.visits[id].steps.last_changed(), language, hour, reason)

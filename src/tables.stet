@@ -88,7 +88,7 @@ pub fn visits(days: [Day], office_language: Str) -> Table {
   for day in days {
     starts = overtaking.starts(day.visits)
     for id, visit in day.visits {
-      :gone(outcome) = visit.place() else panic("every visit has ended by the end of its day")
+      :ended(outcome) = visit.place() else panic("every visit has ended by the end of its day")
       rows.push([
         "{day.date}",
         visit.name(),

@@ -12,14 +12,14 @@ pub table Outcome | text: Str {
 }
 
 // A visitor who has been called to a desk is still waiting, until their service starts.
-pub type Place = queued | called(desk: Text) | served(desk: Text) | gone(Outcome)
+pub type Place = queued | called(desk: Text) | served(desk: Text) | ended(Outcome)
 
 pub fn Place.is_waiting(self) -> Bool { self is :queued | :called(_) }
 
 pub fn Place.desk(self) -> Str? {
   match self {
     :called(desk) | :served(desk) => desk
-    :queued | :gone(_) => none
+    :queued | :ended(_) => none
   }
 }
 
@@ -42,7 +42,7 @@ pub type Visit {
 
   // Someone who missed a call or left spends the gap in the queue that they went from.
   claim every i in 1..@steps.changes.size {
-    if @steps.changes[i - 1].value.place is :gone(:no_show | :left) {
+    if @steps.changes[i - 1].value.place is :ended(:no_show | :left) {
       @steps.changes[i].value.service == @steps.changes[i - 1].value.service
     }
   }
@@ -50,13 +50,13 @@ pub type Visit {
   // Nobody is queuing or being served who hasn't turned up.
   claim if @departure is some(step) {
     step < @steps.changes.size
-      and @steps.changes[step].value.place is :gone(:left | :finished | :no_show)
-      and @steps.latest().place is :called(_) | :gone(_)
+      and @steps.changes[step].value.place is :ended(:left | :finished | :no_show)
+      and @steps.latest().place is :called(_) | :ended(_)
   }
 
   // Only a no-show can go again without having turned up.
   claim if @departure is some(step) and step < @steps.changes.size - 1 {
-    @steps.latest().place is :called(_) or @steps.changes[step].value.place is :gone(:no_show)
+    @steps.latest().place is :called(_) or @steps.changes[step].value.place is :ended(:no_show)
   }
 
 pub fn Visit.new(at: Minute, ticket: Str, service: Str, language: Str?) -> Visit {
@@ -73,7 +73,7 @@ pub fn Visit.place(self) -> read Place { @steps.latest().place }
 
 // Says whether the visit is still going on, with this as its newest ticket.
 pub fn Visit.needs(self, ticket: Str) -> Bool {
-  @place() is not :gone(_) and @newest_ticket == ticket
+  @place() is not :ended(_) and @newest_ticket == ticket
 }
 
 // Says whether the visitor has left, finished or missed a call, and hasn't turned up since.
@@ -90,7 +90,7 @@ pub spec fn Visit.until_departure(self) -> [Change<Step>]? {
 // Returns the time of the first call that the visitor has missed since they last turned up.
 pub fn Visit.missed_at(self) -> Minute? {
   change = @steps.changes[try @departure]
-  if change.value.place is :gone(:no_show) { change.at } else { none }
+  if change.value.place is :ended(:no_show) { change.at } else { none }
 }
 
 // A no-show's later calls and leavings are among their steps until the day ends, in case they
@@ -103,22 +103,22 @@ pub fn Visit.forget_calls(edit self) {
 }
 
 pub fn Visit.move(edit self, at: Minute, take place: Place) {
-  claim if place is :called(_) or (place is :gone(_) and (old self).is_no_show()) {
+  claim if place is :called(_) or (place is :ended(_) and (old self).is_no_show()) {
     @until_departure() == (old self).until_departure()
   }
 
   is_no_show = @is_no_show()
 
   // Someone who missed a call or gave up, and then turns up again, has been waiting all along.
-  if @place() is :gone(:no_show | :left) {
+  if @place() is :ended(:no_show | :left) {
     @steps.set(@steps.last_changed(), Step { ..@steps.latest(), place: :queued })
   }
 
   @departure = match place {
     :called(_) => @departure
-    :gone(_) if is_no_show => @departure
-    :gone(:left | :finished | :no_show) => @steps.changes.size
-    :queued | :served(_) | :gone(:unknown) => none
+    :ended(_) if is_no_show => @departure
+    :ended(:left | :finished | :no_show) => @steps.changes.size
+    :queued | :served(_) | :ended(:unknown) => none
   }
 
   @steps.set(at, Step { place, service: @service })
@@ -134,7 +134,7 @@ pub fn Visit.has_next_service(self) -> Bool { @service != @steps.latest().servic
 
 // Ends the service at a desk. That ends the visit too, unless there's a next service to wait for.
 pub fn Visit.finish(edit self, at: Minute) {
-  @move(at, if @has_next_service() { :queued } else { :gone(:finished) })
+  @move(at, if @has_next_service() { :queued } else { :ended(:finished) })
 }
 
 // Gives the visitor another ticket, which may be for another service.
@@ -146,7 +146,7 @@ pub fn Visit.reissue(edit self, at: Minute, ticket: Str, service: Str?) {
   @newest_ticket = ticket
   @last_reissued = at
   @departure = none
-  if @place() is :gone(_) { @move(at, :queued) }
+  if @place() is :ended(_) { @move(at, :queued) }
   if service is some(needed) and needed != @service {
     if @place() is :served(_) { @service = needed } else { @refer(at, needed) }
   }

@@ -9,13 +9,13 @@ test "a visitor waits until service starts, and again after a referral" {
   visit.finish(130)
   expect visit.minutes_waited() == 12 + 5
   expect visit.services() == ["housing", "food"]
-  expect visit.place() == :gone(:finished)
+  expect visit.place() == :ended(:finished)
 }
 
 test "a reissue after a missed call keeps the arrival, and the gap counts as waiting" {
   var visit = arrival()
   visit.move(110, :called("1"))
-  visit.move(112, :gone(each(Outcome.no_show, Outcome.left)))
+  visit.move(112, :ended(each(Outcome.no_show, Outcome.left)))
   visit.reissue(130, "A9", none)
   visit.move(140, :served("1"))
   expect visit.arrived == 100 and visit.name() == "A1/A9"

@@ -130,7 +130,7 @@ pub spec fn minutes_labeled(found: [Stretch], missing: Missing) -> Int {
 }
 
 pub fn stretches(day: Day, id: VisitId) -> List<Stretch> {
-  require id < day.visits.size, day.visits[id].place() is :gone(_)
+  require id < day.visits.size, day.visits[id].place() is :ended(_)
 
   // Every waiting minute is in exactly one stretch, which has its label. No other minute is in any.
   claim every minute in 0..minutes_per_day {

@@ -48,7 +48,7 @@ fn Day.was(self, ticket: Text, at: Minute, fits: fn(Place) -> Bool) -> Bool {
 
 // Returns the visits that had ended as no-shows by the end of a minute.
 fn Day.no_shows(self, at: Minute) -> List<Visit> {
-  @visits.filter(visit => visit.place() is :gone(:no_show) and visit.steps.last_changed() <= at)
+  @visits.filter(visit => visit.place() is :ended(:no_show) and visit.steps.last_changed() <= at)
 }
 
 // Calling such a ticket again, or clearing it, leaves no trace in its visit.
@@ -73,8 +73,8 @@ fn Day.shows_ticket_row(self, row: Row<TicketEvent>) -> Bool {
       or @is_dropped(ticket, at)
     :reissued(replaces, _, _, _) => @warns(:tickets, row, "is a new visit")
       or @visits.any(visit => visit.tickets.has(ticket) and visit.tickets.has(replaces))
-    :left => @moves(ticket, at, (_, to) => to is :gone(:left))
-      or @was(ticket, at, place => place is :gone(:finished))
+    :left => @moves(ticket, at, (_, to) => to is :ended(:left))
+      or @was(ticket, at, place => place is :ended(:finished))
       or @is_dropped(ticket, at)
   }
 }
@@ -93,11 +93,11 @@ fn Day.shows_desk_row(self, row: Row<DeskEvent>) -> Bool {
     :handled(ticket, :no_show) if @is_dropped(ticket, row.minute()) => true
     :handled(ticket, action) => @moves(ticket, row.minute(), (from, to) => match action {
       :started => from == :called(desk) and to == :served(desk)
-      :finished => from == :served(desk) and to is :gone(:finished) | :queued
+      :finished => from == :served(desk) and to is :ended(:finished) | :queued
       :referred(_) =>
         to is :queued and (from == :served(desk) or @warns(:desks, row, "all the same"))
       :returned => to is :queued and (from.desk() == desk or @warns(:desks, row, "all the same"))
-      :no_show => from == :called(desk) and to is :gone(:no_show)
+      :no_show => from == :called(desk) and to is :ended(:no_show)
     })
   }
 }
@@ -150,14 +150,14 @@ fn expect_every_ending_backed(day: Day, log: DayLog, at: Minute) {
     + desks.count(row => row.event is :handled(ticket, :no_show) and not day.is_dropped(ticket, at))
     + let_go.count(message => not no_shows.any(visit => message.contains(" {visit.name()},")))
   most = desks.count(row => row.event is :handled(_, :no_show)) + let_go.size
-  expect fewest <= places.count(place => place is :gone(:no_show)) <= most
-  expect places.count(place => place is :gone(:unknown))
+  expect fewest <= places.count(place => place is :ended(:no_show)) <= most
+  expect places.count(place => place is :ended(:unknown))
     == messages.count(message => message.ends_with("counted until now"))
       + day.warnings.count(warning => warning.message.ends_with("counted until {clock(at)}"))
 
   // These rows needn't end a visit: a visitor may leave after finishing, or have another ticket.
-  expect places.count(place => place is :gone(:left)) <= tickets.count(row => row.event is :left)
-  expect places.count(place => place is :gone(:finished))
+  expect places.count(place => place is :ended(:left)) <= tickets.count(row => row.event is :left)
+  expect places.count(place => place is :ended(:finished))
     <= desks.count(row => row.event is :handled(_, :finished))
       + messages.count(message => message.ends_with("taken to have finished now"))
 }
@@ -180,7 +180,7 @@ fn turns_up(visit: Visit, log: DayLog, since: Minute) -> Bool {
 fn expect_no_wait_after_going(day: Day, log: DayLog) {
   for visit in day.visits {
     for position, change in visit.steps.changes {
-      if change.value.place is :gone(:no_show | :left | :finished) {
+      if change.value.place is :ended(:no_show | :left | :finished) {
         expect position == visit.steps.changes.size - 1 or turns_up(visit, log, change.at)
       }
     }
