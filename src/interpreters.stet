@@ -162,7 +162,7 @@ fn apply(
   claim if (old roster).duty(row.subject).visitor is some(id)
       and office.visits.get(id) is some(visit)
       and visit.steps.last_changed() < row.minute()
-      and not (visit.is_no_show() and office.desks.has_had_since(id, row.minute())) {
+      and not (visit.presence is :missed_call(_) and office.desks.has_had_since(id, row.minute())) {
     if row.event is :off
         or (row.event is :assigned(ticket)
           and office.holder(ticket, row.minute()) is not none
@@ -224,7 +224,7 @@ fn apply(
   // visitor had already gone, the desks had given up calling a no-show, and no release follows.
   if duty.visitor is some(id)
       and office.visits[id].steps.last_changed() < at
-      and not (office.visits[id].is_no_show() and office.desks.has_had_since(id, at))
+      and not (office.visits[id].presence is :missed_call(_) and office.desks.has_had_since(id, at))
       and not begins_full_handover(row, id, later, office) {
     warnings.push(never_released(name, office.visits[id].name(), "until now"))
   }

@@ -1,5 +1,6 @@
 // Rebuilds a day's visits, and what its desks were doing, from the ticket and desk logs.
 import unicode
+import ./endings { Ending }
 import ./logs { Action, Arrived, DeskEvent, Problem, Row, Source, TicketEvent }
 import ./roster { Duty, Roster }
 import ./timeline { Minute, Timeline, clock }
@@ -11,7 +12,6 @@ pub type Office {
   pub readonly warnings: List<Problem> = [],
   first_rows: List<Cause> = [],  // The row of the ticket log that began each visit.
   holders: Map<Text, Timeline<VisitId>> = Map(),  // A ticket's number can be used again.
-  recalls: Map<VisitId, List<Cause>> = Map(),  // The calls that absent visitors have yet to answer.
   unlisted: Map<(Text, Text), Int> = Map(),  // Each desk and unlisted service, with its first line.
   language_key: Text,
 
@@ -70,7 +70,6 @@ pub fn Office.excerpt(self, at: Minute, tickets: Set<Text>, desks: Set<Text>) ->
     excerpt.visits.push(@visits[id])
     excerpt.first_rows.push(@first_rows[id])
     for ticket in @tickets_held(id, at) { excerpt.holders[ticket] = Timeline.new(at, new_id) }
-    if @recalls.get(id) is some(calls) { excerpt.recalls[new_id] = calls }
     if @visits[id].place().desk() is some(desk) { excerpt.desks.set_visitor(at, desk, new_id) }
   }
 
@@ -120,7 +119,7 @@ spec fn follows_ticket_row(before: Office, after: Office, row: Row<TicketEvent>)
     :left => if from is :ended(:finished) {
       to == from
     } else {
-      (from is not :ended(:left) or before.visits[id].is_no_show())
+      (from is not :ended(:left) or before.visits[id].presence is :missed_call(_))
         and to is :ended(:left)
         and after.visits[id].steps.last_changed() == at
     }
@@ -264,16 +263,16 @@ pub fn Office.apply_ticket_row(edit self, row: Row<TicketEvent>) {
     :called(desk) => {
       id = @holder(ticket, cause.at) else return @warn(cause, unknown_ticket(ticket))
       @call(cause, id, desk)
-      if @visits[id].is_absent() { @recalls.get_or_insert(id, []).push(cause) }
+      @visits[id].note_call(row.line)
     }
     :left => {
       id = @holder(ticket, cause.at) else return @warn(cause, unknown_ticket(ticket))
-      if @visits[id].is_absent() and @visits[id].place() is :called(_) {
-        @skip_unanswered(cause, id)
-      } else if @visits[id].place() is :ended(:left) and not @visits[id].is_no_show() {
-        @warn(cause, "{@visits[id].name()} has already left, so the row is skipped")
-      } else if @visits[id].place() is not :ended(:finished) {
-        @change(cause.at, id, (edit visit) => visit.move(cause.at, :ended(:left)))
+      match @visits[id].place() {
+        :ended(:finished) => {}
+        :ended(:left) if @visits[id].presence is not :missed_call(_) => {
+          @warn(cause, "{@visits[id].name()} has already left, so the row is skipped")
+        }
+        else => @end_visit(cause, id, :left)
       }
     }
   }
@@ -314,14 +313,14 @@ pub fn Office.apply_desk_row(edit self, row: Row<DeskEvent>) {
   }
 }
 
-// Counts a warning for each of the first visits that's still open, and one for each call that its
-// visitor was absent for.
+// Counts a warning for each of the first visits that's still open, and one for each call since its
+// visitor left or finished.
 spec fn closing_warnings(office: Office, end: Int) -> Int {
   range_list(0, end).sum(position => {
     if VisitId.of(position) is some(id)
         and office.visits.get(id) is some(visit)
         and visit.place() is not :ended(_) {
-      if visit.is_absent() and office.recalls.get(id) is some(calls) { 1 + calls.size } else { 1 }
+      if visit.presence is :left_or_finished(_, calls) { 1 + calls.size } else { 1 }
     } else {
       0
     }
@@ -346,26 +345,12 @@ pub fn Office.close(edit self, at: Minute) {
 
   for id in 0..@visits.size {
     invariant @warnings.size == old @warnings.size + closing_warnings(old self, id)
-    invariant every later in id..@visits.size { @recalls.get(later) == (old @recalls).get(later) }
 
     if @visits[id].place() is not :ended(_) {
-      @warn(@first_rows[id], no_ending(@visits[id], at))
-      if @visits[id].is_absent() {
-        @forget_calls(at, id)
-      } else {
-        @change(at, id, (edit visit) => visit.move(at, :ended(:unknown)))
-      }
+      @end_visit(Cause { ..@first_rows[id], at }, id, :day_over)
     }
 
-    if @visits[id].is_no_show() { @visits[id].forget_calls() }
-  }
-}
-
-fn no_ending(visit: Visit, at: Minute) -> Text {
-  if visit.has_gone() {
-    "{visit.name()}'s last call has no ending, so its desk is counted as busy until {clock(at)}"
-  } else {
-    "{visit.name()} has no ending, so it's counted until {clock(at)}"
+    @visits[id].end_at_departure()
   }
 }
 
@@ -431,12 +416,7 @@ fn Office.hand_out(edit self, cause: Cause, ticket: Str, id: VisitId) {
   if @holder(ticket, cause.at) is some(earlier)
       and earlier != id
       and @visits[earlier].needs(ticket) {
-    if @visits[earlier].has_gone() and @visits[earlier].place() is :called(desk) {
-      @let_go(cause, earlier, desk)
-    } else {
-      @warn(cause, "ticket {ticket} is still in use, so its earlier visit is counted until now")
-      @change(cause.at, earlier, (edit visit) => visit.move(cause.at, :ended(:unknown)))
-    }
+    @end_visit(cause, earlier, :number_reused(ticket))
   }
 
   @holders.get_or_insert_by(ticket, () => Timeline.new(cause.at, id)).set(cause.at, id)
@@ -484,15 +464,11 @@ fn Office.handle(edit self, cause: Cause, id: VisitId, desk: Str, action: Action
     }
     :finished if is_here => @change(at, id, (edit visit) => visit.finish(at))
     :returned if is_here => @change(at, id, (edit visit) => visit.move(at, :queued))
-    :returned if @visits[id].is_no_show() and @visits[id].place().desk() is none => {
+    :returned if @visits[id].presence is :missed_call(_) and @visits[id].place().desk() is none => {
       @warn(cause, "{name} isn't at desk {desk}, but is sent back to the queue all the same")
       @visits[id].move(at, :queued)
     }
-    :no_show if @visits[id].place() == :called(desk) => if @visits[id].is_absent() {
-      @skip_unanswered(cause, id)
-    } else {
-      @change(at, id, (edit visit) => visit.move(at, :ended(:no_show)))
-    }
+    :no_show if @visits[id].place() == :called(desk) => @end_visit(cause, id, :no_show)
     :referred(service) if is_here or @visits[id].place().desk() is none => {
       if not is_here {
         @warn(cause, "{name} isn't at desk {desk}, but is referred all the same")
@@ -528,39 +504,28 @@ fn Office.clear_desk(edit self, cause: Cause, desk: Str) {
 fn Office.let_go(edit self, cause: Cause, id: VisitId, desk: Str) {
   claim keeps_departures(old self, self)
 
-  problem = "desk {desk} still has {@visits[id].name()}"
-  if @visits[id].place() is :served(_) {
-    @warn(cause, "{problem}, which is taken to have finished now")
-    @change(cause.at, id, (edit visit) => visit.finish(cause.at))
-  } else if @visits[id].is_absent() {
-    @forget_calls(cause.at, id)
-    @warn(cause, "{problem}, which had already gone")
-  } else {
-    @warn(cause, "{problem}, which is taken as a no-show")
-    @change(cause.at, id, (edit visit) => visit.move(cause.at, :ended(:no_show)))
-  }
+  if @visits[id].place() is not :served(_) { return @end_visit(cause, id, :desk_moved_on) }
+  @warn(cause, "desk {desk} still has {@visits[id].name()}, which is taken to have finished now")
+  @change(cause.at, id, (edit visit) => visit.finish(cause.at))
 }
 
-// Skips a row that would end a visit again, after a call that the visitor wasn't there for.
-fn Office.skip_unanswered(edit self, cause: Cause, id: VisitId) {
-  @forget_calls(cause.at, id)
-  @warn(cause, "{@visits[id].name()} had already gone, so the row is skipped")
-}
+fn Office.end_visit(edit self, cause: Cause, id: VisitId, ending: Ending) {
+  claim keeps_departures(old self, self)
 
-// Calling someone who had left or finished only brings them back if they answer.
-fn Office.forget_calls(edit self, at: Minute, id: VisitId) {
-  name = @visits[id].name()
-  for call in copy @recalls[id] {
-    @warn(call, "{name} had gone and didn't answer, so the call is left out of its visit")
+  var warnings = endings.unanswered_calls(@visits[id])
+  if ending.warning(@visits[id], cause.at) is some(message) {
+    // The warnings go by the time of their rows. At the day's end, the cause is the visit's first.
+    position = if ending is :day_over { 0 } else { warnings.size }
+    warnings.insert(position, Problem { source: cause.source, line: cause.line, message })
   }
 
-  @change(at, id, (edit visit) => visit.forget_calls())
+  @warnings.append(warnings)
+  @change(cause.at, id, (edit visit) => visit.end(cause.at, ending.outcome()))
 }
 
 // Changes a visit, and keeps the desks' roster in step with where the visitor is.
 fn Office.change(edit self, at: Minute, id: VisitId, change: fn(edit Visit)) {
   if @visits[id].place().desk() is some(desk) { @desks.set_visitor(at, desk, none) }
   change(edit @visits[id])
-  if @visits[id].place() is not :called(_) { _ = @recalls.swap_remove(id) }
   if @visits[id].place().desk() is some(desk) { @desks.set_visitor(at, desk, id) }
 }

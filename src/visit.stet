@@ -25,16 +25,31 @@ pub fn Place.desk(self) -> Str? {
 
 pub data Step { place: Place, service: Text }
 
+// Whether a visitor has gone. Their place can't say, since a desk may call someone who has gone,
+// and a visit that's cut off ends with its visitor still there. `step` is the one at which they
+// went. The visit ends there, unless they turn up and so are present again.
+pub type Presence =
+  | present
+  // Calling them again is ordinary. Their later steps are kept all day, in case they turn up.
+  | missed_call(step: Size)
+  // Calling them is a slip, unless they answer. The calls since are at these lines of the ticket
+  // log.
+  | left_or_finished(step: Size, call_lines: List<Int>)
+
+// Returns the step at which the visitor went, if they have gone.
+fn Presence.departure(self) -> Size? {
+  if self is :missed_call(step) | :left_or_finished(step, _) { step } else { none }
+}
+
 pub type Visit {
   pub readonly arrived: Minute,
   pub readonly tickets: List<Text>,
   pub readonly language: Text?,  // What they need an interpreter for, if they need one.
   pub readonly service: Text,    // What they need now or, while they're being served, next.
   pub readonly steps: Timeline<Step>,
+  pub readonly presence: Presence = :present,
   pub readonly last_reissued: Minute? = none,
   newest_ticket: Text,  // This needn't be the last of `tickets`, since they may get a number back.
-  // The step at which they left, finished or missed a call, if they haven't turned up since.
-  departure: Size? = none,
 }
   // The visit's history starts at the arrival, and nothing that happens later moves the arrival.
   claim @steps.changes[0].at == @arrived
@@ -48,15 +63,17 @@ pub type Visit {
   }
 
   // Nobody is queuing or being served who hasn't turned up.
-  claim if @departure is some(step) {
+  claim if @presence.departure() is some(step) {
     step < @steps.changes.size
       and @steps.changes[step].value.place is :ended(:left | :finished | :no_show)
       and @steps.latest().place is :called(_) | :ended(_)
   }
 
-  // Only a no-show can go again without having turned up.
-  claim if @departure is some(step) and step < @steps.changes.size - 1 {
-    @steps.latest().place is :called(_) or @steps.changes[step].value.place is :ended(:no_show)
+  // That step tells a no-show from the others, and only a no-show can go again without turning up.
+  claim if @presence is :missed_call(step) { @steps.changes[step].value.place is :ended(:no_show) }
+  claim if @presence is :left_or_finished(step, _) {
+    @steps.changes[step].value.place is :ended(:left | :finished)
+      and (step == @steps.changes.size - 1 or @steps.latest().place is :called(_))
   }
 
 pub fn Visit.new(at: Minute, ticket: Str, service: Str, language: Str?) -> Visit {
@@ -76,52 +93,56 @@ pub fn Visit.needs(self, ticket: Str) -> Bool {
   @place() is not :ended(_) and @newest_ticket == ticket
 }
 
-// Says whether the visitor has left, finished or missed a call, and hasn't turned up since.
-pub fn Visit.has_gone(self) -> Bool { @departure is not none }
-
-// Says whether the visitor has left or finished, and nothing since has shown them to be back.
-pub fn Visit.is_absent(self) -> Bool { @has_gone() and not @is_no_show() }
-
 // The visit's steps as far as the visitor's departure, if they haven't turned up since.
 pub spec fn Visit.until_departure(self) -> [Change<Step>]? {
-  @steps.changes[..(try @departure) + 1]
+  @steps.changes[..(try @presence.departure()) + 1]
 }
 
-// Returns the time of the first call that the visitor has missed since they last turned up.
-pub fn Visit.missed_at(self) -> Minute? {
-  change = @steps.changes[try @departure]
-  if change.value.place is :ended(:no_show) { change.at } else { none }
-}
-
-// A no-show's later calls and leavings are among their steps until the day ends, in case they
-// turn up.
-pub fn Visit.is_no_show(self) -> Bool { @missed_at() is not none }
-
-// Takes back all that followed the visitor's departure, so that the visit ends as it did then.
-pub fn Visit.forget_calls(edit self) {
-  @steps.truncate((@departure else panic("the visitor has gone")) + 1)
+// The time of the first call that the visitor has missed since they last turned up.
+pub spec fn Visit.missed_at(self) -> Minute? {
+  if @presence is :missed_call(step) { @steps.changes[step].at } else { none }
 }
 
 pub fn Visit.move(edit self, at: Minute, take place: Place) {
-  claim if place is :called(_) or (place is :ended(_) and (old self).is_no_show()) {
+  claim if place is :called(_) or (place is :ended(_) and (old @presence) is :missed_call(_)) {
     @until_departure() == (old self).until_departure()
   }
-
-  is_no_show = @is_no_show()
 
   // Someone who missed a call or gave up, and then turns up again, has been waiting all along.
   if @place() is :ended(:no_show | :left) {
     @steps.set(@steps.last_changed(), Step { ..@steps.latest(), place: :queued })
   }
 
-  @departure = match place {
-    :called(_) => @departure
-    :ended(_) if is_no_show => @departure
-    :ended(:left | :finished | :no_show) => @steps.changes.size
-    :queued | :served(_) | :ended(:unknown) => none
+  match place {
+    :called(_) => {}
+    :ended(_) if @presence is :missed_call(_) => {}
+    :ended(:no_show) => @presence = :missed_call(@steps.changes.size)
+    :ended(:left | :finished) => @presence = :left_or_finished(@steps.changes.size, [])
+    :queued | :served(_) | :ended(:unknown) => @presence = :present
   }
 
   @steps.set(at, Step { place, service: @service })
+}
+
+// Keeps the line of a `called` row, if it will need a warning unless the visitor turns up.
+pub fn Visit.note_call(edit self, line: Int) {
+  if edit @presence is :left_or_finished(_, call_lines) { call_lines.push(line) }
+}
+
+// Ends the visit with no service finished. Someone who has gone can only fail to answer again.
+pub fn Visit.end(edit self, at: Minute, outcome: Outcome) {
+  match @presence {
+    :present => @move(at, :ended(outcome))
+    :missed_call(_) => @move(at, :ended(if outcome is :left { :left } else { :no_show }))
+    :left_or_finished(_, _) => @end_at_departure()
+  }
+}
+
+// If the visitor has gone, takes back all that followed, so that the visit ends as it did then.
+pub fn Visit.end_at_departure(edit self) {
+  step = @presence.departure() else return
+  @steps.truncate(step + 1)
+  if edit @presence is :left_or_finished(_, call_lines) { call_lines.clear() }
 }
 
 pub fn Visit.refer(edit self, at: Minute, service: Str) {
@@ -140,12 +161,12 @@ pub fn Visit.finish(edit self, at: Minute) {
 // Gives the visitor another ticket, which may be for another service.
 pub fn Visit.reissue(edit self, at: Minute, ticket: Str, service: Str?) {
   // Wherever they are, that shows them to be in the office.
-  claim not @is_absent() and not @is_no_show()
+  claim @presence is :present
 
   @tickets.push_unique(ticket)
   @newest_ticket = ticket
   @last_reissued = at
-  @departure = none
+  @presence = :present
   if @place() is :ended(_) { @move(at, :queued) }
   if service is some(needed) and needed != @service {
     if @place() is :served(_) { @service = needed } else { @refer(at, needed) }
