@@ -3,7 +3,6 @@ import server/scenarios { CommandResult, run_command, write_file }
 import ./commands { expect_table, ticket_log, with_example, with_story }
 import ./model { Pace, random_story }
 import ./stories { AnyRow, outline, with_rough_seconds }
-import ./timeline
 import ./waiting
 
 // Two visitors, with these `arrived` cells.
@@ -210,9 +209,7 @@ fn expect_others_unchanged(story: Str, edit rng: random.Rng) {
     }
 
     date = if rng.below(8) == 0 { "2027-01-06" } else { "2027-01-07" }
-    lines.push(
-      "{line.cut_text(" arrived=").0} arrived={date}T{timeline.clock(500 + rng.below(100))}"
-    )
+    lines.push("{line.cut_text(" arrived=").0} arrived={date}T{clock(500 + rng.below(100))}")
   }
 
   (before, after) = (stories.day_of(story), stories.day_of(lines.join("\n")))

@@ -45,7 +45,7 @@ pub fn rebuild(log: DayLog, office_language: Str) -> Day {
   }
 
   office.close(last_minute(log))
-  var warnings = office.warnings + office.arrival_warnings + office.unlisted_services()
+  var warnings = office.warnings + office.arrival_warnings + office.unlisted.warnings()
   roster = interpreters.replay(log.interpreters, office, edit warnings)
   if log.interpreters.is_empty() and office.visits.any(visit => visit.language is not none) {
     message = "{log.date} has no rows, so no interpreter is counted as available"

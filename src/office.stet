@@ -1,9 +1,11 @@
 // Rebuilds a day's visits, and what its desks were doing, from the ticket and desk logs.
 import unicode
+import ./arrivals
 import ./endings { Ending }
 import ./logs { Action, Arrived, DeskEvent, Problem, Row, Source, TicketEvent }
 import ./roster { Duty, Roster }
-import ./timeline { Minute, Timeline, clock }
+import ./timeline { Minute, Timeline }
+import ./unlisted { UnlistedServices }
 import ./visit { Place, Visit, VisitId }
 
 pub type Office {
@@ -12,12 +14,13 @@ pub type Office {
   pub readonly warnings: List<Problem> = [],
   first_rows: List<Cause> = [],  // The row of the ticket log that began each visit.
   holders: Map<Text, Timeline<VisitId>> = Map(),  // A ticket's number can be used again.
-  unlisted: Map<(Text, Text), Int> = Map(),  // Each desk and unlisted service, with its first line.
   language_key: Text,
 
-  // The warnings about `arrived` cells. The others decide the order of a minute's rows, so these
-  // are kept apart, or one visitor's cell could change another's wait.
+  // `warnings` decides the order of a minute's rows. These two are kept apart from it, since their
+  // rows still make sense where they are, and one visitor's `arrived` mustn't change another's
+  // wait.
   pub readonly arrival_warnings: List<Problem> = [],
+  pub readonly unlisted: UnlistedServices = UnlistedServices.new(),
 
   // The rows that have been applied to this office, and not just tried on an excerpt of it.
   pub readonly ticket_rows: ProofOnly<List<Row<TicketEvent>>> = proof_only([]),
@@ -241,21 +244,18 @@ pub fn Office.apply_ticket_row(edit self, row: Row<TicketEvent>) {
   ticket = row.subject
   match row.event {
     :issued(service, language, cell) => {
-      arrived = @check_arrived(cause, cell)
-      @issue(cause, ticket, service, language, arrived)
+      @arrival_warnings.append(arrivals.warnings(row, cell, original: none))
+      @issue(cause, ticket, service, language, cell)
     }
     :reissued(replaces, service, language, cell) => {
-      arrived = @check_arrived(cause, cell)
-      if @holder(replaces, cause.at) is some(id) {
-        original = @visits[id].arrived
-        if arrived is some(minute) and minute != original {
-          @ignore_arrived(cause, "a reissue keeps its visit's arrival at {clock(original)}")
-        }
-
+      holder = @holder(replaces, cause.at)
+      original = holder.map(id => @visits[id].arrived)
+      @arrival_warnings.append(arrivals.warnings(row, cell, original))
+      if holder is some(id) {
         @reissue(cause, id, ticket, service, language)
       } else if service is some(needed) and not @was_just_issued(ticket, cause.at) {
         @warn(cause, "ticket {replaces} hasn't been issued that day, so {ticket} is a new visit")
-        @issue(cause, ticket, needed, language, arrived)
+        @issue(cause, ticket, needed, language, cell)
       } else {
         @warn(cause, unknown_ticket(replaces))
       }
@@ -354,41 +354,17 @@ pub fn Office.close(edit self, at: Minute) {
   }
 }
 
-// Returns the arrival that a cell gives, or none if it's blank or is taken as blank.
-fn Office.check_arrived(edit self, cause: Cause, cell: Arrived) -> Minute? {
-  match cell {
-    :blank => {}
-    :at(minute) if minute <= cause.at => return minute
-    :at(_) => @ignore_arrived(cause, "the arrived time is later than the row's own")
-    :other_date => @ignore_arrived(cause, "the arrived time is on another date")
-  }
-
-  none
-}
-
-fn Office.ignore_arrived(edit self, cause: Cause, problem: Str) {
-  message = "{problem}, so the cell is taken as blank"
-  @arrival_warnings.push(Problem { source: cause.source, line: cause.line, message })
-}
-
 fn Office.was_just_issued(self, ticket: Str, at: Minute) -> Bool {
   @holder(ticket, at) is some(id) and @first_rows[id].at == at
 }
 
-fn Office.issue(
-  edit self,
-  cause: Cause,
-  ticket: Str,
-  service: Str,
-  language: Str?,
-  arrived: Minute?,
-) {
+fn Office.issue(edit self, cause: Cause, ticket: Str, service: Str, language: Str?, cell: Arrived) {
   if @was_just_issued(ticket, cause.at) {
     return @warn(cause, "ticket {ticket} was just issued, so the row is skipped")
   }
 
   @hand_out(cause, ticket, @visits.size)
-  @visits.push(Visit.new(arrived else cause.at, ticket, service, @foreign(language)))
+  @visits.push(Visit.new(arrivals.minute(cell, cause.at), ticket, service, @foreign(language)))
   @first_rows.push(cause)
 }
 
@@ -449,7 +425,7 @@ fn Office.handle(edit self, cause: Cause, id: VisitId, desk: Str, action: Action
   if action is :finished | :referred(_) and @visits[id].place() == :called(desk) {
     @warn(cause, "{name} was never started, so it's taken to have started when it was called")
     @visits[id].move(@visits[id].steps.last_changed(), :served(desk))
-    @note_start(cause, desk, @visits[id].service)
+    @unlisted.note_start(@desks, desk, @visits[id].service, cause.line)
   }
 
   is_here = @visits[id].place().desk() == desk
@@ -460,7 +436,7 @@ fn Office.handle(edit self, cause: Cause, id: VisitId, desk: Str, action: Action
     :started => {
       @call(cause, id, desk)
       @visits[id].move(at, :served(desk))
-      @note_start(cause, desk, @visits[id].service)
+      @unlisted.note_start(@desks, desk, @visits[id].service, cause.line)
     }
     :finished if is_here => @change(at, id, (edit visit) => visit.finish(at))
     :returned if is_here => @change(at, id, (edit visit) => visit.move(at, :queued))
@@ -478,22 +454,6 @@ fn Office.handle(edit self, cause: Cause, id: VisitId, desk: Str, action: Action
     }
     else => @warn(cause, "{name} isn't waiting at desk {desk}, so the row is skipped")
   }
-}
-
-fn Office.note_start(edit self, cause: Cause, desk: Str, service: Str) {
-  if @desks.duty(desk).skills.allow(service) { return }
-  edit line = @unlisted.get_or_insert((desk, service), cause.line)
-  line = min(line, cause.line)
-}
-
-// Warns of the services that open desks started without listing them. These are apart from the
-// other warnings, since such a row still makes sense where it is.
-pub fn Office.unlisted_services(self) -> List<Problem> {
-  @unlisted.entry_list().sorted_by(entry => entry.value).map(entry => {
-    (desk, service) = entry.key
-    message = "desk {desk} doesn't list {service}, so it isn't counted as free for it"
-    Problem { source: :desks, line: entry.value, message }
-  })
 }
 
 fn Office.clear_desk(edit self, cause: Cause, desk: Str) {

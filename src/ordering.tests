@@ -62,7 +62,7 @@ test "a minute is read by its seconds just when it makes sense that way" (seed: 
   expect rebuilt.visits == plain.visits
   expect rebuilt.desks == plain.desks
   expect rebuilt.warnings.filter(warning => warning.source != :interpreters)
-    == plain.warnings + plain.unlisted_services()
+    == plain.warnings + plain.unlisted.warnings()
 }
 
 // Returns the times of A1's calls, when a call and a return share a minute with these other rows.
