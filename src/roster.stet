@@ -100,22 +100,6 @@ pub fn Roster.next_joined(self, visitor: VisitId, skill: Str, first: Minute) -> 
   Minute.of(next)
 }
 
-// Says whether a worker went straight from such a visitor to another in this minute.
-pub fn Roster.was_moved_from(self, worker: Str, minute: Minute, fits: fn(VisitId) -> Bool) -> Bool {
-  duties = @workers.get(worker) else return false
-  for i in 1..duties.changes.size {
-    if duties.changes[i].at == minute
-        and duties.changes[i - 1].value.visitor is some(last)
-        and duties.changes[i].value.visitor is some(next)
-        and last != next
-        and fits(last) {
-      return true
-    }
-  }
-
-  false
-}
-
 // Says whether anyone still had this visitor in some part of this minute, or of a later one.
 pub fn Roster.has_had_since(self, visitor: VisitId, minute: Minute) -> Bool {
   for _, duties in @workers {
