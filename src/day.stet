@@ -1,9 +1,10 @@
 // Joins one day's logs into whole visits.
 import time
+import ./guess { Rows }
 import ./interpreters
 import ./logs { DayLog, Problem, Row }
 import ./office { Office }
-import ./ordering { Rows }
+import ./ordering
 import ./roster { Roster }
 import ./timeline { Minute, minutes_per_day }
 import ./visit { Visit }

@@ -5,6 +5,7 @@ import ./day
 import ./logs { DayLog }
 import ./model { Pace, random_story }
 import ./stories { log_of, outline, with_rough_seconds }
+import ./timeline
 
 // The rule in its plainest form: try each minute by its seconds on a copy of the whole office, and
 // guess its order if that gives a warning.
