@@ -3,7 +3,7 @@
 import ./logs { DeskEvent, Row, TicketEvent }
 import ./office { Office }
 import ./timeline { Minute }
-import ./visit { VisitId }
+import ./visit { Visit, VisitId }
 
 // The rows of the ticket and desk logs for some part of a day.
 pub data Rows { tickets: [Row<TicketEvent>], desks: [Row<DeskEvent>] }
@@ -82,16 +82,26 @@ fn next_desk_row(
   }
 
   // A start with no call has no place in the ticket log, so it may have to be brought forward. The
-  // desk rows before it then come first too, though a finish waits for a repeated call if it can.
+  // desk rows before it then come first too, in order, except for a finish that should wait.
   walk_up = try walk_up_before(office, tickets, pending)
   ahead = fitting.filter(position => position <= walk_up)
-  try ahead.min_by(position => awaits_repeat(office, pending[position], tickets))
+  try ahead.min_by(position => ends_visit_before_call(office, pending[position], tickets))
 }
 
-fn awaits_repeat(office: Office, row: Row<DeskEvent>, tickets: [Row<TicketEvent>]) -> Bool {
+// Says whether a finish would end a visit while a call of its visitor to that desk is still to
+// come. Brought forward, it would make that a call to someone who had gone, before `is_repeat` was
+// asked.
+fn ends_visit_before_call(
+  office: Office,
+  row: Row<DeskEvent>,
+  tickets: [Row<TicketEvent>],
+) -> Bool {
   :handled(ticket, :finished) = row.event else return false
   id = office.holder(ticket, row.minute()) else return false
-  not office.visits[id].has_next_service() and tickets.any(call => {
+
+  // This finish only sends them to another queue. Putting it off would hold up its desk's next row.
+  if office.visits[id].has_next_service() { return false }
+  tickets.any(call => {
     call.event == :called(row.subject) and office.holder(call.subject, row.minute()) == id
   })
 }
@@ -240,15 +250,26 @@ fn is_repeat(
   parting = pending.find_where(
     row => row.subject == desk and row.event is not :handled(_, :started)
   ) else return true
-  match pending[parting].event {
-    :handled(_, :finished) if visit.last_reissued != at and not visit.has_next_service() => true
-    :handled(_, :returned) => not comes_back(office, id, parting, pending, later)
-    else => visit.place() is :called(_) and not comes_back(office, id, parting, pending, later)
-  }
+  event = pending[parting].event
+  if event is :handled(_, :finished) and not has_new_ticket_to_call(visit, at) { return true }
+
+  // A call in the minute that a service is referred on, or finished with a new ticket to call, is
+  // for the next service. Before a start, or with a return, only the desk's next row can tell.
+  if visit.place() is :served(_) and event is not :handled(_, :returned) { return false }
+  not comes_back(office, id, parting, pending, later)
 }
 
-// Says whether a desk that lets its visitor go, by the row at `parting`, has them again in its
-// next.
+// Says whether a desk that finishes with a visitor in this minute has a reason to call them back.
+fn has_new_ticket_to_call(visit: Visit, at: Minute) -> Bool {
+  // During a food service, A1 is reissued for housing at 09:08. It's finished and called at 09:20.
+  if visit.has_next_service() { return true }
+
+  // A1 is reissued as B1 for the same service, and B1 is finished and called, all at 09:20.
+  visit.last_reissued == at
+}
+
+// Says whether a desk that lets its visitor go, by the row at `parting`, has them again in its next
+// row. Before that row, they may get another ticket, or their number may go to someone else.
 fn comes_back(
   office: Office,
   id: VisitId,
@@ -260,29 +281,70 @@ fn comes_back(
   next = pending[parting + 1..].first_where(row => row.subject == desk)
     else later.desks.first_where(row => row.subject == desk)
     else return false
-  :handled(handled, _) = next.event else return false
-  is_no_show = pending[parting].event is :handled(_, :no_show)
+  if pending[parting].event is :handled(_, :no_show) {
+    is_back_after_no_show(office.tickets_held(id, at), next, later.tickets)
+  } else {
+    is_back_after_turn(office.tickets_held(id, at), next, later.tickets)
+  }
+}
 
-  // Before that row, the visitor may get another ticket, or their number may go to someone else.
-  var tickets = office.tickets_held(id, at)
-  for row in later.tickets {
+// Says whether `next` is about a visitor who has just been at its desk, and holds these numbers.
+// They're known to be in the office, so a doubt is settled in their favor.
+fn is_back_after_turn(
+  take held: List<Text>,
+  next: Row<DeskEvent>,
+  later: [Row<TicketEvent>],
+) -> Bool {
+  :handled(named, _) = next.event else return false
+  for row in later {
     if row.minute() > next.minute() { break }
     match row.event {
-      :reissued(replaces, _, _, _) if tickets.has(replaces) => tickets.push(row.subject)
-      :issued(_, _, _) | :reissued(_, _, _, _) if is_no_show and row.subject == handled =>
-        return false
-      :issued(_, _, _) | :reissued(_, _, _, _) => if is_no_show or row.minute() < next.minute() {
-        tickets.retain(ticket => ticket != row.subject)
-      }
+      :reissued(replaces, _, _, _) if held.has(replaces) => held.push(row.subject)
 
-      // A last try often comes just before a no-show, so it's a later call that they answered.
-      :called(to) if to == desk and tickets.has(row.subject) => if is_no_show { return false }
-      :called(to) if to == desk and row.subject == handled => return false
+      // A1 is started and finished at 09:05, and its number goes to someone else in that minute.
+      :issued(_, _, _) | :reissued(_, _, _, _) if row.minute() == next.minute() => {}
+      :issued(_, _, _) | :reissued(_, _, _, _) => held.retain(ticket => ticket != row.subject)
+
+      // The desk calls that number while it's someone else's, so its next row is about them.
+      :called(desk) if desk == next.subject and row.subject == named and not held.has(named) =>
+        return false
       :called(_) | :left => {}
     }
   }
 
-  tickets.has(handled)
+  held.has(named)
+}
+
+// The same for a visitor who has just missed a call. A last try often comes just before a no-show,
+// so here a doubt is settled against them.
+fn is_back_after_no_show(
+  take held: List<Text>,
+  next: Row<DeskEvent>,
+  later: [Row<TicketEvent>],
+) -> Bool {
+  :handled(named, _) = next.event else return false
+  for row in later {
+    if row.minute() > next.minute() { break }
+    match row.event {
+      :reissued(replaces, _, _, _) if held.has(replaces) => held.push(row.subject)
+
+      // Someone else gets A3, and the desk's row names it. It means them, even if the no-show is
+      // given A3 later in that minute.
+      :issued(_, _, _) | :reissued(_, _, _, _) if row.subject == named => return false
+
+      // Someone else gets the no-show's A1, has it reissued as A2 and starts, all at 09:05. So a
+      // number is lost even in the minute of `next`, or A2 would be taken for the no-show's.
+      :issued(_, _, _) | :reissued(_, _, _, _) => held.retain(ticket => ticket != row.subject)
+
+      // A1 is a no-show at 09:04, is called at 09:19 and starts at 09:20. It's that call which they
+      // answered. And if the desk calls the number while it's someone else's, the row means them.
+      :called(desk) if desk == next.subject and (held.has(row.subject) or row.subject == named) =>
+        return false
+      :called(_) | :left => {}
+    }
+  }
+
+  held.has(named)
 }
 
 fn desk_of(office: Office, ticket: Str, at: Minute) -> Text? {

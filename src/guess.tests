@@ -1,4 +1,3 @@
-// How the order of a minute's rows is guessed.
 import server/scenarios
 import ./commands { expect_table }
 import ./stories { day_of, outline }
@@ -191,6 +190,19 @@ test "a call that follows a reissue in the minute of a finish is a new one" {
     09:08 no_show 1 ticket=B1
     """
   expect outline("{called_once}\n{story}") == ["A1/B1 09:00 5"]
+}
+
+test "a call that follows a reissue in the minute of a finish is new even for the same service" {
+  story = """
+    09:02 started 1 ticket=A1
+    09:05 reissued B1 replaces=A1
+    09:05 finished 1 ticket=B1
+    09:05 called B1 desk=1
+    09:08 started 1 ticket=B1
+    09:10 finished 1 ticket=B1
+    """
+  expect outline("{called_once}\n{story}")
+    == ["A1/B1 09:00 5", "tickets.csv:5: A1/B1 had ended, so its wait for this call isn't counted"]
 }
 
 test "a call in the minute of a finish is new just if earlier reissues leave another service" {
@@ -462,4 +474,22 @@ test "a repeat before a finish stays one if someone else starts with no call, an
     09:20 finished 2 ticket=B2
     """
   expect outline("{called_once}\n{story}") == ["A1 09:00 2", "A2/B2 09:00 5"]
+}
+
+test "a finish that leaves another service isn't put off for a start with no call at another desk" {
+  story = """
+    09:00 issued A2 service=food
+    09:00 issued A3 service=food
+    09:02 started 1 ticket=A1
+    09:03 reissued B1 replaces=A1 service=housing
+    09:05 finished 1 ticket=B1
+    09:05 started 1 ticket=A3
+    09:05 started 2 ticket=A2
+    09:05 reissued B2 replaces=A2
+    09:05 left A3
+    09:05 called B1 desk=1
+    09:08 no_show 1 ticket=B1
+    09:20 finished 2 ticket=B2
+    """
+  expect outline("{called_once}\n{story}") == ["A1/B1 09:00 5", "A2/B2 09:00 5", "A3 09:00 5"]
 }
