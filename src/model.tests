@@ -22,7 +22,9 @@ data Worked { interpreter: Int, at: Int, is_idle: Bool }
 
 // What a minute held for anyone who had no ticket yet. `reasons` has the languages that lacked an
 // interpreter.
-data Past { has_clerk: List<Text>, reasons: Map<Text, Text>, started: List<(Int, Text)> }
+data Past { has_clerk: List<Text>, reasons: Map<Text, Text>, events: List<Event> }
+
+data Ending { at: Int, outcome: Text }
 
 data Person {
   arrived: Int,
@@ -39,7 +41,7 @@ data Person {
   has_left: Bool = false,      // That's the log's last word on them, but they'll be back.
   has_missed: Bool = false,    // They missed a call, and will turn up but haven't yet.
   is_answering: Bool = false,  // They had left, and their latest call brought them back.
-  ending: (Int, Text)? = none,
+  ending: Ending? = none,
   last_sought: Int = 0,  // When a desk last gave up calling them as a no-show.
   minutes: List<Waited> = [],
   by_service: Map<Text, Int> = Map(),
@@ -47,7 +49,9 @@ data Person {
 
 fn Person.needs(self) -> Text { @next_service else @service }
 
-fn Person.is_no_show(self) -> Bool { @ending is some((_, "no show")) }
+fn Person.is_no_show(self) -> Bool { @ending?.outcome == "no show" }
+
+fn Person.has_finished(self) -> Bool { @ending?.outcome == "finished" }
 
 // Counts the waiting since the last service toward the one that's needed now.
 fn Person.settle(edit self) {
@@ -71,6 +75,24 @@ data Call {
 
 data Interpreter { is_on: Bool = false, person: Int? = none }
 
+// An interpreter's going straight from one person to another.
+data Handover { interpreter: Int, from: Int, at: Int, is_released: Bool = false }
+
+data Turn { person: Int, desk: Int }
+
+// Something that happened, and that matters until the end of its minute.
+type Event =
+  | began_with_interpreter(person: Int)  // They were waiting together as the minute began.
+  | assigned(person: Int)
+  | reissued(person: Int)
+  | started(person: Int, service: Text)
+  | walked_up(person: Int, desk: Int)  // They started with no call.
+  | finished(person: Int, desk: Int)   // That was their last service.
+  | missed(person: Int, desk: Int)
+  | closed(desk: Int)
+  | vacated(desk: Int)          // Its call was ended by a row of the ticket log.
+  | freed_nobody(ticket: Text)  // A release named this number.
+
 type World {
   // Each row will have a second of its own, so no coincidence within a minute has to be avoided.
   is_exact: Bool,
@@ -85,28 +107,23 @@ type World {
   past: Map<Int, Past> = Map(),
   story: List<Text> = [],
   unended: List<Int> = [],
-  // Who missed a call since its desk last served anyone. If they walked up, a last try would read
-  // as a new call.
-  tried: List<(Int, Int)> = [],
-  // Who was called again just before a return. That desk's next row can't be about them, or the
-  // repeat would read as a new call.
-  repeated: List<(Int, Int)> = [],
   warnings: List<Text> = [],  // What the calls in vain and stray releases should be reported as.
-  // Each interpreter who went straight on and has logged no release, from whom, and when.
-  unreleased: List<(Int, Int, Int)> = [],
+  handovers: List<Handover> = [],
+  tried: List<Turn> = [],  // The calls that were missed since their desk last served anyone.
+  // Those repeated before a return, until the desk starts, opens or closes.
+  repeated: List<Turn> = [],
+  this_minute: List<Event> = [],
+}
 
-  // What has happened in the current minute.
-  started: List<(Int, Text)> = [],
-  assigned: List<Int> = [],
-  reissued: List<Int> = [],
-  finished: List<(Int, Int)> = [],     // Each person whose last service ended, and the desk.
-  closed: List<Int> = [],              // The desks that closed.
-  kept: List<Int> = [],                // Those who were waiting with their interpreter as it began.
-  missed: List<(Int, Int)> = [],       // Each person who missed a call, and the desk.
-  walked_up: List<(Int, Int)> = [],    // Each who started with no call, and the desk.
-  vacated: List<Int> = [],             // The desks whose call was ended by a row of the ticket log.
-  handed_over: List<(Int, Int)> = [],  // Each interpreter who went straight on, and from whom.
-  named: List<Text> = [],              // The numbers in releases that freed nobody.
+fn World.note(edit self, take event: Event) { @this_minute.push(event) }
+
+fn World.has_just(self, event: Event) -> Bool { @this_minute.has(event) }
+
+// Lists this minute's starts with no call.
+fn World.walk_ups(self) -> List<Turn> {
+  @this_minute.filter_map(event => {
+    if event is :walked_up(person, desk) { Turn { person, desk } } else { none }
+  })
 }
 
 fn hh_mm(minute: Int) -> Text { "{(minute / 60).zero_pad(2)}:{(minute % 60).zero_pad(2)}" }
@@ -145,7 +162,7 @@ fn World.send_to_queue(edit self, id: Int, service: Str) {
 fn World.end_visit(edit self, id: Int, outcome: Str) {
   @answer_call(id, outcome)
   @send_to_queue(id, @people[id].needs())
-  @people[id].ending = (@now, outcome)
+  @people[id].ending = Ending { at: @now, outcome }
 
   // Now and then, an interpreter isn't released until later.
   if outcome != "unknown" and @story.size % 3 == 0 { return }
@@ -172,9 +189,9 @@ fn World.is_spare(self, ticket: Str, taker: Int) -> Bool {
   // In the minute of the holder's arrival, of an assignment, of a release that frees nobody or of a
   // start with no call, the logs couldn't tell who is meant.
   if holder.first_ticket_at == @now
-      or @assigned.has(id)
-      or @named.has(ticket)
-      or @walked_up.any(((who, _)) => who == id) {
+      or @has_just(:assigned(id))
+      or @has_just(:freed_nobody(ticket))
+      or @walk_ups().any(turn => turn.person == id) {
     return false
   }
 
@@ -229,11 +246,11 @@ fn World.reissue(edit self, edit rng: random.Rng, id: Int, service: Str) {
   }
 
   @people[id].tickets.push_unique(ticket)
-  @reissued.push(id)
+  @note(:reissued(id))
   if @people[id].is_served {
     @people[id].next_service = service
   } else if service != @people[id].service {
-    if @people[id].desk is some(desk) { @vacated.push(desk) }
+    if @people[id].desk is some(desk) { @note(:vacated(desk)) }
     @send_to_queue(id, service)
   }
 }
@@ -270,7 +287,7 @@ fn World.act_at_door(edit self, edit rng: random.Rng) {
     }
     else => {
       // Someone whose service is over asks for another ticket.
-      id = @people.find_last_where(person => person.ending is some((_, "finished"))) else return
+      id = @people.find_last_where(person => person.has_finished()) else return
       if @holders[@people[id].ticket] == id { @reissue(edit rng, id, service) }
     }
   }
@@ -291,8 +308,8 @@ fn World.miss_call(edit self, edit rng: random.Rng, id: Int, desk: Int) {
   ticket = copy @people[id].ticket
   if rng.below(2) == 0 { @log("called {ticket} desk={desk}") }  // One more try.
   @log("no_show {desk} ticket={ticket}")
-  @missed.push((id, desk))
-  @tried.push((id, desk))
+  @note(:missed(id, desk))
+  @tried.push(Turn { person: id, desk })
   if rng.below(2) == 0 and not @people[id].has_missed { return @end_visit(id, "no show") }
   @answer_call(id, "no show")
   @send_to_queue(id, @people[id].service)
@@ -305,7 +322,7 @@ fn World.call_in_vain(edit self, edit rng: random.Rng, id: Int, desk: Int) {
   ticket = copy @people[id].ticket
   is_no_show = @people[id].is_no_show()
   var warnings = List<Text>()
-  if @people[id].ending is some((_, "finished")) {
+  if @people[id].has_finished() {
     warnings.push("{@name(id)} had ended, so its wait for this call isn't counted")
   }
 
@@ -318,7 +335,7 @@ fn World.call_in_vain(edit self, edit rng: random.Rng, id: Int, desk: Int) {
 
   if is_no_show and rng.below(2) == 0 {
     @log("left {ticket}")
-    @vacated.push(desk)
+    @note(:vacated(desk))
   } else {
     @log("no_show {desk} ticket={ticket}")
   }
@@ -326,8 +343,8 @@ fn World.call_in_vain(edit self, edit rng: random.Rng, id: Int, desk: Int) {
   warnings.push("{@name(id)} had already gone, so the row is skipped")
   if is_no_show { @people[id].last_sought = @now } else { @warnings.append(warnings) }
   @open[desk] = true
-  @missed.push((id, desk))
-  @tried.push((id, desk))
+  @note(:missed(id, desk))
+  @tried.push(Turn { person: id, desk })
 }
 
 fn World.pick_absent(self, edit rng: random.Rng) -> Int? {
@@ -346,11 +363,11 @@ fn World.pick_absent(self, edit rng: random.Rng) -> Int? {
 fn World.start(edit self, id: Int, desk: Int) {
   @log("started {desk} ticket={@people[id].ticket}")
   @answer_call(id, "served")
-  @tried.retain(((_, at)) => at != desk)
-  @repeated.retain(((_, at)) => at != desk)
+  @tried.retain(turn => turn.desk != desk)
+  @repeated.retain(turn => turn.desk != desk)
   @people[id] = Person { ..@people[id], is_served: true, has_missed: false }
   @people[id].settle()
-  @started.push((id, @people[id].service))
+  @note(:started(id, @people[id].service))
 }
 
 fn World.act_at_desk(edit self, edit rng: random.Rng, desk: Int) {
@@ -359,12 +376,12 @@ fn World.act_at_desk(edit self, edit rng: random.Rng, desk: Int) {
   if @is_exact and rng.below(4) == 0 { @log("called {ticket} desk={desk}") }  // A repeat.
 
   // The guess can tell a repeat too, just before a return or a finish, unless it follows a reissue.
-  repeats = not @is_exact and not @reissued.has(id) and rng.below(3) == 0
+  repeats = not @is_exact and not @has_just(:reissued(id)) and rng.below(3) == 0
   roll = rng.below(6)
   if roll == 0 or (roll < 4 and @people[id].is_misfiled) {
     if repeats {
       @log("called {ticket} desk={desk}")
-      @repeated.push((id, desk))
+      @repeated.push(Turn { person: id, desk })
     }
 
     @log("returned {desk} ticket={ticket}")
@@ -383,7 +400,7 @@ fn World.act_at_desk(edit self, edit rng: random.Rng, desk: Int) {
     if repeats and is_done { @log("called {ticket} desk={desk}") }
     @log("finished {desk} ticket={ticket}")
     if is_done {
-      @finished.push((id, desk))
+      @note(:finished(id, desk))
       @end_visit(id, "finished")
     } else {
       @send_to_queue(id, person.needs())
@@ -394,8 +411,8 @@ fn World.act_at_desk(edit self, edit rng: random.Rng, desk: Int) {
 fn World.open_or_close(edit self, desk: Int) {
   @open[desk] = not @open[desk]
   @log(if @open[desk] { "opened {desk} service={offered[desk]}" } else { "closed {desk}" })
-  if not @open[desk] { @closed.push(desk) }
-  @repeated.retain(((_, at)) => at != desk)
+  if not @open[desk] { @note(:closed(desk)) }
+  @repeated.retain(turn => turn.desk != desk)
 }
 
 fn World.act_at_empty_desk(edit self, edit rng: random.Rng, desk: Int) {
@@ -405,13 +422,13 @@ fn World.act_at_empty_desk(edit self, edit rng: random.Rng, desk: Int) {
   id = absent
     else @pick(edit rng, person => person.desk is none and offered[desk].contains(person.service))
     else return
-  if @repeated.has((id, desk)) { return @open_or_close(desk) }
+  if @repeated.has(Turn { person: id, desk }) { return @open_or_close(desk) }
 
   // A repeat before a return would read as a new call if the desk's next row named one of that
   // visitor's numbers in the minute that it changed hands.
-  if (@people[id].first_ticket_at == @now or @reissued.has(id))
+  if (@people[id].first_ticket_at == @now or @has_just(:reissued(id)))
       and @repeated.any(
-        ((who, at)) => at == desk and @people[who].tickets.has(@people[id].ticket)
+        turn => turn.desk == desk and @people[turn.person].tickets.has(@people[id].ticket)
       ) {
     @end_minute()
   }
@@ -419,40 +436,46 @@ fn World.act_at_empty_desk(edit self, edit rng: random.Rng, desk: Int) {
   // In the minute of a no-show, the logs couldn't tell this call from a last try. In that of a
   // finish that ended the visit it would be taken for a repeat, unless it followed a reissue.
   if not @is_exact
-      and (@missed.has((id, desk)) or (@finished.has((id, desk)) and not @reissued.has(id))) {
+      and (@has_just(:missed(id, desk))
+        or (@has_just(:finished(id, desk)) and not @has_just(:reissued(id)))) {
     @end_minute()
   }
 
   // Nor could they tell it from the person's last one, if this desk has just sent them off and has
   // also closed, or started on someone with no call.
   if not @is_exact
-      and (@closed.has(desk) or @walked_up.any(((_, at)) => at == desk))
+      and (@has_just(:closed(desk)) or @walk_ups().any(turn => turn.desk == desk))
       and @calls.any(call => call.person == id and call.desk == desk and call.ended_at == @now) {
     @end_minute()
   }
 
   if absent is not none { return @call_in_vain(edit rng, id, desk) }
   is_answering = @people[id].has_left and not @people[id].has_missed
-  walks_up =
-    rng.below(3) == 0 and not @people[id].is_misfiled and (@is_exact or not @tried.has((id, desk)))
+  walks_up = rng.below(3) == 0
+    and not @people[id].is_misfiled
+    and (@is_exact or not @tried.has(Turn { person: id, desk }))
 
   // The logs couldn't tell whether they walked up before or after their own leaving, or a call of
   // which the desk has no row.
-  if not @is_exact and walks_up and (@people[id].has_left or @vacated.has(desk)) { @end_minute() }
+  if not @is_exact and walks_up and (@people[id].has_left or @has_just(:vacated(desk))) {
+    @end_minute()
+  }
 
   // Or on which side of this desk's last call, if that visitor then got another ticket. A wrong
   // guess there would bring another desk's start with no call forward.
   if not @is_exact
       and walks_up
-      and @walked_up.any(((_, at)) => at != desk)
-      and @calls.any(call => call.desk == desk and call.at == @now and @reissued.has(call.person)) {
+      and @walk_ups().any(turn => turn.desk != desk)
+      and @calls.any(
+        call => call.desk == desk and call.at == @now and @has_just(:reissued(call.person))
+      ) {
     @end_minute()
   }
 
   @people[id] = Person { ..@people[id], desk, is_answering, has_left: false }
   @calls.push(Call { person: id, at: @now, desk, service: @people[id].service })
   if not walks_up { return @log("called {@people[id].ticket} desk={desk}") }
-  @walked_up.push((id, desk))
+  @note(:walked_up(id, desk))
   @start(id, desk)
 }
 
@@ -469,12 +492,18 @@ fn World.release_from_other(edit self, edit rng: random.Rng, i: Int, other: Int)
   tickets = @people[other].tickets.filter(ticket => not @people[id].tickets.has(ticket))
   ticket = rng.choice(tickets) else return
   @log("released I{i} ticket={ticket}")
-  @named.push(ticket)
-  @unreleased.retain(((who, from, at)) => {
-    not (who == i and at == @now and @people[from].tickets.has(ticket))
-  })
+  @note(:freed_nobody(ticket))
+  var ends_handover = false
+  for edit handover in @handovers {
+    if handover.interpreter == i
+        and handover.at == @now
+        and @people[handover.from].tickets.has(ticket) {
+      handover.is_released = true
+      ends_handover = true
+    }
+  }
 
-  if not @handed_over.any(((who, from)) => who == i and @people[from].tickets.has(ticket)) {
+  if not ends_handover {
     @warnings.push("I{i} isn't assigned to {ticket}, so the row is skipped")
   }
 }
@@ -495,8 +524,10 @@ fn World.act_as_interpreter(edit self, edit rng: random.Rng, i: Int) {
   }
 
   // A handover's release may follow other rows, or come too late.
-  if rng.below(3) == 0 and @unreleased.last_where(((who, _, _)) => who == i) is some((_, from, _)) {
-    @release_from_other(edit rng, i, from)
+  unreleased =
+    @handovers.last_where(handover => handover.interpreter == i and not handover.is_released)
+  if rng.below(3) == 0 and unreleased is some(handover) {
+    @release_from_other(edit rng, i, handover.from)
   }
 
   if @is_left_behind(i) {
@@ -517,11 +548,10 @@ fn World.assign(edit self, edit rng: random.Rng, i: Int) {
     person => person.language != "English" and (not is_on or spoken[i].contains(person.language)),
   ) else return
   last = replace(edit @interpreters[i].person, id)
-  @assigned.push(id)
+  @note(:assigned(id))
   @log("assigned I{i} ticket={@people[id].ticket}")
   if last is some(other) and other != id {
-    @handed_over.push((i, other))
-    @unreleased.push((i, other, @now))
+    @handovers.push(Handover { interpreter: i, from: other, at: @now })
     if rng.below(2) == 0 { @release_from_other(edit rng, i, other) }
   }
 }
@@ -556,9 +586,10 @@ fn World.note_calls(edit self) {
   for i in 0..@calls.size {
     id = @calls[i].person
     has_interpreter = @has_interpreter(id)
-    is_joined = @is_accompanied(id) or @assigned.has(id)
+    is_joined = @is_accompanied(id) or @has_just(:assigned(id))
+    began_together = @has_just(:began_with_interpreter(id))
     edit call = @calls[i]
-    is_seen_out = @kept.has(id) and call.ended_at == @now and not call.is_serving
+    is_seen_out = began_together and call.ended_at == @now and not call.is_serving
     if call.at == @now {
       call.is_early = not has_interpreter and not is_joined and not is_seen_out
     }
@@ -579,18 +610,11 @@ fn World.why_lacking(self, language: Str) -> Text {
 fn World.note_wait_for_ticket(edit self, id: Int, at: Int) {
   (person, past) = (@people[id], @past[at])
   reason = past.reasons.get(person.language)
-  @note_wait(id, at, past.has_clerk.has(person.service), reason, past.started)
+  @note_wait(id, at, past.has_clerk.has(person.service), reason, past.events)
 }
 
 // `reason` is why they lacked an interpreter, if they did.
-fn World.note_wait(
-  edit self,
-  id: Int,
-  at: Int,
-  has_clerk: Bool,
-  reason: Text?,
-  started: [(Int, Text)],
-) {
+fn World.note_wait(edit self, id: Int, at: Int, has_clerk: Bool, reason: Text?, events: [Event]) {
   person = @people[id]
   has_interpreter = reason is none
   missing = match (has_clerk, has_interpreter) {
@@ -601,14 +625,16 @@ fn World.note_wait(
   }
 
   var overtakers = List<Int>()
-  for (other, service) in started.sorted() {
-    if @people[other].arrived > person.arrived
+  for event in events {
+    if event is :started(other, service)
+        and @people[other].arrived > person.arrived
         and service == person.service
         and (person.desk is none or not has_interpreter) {
       overtakers.push(other)
     }
   }
 
+  overtakers.sort()
   waited = Waited { at, service: person.service, desk: person.desk, missing, overtakers }
   @people[id].minutes.push(waited)
   if reason is some(why) {
@@ -618,12 +644,12 @@ fn World.note_wait(
 
 fn World.end_minute(edit self) {
   @note_calls()
-  @kept.clear()
+  var next_minute = List<Event>()
   for id in 0..@people.size {
     if @people[id].ending is not none or @people[id].is_served { continue }
     reason: Text? = if @has_interpreter(id) { none } else { @why_lacking(@people[id].language) }
-    @note_wait(id, @now, @has_clerk(@people[id]), reason, @started)
-    if @is_accompanied(id) { @kept.push(id) }
+    @note_wait(id, @now, @has_clerk(@people[id]), reason, @this_minute)
+    if @is_accompanied(id) { next_minute.push(:began_with_interpreter(id)) }
   }
 
   for i, interpreter in @interpreters {
@@ -636,19 +662,10 @@ fn World.end_minute(edit self) {
   @past[@now] = Past {
     has_clerk: services.filter(service => @has_free_desk(service)),
     reasons: Map.of(lacking, language => (copy language, @why_lacking(language))),
-    started: @started,
+    events: @this_minute,
   }
 
-  @started.clear()
-  @assigned.clear()
-  @reissued.clear()
-  @finished.clear()
-  @closed.clear()
-  @missed.clear()
-  @walked_up.clear()
-  @vacated.clear()
-  @handed_over.clear()
-  @named.clear()
+  @this_minute = next_minute
   @now += 1
 }
 
@@ -750,10 +767,12 @@ fn World.name(self, id: Int) -> Text { @people[id].tickets.join("/") }
 // A handover needs its release if the visit was over for good in an earlier minute.
 fn World.missing_releases(self) -> List<Text> {
   var warnings = List<Text>()
-  for (i, id, at) in @unreleased {
-    (ended, _) = @people[id].ending else panic("the office has closed")
-    if max(ended, @people[id].last_sought) < at {
-      warnings.push("I{i} was never released from {@name(id)}, and is counted as busy until now")
+  for handover in @handovers {
+    person = @people[handover.from]
+    ending = person.ending else panic("the office has closed")
+    if not handover.is_released and max(ending.at, person.last_sought) < handover.at {
+      problem = "I{handover.interpreter} was never released from {@name(handover.from)}"
+      warnings.push("{problem}, and is counted as busy until now")
     }
   }
 
@@ -765,15 +784,15 @@ fn Person.overtakers(self) -> Int { Set.of(@minutes.flat_map(minute => minute.ov
 fn World.visit_rows(self) -> List<List<Text>> {
   var rows = List<List<Text>>()
   for id, person in @people {
-    (ended, outcome) = person.ending else panic("the office has closed")
+    ending = person.ending else panic("the office has closed")
     rows.push([
       date,
       @name(id),
       person.language,
       person.services.join(", "),
       hh_mm(person.arrived),
-      hh_mm(ended),
-      outcome,
+      hh_mm(ending.at),
+      ending.outcome,
       "{person.minutes.size}",
       "{person.overtakers()}",
     ])
@@ -879,7 +898,7 @@ fn expect_language_row(row: [Text], worlds: [World]) -> F64 {
     minutes.count(minute => minute.missing == "neither"),
     members.count(person => person.overtakers() > 0),
     worlds.sum(world => world.call_rows().count(call => call[3] == row[0])),
-    members.count(person => person.ending is some((_, outcome)) and outcome != "finished"),
+    members.count(person => not person.has_finished()),
   ]
 
   expect row[6..] == counts.map(count => "{count}")
