@@ -1,7 +1,9 @@
 // Plays out random days in a small office, writing its three logs and noting what's true at the end
 // of each minute. The program then has to print the same things from the logs alone.
+// coincidences.tests lists what these days leave out.
 import random
 import time
+import ./coincidences { Coincidence }
 import ./day { Day }
 import ./stories { day_of }
 import ./tables
@@ -14,19 +16,19 @@ const spoken: List<Text> = ["Somali", "Somali;Arabic"]           // By each inte
 const longest_line = 10                                          // In minutes, for a ticket.
 
 // One minute of waiting. The overtakers are those who started out of turn in it.
-data Waited { at: Int, service: Text, desk: Int?, missing: Text, overtakers: List<Int> }
+pub data Waited { at: Int, service: Text, desk: Int?, missing: Text, overtakers: List<Int> }
 
 // One minute in which a visitor lacked an interpreter, and one of an interpreter's duty.
-data Lacked { person: Int, at: Int, reason: Text, has_clerk: Bool }
-data Worked { interpreter: Int, at: Int, is_idle: Bool }
+pub data Lacked { person: Int, at: Int, reason: Text, has_clerk: Bool }
+pub data Worked { interpreter: Int, at: Int, is_idle: Bool }
 
 // What a minute held for anyone who had no ticket yet. `reasons` has the languages that lacked an
 // interpreter.
-data Past { has_clerk: List<Text>, reasons: Map<Text, Text>, events: List<Event> }
+pub data Past { has_clerk: List<Text>, reasons: Map<Text, Text>, events: List<Event> }
 
-data Ending { at: Int, outcome: Text }
+pub data Ending { at: Int, outcome: Text }
 
-data Person {
+pub data Person {
   arrived: Int,
   first_ticket_at: Int,
   language: Text,
@@ -47,9 +49,9 @@ data Person {
   by_service: Map<Text, Int> = Map(),
 }
 
-fn Person.needs(self) -> Text { @next_service else @service }
+pub fn Person.needs(self) -> Text { @next_service else @service }
 
-fn Person.is_no_show(self) -> Bool { @ending?.outcome == "no show" }
+pub fn Person.is_no_show(self) -> Bool { @ending?.outcome == "no show" }
 
 fn Person.has_finished(self) -> Bool { @ending?.outcome == "finished" }
 
@@ -59,7 +61,7 @@ fn Person.settle(edit self) {
   @by_service.get_or_insert(@service, 0) += unsettled
 }
 
-data Call {
+pub data Call {
   person: Int,
   at: Int,
   desk: Int,
@@ -73,15 +75,15 @@ data Call {
   is_interpreted: Bool = false,
 }
 
-data Interpreter { is_on: Bool = false, person: Int? = none }
+pub data Interpreter { is_on: Bool = false, person: Int? = none }
 
 // An interpreter's going straight from one person to another.
-data Handover { interpreter: Int, from: Int, at: Int, is_released: Bool = false }
+pub data Handover { interpreter: Int, from: Int, at: Int, is_released: Bool = false }
 
-data Turn { person: Int, desk: Int }
+pub data Turn { person: Int, desk: Int }
 
 // Something that happened, and that matters until the end of its minute.
-type Event =
+pub type Event =
   | began_with_interpreter(person: Int)  // They were waiting together as the minute began.
   | assigned(person: Int)
   | reissued(person: Int)
@@ -93,8 +95,8 @@ type Event =
   | vacated(desk: Int)          // Its call was ended by a row of the ticket log.
   | freed_nobody(ticket: Text)  // A release named this number.
 
-type World {
-  // Each row will have a second of its own, so no coincidence within a minute has to be avoided.
+pub data World {
+  // Each row will have a second of its own, so no order within a minute is guessed.
   is_exact: Bool,
   now: Int = 9 * 60 - longest_line,
   people: List<Person> = [],
@@ -117,14 +119,9 @@ type World {
 
 fn World.note(edit self, take event: Event) { @this_minute.push(event) }
 
-fn World.has_just(self, event: Event) -> Bool { @this_minute.has(event) }
+pub fn World.has_just(self, event: Event) -> Bool { @this_minute.has(event) }
 
-// Lists this minute's starts with no call.
-fn World.walk_ups(self) -> List<Turn> {
-  @this_minute.filter_map(event => {
-    if event is :walked_up(person, desk) { Turn { person, desk } } else { none }
-  })
-}
+fn World.avoids(self, coincidence: Coincidence) -> Bool { coincidence.is_left_out(self) }
 
 fn hh_mm(minute: Int) -> Text { "{(minute / 60).zero_pad(2)}:{(minute % 60).zero_pad(2)}" }
 
@@ -184,26 +181,11 @@ fn World.new_ticket(edit self, edit rng: random.Rng, id: Int) -> Text {
 
 fn World.is_spare(self, ticket: Str, taker: Int) -> Bool {
   id = @holders[ticket]
-  holder = @people[id]
-
-  // In the minute of the holder's arrival, of an assignment, of a release that frees nobody or of a
-  // start with no call, the logs couldn't tell who is meant.
-  if holder.first_ticket_at == @now
-      or @has_just(:assigned(id))
-      or @has_just(:freed_nobody(ticket))
-      or @walk_ups().any(turn => turn.person == id) {
-    return false
-  }
-
-  // Nor could they tell whether a desk's row came before or after its visitor got a number back.
-  if not @is_exact and id == taker and holder.desk is not none { return false }
-  if holder.ticket == ticket { return holder.ending is not none }
-
-  // An old ticket stays valid, so a desk that's calling its holder could mean either visitor.
-  @is_exact
-    or not @calls.any(
-      call => call.person == id and (call.sequel_at else @now) == @now and call.sequel != "served"
-    )
+  is_in_use = @people[id].ticket == ticket and @people[id].ending is none
+  not is_in_use
+    and not @avoids(:number_reused_as_row_names_it(ticket))
+    and not @avoids(:number_given_back_at_desk(ticket, taker))
+    and not @avoids(:old_number_reused_during_call(ticket))
 }
 
 fn World.arrive(edit self, edit rng: random.Rng) {
@@ -255,24 +237,14 @@ fn World.reissue(edit self, edit rng: random.Rng, id: Int, service: Str) {
   }
 }
 
-// Says whether a person is answering a call to the desk that sent them off in the same minute. If
-// that desk had no more rows about them, the logs couldn't tell the call from a repeat.
-fn World.is_recalled(self, id: Int) -> Bool {
-  calls = @calls.filter(call => call.person == id)
-  not @is_exact
-    and calls.last_items(2) is [first, second]
-    and first.desk == second.desk
-    and second.sequel_at is none
-    and first.ended_at == second.at
-}
-
 fn World.act_at_door(edit self, edit rng: random.Rng) {
   service = services[rng.below(2)]
   match rng.below(11) {
     0..=4 => @arrive(edit rng)
     5..=7 => {
       id = @pick(edit rng, _ => true) else return
-      @reissue(edit rng, id, if @is_recalled(id) { @people[id].service } else { service })
+      keeps_service = @avoids(:recall_ended_by_reissue(id))
+      @reissue(edit rng, id, if keeps_service { @people[id].service } else { service })
     }
     8 => {
       id = @pick(edit rng, person => person.desk is none and not person.has_left) else return
@@ -351,9 +323,7 @@ fn World.pick_absent(self, edit rng: random.Rng) -> Int? {
   var ids = List<Int>()
   for id, person in @people {
     is_absent = (person.has_left and not person.has_missed) or person.ending is not none
-
-    // A minute that gets a warning isn't read by its seconds.
-    if @is_exact and not person.is_no_show() { continue }
+    if @avoids(:call_that_gets_warning(id)) { continue }
     if is_absent and @holders[person.ticket] == id { ids.push(id) }
   }
 
@@ -373,10 +343,11 @@ fn World.start(edit self, id: Int, desk: Int) {
 fn World.act_at_desk(edit self, edit rng: random.Rng, desk: Int) {
   id = @occupant(desk) else return @act_at_empty_desk(edit rng, desk)
   ticket = copy @people[id].ticket
-  if @is_exact and rng.below(4) == 0 { @log("called {ticket} desk={desk}") }  // A repeat.
+  if not @avoids(:repeat_at_any_time) and rng.below(4) == 0 { @log("called {ticket} desk={desk}") }
 
-  // The guess can tell a repeat too, just before a return or a finish, unless it follows a reissue.
-  repeats = not @is_exact and not @has_just(:reissued(id)) and rng.below(3) == 0
+  // Days that can't have that repeat have one just before a return or a finish instead.
+  repeats =
+    @avoids(:repeat_at_any_time) and not @avoids(:repeat_after_reissue(id)) and rng.below(3) == 0
   roll = rng.below(6)
   if roll == 0 or (roll < 4 and @people[id].is_misfiled) {
     if repeats {
@@ -394,10 +365,12 @@ fn World.act_at_desk(edit self, edit rng: random.Rng, desk: Int) {
     @log("referred {desk} ticket={ticket} service={service}")
     @send_to_queue(id, service)
   } else if roll < 4 {
-    // If they have a ticket for another service, a repeat would read as the call for that.
     person = copy @people[id]
     is_done = person.needs() == person.service
-    if repeats and is_done { @log("called {ticket} desk={desk}") }
+    if repeats and not @avoids(:repeat_before_next_service(id)) {
+      @log("called {ticket} desk={desk}")
+    }
+
     @log("finished {desk} ticket={ticket}")
     if is_done {
       @note(:finished(id, desk))
@@ -422,53 +395,20 @@ fn World.act_at_empty_desk(edit self, edit rng: random.Rng, desk: Int) {
   id = absent
     else @pick(edit rng, person => person.desk is none and offered[desk].contains(person.service))
     else return
-  if @repeated.has(Turn { person: id, desk }) { return @open_or_close(desk) }
-
-  // A repeat before a return would read as a new call if the desk's next row named one of that
-  // visitor's numbers in the minute that it changed hands.
-  if (@people[id].first_ticket_at == @now or @has_just(:reissued(id)))
-      and @repeated.any(
-        turn => turn.desk == desk and @people[turn.person].tickets.has(@people[id].ticket)
-      ) {
-    @end_minute()
-  }
-
-  // In the minute of a no-show, the logs couldn't tell this call from a last try. In that of a
-  // finish that ended the visit it would be taken for a repeat, unless it followed a reissue.
-  if not @is_exact
-      and (@has_just(:missed(id, desk))
-        or (@has_just(:finished(id, desk)) and not @has_just(:reissued(id)))) {
-    @end_minute()
-  }
-
-  // Nor could they tell it from the person's last one, if this desk has just sent them off and has
-  // also closed, or started on someone with no call.
-  if not @is_exact
-      and (@has_just(:closed(desk)) or @walk_ups().any(turn => turn.desk == desk))
-      and @calls.any(call => call.person == id and call.desk == desk and call.ended_at == @now) {
+  turn = Turn { person: id, desk }
+  if @avoids(:recall_after_repeat(turn)) { return @open_or_close(desk) }
+  if @avoids(:reused_number_after_repeat(turn))
+      or @avoids(:recall_in_minute_of_no_show(turn))
+      or @avoids(:recall_in_minute_of_finish(turn))
+      or @avoids(:recall_after_other_desk_rows(turn)) {
     @end_minute()
   }
 
   if absent is not none { return @call_in_vain(edit rng, id, desk) }
   is_answering = @people[id].has_left and not @people[id].has_missed
-  walks_up = rng.below(3) == 0
-    and not @people[id].is_misfiled
-    and (@is_exact or not @tried.has(Turn { person: id, desk }))
-
-  // The logs couldn't tell whether they walked up before or after their own leaving, or a call of
-  // which the desk has no row.
-  if not @is_exact and walks_up and (@people[id].has_left or @has_just(:vacated(desk))) {
-    @end_minute()
-  }
-
-  // Or on which side of this desk's last call, if that visitor then got another ticket. A wrong
-  // guess there would bring another desk's start with no call forward.
-  if not @is_exact
-      and walks_up
-      and @walk_ups().any(turn => turn.desk != desk)
-      and @calls.any(
-        call => call.desk == desk and call.at == @now and @has_just(:reissued(call.person))
-      ) {
+  walks_up =
+    rng.below(3) == 0 and not @people[id].is_misfiled and not @avoids(:walk_up_after_no_show(turn))
+  if walks_up and (@avoids(:walk_up_beside_ticket_row(turn)) or @avoids(:second_walk_up(turn))) {
     @end_minute()
   }
 
@@ -682,10 +622,8 @@ fn World.close(edit self, edit rng: random.Rng) {
   is_tidy = rng.below(2) == 0
   for id, person in copy @people {
     @make_room()
-
-    // A call needs a desk row after it, or nothing could tell a second call from a repeated one.
     may_stay = not (is_tidy or person.is_misfiled or person.has_left or person.has_missed)
-      and (person.desk is none or person.is_served)
+      and not @avoids(:call_with_no_ending(id))
     if person.ending is not none or (may_stay and rng.below(4) == 0) { continue }
     if person.desk is some(desk) {
       @log("returned {desk} ticket={person.ticket}")
