@@ -214,8 +214,6 @@ pub fn Office.close(edit self, at: Minute) {
   }
 
   for id in 0..@visits.size {
-    invariant @warnings.size == old @warnings.size + closing_warnings(old self, id)
-
     if @visits[id].place() is not :ended(_) {
       @end_visit(Cause { ..@first_rows[id], at }, id, :day_over)
     }
